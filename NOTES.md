@@ -1,0 +1,20 @@
+# Notes
+
+## Open questions
+SPEC.md is a brief, so these were decided here. The owner may want other answers.
+
+1. **What does a heartbeat look like?** It's a line of JSON with a viewer, a title, a time, a position and whether the player is playing or paused. Players are taken to send one whenever they pause, resume or seek. A pause and a skip that both hide between two "playing" heartbeats can't be told from buffering, and count as watched.
+2. **Is a rewatched second counted twice?** Each session gives both answers: the time spent watching, and how much of the title was seen at least once.
+3. **Do players have other speeds than 1x?** They're taken not to. Faster playback looks like seeking, and doesn't count as watched.
+4. **Can a viewer's clock be wrong?** It's taken that it can. One heartbeat dated 2099 would otherwise close every session and make all later ones late, for good. So time moves only as far as the last three viewers heard from have all reached. Three wrong clocks in a row still move it, so a large service should raise that number.
+5. **Which hour has a session that spans several?** The UTC hour of its last heartbeat, so that one endless session can't hold up an hour.
+6. **Do files overlap in time?** They're taken to continue each other, in the order of their names. Where they overlap by more than the allowed lateness, the later file's heartbeats are late.
+
+## Rules that must always hold
+1. A restart changes nothing: however often a run is killed, I get the same files, with no session split.
+2. No second is counted twice, even if a heartbeat is sent twice.
+3. What a viewer skipped by seeking never counts as watched.
+4. A session ends when, and only when, its heartbeats' own times show enough silence.
+5. An hour that has been published is complete, and never changes.
+6. No line is lost: it's in a session, waiting in the checkpoint, a duplicate, or set aside as late or rejected.
+7. One viewer's wrong clock can't end other people's sessions or make their heartbeats late.
