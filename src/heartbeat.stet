@@ -1,0 +1,46 @@
+// A heartbeat says where a viewer was in a title at one moment. This module reads one from a line.
+import bytes { Bytes }
+import json { Json }
+import time
+
+// Milliseconds since 1970, in the years that RFC 3339 can write.
+pub type Instant = Int where time.min_millis <= it <= time.max_millis
+
+// Milliseconds from the start of a title.
+pub type Position = Int where it >= 0
+
+pub type Name = Text where not it.is_empty(), "can't be empty"
+
+pub type State = playing | paused
+pub State is Json
+
+// What a player reported, apart from whose it is.
+pub data Sample { at: Instant, position: Position, state: State }
+pub Sample is Bytes
+
+// Heartbeats can only be in the same session if they have the same Viewing.
+pub data Viewing { viewer: Text, title: Text }
+pub Viewing is Bytes
+
+pub data Heartbeat { viewing: Viewing, sample: Sample }
+pub Heartbeat is Bytes
+
+pub data Invalid { reason: Text }
+
+// A heartbeat as it's written in an input file.
+data Line { viewer: Name, title: Name, at: Text, position_ms: Position, state: State }
+Line is Json
+
+pub fn parse(line: [u8]) -> Heartbeat {
+  fields = json.decode_strict<Line>(line, ignores_unknown_names: true) catch e {
+    fail Invalid { reason: "{e}" }
+  }
+
+  moment = time.parse(fields.at) else fail Invalid { reason: `"at": must be an RFC 3339 time` }
+  Heartbeat {
+    viewing: Viewing { viewer: fields.viewer, title: fields.title },
+    sample: Sample { at: moment.ms(), position: fields.position_ms, state: fields.state },
+  }
+}
+
+pub fn format_instant(at: Instant) -> Text { time.format_ms(Moment.from_ms(at)) }
