@@ -1,0 +1,44 @@
+// Decides what a viewer did between one heartbeat and the next.
+import ./heartbeat { Sample }
+
+pub type Step =
+  // If this is less than the time that passed, the player stood still too.
+  | played(watched_ms: Int)
+  | paused
+  | sought
+
+// How far a player's position may drift from its clock. It shrinks with the time between
+// heartbeats, or dragging through a title in quick, small moves would pass for playback.
+fn allowed_drift(elapsed: Int) -> Int { min(elapsed / 10, 1000) }
+
+pub fn between(earlier: Sample, later: Sample) -> Step {
+  require earlier.at <= later.at
+
+  spec passed = later.at - earlier.at
+  spec moved = later.position - earlier.position
+
+  // Nobody watches for longer than the time that passed, or while paused, or backward.
+  claim if result is :played(watched) { 0 < watched <= passed }
+  claim if result is :played(_) { earlier.state == :playing and moved > 0 }
+
+  // A jump that playback can't explain is a seek.
+  claim if moved > passed + 1000 or moved * 10 > passed * 11 { result == :sought }
+
+  // Real watching isn't lost, and a real pause isn't a seek.
+  claim if earlier.state == :playing and 0 < moved <= passed {
+    result is :played(watched) and moved <= watched <= moved + 1000
+  }
+
+  claim if moved == 0 { result == :paused }
+
+  elapsed = later.at - earlier.at
+  advance = later.position - earlier.position
+  drift = allowed_drift(elapsed)
+  if earlier.state == :paused {
+    return if advance.abs() <= drift { :paused } else { :sought }
+  }
+
+  if advance < 0 or advance > elapsed + drift { return :sought }
+  if advance == 0 { return :paused }
+  :played(if advance >= elapsed - drift { elapsed } else { advance })
+}
