@@ -1,0 +1,156 @@
+// Joins heartbeats, which may arrive out of order, into sessions.
+//
+// A heartbeat waits until the watermark has passed it, since nothing earlier can be admitted after
+// that. So sessions are built in time order, and don't depend on how often `settle` is called.
+import bytes { Bytes }
+import time
+import ./heartbeat { Heartbeat, Instant, Viewing }
+import ./policy { Policy }
+import ./session { Session }
+import ./watermark { Watermark }
+
+pub type Tracker {
+  pub readonly policy: Policy,
+  pub readonly watermark: Watermark,
+  pub readonly settled: Instant = time.min_millis,  // where the watermark was at the last `settle`
+  pub readonly waiting: Set<Heartbeat> = Set(),     // in the order of arrival
+  pub readonly open: Map<Viewing, Session> = Map(),
+}
+  claim @settled <= @watermark.at
+  claim every beat in @waiting { beat.sample.at >= @settled }
+  // No session stays open after enough silence.
+  claim every _, session in @open { 0 < @settled - session.last.at < @policy.silence_ms }
+
+pub Tracker is Bytes
+
+pub type Admission = accepted | duplicate | late
+pub data Closed { viewing: Viewing, session: Session }
+
+pub fn Tracker.new(policy: Policy) -> Tracker { Tracker { policy, watermark: Watermark.new() } }
+
+pub fn Tracker.admit(edit self, take beat: Heartbeat) -> Admission {
+  claim (result == :late) == ((old beat).sample.at < (old @watermark).at)
+  claim if result != :late { @waiting.has(old beat) }
+  claim if (old @waiting).has(old beat) { result != :accepted }
+  claim if result != :accepted { identical(self, old self) }
+  claim @waiting.size == (old @waiting).size + Int(result == :accepted)
+
+  if beat.sample.at < @watermark.at { return :late }
+  if @waiting.has(beat) { return :duplicate }
+  @watermark.observe(beat.viewing.viewer, beat.sample.at, @policy)
+  _ = @waiting.add(beat)
+  :accepted
+}
+
+pub fn Tracker.expect_nothing_before(edit self, at: Instant) { @watermark.raise_to(at) }
+
+// Joins the heartbeats that the watermark has passed, and returns the sessions that are now over,
+// in the order of their ends.
+pub fn Tracker.settle(edit self) -> List<Closed> {
+  claim @settled == (old @watermark).at and @policy == old @policy
+
+  // A session is closed only after enough silence, and by the first call that could close it.
+  claim every closed in result { @settled - closed.session.last.at >= @policy.silence_ms }
+  claim every closed in result { old @settled - closed.session.last.at < @policy.silence_ms }
+
+  // No heartbeat is lost, or counted in two sessions.
+  claim @waiting.size + heartbeats_in(@open, result)
+    == (old @waiting).size + heartbeats_in(old @open, [])
+
+  now = @watermark.at
+  silence = @policy.silence_ms
+  due = take_before(edit @waiting, now)
+  var over = List<Closed>()
+  for done, beat in due {
+    invariant every _, session in @open { @settled - silence < session.last.at < now }
+    invariant every closed in over { @settled - silence < closed.session.last.at <= now - silence }
+    invariant heartbeats_in(@open, over) == heartbeats_in(old @open, []) + done
+
+    if join(edit @open, beat, silence) is some(session) {
+      over.push(Closed { viewing: beat.viewing, session })
+    }
+  }
+
+  over.append(take_silent(edit @open, now, silence))
+  @settled = now
+  over.sort_by(closed => {
+    (closed.session.last.at, closed.viewing.viewer[..], closed.viewing.title[..])
+  })
+
+  over
+}
+
+spec fn heartbeats_in(open: Map<Viewing, Session>, over: [Closed]) -> Int {
+  open.values().sum(session => session.heartbeats) + over.sum(closed => closed.session.heartbeats)
+}
+
+// Removes the heartbeats from before `now`, and returns them in time order. Ties stay in the order
+// of arrival.
+fn take_before(edit waiting: Set<Heartbeat>, now: Instant) -> List<Heartbeat> {
+  claim every beat in result { beat.sample.at < now and (old waiting).has(beat) }
+  claim every beat in waiting { beat.sample.at >= now }
+  claim result.size + waiting.size == (old waiting).size
+
+  var due = List<Heartbeat>()
+  arrived = replace(edit waiting, Set()).into_list()
+  spec all = arrived
+  for done, beat in take arrived {
+    invariant due.size + waiting.size == done
+    invariant every i in done..all.size { not waiting.has(all[i]) }
+
+    if beat.sample.at < now { due.push(beat) } else { _ = waiting.add(beat) }
+  }
+
+  due.sort_by_int(beat => beat.sample.at)
+  due
+}
+
+fn take_silent(edit open: Map<Viewing, Session>, now: Instant, silence_ms: Int) -> List<Closed> {
+  claim every viewing, session in open {
+    now - session.last.at < silence_ms and (old open).get(viewing) == session
+  }
+
+  claim every closed in result {
+    now - closed.session.last.at >= silence_ms and (old open).get(closed.viewing) == closed.session
+  }
+
+  claim heartbeats_in(open, result) == heartbeats_in(old open, [])
+
+  var silent = List<Closed>()
+  for viewing, session in open {
+    if now - session.last.at >= silence_ms { silent.push(Closed { viewing, session }) }
+  }
+
+  open.retain((_, session) => now - session.last.at < silence_ms)
+  silent
+}
+
+// Adds a heartbeat to its session. If it starts a new one instead, returns the one before.
+fn join(edit open: Map<Viewing, Session>, beat: Heartbeat, silence_ms: Int) -> Session? {
+  spec before = (old open).get(beat.viewing)
+  claim open.get(beat.viewing) is some(session) and session.last == beat.sample
+
+  // A session is never split without enough silence, and never bridges it.
+  claim if before is some(earlier) and beat.sample.at - earlier.last.at < silence_ms {
+    result is none and open[beat.viewing].start == earlier.start
+  } else {
+    result == before and open[beat.viewing].start == beat.sample.at
+  }
+
+  claim heartbeats_in(open, []) + (result?.heartbeats else 0) == heartbeats_in(old open, []) + 1
+  claim every other: Viewing {
+    other == beat.viewing or open.get(other) == (old open).get(other)
+  }
+
+  if edit open.get(beat.viewing) is some(session) {
+    if beat.sample.at - session.last.at >= silence_ms {
+      return replace(edit session, Session.new(beat.sample))
+    }
+
+    session.extend(beat.sample)
+  } else {
+    open[beat.viewing] = Session.new(beat.sample)
+  }
+
+  none
+}
