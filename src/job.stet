@@ -1,0 +1,91 @@
+// Turns lines of input into lines of output. It touches no files.
+import bytes { Bytes }
+import ./heartbeat { Instant }
+import ./output { OutputFile }
+import ./policy { Policy }
+import ./tracker { Tracker }
+
+pub data Totals {
+  lines: Int = 0,
+  accepted: Int = 0,
+  duplicates: Int = 0,
+  late: Int = 0,
+  rejected: Int = 0,
+  closed_sessions: Int = 0,
+}
+
+pub type Job { pub readonly tracker: Tracker, pub readonly totals: Totals = Totals {} }
+pub Job is Bytes
+
+// Lines that still have to be added to the output files.
+pub type Unwritten = Map<OutputFile, List<u8>>
+
+pub fn Job.new(policy: Policy) -> Job { Job { tracker: Tracker.new(policy) } }
+
+// Takes one line, without its newline, from the input file of that name.
+pub fn Job.take_line(edit self, input: Str, number: Int, line: [u8], edit unwritten: Unwritten) {
+  claim every start: Instant {
+    unwritten.get(:hour(start)) == (old unwritten).get(:hour(start))
+  }
+
+  claim @tracker.settled == (old @tracker).settled
+
+  if line.trim().is_empty() { return }
+  @totals.lines += 1
+  beat = heartbeat.parse(line) catch invalid {
+    @totals.rejected += 1
+    return add_line(
+      edit unwritten,
+      :rejected(input),
+      output.rejected_line(number, invalid.reason, line),
+    )
+  }
+
+  match @tracker.admit(beat) {
+    :accepted => @totals.accepted += 1
+    :duplicate => @totals.duplicates += 1
+    :late => {
+      @totals.late += 1
+      add_line(edit unwritten, :late(input), line)
+    }
+  }
+}
+
+pub fn Job.expect_nothing_before(edit self, at: Instant) { @tracker.expect_nothing_before(at) }
+
+// Whether every session that ends in the hour from `start` has been closed.
+pub fn Job.is_hour_complete(self, start: Instant) -> Bool {
+  // An hour isn't complete while it has an open session or a heartbeat that's waiting.
+  claim if result {
+    every _, session in @tracker.open { session.last.at >= start + output.hour_ms }
+  }
+
+  claim if result {
+    every beat in @tracker.waiting { beat.sample.at >= start + output.hour_ms }
+  }
+
+  @tracker.settled - (start + output.hour_ms) >= @tracker.policy.silence_ms
+}
+
+// Files each session that's over under the hour in which it ended.
+pub fn Job.close_sessions(edit self, edit unwritten: Unwritten) {
+  // An hour that's complete stays complete, and gets no more lines.
+  claim every start: Instant {
+    if (old self).is_hour_complete(start) {
+      @is_hour_complete(start) and unwritten.get(:hour(start)) == (old unwritten).get(:hour(start))
+    }
+  }
+
+  over = @tracker.settle()
+  @totals.closed_sessions += over.size
+  for closed in over {
+    hour = output.start_of_hour(closed.session.last.at)
+    add_line(edit unwritten, :hour(hour), output.session_line(closed))
+  }
+}
+
+fn add_line(edit unwritten: Unwritten, take file: OutputFile, line: [u8]) {
+  edit lines = unwritten.get_or_insert(file, [])
+  lines.extend(line)
+  lines.push('\n')
+}
