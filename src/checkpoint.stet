@@ -1,0 +1,59 @@
+// All that a run needs in order to go on from where another stopped.
+import bytes { Bytes }
+import crc
+import system
+import ./job { Job }
+import ./output { OutputFile }
+import ./policy { Policy }
+
+// Identifies the first `size` bytes of a file.
+pub data Fingerprint { size: Size = 0, checksum: u32 = 0 }
+
+pub fn Fingerprint.add(edit self, more: [u8]) {
+  @size += more.size
+  @checksum = crc.crc32c(@checksum, more)
+}
+
+// The part of an input file that has been read.
+pub data Input {
+  name: Text,
+  consumed: Fingerprint = Fingerprint {},
+  lines: Int = 0,
+  modified: system.FileTime? = none,  // the file's time when it was last found to match `consumed`
+}
+
+pub data Checkpoint {
+  job: Job,
+  finished: Map<Text, Input> = Map(),
+  reading: Input? = none,
+  // The output files that may not have been published yet. Anything that's in a draft beyond its
+  // fingerprint was written after this checkpoint, and doesn't count.
+  drafts: Map<OutputFile, Fingerprint> = Map(),
+}
+
+pub Checkpoint is Bytes { is_saved = true }
+
+pub fn Checkpoint.new(policy: Policy) -> Checkpoint { Checkpoint { job: Job.new(policy) } }
+
+// Whether nothing more can be added to this file.
+pub fn Checkpoint.is_complete(self, file: OutputFile) -> Bool {
+  match file {
+    :hour(start) => @job.is_hour_complete(start)
+    :late(input) | :rejected(input) => @finished.has(input)
+  }
+}
+
+// The encoding is followed by its checksum, since a damaged number would otherwise be believed.
+pub fn Checkpoint.encode(self) -> List<u8> {
+  var encoded = bytes.encode(self)
+  encoded.put_le32(crc.crc32c(0, encoded))
+  encoded
+}
+
+pub fn decode(saved: [u8]) -> Checkpoint? {
+  end = saved.size - 4
+  if try saved.le32(end) != crc.crc32c(0, saved[..end]) { return none }
+  bytes.try_decode<Checkpoint>(saved[..end])
+}
+
+pub proof fn reads_back(checkpoint: Checkpoint) { claim decode(checkpoint.encode()) == checkpoint }
