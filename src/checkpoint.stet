@@ -1,7 +1,6 @@
 // All that a run needs in order to go on from where another stopped.
 import bytes { Bytes }
 import crc
-import system
 import ./job { Job }
 import ./output { OutputFile }
 import ./policy { Policy }
@@ -19,7 +18,7 @@ pub data Input {
   name: Text,
   consumed: Fingerprint = Fingerprint {},
   lines: Int = 0,
-  modified: system.FileTime? = none,  // the file's time when it was last found to match `consumed`
+  modified_ns: Int? = none,  // the file's time when it was last found to match `consumed`
 }
 
 pub data Checkpoint {
