@@ -1,0 +1,134 @@
+// The output folder. Each output file grows as a draft under work/, beside the checkpoint, and is
+// renamed into its place once it's complete.
+//
+// Saving the checkpoint is the one step that commits. Drafts are synced before it, and a restart
+// cuts off whatever they got after it. Files are published after it, and a restart finishes that.
+import error
+import file_changes
+import file_details
+import io
+import ./checkpoint { Checkpoint, Fingerprint }
+import ./job { Unwritten }
+import ./output { OutputFile }
+
+const read_only = 0o444
+
+pub type Store { top: Path, lock: io.Lock }
+
+pub fn Store.open(top: Path) -> Store {
+  io.make_folders(top)
+
+  // The system releases the lock however this process ends, so it's never left stale.
+  lock = io.lock("{top}/", 0s) catch io.Error { reason: :busy, .. } {
+    fail error.other("another run is using {top.display()}")
+  }
+
+  io.make_folders("{top}/work")
+  for folder in output.folders {
+    io.make_folders("{top}/{folder}")
+    io.make_folders("{top}/work/{folder}")
+  }
+
+  Store { top, lock }
+}
+
+// Returns none if no run has used this folder. It needs no lock, since a save is atomic.
+pub fn load(top: Path) -> Checkpoint? {
+  path = checkpoint_path(top)
+  saved = io.read(path) catch io.Error { reason: :missing, .. } { return none }
+  checkpoint.decode(saved) else fail error.other("{path.display()} is damaged")
+}
+
+// Starting over beside an earlier run's files could split its sessions or count them again.
+pub fn Store.check_unused(self) {
+  for folder in output.folders {
+    if not io.list_names("{@top}/{folder}").is_empty() {
+      fail error.other("{@top.display()} has files in {folder}/, but no checkpoint")
+    }
+  }
+}
+
+// Brings the folder back in line with its checkpoint, wherever the last run stopped.
+pub fn Store.recover(self, edit state: Checkpoint) {
+  for file, written in state.drafts {
+    if not state.is_complete(file) { @append(file, written.size, []) }
+  }
+
+  // The last run may have been killed before its save was durable, so this saves it again.
+  @commit(edit state, Map())
+
+  for folder in output.folders {
+    for name in io.list_names("{@top}/work/{folder}") {
+      is_listed = state.drafts.any((file, _) => file.folder() == folder and file.name() == name)
+      if not is_listed { io.remove("{@top}/work/{folder}/{name}") }
+    }
+  }
+}
+
+// Saves the state together with the lines that led to it, and publishes what's complete.
+pub fn Store.commit(self, edit state: Checkpoint, unwritten: Unwritten) {
+  // A file is published only when it's complete by a checkpoint that's safely on the disk.
+  claim before Store.publish(_, file, _) {
+    last Store.save(_, saved) returned _ and saved.is_complete(file)
+  }
+
+  for file, lines in unwritten {
+    edit written = state.drafts.get_or_insert(file, Fingerprint {})
+    @append(file, written.size, lines)
+    written.add(lines)
+  }
+
+  @save(state)
+
+  // In the order of their names, so that a reader sees each hour only after the earlier ones.
+  complete = state.drafts.keys().filter(file => state.is_complete(file))
+  for file in complete.sorted_by(file => file.name()) {
+    @publish(file, state.drafts[file])
+    _ = state.drafts.swap_remove(file)
+  }
+}
+
+fn Store.save(self, state: Checkpoint) { io.save(checkpoint_path(@top), state.encode()) }
+
+// Cuts a draft to `size`, adds the lines, and syncs it.
+fn Store.append(self, file: OutputFile, size: Size, lines: [u8]) {
+  draft = io.open_to_write(@draft_path(file), create: size == 0)
+  if draft.size() < size { fail error.other("{draft.name} is damaged") }
+  file_changes.write_from(draft, size, (edit writer) => {
+    writer.add(lines)
+    writer.sync()
+  })
+}
+
+// This is safe to repeat, even if a reader has since taken the published file away.
+fn Store.publish(self, file: OutputFile, written: Fingerprint) {
+  draft = @draft_path(file)
+  published: Path = "{@top}/{file.folder()}/{file.name()}"
+  if not io.exists(draft) {
+    // An earlier run renamed it, and may have been killed before it synced the two folders.
+    io.sync_parent(published)
+    return io.sync_parent(draft)
+  }
+
+  if not holds(draft, written) { fail error.other("{draft.display()} is damaged") }
+  file_details.chmod(draft, read_only)
+  io.rename_new(draft, published) catch io.Error { reason: :exists, .. } {
+    // A power cut during the rename can leave the file with both names.
+    if not holds(published, written) {
+      fail error.other("{published.display()} is in the way, and won't be replaced")
+    }
+
+    io.sync(published)
+    io.sync_parent(published)
+    io.remove(draft)
+  }
+}
+
+fn holds(path: Path, expected: Fingerprint) -> Bool {
+  var found = Fingerprint {}
+  file_details.open_regular_file(path).read_with(piece => found.add(piece))
+  found == expected
+}
+
+fn checkpoint_path(top: Path) -> Path { "{top}/work/checkpoint" }
+fn Store.draft_path(self, file: OutputFile) -> Path { "{@top}/work/{file.folder()}/{file.name()}" }

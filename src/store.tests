@@ -1,0 +1,91 @@
+import system { FakeDisk }
+import ./policy { Policy }
+
+with Fs, Disk, FileInfo, FileControl = FakeDisk.new()
+
+const draft = "out/work/hours/1970-01-01T00.jsonl"
+const published = "out/hours/1970-01-01T00.jsonl"
+
+fn new_state() -> Checkpoint {
+  Checkpoint.new(Policy { silence_ms: 1, lateness_ms: 0, quorum: 1 })
+}
+
+// Does what one run would: it recovers, and adds to the first hour, which may then be complete.
+fn add_to_hour(text: Str, is_last: Bool = false) {
+  store = Store.open("out")
+  var state = load("out") else new_state()
+  store.recover(edit state)
+  var unwritten: Unwritten = Map()
+  if not text.is_empty() { unwritten[:hour(0)] = copy text.bytes }
+  if is_last {
+    state.job.expect_nothing_before(2 * output.hour_ms)
+    state.job.close_sessions(edit unwritten)
+  }
+
+  store.commit(edit state, unwritten)
+}
+
+fn problem(action: fn() fails io.Error | error.Error) -> Text {
+  action() catch e { return "{e}" }
+  "none"
+}
+
+test "an hour appears whole and read-only, once it's complete" {
+  add_to_hour("a\n")
+  expect not Fs.files.has(published)
+  add_to_hour("b\n", is_last: true)
+  expect Fs.files[published] == "a\nb\n" and not Fs.files.has(draft)
+  expect file_details.metadata("out/hours/1970-01-01T00.jsonl", true)?.mode == read_only
+}
+
+test "what was written after the checkpoint is dropped" {
+  add_to_hour("a\n")
+  Fs.files[draft] = copy "a\nhalf a li".bytes
+  Fs.files["out/work/late/stray.jsonl"] = []
+  add_to_hour("", is_last: true)
+  expect Fs.files[published] == "a\n" and not Fs.files.has("out/work/late/stray.jsonl")
+}
+
+test "an hour that a reader has taken away isn't published again" {
+  add_to_hour("a\n", is_last: true)
+  io.remove("out/hours/1970-01-01T00.jsonl")
+  add_to_hour("")
+  expect not Fs.files.has(published)
+}
+
+test "a damaged draft isn't published" {
+  add_to_hour("a\n")
+  Fs.files[draft] = copy each("x\n", "a").bytes
+  expect problem(() => add_to_hour("b\n", is_last: true)).contains("is damaged")
+  expect not Fs.files.has(published)
+}
+
+test "someone else's file is never replaced" {
+  add_to_hour("a\n")
+  Fs.files[published] = copy "theirs".bytes
+  expect problem(() => add_to_hour("", is_last: true)).contains("is in the way")
+  expect Fs.files[published] == "theirs"
+
+  io.remove("out/hours/1970-01-01T00.jsonl")
+  add_to_hour("")
+  expect Fs.files[published] == "a\n"
+}
+
+test "a file that has both its names is left with one" {
+  add_to_hour("a\n", is_last: true)
+  Fs.files[draft] = copy "a\n".bytes
+  add_to_hour("")
+  expect Fs.files[published] == "a\n" and not Fs.files.has(draft)
+}
+
+test "a damaged or lost checkpoint isn't taken for a fresh start" {
+  add_to_hour("a\n", is_last: true)
+  Fs.files["out/work/checkpoint"] = []
+  expect problem(() => add_to_hour("")).contains("is damaged")
+  expect problem(() => Store.open("out").check_unused()).contains("no checkpoint")
+}
+
+test "only one run has the folder at a time" {
+  _first = Store.open("out")
+  expect problem(() => add_to_hour("a\n")).contains("another run is using")
+}
