@@ -1,0 +1,58 @@
+// The folder of heartbeat files. Nothing in it is ever changed.
+import error
+import file_details
+import io
+import ./checkpoint { Fingerprint, Input }
+
+// Returns the heartbeat files in the order of their names. A hidden name, or one with another
+// ending, is how a sender says that a file isn't ready.
+pub fn list(inbox: Path) -> List<Text> {
+  io.list_names(inbox).filter(name => name.ends_with(".jsonl") and not name.starts_with("."))
+}
+
+// Fails if a file that was read to its end has other contents now, since they'd never be read.
+pub fn check_unchanged(inbox: Path, edit input: Input) {
+  stat = io.stat("{inbox}/{input.name}") else return
+  modified_ns = stat.modified.to_nanos()
+  is_same_size = stat.size == input.consumed.size
+  if is_same_size and modified_ns is not none and modified_ns == input.modified_ns { return }
+
+  file = file_details.open_regular_file("{inbox}/{input.name}")
+  if not is_same_size or not starts_with(file, input.consumed) {
+    fail error.other("{file.name} has changed since it was read. To have it read again, rename it")
+  }
+
+  input.modified_ns = modified_ns
+}
+
+// Reads the rest of a file. It passes on each line without its newline, together with how far it
+// had got before that line, which is a place to resume from. Returns how far it got in all.
+pub fn read_rest<E>(
+  inbox: Path,
+  from: Input,
+  handle: fn(Input, [u8]) fails E | io.Error | error.Error,
+) -> Input {
+  file = file_details.open_regular_file("{inbox}/{from.name}")
+  file.fail_if_changed(() => {
+    if not starts_with(file, from.consumed) {
+      fail error.other("{file.name} has changed since a run stopped partway through it")
+    }
+
+    var input = Input { ..from, modified_ns: file.stat().modified.to_nanos() }
+    var reader = file.reader(at: input.consumed.size)
+    while reader.read_until('\n') is some(line) {
+      handle(input, line)
+      input.lines += 1
+      input.consumed.add(line)
+      if input.consumed.size < reader.position() { input.consumed.add("\n") }
+    }
+
+    input
+  })
+}
+
+fn starts_with(file: io.File, expected: Fingerprint) -> Bool {
+  var found = Fingerprint {}
+  file.read_with(max_bytes: expected.size, piece => found.add(piece))
+  found == expected
+}

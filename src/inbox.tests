@@ -1,0 +1,64 @@
+import system { FakeDisk }
+
+with Fs, Disk, FileInfo, FileControl = FakeDisk.new()
+
+const fresh = Input { name: "a.jsonl" }
+
+fn deliver(text: Str) {
+  Fs.time += 1_000_000_000
+  io.make_folders("in")
+  io.save("in/a.jsonl", text)
+}
+
+// Returns the lines, the place before each, and the place after the last.
+fn read_from(from: Input) -> (List<Text>, List<Input>, Input) {
+  var lines = List<Text>(), places = List<Input>()
+  end = read_rest("in", from, (place, line) => {
+    lines.push(line.utf8_lossy())
+    places.push(place)
+  })
+
+  (lines, places, end)
+}
+
+test "only finished heartbeat files are listed, in the order of their names" {
+  for name in ["b.jsonl", ".c.jsonl", "a.jsonl", "d.jsonl.part"] { Fs.files["in/{name}"] = [] }
+  expect list("in") == ["a.jsonl", "b.jsonl"]
+}
+
+test "reading resumes at any line, with or without a last newline" {
+  text = "one\r\n\nthree{each("", "\n")}"
+  deliver(text)
+  (lines, places, end) = read_from(fresh)
+  expect lines == ["one\r", "", "three"] and end.lines == 3 and end.consumed.size == text.size
+  for index, place in places {
+    expect read_from(place) == (copy lines[index..], copy places[index..], end)
+  }
+}
+
+test "reading doesn't resume in a file whose start has changed" {
+  deliver("one\ntwo\n")
+  place = read_from(fresh).1[1]
+  deliver(each("uno\ntwo\n", "on"))
+  expect read_from(place) fails error.Error { .. }
+}
+
+test "a file that changes while it's read isn't taken as finished" {
+  deliver("one\n")
+  expect read_rest("in", fresh, (place, _) => {
+    if place.lines == 0 { io.append_lines("in/a.jsonl", "two\n") }
+  }) fails io.Error { reason: :changed, .. }
+}
+
+test "a finished file may be sent again or removed, but not changed" {
+  deliver("one\n")
+  var finished = read_from(fresh).2
+  deliver("one\n")
+  check_unchanged("in", edit finished)
+
+  deliver(each("uno\n", "one\ntwo\n", ""))
+  expect check_unchanged("in", edit finished) fails error.Error { .. }
+
+  io.remove("in/a.jsonl")
+  check_unchanged("in", edit finished)
+}
