@@ -1,5 +1,6 @@
 // Turns lines of input into lines of output. It touches no files.
 import bytes { Bytes }
+import json { Json }
 import ./heartbeat { Instant }
 import ./output { OutputFile }
 import ./policy { Policy }
@@ -12,6 +13,19 @@ pub data Totals {
   late: Int = 0,
   rejected: Int = 0,
   closed_sessions: Int = 0,
+}
+
+pub Totals is Json
+
+pub fn Totals.since(self, earlier: Totals) -> Totals {
+  Totals {
+    lines: @lines - earlier.lines,
+    accepted: @accepted - earlier.accepted,
+    duplicates: @duplicates - earlier.duplicates,
+    late: @late - earlier.late,
+    rejected: @rejected - earlier.rejected,
+    closed_sessions: @closed_sessions - earlier.closed_sessions,
+  }
 }
 
 pub type Job { pub readonly tracker: Tracker, pub readonly totals: Totals = Totals {} }

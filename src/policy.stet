@@ -11,3 +11,26 @@ pub data Policy {
 }
 
 pub Policy is Bytes
+
+// The settings that a command line gave.
+pub data Wanted {
+  silence_ms: Positive? = none,
+  lateness_ms: NotNegative? = none,
+  quorum: Positive? = none,
+}
+
+pub const defaults = Policy { silence_ms: 30 * 60_000, lateness_ms: 5 * 60_000, quorum: 3 }
+
+pub fn Wanted.over(self, base: Policy) -> Policy {
+  Policy {
+    silence_ms: @silence_ms else base.silence_ms,
+    lateness_ms: @lateness_ms else base.lateness_ms,
+    quorum: @quorum else base.quorum,
+  }
+}
+
+pub fn Policy.as_options(self) -> Text {
+  silence = Duration.from_ms(@silence_ms)
+  lateness = Duration.from_ms(@lateness_ms)
+  "--silence {silence} --lateness {lateness} --quorum {@quorum}"
+}

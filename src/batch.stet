@@ -1,0 +1,118 @@
+// One run: it takes up the checkpoint, and reads whatever in the inbox hasn't been read.
+import error
+import io
+import system
+import ./checkpoint { Checkpoint, Input }
+import ./heartbeat { Instant }
+import ./inbox
+import ./job { Totals, Unwritten }
+import ./policy { Positive, Wanted }
+import ./store { Store }
+
+pub data Request { wanted: Wanted, until: Instant?, checkpoint_every: Positive? }
+
+pub data Outcome {
+  counts: Totals,              // for this run alone
+  still_being_written: Text?,  // the file that the run stopped at
+}
+
+const min_lines_per_checkpoint = 100_000
+
+// A run's work in memory, which is ahead of the disk until the next commit.
+type Batch {
+  state: Checkpoint,
+  checkpoint_every: Positive?,
+  unwritten: Unwritten = Map(),
+  lines_until_commit: Int = 0,
+}
+
+pub fn run(from: Path, to: Path, request: Request) -> Outcome {
+  if io.is_within(from, to) {
+    fail error.other("the inbox can't be inside the output folder")
+  }
+
+  _ = inbox.list(from)  // A mistyped inbox shouldn't leave an output folder behind.
+
+  out = Store.open(to)
+  var batch = Batch {
+    state: resume_or_start(out, to, request.wanted),
+    checkpoint_every: request.checkpoint_every,
+  }
+
+  out.recover(edit batch.state)
+  batch.plan_next_commit()
+  before = copy batch.state.job.totals
+
+  still_being_written = batch.read_inbox(from, out)
+  if still_being_written is none and request.until is some(until) {
+    batch.state.job.expect_nothing_before(until)
+  }
+
+  batch.commit(out)
+  Outcome { counts: batch.state.job.totals.since(before), still_being_written }
+}
+
+fn resume_or_start(out: Store, to: Path, wanted: Wanted) -> Checkpoint {
+  saved = store.load(to) else {
+    out.check_unused()
+    return Checkpoint.new(wanted.over(policy.defaults))
+  }
+
+  in_force = saved.job.tracker.policy
+  if wanted.over(in_force) != in_force {
+    options = system.unquoted_line(in_force.as_options())
+    fail error.other("{to.display()} was begun with {options}, which can't be changed")
+  }
+
+  saved
+}
+
+// Stops at a file that's still being written, and returns its name. To read past it would make its
+// heartbeats late.
+fn Batch.read_inbox(edit self, from: Path, out: Store) -> Text? {
+  var unread = List<Input>()
+  if @state.reading is some(interrupted) { unread.push(interrupted) }
+  for name in inbox.list(from) {
+    if edit @state.finished.get(name) is some(input) {
+      inbox.check_unchanged(from, edit input)
+    } else if @state.reading?.name != name {
+      unread.push(Input { name })
+    }
+  }
+
+  for input in unread {
+    if io.is_open_for_writing("{from}/{input.name}") == true { return input.name }
+    @read_file(from, input, out)
+  }
+
+  none
+}
+
+fn Batch.read_file(edit self, from: Path, start: Input, out: Store) {
+  end = inbox.read_rest(from, start, (place, line) => {
+    if @lines_until_commit == 0 {
+      @state.reading = if place.lines > 0 { place } else { none }
+      @commit(out)
+    }
+
+    @state.job.take_line(place.name, place.lines + 1, line, edit @unwritten)
+    @lines_until_commit -= 1
+  })
+
+  @state.reading = none
+  @state.finished[end.name] = end
+}
+
+fn Batch.commit(edit self, out: Store) {
+  @state.job.close_sessions(edit @unwritten)
+  out.commit(edit @state, @unwritten)
+  @unwritten.clear()
+  @plan_next_commit()
+}
+
+// A large checkpoint is saved less often, so that the time spent on it stays in proportion.
+fn Batch.plan_next_commit(edit self) {
+  tracker = @state.job.tracker
+  entries = tracker.waiting.size + tracker.open.size + @state.finished.size
+  @lines_until_commit = @checkpoint_every else max(min_lines_per_checkpoint, entries)
+}

@@ -1,0 +1,21 @@
+// Helpers for the tests that run the real main on a simulated machine.
+import server/scenarios { main_host }
+
+// A line of input. `clock` is a time on 2027-01-06, and the position is in seconds.
+pub fn beat(viewer: Str, clock: Str, position: Int, state: Str = "playing") -> Text {
+  "\{\"viewer\":\"{viewer}\",\"title\":\"dune\",\"at\":\"2027-01-06T{clock}Z\","
+    + "\"position_ms\":{position * 1000},\"state\":\"{state}\"}\n"
+}
+
+// The contents of the files under a folder, by their paths below it.
+pub fn files_under(folder: Str) -> Map<Text, Text> {
+  main_host().edit_disk((edit disk) => {
+    Map.of_pairs(disk.files.filter_map((path, contents) => {
+      (copy try path.strip_prefix("{folder}/"), contents.utf8_lossy())
+    }))
+  })
+}
+
+pub fn published(out: Str = "out") -> Map<Text, Text> {
+  files_under(out).filter((path, _) => not path.starts_with("work/"))
+}
