@@ -9,7 +9,7 @@ import ./job { Totals, Unwritten }
 import ./policy { Positive, Wanted }
 import ./store { Store }
 
-pub data Request { wanted: Wanted, until: Instant?, checkpoint_every: Positive? }
+pub data Request { wanted: Wanted, until: Instant?, checkpoint_every: Positive?, abandon: Text? }
 
 pub data Outcome {
   counts: Totals,              // for this run alone
@@ -42,6 +42,10 @@ pub fn run(from: Path, to: Path, request: Request) -> Outcome {
   out.recover(edit batch.state)
   batch.plan_next_commit()
   before = copy batch.state.job.totals
+
+  if batch.state.reading is some(input) and request.abandon == input.name {
+    batch.state.finish(input)
+  }
 
   still_being_written = batch.read_inbox(from, out)
   if still_being_written is none and request.until is some(until) {
@@ -99,8 +103,7 @@ fn Batch.read_file(edit self, from: Path, start: Input, out: Store) {
     @lines_until_commit -= 1
   })
 
-  @state.reading = none
-  @state.finished[end.name] = end
+  @state.finish(end)
 }
 
 fn Batch.commit(edit self, out: Store) {

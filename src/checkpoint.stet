@@ -34,6 +34,12 @@ pub Checkpoint is Bytes { is_saved = true }
 
 pub fn Checkpoint.new(policy: Policy) -> Checkpoint { Checkpoint { job: Job.new(policy) } }
 
+// No more of this file will be read.
+pub fn Checkpoint.finish(edit self, take input: Input) {
+  @reading = none
+  @finished[copy input.name] = input
+}
+
 // Whether nothing more can be added to this file.
 pub fn Checkpoint.is_complete(self, file: OutputFile) -> Bool {
   match file {

@@ -32,11 +32,11 @@ pub fn read_rest<E>(
   from: Input,
   handle: fn(Input, [u8]) fails E | io.Error | error.Error,
 ) -> Input {
-  file = file_details.open_regular_file("{inbox}/{from.name}")
+  path: Path = "{inbox}/{from.name}"
+  if from.lines > 0 and not io.exists(path) { fail cannot_resume(from, "is gone") }
+  file = file_details.open_regular_file(path)
   file.fail_if_changed(() => {
-    if not starts_with(file, from.consumed) {
-      fail error.other("{file.name} has changed since a run stopped partway through it")
-    }
+    if not starts_with(file, from.consumed) { fail cannot_resume(from, "has changed") }
 
     var input = Input { ..from, modified_ns: file.stat().modified.to_nanos() }
     var reader = file.reader(at: input.consumed.size)
@@ -49,6 +49,11 @@ pub fn read_rest<E>(
 
     input
   })
+}
+
+fn cannot_resume(input: Input, problem: LogLine) -> error.Error {
+  advice: LogLine = "Put it back, or move it away and pass --abandon with its name"
+  error.other("a run stopped after line {input.lines} of {input.name}, which {problem}. {advice}")
 }
 
 fn starts_with(file: io.File, expected: Fingerprint) -> Bool {

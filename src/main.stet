@@ -20,10 +20,13 @@ data Run {
   quorum: Positive?,  // how many viewers have to reach a time before it's believed (3 at first)
   until: Until?,  // promise that INBOX has every heartbeat from before this time
   checkpoint_every: Positive?,  // how many lines to read between checkpoints
+  abandon: Text?,  // give up on the rest of a lost file that a run stopped partway through
 }
 
 Run is cli.Cli {
-  until as "--until TIME", checkpoint_every as "--checkpoint-every LINES"
+  until as "--until TIME"
+  checkpoint_every as "--checkpoint-every LINES"
+  abandon as "--abandon NAME"
 }
 
 type Silence = Duration where it >= 1ms, "must be at least 1ms"
@@ -35,6 +38,7 @@ fn Run.request(self) -> batch.Request {
     wanted: Wanted { silence_ms: @silence?.ms(), lateness_ms: @lateness?.ms(), quorum: @quorum },
     until: @until?.ms(),
     checkpoint_every: @checkpoint_every,
+    abandon: @abandon,
   }
 }
 

@@ -1,6 +1,9 @@
 // Stops the real main in every way, and compares what it leaves with an undisturbed run's files.
 import sim
-import server/scenarios { check_concurrent, power_loss, run_command, write_file }
+import server/scenarios {
+  check_concurrent, kill, power_loss, read_file_bytes, remove_file, run_command, write_file,
+}
+import ./checkpoint
 import ./main
 import ./scene { beat, files_under, published }
 
@@ -40,6 +43,14 @@ fn undisturbed() -> Map<Text, Text> {
   files
 }
 
+const most_operations = 700
+
+// Returns false if the run ended before that file operation.
+fn kill_at(operation: Int) -> Bool {
+  (_, killed) = sim.pause_at_file_operation(operation, 1m, () => run_command(command), _ => kill())
+  killed is not none
+}
+
 fn expect_only_whole_files(expected: Map<Text, Text>) {
   for path, contents in published() { expect expected.get(path) == contents }
 }
@@ -66,14 +77,9 @@ test "a run that's killed at any file operation is finished by the next" with sc
   set_time_limit(300s)
   with_inbox(() => {
     expected = undisturbed()
-    operation = each(1..=700)
-    (_, killed) = sim.pause_at_file_operation(
-      operation,
-      1m,
-      () => run_command(command),
-      _ => { scenarios.kill() },
-    )
-    if operation == 700 { expect killed is none }  // So no operation was left out.
+    operation = each(1..=most_operations)
+    was_killed = kill_at(operation)
+    if operation == most_operations { expect not was_killed }  // So no operation was left out.
     expect_only_whole_files(expected)
     expect_a_rerun_to_finish(expected)
   })
@@ -82,4 +88,42 @@ test "a run that's killed at any file operation is finished by the next" with sc
 test "two runs at once act as if one ran after the other" with scenarios {
   set_time_limit(300s)
   with_inbox(() => check_concurrent(command, command, busy: ["another run is using"]))
+}
+
+// Kills runs later and later, until the checkpoint is partway through the first file.
+fn stop_partway() {
+  for operation in 1..most_operations by 10 {
+    if saved_place() is none { _ = kill_at(operation) }
+  }
+
+  expect saved_place() == "1.jsonl"
+}
+
+fn saved_place() -> Text? {
+  saved = try checkpoint.decode(try read_file_bytes("out/work/checkpoint"))
+  saved.reading?.name
+}
+
+test "an interrupted file is finished before one that has since arrived ahead of it"
+    with scenarios {
+  with_inbox(() => {
+    expected = undisturbed()
+    stop_partway()
+    write_file("in/0.jsonl", beat("ann", "10:59:40", 0))
+    expect run_command(command).exit_code == 0
+    expect published().filter((path, _) => path != "late/0.jsonl") == expected
+  })
+}
+
+test "an interrupted file that's lost stops the runs until it's abandoned" with scenarios {
+  with_inbox(() => {
+    stop_partway()
+    remove_file("in/1.jsonl")
+    refused = run_command(command + each("", " --abandon 2.jsonl"))
+    expect refused.exit_code == 1 and refused.stderr.contains("1.jsonl, which is gone")
+
+    expect run_command("{command} --abandon 1.jsonl").exit_code == 0
+    expect published()["hours/2027-01-06T10.jsonl"].contains(`"viewer":"bob"`)
+    expect run_command(command).exit_code == 0
+  })
 }
