@@ -1,6 +1,7 @@
 // Turns lines of input into lines of output. It touches no files.
 import bytes { Bytes }
 import json { Json }
+import time
 import ./heartbeat { Instant }
 import ./output { OutputFile }
 import ./policy { Policy }
@@ -79,6 +80,18 @@ pub fn Job.is_hour_complete(self, start: Instant) -> Bool {
   }
 
   @tracker.settled - (start + output.hour_ms) >= @tracker.policy.silence_ms
+}
+
+// The end of the latest hour that's complete.
+pub fn Job.complete_before(self) -> Instant? {
+  claim every start: Instant {
+    if start % output.hour_ms == 0 {
+      @is_hour_complete(start) == (result is some(end) and start < end)
+    }
+  }
+
+  if not @is_hour_complete(time.min_millis) { return none }
+  output.start_of_hour(@tracker.settled - @tracker.policy.silence_ms)
 }
 
 // Files each session that's over under the hour in which it ended.

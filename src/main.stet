@@ -1,4 +1,5 @@
 // sessions run INBOX OUT
+// sessions status OUT
 //
 // Turns files of playback heartbeats into hourly files of viewing sessions.
 import cli
@@ -7,10 +8,12 @@ import json
 import time
 import ./batch
 import ./policy { Positive, Wanted }
+import ./status
 
 // Turns playback heartbeats into hourly files of viewing sessions.
 type Command =
   | run(inbox: cli.File, out: cli.File, Run)  // read the new files in INBOX, and publish to OUT
+  | status(out: cli.File)                     // describe OUT's checkpoint
 
 Command is cli.Cli
 
@@ -49,10 +52,16 @@ fn run(inbox: Path, out: Path, options: Run) -> u8 {
   io.report(3, "sessions: stopped at {name}, which is still being written")
 }
 
+fn show_status(out: Path) -> u8 {
+  Console.print(json.encode(status.of(out)))
+  0
+}
+
 fn main() -> u8 {
   command = cli.read<Command>("sessions") catch e { return cli.report(e) }
   match command {
     :run(inbox, out, options) => run(inbox.path(), out.path(), options)
+    :status(out) => show_status(out.path())
   } catch e {
     io.report(1, "sessions: {e}")
   }

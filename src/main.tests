@@ -111,3 +111,16 @@ test "a wrong command line changes nothing" with scenarios {
     expect files_under("out").is_empty() and files_under("in").size == 1
   })
 }
+
+test "status shows what the checkpoint holds" with scenarios {
+  with_inbox([beat("ann", "10:00:00", 0), beat("bob", "11:20:00", 0), crowd("11:40:00")], () => {
+    expect complaint("status out").contains("has no checkpoint")
+    _ = succeed("run in out")
+    expect succeed("status out")
+      == `{"published_before":"2027-01-06T11:00:00.000Z","late_before":"2027-01-06T11:35:00.000Z",`
+        + `"open_sessions":1,"waiting_heartbeats":3,"finished_files":1,"reading":null,`
+        + `"policy":{"silence_ms":1800000,"lateness_ms":300000,"quorum":3},`
+        + `"totals":{"lines":5,"accepted":5,"duplicates":0,"late":0,"rejected":0,"closed_sessions":1}}`
+        + "\n"
+  })
+}

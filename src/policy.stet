@@ -1,5 +1,6 @@
 // The settings that decide which sessions there are. They never change for one output folder.
 import bytes { Bytes }
+import json { Json }
 
 pub type Positive = Int where it >= 1
 pub type NotNegative = Int where it >= 0
@@ -10,7 +11,7 @@ pub data Policy {
   quorum: Positive,          // how many viewers have to reach a time before it's believed
 }
 
-pub Policy is Bytes
+pub Policy is Bytes, Json
 
 // The settings that a command line gave.
 pub data Wanted {

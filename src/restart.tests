@@ -53,6 +53,12 @@ fn kill_at(operation: Int) -> Bool {
 
 fn expect_only_whole_files(expected: Map<Text, Text>) {
   for path, contents in published() { expect expected.get(path) == contents }
+
+  // Status never says that an hour is out before it is.
+  if run_command("status out").stdout.contains(`"published_before":"2027-01-06T12`) {
+    expect published().has("hours/2027-01-06T10.jsonl")
+      and published().has("hours/2027-01-06T11.jsonl")
+  }
 }
 
 fn expect_a_rerun_to_finish(expected: Map<Text, Text>) {

@@ -39,6 +39,9 @@ pub fn load(top: Path) -> Checkpoint? {
   checkpoint.decode(saved) else fail error.other("{path.display()} is damaged")
 }
 
+// Whether a draft is still waiting to be published, whatever the checkpoint says of it.
+pub fn has_draft(top: Path, file: OutputFile) -> Bool { io.exists(draft_path(top, file)) }
+
 // Starting over beside an earlier run's files could split its sessions or count them again.
 pub fn Store.check_unused(self) {
   for folder in output.folders {
@@ -92,7 +95,7 @@ fn Store.save(self, state: Checkpoint) { io.save(checkpoint_path(@top), state.en
 
 // Cuts a draft to `size`, adds the lines, and syncs it.
 fn Store.append(self, file: OutputFile, size: Size, lines: [u8]) {
-  draft = io.open_to_write(@draft_path(file), create: size == 0)
+  draft = io.open_to_write(draft_path(@top, file), create: size == 0)
   if draft.size() < size { fail error.other("{draft.name} is damaged") }
   file_changes.write_from(draft, size, (edit writer) => {
     writer.add(lines)
@@ -102,7 +105,7 @@ fn Store.append(self, file: OutputFile, size: Size, lines: [u8]) {
 
 // This is safe to repeat, even if a reader has since taken the published file away.
 fn Store.publish(self, file: OutputFile, written: Fingerprint) {
-  draft = @draft_path(file)
+  draft = draft_path(@top, file)
   published: Path = "{@top}/{file.folder()}/{file.name()}"
   if not io.exists(draft) {
     // An earlier run renamed it, and may have been killed before it synced the two folders.
@@ -131,4 +134,4 @@ fn holds(path: Path, expected: Fingerprint) -> Bool {
 }
 
 fn checkpoint_path(top: Path) -> Path { "{top}/work/checkpoint" }
-fn Store.draft_path(self, file: OutputFile) -> Path { "{@top}/work/{file.folder()}/{file.name()}" }
+fn draft_path(top: Path, file: OutputFile) -> Path { "{top}/work/{file.folder()}/{file.name()}" }

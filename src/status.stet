@@ -1,0 +1,49 @@
+// Describes an output folder's checkpoint. It takes no lock, so it works during a run.
+import error
+import json { Json }
+import time
+import ./heartbeat { format_instant }
+import ./job { Totals }
+import ./policy { Policy }
+import ./store
+
+pub data Status {
+  published_before: Text?,  // An earlier hour that has no file had no sessions.
+  late_before: Text?,
+  open_sessions: Int,
+  waiting_heartbeats: Int,
+  finished_files: Int,
+  reading: Text?,
+  policy: Policy,
+  totals: Totals,
+}
+
+pub Status is Json { writes_null = true }
+
+pub fn of(out: Path) -> Status {
+  state = store.load(out) else fail error.other("{out.display()} has no checkpoint")
+  tracker = state.job.tracker
+
+  // A run may have stopped between saving the checkpoint and publishing an hour.
+  var published_before = state.job.complete_before()
+  for file, _ in state.drafts {
+    if file is :hour(start) and store.has_draft(out, file) {
+      published_before = published_before.map(end => min(end, start))
+    }
+  }
+
+  Status {
+    published_before: published_before.map(format_instant),
+    late_before: if tracker.settled > time.min_millis {
+      format_instant(tracker.settled)
+    } else {
+      none
+    },
+    open_sessions: tracker.open.size,
+    waiting_heartbeats: tracker.waiting.size,
+    finished_files: state.finished.size,
+    reading: state.reading?.name,
+    policy: tracker.policy,
+    totals: state.job.totals,
+  }
+}
