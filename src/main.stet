@@ -9,6 +9,14 @@ import time
 import ./batch
 import ./policy { Positive, Wanted }
 import ./status
+import ./store { Store }
+
+// The date on this machine can't affect the sessions.
+claim never uses Clock.now
+
+// Only the store changes files, and only its commit publishes one.
+claim never uses files except [files.read, Store.open, Store.recover, Store.commit]
+claim never uses io.rename_new except [Store.commit]
 
 // Turns playback heartbeats into hourly files of viewing sessions.
 type Command =
