@@ -1,0 +1,86 @@
+#!/usr/bin/env python3
+"""Runs $PROGRAM on a large made-up day, killing it again and again.
+
+Its files have to equal an undisturbed run's, and its sessions what the made-up viewers did.
+An argument sets the number of viewers.
+"""
+import json
+import os
+import random
+import subprocess
+import sys
+import time
+from pathlib import Path
+
+VIEWERS = int(sys.argv[1]) if len(sys.argv) > 1 else 3000
+MIDNIGHT = 1_799_193_600  # 2027-01-06
+rng = random.Random(1)
+
+
+def make_inbox():
+    """Writes the heartbeats, a little out of order. Returns each viewer's time spent watching."""
+    arrivals, watched = [], {}
+    for number in range(VIEWERS):
+        viewer, at, position = f"viewer-{number}", MIDNIGHT + rng.randrange(4 * 3600), 0
+        watched[viewer] = 0
+        for remaining in reversed(range(rng.randrange(1, 400))):
+            action = rng.choices(["play", "pause", "skip"], [90, 7, 3])[0]
+            stamp = time.strftime("%Y-%m-%dT%H:%M:%SZ", time.gmtime(at))
+            state = "paused" if action == "pause" else "playing"
+            line = (f'{{"viewer":"{viewer}","title":"title-{number % 50}","at":"{stamp}",'
+                    f'"position_ms":{position},"state":"{state}"}}\n')
+            for _ in range(2 if rng.random() < 0.01 else 1):
+                arrivals.append((at + rng.randrange(60), line))
+            at += 10
+            position += {"play": 10_000, "pause": 0, "skip": 90_000}[action]
+            if action == "play" and remaining:
+                watched[viewer] += 10_000
+
+    arrivals.sort()
+    os.mkdir("in")
+    for start in range(0, len(arrivals), 250_000):
+        lines = (line for _, line in arrivals[start:start + 250_000])
+        Path(f"in/{start:09}.jsonl").write_text("".join(lines))
+    return watched
+
+
+def command(out, *options):
+    return [os.environ["PROGRAM"], "run", "in", out, "--until", "2027-01-07T00:00:00Z", *options]
+
+
+def hours(out):
+    return {path.name: path.read_bytes() for path in Path(out).glob("hours/*")}
+
+
+def status(out):
+    return json.loads(subprocess.check_output([os.environ["PROGRAM"], "status", out]))
+
+
+watched = make_inbox()
+began = time.monotonic()
+subprocess.run(command("reference"), check=True)
+print(f"an undisturbed run took {time.monotonic() - began:.1f} s")
+
+expected = hours("reference")
+sessions = [json.loads(line) for contents in expected.values() for line in contents.splitlines()]
+assert len(sessions) == VIEWERS
+assert {session["viewer"]: session["watched_ms"] for session in sessions} == watched
+assert all(session["seen_ms"] == session["watched_ms"] for session in sessions)
+
+# Each run gets a little longer than the last, so that one finishes on any machine.
+kills = 0
+while True:
+    run = subprocess.Popen(command("out", "--checkpoint-every", "10000"), stdout=subprocess.DEVNULL)
+    try:
+        assert run.wait(timeout=rng.uniform(0.5, 1) * 0.01 * (kills + 1)) == 0
+        break
+    except subprocess.TimeoutExpired:
+        run.kill()
+        run.wait()
+        kills += 1
+    assert hours("out").items() <= expected.items()
+
+print(f"it was killed {kills} times")
+assert kills > 0
+assert hours("out") == expected
+assert status("out") == status("reference")
