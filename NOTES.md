@@ -3,7 +3,7 @@
 ## Open questions
 SPEC.md is a brief, so these were decided here. The owner may want other answers.
 
-1. **What does a heartbeat look like?** It's a line of JSON with a viewer, a title, a time, a position and whether the player is playing or paused. Players are taken to send one whenever they pause, resume or seek. A pause and a skip that both hide between two "playing" heartbeats can't be told from buffering, and count as watched.
+1. **What does a heartbeat look like?** It's a line of JSON with a viewer, a title, a time, a position and whether the player is playing or paused. Players are taken to send one whenever they pause, resume or seek. Without that, a small skip can't always be told from drift or buffering. README.md gives the allowances.
 2. **Is a rewatched second counted twice?** Each session gives both answers: the time spent watching, and how much of the title was seen at least once.
 3. **Do players have other speeds than 1x?** They're taken not to. Faster playback looks like seeking, and doesn't count as watched.
 4. **Can a viewer's clock be wrong?** It's taken that it can. One heartbeat dated 2099 would otherwise close every session and make all later ones late, for good. So time moves only as far as the last three viewers heard from have all reached. Three wrong clocks in a row still move it, so a large service should raise that number.

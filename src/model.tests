@@ -45,7 +45,7 @@ fn session_line(beats: [Beat]) -> Text {
     is_steady = (moved - expected).abs() <= drift
     if is_steady and expected == 0 {
       paused += elapsed
-    } else if is_steady or 0 <= moved < expected {
+    } else if is_steady or moved == 0 or (0 < moved < expected and expected - moved <= 60) {
       watched += if is_steady { elapsed } else { moved }
       paused += if is_steady { 0 } else { elapsed - moved }
       for second in beats[i - 1].position..beats[i].position { _ = seen.add(second) }

@@ -11,6 +11,10 @@ pub type Step =
 // heartbeats, or dragging through a title in quick, small moves would pass for playback.
 fn allowed_drift(elapsed: Int) -> Int { min(elapsed / 10, 1000) }
 
+// A player that has stood still for longer than this would have said so. If it hasn't, the viewer
+// was away, and may have come back at any place.
+const longest_stall_ms = 60_000
+
 pub fn between(earlier: Sample, later: Sample) -> Step {
   require earlier.at <= later.at
 
@@ -24,8 +28,11 @@ pub fn between(earlier: Sample, later: Sample) -> Step {
   // A jump that playback can't explain is a seek.
   claim if moved > passed + 1000 or moved * 10 > passed * 11 { result == :sought }
 
+  // So is coming back further on after being away.
+  claim if earlier.state == :playing and 0 < moved < passed - 60_000 { result == :sought }
+
   // Real watching isn't lost, and a real pause isn't a seek.
-  claim if earlier.state == :playing and 0 < moved <= passed {
+  claim if earlier.state == :playing and 0 < moved <= passed <= moved + 60_000 {
     result is :played(watched) and moved <= watched <= moved + 1000
   }
 
@@ -40,5 +47,6 @@ pub fn between(earlier: Sample, later: Sample) -> Step {
 
   if advance < 0 or advance > elapsed + drift { return :sought }
   if advance == 0 { return :paused }
+  if elapsed - advance > longest_stall_ms { return :sought }
   :played(if advance >= elapsed - drift { elapsed } else { advance })
 }

@@ -23,6 +23,12 @@ test "a jump forward or any move back is a seek" {
   expect step(:playing, each(0, 100), 500) == :sought
 }
 
+test "a viewer who comes back later and further on hasn't watched what lies between" {
+  expect step(:playing, 1_200_000, each(600_000, 1_139_999)) == :sought
+  expect step(:playing, 1_200_000, 1_140_000) == :played(1_140_000)
+  expect step(:playing, 1_200_000, 0) == :paused
+}
+
 test "a move during a pause is a seek, even if there was time to play that far" {
   expect step(:paused, 10_000, each(10_000, 1001, -1001)) == :sought
   expect step(:paused, 10_000, each(0, 1000, -1000)) == :paused
