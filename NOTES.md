@@ -18,3 +18,16 @@ SPEC.md is a brief, so these were decided here. The owner may want other answers
 5. An hour that has been published is complete, and never changes.
 6. No line is lost: it's in a session, waiting in the checkpoint, a duplicate, or set aside as late or rejected.
 7. One viewer's wrong clock can't end other people's sessions or make their heartbeats late.
+
+## Other rules
+- A heartbeat's other fields are ignored, its time may have any offset, and anything finer than a millisecond is dropped. Blank lines are skipped and not counted.
+- Viewers and titles are compared byte for byte. Two devices playing one title for one viewer share a session.
+- A paused player's heartbeats keep its session open.
+- Heartbeats with the same time are taken in the order of arrival. One that matches another in all five fields is a duplicate, or late if its time has passed.
+- A heartbeat that's dated far ahead waits in the checkpoint until its time comes.
+- An hour lists its sessions by their ends, then by viewer and title. Hours are published in order.
+- An input file is known by its name, which the checkpoint keeps for good. It may be removed once it has been read. If it has changed, runs fail until it's renamed or removed. One with the same size and time is taken to be unchanged.
+- A file that a run stopped partway through is finished before any other. Hidden files in the inbox are ignored.
+- A run that stops at a file that's still being written doesn't apply `--until`.
+- A second run on the same output folder fails at once. `status` works at any time.
+- A run refuses an inbox that's inside the output folder, and an output folder that has published files but no checkpoint.
