@@ -65,9 +65,9 @@ Players should send a heartbeat every few seconds, and whenever they pause, resu
 **Proved**
 - Each millisecond of a session is counted exactly once, as watched, paused or seeking.
 - A step that goes backward, starts paused, or outruns the clock by more than the drift adds nothing to what was watched or seen. Merging the seen parts keeps just the same milliseconds, each once.
-- A heartbeat that has already been accepted and is still waiting changes nothing if it comes again, and nor does a late one. As waiting heartbeats are joined into sessions, their number is kept.
+- A heartbeat that has already been accepted and is still waiting changes no session if it comes again, and nor does a late one. As waiting heartbeats are joined into sessions, their number is kept.
 - A heartbeat continues its session exactly when it comes before the silence is up, and no session is closed sooner than that.
-- With a quorum above 1, the present never moves on one viewer's word. The machine's date is never read.
+- With a quorum above 1, a heartbeat moves the present only as far as another viewer has also reported. The machine's date is never read.
 - An hour that's complete has no open session or waiting heartbeat in it, stays complete as sessions are closed, and gets no more lines from them. A file is published only after a checkpoint in which it's complete has been saved.
 - A checkpoint decodes to what was encoded, apart from the order of its entries.
 

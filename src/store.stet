@@ -91,7 +91,11 @@ pub fn Store.commit(self, edit state: Checkpoint, unwritten: Unwritten) {
   }
 }
 
-fn Store.save(self, state: Checkpoint) { io.save(checkpoint_path(@top), state.encode()) }
+fn Store.save(self, state: Checkpoint) {
+  claim if succeeds { io.save(durable: true) returned _ }
+
+  io.save(checkpoint_path(@top), state.encode())
+}
 
 // Cuts a draft to `size`, adds the lines, and syncs it.
 fn Store.append(self, file: OutputFile, size: Size, lines: [u8]) {

@@ -28,6 +28,11 @@ pub fn Watermark.observe(edit self, viewer: Str, at: Instant, policy: Policy) {
 
   claim if @at > old @at { at - policy.lateness_ms >= @at }
 
+  // It remembers only what viewers really reported.
+  claim every report in @recent {
+    (old @recent).has(report) or (report.viewer == viewer and report.at == at)
+  }
+
   @recent.retain(report => report.viewer != viewer)
   var reached = at
   if @recent.size >= policy.quorum { _ = @recent.remove(0) }
