@@ -43,7 +43,7 @@ fn undisturbed() -> Map<Text, Text> {
   files
 }
 
-const most_operations = 700
+const most_operations = 800
 
 // Returns false if the run ended before that file operation.
 fn kill_at(operation: Int) -> Bool {

@@ -24,10 +24,10 @@ pub fn of(out: Path) -> Status {
   state = store.load(out) else fail error.other("{out.display()} has no checkpoint")
   tracker = state.job.tracker
 
-  // A run may have stopped between saving the checkpoint and publishing an hour.
+  // An hour that's complete stays among the drafts until it has been published durably.
   var published_before = state.job.complete_before()
   for file, _ in state.drafts {
-    if file is :hour(start) and store.has_draft(out, file) {
+    if file is :hour(start) {
       published_before = published_before.map(end => min(end, start))
     }
   }

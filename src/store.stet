@@ -39,9 +39,6 @@ pub fn load(top: Path) -> Checkpoint? {
   checkpoint.decode(saved) else fail error.other("{path.display()} is damaged")
 }
 
-// Whether a draft is still waiting to be published, whatever the checkpoint says of it.
-pub fn has_draft(top: Path, file: OutputFile) -> Bool { io.exists(draft_path(top, file)) }
-
 // Starting over beside an earlier run's files could split its sessions or count them again.
 pub fn Store.check_unused(self) {
   for folder in output.folders {
@@ -89,6 +86,9 @@ pub fn Store.commit(self, edit state: Checkpoint, unwritten: Unwritten) {
     @publish(file, state.drafts[file])
     _ = state.drafts.swap_remove(file)
   }
+
+  // This tells `status` that those files will outlast a power cut, which their names alone don't.
+  if not complete.is_empty() { @save(state) }
 }
 
 fn Store.save(self, state: Checkpoint) {
@@ -99,7 +99,7 @@ fn Store.save(self, state: Checkpoint) {
 
 // Cuts a draft to `size`, adds the lines, and syncs it.
 fn Store.append(self, file: OutputFile, size: Size, lines: [u8]) {
-  draft = io.open_to_write(draft_path(@top, file), create: size == 0)
+  draft = io.open_to_write(@draft_path(file), create: size == 0)
   if draft.size() < size { fail error.other("{draft.name} is damaged") }
   file_changes.write_from(draft, size, (edit writer) => {
     writer.add(lines)
@@ -109,7 +109,7 @@ fn Store.append(self, file: OutputFile, size: Size, lines: [u8]) {
 
 // This is safe to repeat, even if a reader has since taken the published file away.
 fn Store.publish(self, file: OutputFile, written: Fingerprint) {
-  draft = draft_path(@top, file)
+  draft = @draft_path(file)
   published: Path = "{@top}/{file.folder()}/{file.name()}"
   if not io.exists(draft) {
     // An earlier run renamed it, and may have been killed before it synced the two folders.
@@ -138,4 +138,4 @@ fn holds(path: Path, expected: Fingerprint) -> Bool {
 }
 
 fn checkpoint_path(top: Path) -> Path { "{top}/work/checkpoint" }
-fn draft_path(top: Path, file: OutputFile) -> Path { "{top}/work/{file.folder()}/{file.name()}" }
+fn Store.draft_path(self, file: OutputFile) -> Path { "{@top}/work/{file.folder()}/{file.name()}" }

@@ -72,9 +72,9 @@ test "someone else's file is never replaced" {
 }
 
 test "a file that has both its names is left with one" {
-  add_to_hour("a\n", is_last: true)
-  Fs.files[draft] = copy "a\n".bytes
-  add_to_hour("")
+  add_to_hour("a\n")
+  Fs.files[published] = copy "a\n".bytes
+  add_to_hour("", is_last: true)
   expect Fs.files[published] == "a\n" and not Fs.files.has(draft)
 }
 
