@@ -17,6 +17,7 @@ pub type Tracker {
   pub readonly open: Map<Viewing, Session> = Map(),
 }
   claim @settled <= @watermark.at
+  claim @watermark.recent.size <= @policy.quorum
   claim every beat in @waiting { beat.sample.at >= @settled }
   // No session stays open after enough silence.
   claim every _, session in @open { 0 < @settled - session.last.at < @policy.silence_ms }
@@ -35,6 +36,14 @@ pub fn Tracker.admit(edit self, take beat: Heartbeat) -> Admission {
   claim if result != :accepted { identical(self, old self) }
   claim @waiting.size == (old @waiting).size + Int(result == :accepted)
 
+  // The present moves only by the watermark's rules.
+  claim if result == :accepted {
+    @watermark
+      == (old @watermark).observed((old beat).viewing.viewer, (old beat).sample.at, @policy)
+  }
+
+  claim @policy == old @policy
+
   if beat.sample.at < @watermark.at { return :late }
   if @waiting.has(beat) { return :duplicate }
   @watermark.observe(beat.viewing.viewer, beat.sample.at, @policy)
@@ -42,12 +51,19 @@ pub fn Tracker.admit(edit self, take beat: Heartbeat) -> Admission {
   :accepted
 }
 
-pub fn Tracker.expect_nothing_before(edit self, at: Instant) { @watermark.raise_to(at) }
+pub fn Tracker.expect_nothing_before(edit self, at: Instant) {
+  claim @watermark.at == max((old @watermark).at, at)
+  claim @watermark.recent == (old @watermark).recent
+  claim identical(self, Tracker { ..old self, watermark: @watermark })
+
+  @watermark.raise_to(at)
+}
 
 // Joins the heartbeats that the watermark has passed, and returns the sessions that are now over,
 // in the order of their ends.
 pub fn Tracker.settle(edit self) -> List<Closed> {
   claim @settled == (old @watermark).at and @policy == old @policy
+  claim @watermark == old @watermark
 
   // A session is closed only after enough silence, and by the first call that could close it.
   claim every closed in result { @settled - closed.session.last.at >= @policy.silence_ms }

@@ -11,13 +11,34 @@ pub type Watermark {
   pub readonly at: Instant = time.min_millis,
   pub readonly recent: List<Report> = [],  // from the last few different viewers, oldest first
 }
+  // However much a viewer sends, it counts as one.
+  // allow(slow-guard): there are only `quorum` of them, and each heartbeat already visits them all.
+  claim every i in 0..@recent.size {
+    every j in 0..i { @recent[i].viewer != @recent[j].viewer }
+  }
 
 pub Watermark is Bytes
 
 pub fn Watermark.new() -> Watermark { Watermark {} }
 
 pub fn Watermark.observe(edit self, viewer: Str, at: Instant, policy: Policy) {
+  proved require @recent.size <= policy.quorum
   claim @at >= old @at
+
+  // It keeps the latest report of each of the last `quorum` different viewers.
+  spec others = (old @recent).filter(report => report.viewer != viewer)
+  claim @recent == others.last_items(policy.quorum - 1) + [Report { viewer, at }]
+
+  // It moves only as far as that many different viewers have all got.
+  claim if @at > old @at {
+    @recent.size == policy.quorum
+      and every report in @recent { report.at - policy.lateness_ms >= @at }
+  }
+
+  // And it does move that far.
+  claim if @recent.size == policy.quorum {
+    any report in @recent { report.at - policy.lateness_ms <= @at }
+  }
 
   // It never moves on one viewer's word: another has to have got that far too.
   claim if policy.quorum > 1 and @at > old @at {
@@ -44,9 +65,42 @@ pub fn Watermark.observe(edit self, viewer: Str, at: Instant, policy: Policy) {
   }
 }
 
+// What `observe` would leave. It's for claims, which can't call a function that edits.
+pub fn Watermark.observed(self, viewer: Str, at: Instant, policy: Policy) -> Watermark {
+  proved require @recent.size <= policy.quorum
+
+  var next = copy self
+  next.observe(viewer, at, policy)
+  next
+}
+
+// Whatever came before, the present catches up with any `quorum` different viewers in a row.
+pub fn catches_up(start: Watermark, reports: [Report], policy: Policy) -> Instant {
+  proved require start.recent.size <= policy.quorum
+  proved require reports.size == policy.quorum and reports.all_distinct(report => report.viewer)
+  claim any report in reports { report.at - policy.lateness_ms <= result }
+
+  var watermark = copy start
+  for done, report in reports {
+    invariant done <= watermark.recent.size <= policy.quorum
+    invariant watermark.recent[watermark.recent.size - done..] == reports[..done]
+    invariant if done == policy.quorum {
+      any slowest in reports { slowest.at - policy.lateness_ms <= watermark.at }
+    }
+
+    spec earlier = watermark.recent[..watermark.recent.size - done]
+    prove watermark.recent == earlier + reports[..done]
+    proof filter_join(earlier, reports[..done], other => other.viewer != report.viewer)
+    proof filter_all(reports[..done], other => other.viewer != report.viewer)
+    watermark.observe(report.viewer, report.at, policy)
+  }
+
+  watermark.at
+}
+
 // Takes the operator's word that everything before `at` has arrived.
 pub fn Watermark.raise_to(edit self, at: Instant) {
-  claim @at == max(old @at, at)
+  claim @at == max(old @at, at) and @recent == old @recent
 
   @at = max(@at, at)
 }
