@@ -1,4 +1,6 @@
 // One viewer's unbroken time with one title.
+must only panic explicitly
+
 import bytes { Bytes }
 import ./heartbeat { Instant, Sample }
 import ./step

@@ -1,4 +1,6 @@
 // Decides what a viewer did between one heartbeat and the next.
+must only panic explicitly
+
 import ./heartbeat { Sample }
 
 pub type Step =

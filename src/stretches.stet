@@ -1,4 +1,6 @@
 // The parts of a title that a viewer has seen.
+must only panic explicitly
+
 import bytes { Bytes }
 import ./heartbeat { Position }
 

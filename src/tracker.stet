@@ -2,6 +2,8 @@
 //
 // A heartbeat waits until the watermark has passed it, since nothing earlier can be admitted after
 // that. So sessions are built in time order, and don't depend on how often `settle` is called.
+must only panic explicitly
+
 import bytes { Bytes }
 import time
 import ./heartbeat { Heartbeat, Instant, Viewing }
@@ -80,6 +82,10 @@ pub fn Tracker.settle(edit self) -> List<Closed> {
   for done, beat in due {
     invariant every _, session in @open { @settled - silence < session.last.at < now }
     invariant every closed in over { @settled - silence < closed.session.last.at <= now - silence }
+    invariant every _, session in @open {
+      every later in due[done..] { session.last.at <= later.sample.at }
+    }
+
     invariant heartbeats_in(@open, over) == heartbeats_in(old @open, []) + done
 
     if join(edit @open, beat, silence) is some(session) {
@@ -100,11 +106,14 @@ spec fn heartbeats_in(open: Map<Viewing, Session>, over: [Closed]) -> Int {
   open.values().sum(session => session.heartbeats) + over.sum(closed => closed.session.heartbeats)
 }
 
+spec fn is_earlier(a: Heartbeat, b: Heartbeat) -> Bool { a.sample.at < b.sample.at }
+
 // Removes the heartbeats from before `now`, and returns them in time order. Ties stay in the order
 // of arrival.
 fn take_before(edit waiting: Set<Heartbeat>, now: Instant) -> List<Heartbeat> {
   claim every beat in result { beat.sample.at < now and (old waiting).has(beat) }
   claim every beat in waiting { beat.sample.at >= now }
+  claim result.sorted(is_earlier)
   claim result.size + waiting.size == (old waiting).size
 
   var due = List<Heartbeat>()
@@ -143,6 +152,9 @@ fn take_silent(edit open: Map<Viewing, Session>, now: Instant, silence_ms: Int) 
 
 // Adds a heartbeat to its session. If it starts a new one instead, returns the one before.
 fn join(edit open: Map<Viewing, Session>, beat: Heartbeat, silence_ms: Int) -> Session? {
+  // Heartbeats are joined in time order.
+  proved require if open.get(beat.viewing) is some(session) { session.last.at <= beat.sample.at }
+
   spec before = (old open).get(beat.viewing)
   claim open.get(beat.viewing) is some(session) and session.last == beat.sample
 

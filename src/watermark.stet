@@ -1,5 +1,7 @@
 // The time before which no more heartbeats are expected. It comes from the heartbeats' own times,
 // and never from this machine's clock.
+must only panic explicitly
+
 import bytes { Bytes }
 import time
 import ./heartbeat { Instant }
