@@ -9,6 +9,7 @@ import time
 import ./heartbeat { Heartbeat, Instant, Viewing }
 import ./policy { Policy }
 import ./session { Session }
+import ./time_order { in_time_order, is_earlier }
 import ./watermark { Watermark }
 
 pub type Tracker {
@@ -106,14 +107,14 @@ spec fn heartbeats_in(open: Map<Viewing, Session>, over: [Closed]) -> Int {
   open.values().sum(session => session.heartbeats) + over.sum(closed => closed.session.heartbeats)
 }
 
-spec fn is_earlier(a: Heartbeat, b: Heartbeat) -> Bool { a.sample.at < b.sample.at }
-
 // Removes the heartbeats from before `now`, and returns them in time order. Ties stay in the order
 // of arrival.
 fn take_before(edit waiting: Set<Heartbeat>, now: Instant) -> List<Heartbeat> {
   claim every beat in result { beat.sample.at < now and (old waiting).has(beat) }
   claim every beat in waiting { beat.sample.at >= now }
   claim result.sorted(is_earlier)
+  claim result == in_time_order((old waiting).keys(), now)
+  claim waiting.keys() == time_order.since((old waiting).keys(), now)
   claim result.size + waiting.size == (old waiting).size
 
   var due = List<Heartbeat>()
@@ -121,12 +122,15 @@ fn take_before(edit waiting: Set<Heartbeat>, now: Instant) -> List<Heartbeat> {
   spec all = arrived
   for done, beat in take arrived {
     invariant due.size + waiting.size == done
+    invariant due == time_order.before(all[..done], now)
+    invariant waiting.keys() == time_order.since(all[..done], now)
     invariant every i in done..all.size { not waiting.has(all[i]) }
 
     if beat.sample.at < now { due.push(beat) } else { _ = waiting.add(beat) }
   }
 
   due.sort_by_int(beat => beat.sample.at)
+  proof time_order.sorting_gives_it(due, all, now)
   due
 }
 

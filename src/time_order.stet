@@ -1,0 +1,102 @@
+// Defines, for claims, the order in which heartbeats are joined. None of this is built.
+import time
+import ./heartbeat { Heartbeat }
+
+// The heartbeats from before `now`, a millisecond at a time. Ties keep their order.
+pub spec fn in_time_order(beats: [Heartbeat], now: Int) -> [Heartbeat] {
+  decreases max(now - time.min_millis, 0)
+  claim every beat in result { beat.sample.at < now and beats.has(beat) }
+
+  if now <= time.min_millis { return [] }
+  in_time_order(beats, now - 1) + dated(beats, now - 1)
+}
+
+pub spec fn dated(beats: [Heartbeat], at: Int) -> [Heartbeat] {
+  beats.filter(beat => beat.sample.at == at)
+}
+
+pub spec fn before(beats: [Heartbeat], now: Int) -> [Heartbeat] {
+  beats.filter(beat => beat.sample.at < now)
+}
+
+pub spec fn since(beats: [Heartbeat], now: Int) -> [Heartbeat] {
+  beats.filter(beat => beat.sample.at >= now)
+}
+
+pub spec fn is_earlier(a: Heartbeat, b: Heartbeat) -> Bool { a.sample.at < b.sample.at }
+
+// A stable sort gives that order.
+pub proof fn sorting_gives_it(sorted: [Heartbeat], beats: [Heartbeat], now: Int) {
+  require beats.all_distinct(beat => beat)
+  require sorted.sorted(is_earlier), keeps_ties(sorted, before(beats, now), is_earlier)
+  claim sorted == in_time_order(beats, now)
+
+  prove every at in time.min_millis..now { dated(sorted, at) == dated(beats, at) } by {
+    ties_are_kept(sorted, before(beats, now), at)
+    before_has_all_ties(beats, now, at)
+  }
+
+  same_ties_same_order(sorted, beats, now)
+}
+
+proof fn ties_are_kept(sorted: [Heartbeat], beats: [Heartbeat], at: Int) {
+  require beats.all_distinct(beat => beat), keeps_ties(sorted, beats, is_earlier)
+  claim dated(sorted, at) == dated(beats, at)
+
+  prove every i in 0..beats.size { place_in(beats, beats[i]) == i }
+  prove every j in 0..sorted.size {
+    every i in 0..j {
+      if sorted[i].sample.at == sorted[j].sample.at {
+        place_in(beats, sorted[i]) < place_in(beats, sorted[j])
+      }
+    }
+  } by {
+    tied_items_kept_order(sorted, beats, i, j, is_earlier)
+  }
+
+  ties_are_in_place(sorted, beats, at)
+  ties_are_in_place(beats, beats, at)
+  permutation_filter(sorted, beats, beat => beat.sample.at == at)
+  permutation_has_same_items(dated(sorted, at), dated(beats, at))
+  same_members_sorted(
+    dated(sorted, at),
+    dated(beats, at),
+    (a, b) => place_in(beats, a) < place_in(beats, b),
+  )
+}
+
+spec fn place_in(beats: [Heartbeat], beat: Heartbeat) -> Int { beats.find(beat) else -1 }
+
+proof fn ties_are_in_place(some_beats: [Heartbeat], beats: [Heartbeat], at: Int) {
+  require every j in 0..some_beats.size {
+    every i in 0..j {
+      if some_beats[i].sample.at == some_beats[j].sample.at {
+        place_in(beats, some_beats[i]) < place_in(beats, some_beats[j])
+      }
+    }
+  }
+
+  claim dated(some_beats, at).strictly_sorted((a, b) => place_in(beats, a) < place_in(beats, b))
+}
+
+proof fn before_has_all_ties(beats: [Heartbeat], now: Int, at: Int) {
+  require at < now
+  claim dated(before(beats, now), at) == dated(beats, at)
+}
+
+proof fn same_ties_same_order(sorted: [Heartbeat], beats: [Heartbeat], now: Int) {
+  require sorted.sorted(is_earlier)
+  require every at in time.min_millis..now { dated(sorted, at) == dated(beats, at) }
+  decreases max(now - time.min_millis, 0)
+  claim before(sorted, now) == in_time_order(beats, now)
+
+  if now > time.min_millis {
+    same_ties_same_order(sorted, beats, now - 1)
+    last_tie_is_last(sorted, now)
+  }
+}
+
+proof fn last_tie_is_last(sorted: [Heartbeat], now: Int) {
+  require sorted.sorted(is_earlier)
+  claim before(sorted, now) == before(sorted, now - 1) + dated(sorted, now - 1)
+}
