@@ -58,3 +58,13 @@ pub fn Session.extend(edit self, next: Sample) {
   @last = next
   @heartbeats += 1
 }
+
+// What `extend` would leave. It's for claims, which can't call a function that edits.
+pub fn Session.extended(self, next: Sample) -> Session? {
+  claim if result is some(longer) { longer.last == next }
+
+  if next.at < @last.at { return none }
+  var longer = copy self
+  longer.extend(next)
+  longer
+}

@@ -9,6 +9,7 @@ import time
 import ./heartbeat { Heartbeat, Instant, Viewing }
 import ./policy { Policy }
 import ./session { Session }
+import ./settling { after_beat, has_closed, is_listed_before, open_after }
 import ./time_order { in_time_order, is_earlier }
 import ./watermark { Watermark }
 
@@ -72,6 +73,9 @@ pub fn Tracker.settle(edit self) -> List<Closed> {
   claim every closed in result { @settled - closed.session.last.at >= @policy.silence_ms }
   claim every closed in result { old @settled - closed.session.last.at < @policy.silence_ms }
 
+  // The sessions are just those that the heartbeats make, and each is returned once.
+  claim settling.settles_to(old self, self, result)
+
   // No heartbeat is lost, or counted in two sessions.
   claim @waiting.size + heartbeats_in(@open, result)
     == (old @waiting).size + heartbeats_in(old @open, [])
@@ -88,6 +92,20 @@ pub fn Tracker.settle(edit self) -> List<Closed> {
     }
 
     invariant heartbeats_in(@open, over) == heartbeats_in(old @open, []) + done
+    invariant every viewing: Viewing {
+      open_after(@open.get(viewing), viewing, due[done..], now, silence)
+        == open_after((old @open).get(viewing), viewing, due, now, silence)
+    }
+
+    invariant every closed: Closed {
+      (over.has(closed) or has_closed(@open.get(closed.viewing), closed, due[done..], now, silence))
+        == has_closed((old @open).get(closed.viewing), closed, due, now, silence)
+    }
+
+    invariant over.all_distinct(closed => (closed.viewing, closed.session.last.at))
+    invariant every closed in over {
+      @open.get(closed.viewing) is some(session) and closed.session.last.at < session.last.at
+    }
 
     if join(edit @open, beat, silence) is some(session) {
       over.push(Closed { viewing: beat.viewing, session })
@@ -96,9 +114,24 @@ pub fn Tracker.settle(edit self) -> List<Closed> {
 
   over.append(take_silent(edit @open, now, silence))
   @settled = now
+  prove over.all_distinct(closed => (closed.viewing, closed.session.last.at))
+  prove every viewing: Viewing {
+    @open.get(viewing) == open_after((old @open).get(viewing), viewing, due, now, silence)
+  }
+
+  prove every closed: Closed {
+    over.has(closed) == has_closed((old @open).get(closed.viewing), closed, due, now, silence)
+  }
+
   over.sort_by(closed => {
     (closed.session.last.at, closed.viewing.viewer[..], closed.viewing.title[..])
   })
+
+  prove over.all_distinct(closed => (closed.viewing, closed.session.last.at))
+  prove over.strictly_sorted(is_listed_before)
+  prove every closed: Closed {
+    over.has(closed) == has_closed((old @open).get(closed.viewing), closed, due, now, silence)
+  }
 
   over
 }
@@ -143,6 +176,15 @@ fn take_silent(edit open: Map<Viewing, Session>, now: Instant, silence_ms: Int) 
     now - closed.session.last.at >= silence_ms and (old open).get(closed.viewing) == closed.session
   }
 
+  claim every viewing, session in old open {
+    if now - session.last.at >= silence_ms {
+      result.has(Closed { viewing, session })
+    } else {
+      open.get(viewing) == session
+    }
+  }
+
+  claim result.all_distinct(closed => closed.viewing)
   claim heartbeats_in(open, result) == heartbeats_in(old open, [])
 
   var silent = List<Closed>()
@@ -161,6 +203,7 @@ fn join(edit open: Map<Viewing, Session>, beat: Heartbeat, silence_ms: Int) -> S
 
   spec before = (old open).get(beat.viewing)
   claim open.get(beat.viewing) is some(session) and session.last == beat.sample
+  claim open.get(beat.viewing) == after_beat(before, beat.viewing, beat, silence_ms)
 
   // A session is never split without enough silence, and never bridges it.
   claim if before is some(earlier) and beat.sample.at - earlier.last.at < silence_ms {
