@@ -61,4 +61,10 @@ pub fn decode(saved: [u8]) -> Checkpoint? {
   bytes.try_decode<Checkpoint>(saved[..end])
 }
 
-pub proof fn reads_back(checkpoint: Checkpoint) { claim decode(checkpoint.encode()) == checkpoint }
+// The order of the waiting heartbeats is kept too, since it settles their ties.
+pub proof fn reads_back(checkpoint: Checkpoint) {
+  claim decode(checkpoint.encode()) == checkpoint
+  claim if decode(checkpoint.encode()) returns some(restored) { identical(restored, checkpoint) }
+
+  maps_go_by_entries()
+}

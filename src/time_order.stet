@@ -39,6 +39,7 @@ pub proof fn sorting_gives_it(sorted: [Heartbeat], beats: [Heartbeat], now: Int)
   same_ties_same_order(sorted, beats, now)
 }
 
+// Both sides have the same heartbeats, in the order of their places in `beats`.
 proof fn ties_are_kept(sorted: [Heartbeat], beats: [Heartbeat], at: Int) {
   require beats.all_distinct(beat => beat), keeps_ties(sorted, beats, is_earlier)
   claim dated(sorted, at) == dated(beats, at)
@@ -99,4 +100,34 @@ proof fn same_ties_same_order(sorted: [Heartbeat], beats: [Heartbeat], now: Int)
 proof fn last_tie_is_last(sorted: [Heartbeat], now: Int) {
   require sorted.sorted(is_earlier)
   claim before(sorted, now) == before(sorted, now - 1) + dated(sorted, now - 1)
+}
+
+pub proof fn newcomer_waits(beats: [Heartbeat], beat: Heartbeat, now: Int) {
+  require beat.sample.at >= now
+  claim in_time_order(beats + [beat], now) == in_time_order(beats, now)
+}
+
+pub proof fn since_twice(beats: [Heartbeat], middle: Int, now: Int) {
+  require middle <= now
+  claim since(since(beats, middle), now) == since(beats, now)
+}
+
+// Taking the heartbeats in two lots gives the same order as taking them at once.
+pub proof fn order_splits(beats: [Heartbeat], middle: Int, now: Int) {
+  require time.min_millis <= middle <= now
+  decreases now - middle
+  claim in_time_order(beats, now)
+    == in_time_order(beats, middle) + in_time_order(since(beats, middle), now)
+
+  if middle < now {
+    order_splits(beats, middle, now - 1)
+    since_has_all_ties(beats, middle, now - 1)
+  } else {
+    prove in_time_order(since(beats, middle), now).size == 0
+  }
+}
+
+proof fn since_has_all_ties(beats: [Heartbeat], now: Int, at: Int) {
+  require at >= now
+  claim dated(since(beats, now), at) == dated(beats, at)
 }

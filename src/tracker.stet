@@ -2,6 +2,7 @@
 //
 // A heartbeat waits until the watermark has passed it, since nothing earlier can be admitted after
 // that. So sessions are built in time order, and don't depend on how often `settle` is called.
+// any_schedule.stet proves that.
 must only panic explicitly
 
 import bytes { Bytes }
@@ -46,7 +47,8 @@ pub fn Tracker.admit(edit self, take beat: Heartbeat) -> Admission {
       == (old @watermark).observed((old beat).viewing.viewer, (old beat).sample.at, @policy)
   }
 
-  claim @policy == old @policy
+  claim if result == :accepted { @waiting.keys() == (old @waiting).keys() + [old beat] }
+  claim identical(self, Tracker { ..old self, watermark: @watermark, waiting: @waiting })
 
   if beat.sample.at < @watermark.at { return :late }
   if @waiting.has(beat) { return :duplicate }
