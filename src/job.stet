@@ -30,10 +30,21 @@ pub fn Totals.since(self, earlier: Totals) -> Totals {
 }
 
 pub type Job { pub readonly tracker: Tracker, pub readonly totals: Totals = Totals {} }
+  // Each line is counted in exactly one way.
+  claim @totals.lines == @totals.accepted + @totals.duplicates + @totals.late + @totals.rejected
+
 pub Job is Bytes
 
 // Lines that still have to be added to the output files.
 pub type Unwritten = Map<OutputFile, List<u8>>
+
+spec fn lines_for(unwritten: Unwritten, file: OutputFile) -> [u8] { unwritten.get(file) else [] }
+
+// Whether `now` has this one line more than `was`, at the end of this file.
+spec fn adds_line(was: Unwritten, now: Unwritten, file: OutputFile, line: [u8]) -> Bool {
+  lines_for(now, file) == lines_for(was, file) + line + ['\n']
+    and every other: OutputFile { other == file or now.get(other) == was.get(other) }
+}
 
 pub fn Job.new(policy: Policy) -> Job { Job { tracker: Tracker.new(policy) } }
 
@@ -43,7 +54,49 @@ pub fn Job.take_line(edit self, input: Str, number: Int, line: [u8], edit unwrit
     unwritten.get(:hour(start)) == (old unwritten).get(:hour(start))
   }
 
-  claim @tracker.settled == (old @tracker).settled
+  claim @tracker.settled == (old @tracker).settled and @tracker.policy == (old @tracker).policy
+
+  // Only a blank line goes uncounted.
+  spec is_blank = line.trim().is_empty()
+  spec was = old @totals
+  claim if is_blank {
+    identical(self, old self) and identical(unwritten, old unwritten)
+  }
+
+  claim @totals.lines == was.lines + Int(not is_blank)
+  claim @totals.closed_sessions == was.closed_sessions
+
+  // A line that isn't a heartbeat is set aside, with its number and the reason.
+  claim if not is_blank and heartbeat.parse(line) fails invalid {
+    @totals == Totals { ..was, lines: @totals.lines, rejected: was.rejected + 1 }
+      and adds_line(
+        old unwritten,
+        unwritten,
+        :rejected(input),
+        output.rejected_line(number, invalid.reason, line),
+      )
+      and identical(@tracker, old @tracker)
+  }
+
+  // A heartbeat is set aside as it was written if it's late, and otherwise waits, once.
+  claim if not is_blank and heartbeat.parse(line) returns beat {
+    if beat.sample.at < (old @tracker).watermark.at {
+      @totals == Totals { ..was, lines: @totals.lines, late: was.late + 1 }
+        and adds_line(old unwritten, unwritten, :late(input), line)
+        and identical(@tracker, old @tracker)
+    } else if (old @tracker).waiting.has(beat) {
+      @totals == Totals { ..was, lines: @totals.lines, duplicates: was.duplicates + 1 }
+        and identical(unwritten, old unwritten)
+        and identical(@tracker, old @tracker)
+    } else {
+      @totals == Totals { ..was, lines: @totals.lines, accepted: was.accepted + 1 }
+        and identical(unwritten, old unwritten)
+        and @tracker.waiting.keys() == (old @tracker).waiting.keys() + [beat]
+        and identical(@tracker.open, (old @tracker).open)
+        and @tracker.watermark
+          == (old @tracker).watermark.observed(beat.viewing.viewer, beat.sample.at, @tracker.policy)
+    }
+  }
 
   if line.trim().is_empty() { return }
   @totals.lines += 1
@@ -112,6 +165,8 @@ pub fn Job.close_sessions(edit self, edit unwritten: Unwritten) {
 }
 
 fn add_line(edit unwritten: Unwritten, take file: OutputFile, line: [u8]) {
+  claim adds_line(old unwritten, unwritten, old file, line)
+
   edit lines = unwritten.get_or_insert(file, [])
   lines.extend(line)
   lines.push('\n')
