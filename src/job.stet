@@ -5,7 +5,8 @@ import time
 import ./heartbeat { Instant }
 import ./output { OutputFile }
 import ./policy { Policy }
-import ./tracker { Tracker }
+import ./settling
+import ./tracker { Closed, Tracker }
 
 pub data Totals {
   lines: Int = 0,
@@ -147,6 +148,36 @@ pub fn Job.complete_before(self) -> Instant? {
   output.start_of_hour(@tracker.settled - @tracker.policy.silence_ms)
 }
 
+// Whether this is `earlier` settled up to its watermark, with the sessions that this closed
+// counted, and added to `was` to give `now`.
+pub spec fn Job.has_filed(self, earlier: Job, was: Unwritten, now: Unwritten) -> Bool {
+  @tracker.settled == earlier.tracker.watermark.at and any over: List<Closed> {
+    settling.settles_to(earlier.tracker, @tracker, over)
+      and adds_sessions(was, now, over)
+      and @totals == Totals { ..earlier.totals, closed_sessions: @totals.closed_sessions }
+      and @totals.closed_sessions == earlier.totals.closed_sessions + over.size
+  }
+}
+
+// Each session is written once, in order, under the hour of its end. Nothing else is added or lost.
+spec fn adds_sessions(was: Unwritten, now: Unwritten, over: [Closed]) -> Bool {
+  every file: OutputFile {
+    lines_for(now, file) == lines_for(was, file) + over.flat_map(closed => line_in(file, closed))
+  }
+}
+
+spec fn line_in(file: OutputFile, closed: Closed) -> [u8] {
+  :hour(start) = file else return []
+  if start % output.hour_ms != 0 or not start <= closed.session.last.at < start + output.hour_ms {
+    return []
+  }
+
+  (known_line(closed) else "").bytes + ['\n']
+}
+
+// It's never none. But a proof can only use code in a `flat_map` through an optional result.
+fn known_line(closed: Closed) -> Text? { output.session_line(closed) }
+
 // Files each session that's over under the hour in which it ended.
 pub fn Job.close_sessions(edit self, edit unwritten: Unwritten) {
   // An hour that's complete stays complete, and gets no more lines.
@@ -156,9 +187,13 @@ pub fn Job.close_sessions(edit self, edit unwritten: Unwritten) {
     }
   }
 
+  claim @has_filed(old self, old unwritten, unwritten)
+
   over = @tracker.settle()
   @totals.closed_sessions += over.size
-  for closed in over {
+  for done, closed in over {
+    invariant adds_sessions(old unwritten, unwritten, over[..done])
+
     hour = output.start_of_hour(closed.session.last.at)
     add_line(edit unwritten, :hour(hour), output.session_line(closed))
   }
