@@ -5,7 +5,7 @@ import system
 import ./checkpoint { Checkpoint, Input }
 import ./heartbeat { Instant }
 import ./inbox
-import ./job { Totals, Unwritten }
+import ./job { Job, Totals, Unwritten }
 import ./policy { Positive, Wanted }
 import ./store { Store }
 
@@ -94,6 +94,16 @@ fn Batch.read_inbox(edit self, from: Path, out: Store) -> Text? {
 
 fn Batch.read_file(edit self, from: Path, start: Input, out: Store) {
   end = inbox.read_rest(from, start, (place, line) => {
+    // Each line is taken once. A checkpoint comes before it, and says to resume at it.
+    claim if succeeds { Job.take_line.calls.size == 1 }
+    claim before Job.take_line(_, input, number, taken, _) {
+      input == place.name and number == place.lines + 1 and taken == line
+    }
+
+    claim before Store.commit(_, state, _) {
+      not Job.take_line called and state.reading == if place.lines > 0 { place } else { none }
+    }
+
     if @lines_until_commit == 0 {
       @state.reading = if place.lines > 0 { place } else { none }
       @commit(out)
@@ -107,6 +117,14 @@ fn Batch.read_file(edit self, from: Path, start: Input, out: Store) {
 }
 
 fn Batch.commit(edit self, out: Store) {
+  // The store gets every line that's owed, and they're forgotten only once it has them.
+  claim before Store.commit(_, state, unwritten) {
+    state.job.has_filed((old @state).job, old @unwritten, unwritten)
+  }
+
+  claim if succeeds { Store.commit returned _ and @unwritten.is_empty() }
+  claim Store.commit.calls.size <= 1
+
   @state.job.close_sessions(edit @unwritten)
   out.commit(edit @state, @unwritten)
   @unwritten.clear()

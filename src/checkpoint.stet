@@ -40,6 +40,8 @@ pub fn Checkpoint.finish(edit self, take input: Input) {
   @finished[copy input.name] = input
 }
 
+pub spec fn Checkpoint.draft_size(self, file: OutputFile) -> Int { @drafts.get(file)?.size else 0 }
+
 // Whether nothing more can be added to this file.
 pub fn Checkpoint.is_complete(self, file: OutputFile) -> Bool {
   match file {

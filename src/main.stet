@@ -18,6 +18,9 @@ claim never uses Clock.now
 claim never uses files except [files.read, Store.open, Store.recover, Store.commit]
 claim never uses io.rename_new except [Store.commit]
 
+// A run's work reaches the store only by the function that has claims about it.
+claim never uses Store.commit except [batch.Batch.commit, Store.recover]
+
 // Turns playback heartbeats into hourly files of viewing sessions.
 type Command =
   | run(inbox: cli.File, out: cli.File, Run)  // read the new files in INBOX, and publish to OUT

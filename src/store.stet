@@ -72,7 +72,44 @@ pub fn Store.commit(self, edit state: Checkpoint, unwritten: Unwritten) {
     last Store.save(_, saved) returned _ and saved.is_complete(file)
   }
 
+  // A checkpoint is saved only once all the lines that led to it are in their drafts, after what
+  // the last checkpoint had there. Nothing else is added.
+  claim before Store.save(_, saved) {
+    identical(saved.job, (old state).job) and every file, lines in unwritten {
+      any Store.append(_, to, size, added) returned _ {
+        to == file and size == (old state).draft_size(file) and added == lines
+      }
+    }
+  }
+
+  claim before Store.append(_, file, size, lines) {
+    unwritten.get(file) == lines and size == (old state).draft_size(file) and not Store.save called
+  }
+
+  // The checkpoint counts those lines, so a restart won't cut them off.
+  claim before Store.save(_, saved) {
+    every file: OutputFile {
+      saved.draft_size(file) == (old state).draft_size(file) + (unwritten.get(file)?.size else 0)
+        or Store.publish(file: file) returned _
+    }
+  }
+
+  claim if succeeds { Store.save returned _ }
+
   for file, lines in unwritten {
+    invariant every other: OutputFile {
+      state.draft_size(other)
+        == (old state).draft_size(other)
+          + if _rest.has(other) { 0 } else { unwritten.get(other)?.size else 0 }
+    }
+
+    invariant every done, its_lines in unwritten {
+      _rest.has(done)
+        or any Store.append(_, to, size, added) returned _ {
+          to == done and size == (old state).draft_size(done) and added == its_lines
+        }
+    }
+
     edit written = state.drafts.get_or_insert(file, Fingerprint {})
     @append(file, written.size, lines)
     written.add(lines)
@@ -83,6 +120,11 @@ pub fn Store.commit(self, edit state: Checkpoint, unwritten: Unwritten) {
   // In the order of their names, so that a reader sees each hour only after the earlier ones.
   complete = state.drafts.keys().filter(file => state.is_complete(file))
   for file in complete.sorted_by(file => file.name()) {
+    invariant every other: OutputFile {
+      state.draft_size(other) == (old state).draft_size(other) + (unwritten.get(other)?.size else 0)
+        or Store.publish(file: other) returned _
+    }
+
     @publish(file, state.drafts[file])
     _ = state.drafts.swap_remove(file)
   }
@@ -99,6 +141,10 @@ fn Store.save(self, state: Checkpoint) {
 
 // Cuts a draft to `size`, adds the lines, and syncs it.
 fn Store.append(self, file: OutputFile, size: Size, lines: [u8]) {
+  claim before file_changes.write_from(_, at, _) { at == size }
+  claim before file_changes.Writer.sync(_) { file_changes.Writer.add(_, lines) returned _ }
+  claim if succeeds { file_changes.Writer.sync returned _ }
+
   draft = io.open_to_write(@draft_path(file), create: size == 0)
   if draft.size() < size { fail error.other("{draft.name} is damaged") }
   file_changes.write_from(draft, size, (edit writer) => {
