@@ -23,6 +23,7 @@ pub Session is Bytes
 
 pub fn Session.new(first: Sample) -> Session {
   claim result.start == first.at and result.last == first and result.seen.is_empty()
+  claim result.heartbeats == 1 and result.seeks == 0
 
   Session { start: first.at, last: first }
 }
@@ -40,6 +41,11 @@ pub fn Session.extend(edit self, next: Sample) {
       == (stretches.covers(old @seen, position)
         or (happened is :played(_) and (old @last).position <= position < next.position))
   }
+
+  // Only a seek adds to the time spent seeking, so what's left is paused.
+  claim @seeks == old @seeks + Int(happened == :sought)
+  claim @seeking_ms
+    == old @seeking_ms + if happened == :sought { next.at - (old @last).at } else { 0 }
 
   elapsed = next.at - @last.at
   match step.between(@last, next) {

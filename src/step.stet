@@ -13,6 +13,9 @@ pub type Step =
 // heartbeats, or dragging through a title in quick, small moves would pass for playback.
 fn allowed_drift(elapsed: Int) -> Int { min(elapsed / 10, 1000) }
 
+// The same rule for claims, so that a slip in one of them shows.
+spec fn is_drift(gap: Int, passed: Int) -> Bool { gap.abs() * 10 <= passed and gap.abs() <= 1000 }
+
 // A player that has stood still for longer than this would have said so. If it hasn't, the viewer
 // was away, and may have come back at any place.
 const longest_stall_ms = 60_000
@@ -39,6 +42,15 @@ pub fn between(earlier: Sample, later: Sample) -> Step {
   }
 
   claim if moved == 0 { result == :paused }
+
+  // The rest of the table in README.md, to the millisecond.
+  claim if earlier.state == :playing and moved < 0 { result == :sought }
+  claim if earlier.state == :playing and moved > 0 and is_drift(moved - passed, passed) {
+    result is :played(watched) and watched == passed
+  }
+
+  claim if result is :played(watched) and not is_drift(moved - passed, passed) { watched == moved }
+  claim if earlier.state == :paused { (result == :paused) == is_drift(moved, passed) }
 
   elapsed = later.at - earlier.at
   advance = later.position - earlier.position

@@ -12,6 +12,14 @@ test "playback that keeps up with the clock is watched for the whole time" {
   expect step(:playing, 60_000, each(59_000, 61_000)) == :played(60_000)
 }
 
+test "under ten seconds, the drift is a tenth of the time" {
+  expect step(:playing, 3009, each(2709, 3309)) == :played(3009)
+  expect step(:playing, 3009, 2708) == :played(2708)
+  expect step(:playing, 3009, 3310) == :sought
+  expect step(:paused, 3009, each(300, -300)) == :paused
+  expect step(:paused, 3009, each(301, -301)) == :sought
+}
+
 test "playback that falls behind is watched only as far as it got" {
   expect step(:playing, 10_000, 8999) == :played(8999)
   expect step(:playing, 10_000, 0) == :paused
