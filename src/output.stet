@@ -50,10 +50,47 @@ data SessionLine {
 
 SessionLine is Json
 
+// What a reader of the line is told of the session.
+spec fn SessionLine.describes(self, closed: Closed) -> Bool {
+  session = closed.session
+  @viewer == closed.viewing.viewer
+    and @title == closed.viewing.title
+    and @start == format_instant(session.start)
+    and @end == format_instant(session.last.at)
+    and @heartbeats == session.heartbeats
+    and @seeks == session.seeks
+    and @watched_ms == session.watched_ms
+    and @paused_ms == session.paused_ms
+    and @seeking_ms == session.seeking_ms
+}
+
 pub fn session_line(closed: Closed) -> Text {
+  claim json.try_decode<SessionLine>(result) == SessionLine.of(closed)
+  claim not result.has('\n')
+
+  json.encode(SessionLine.of(closed))
+}
+
+fn SessionLine.of(closed: Closed) -> SessionLine {
+  claim result.describes(closed)
+
+  // `seen` has just the milliseconds of the title that were played, in order, and none of them
+  // twice.
+  claim every position: Int {
+    (any (from, to) in result.seen { from <= position < to })
+      == stretches.covers(closed.session.seen, position)
+  }
+
+  claim every (from, to) in result.seen { from < to }
+  claim every i in 1..result.seen.size { result.seen[i - 1].1 < result.seen[i].0 }
+
+  // `seen_ms` is how many of those there are.
+  claim result.seen_ms == stretches.covered_ms(closed.session.seen, Int.max_value())
+
   session = closed.session
   seen = stretches.merged(session.seen)
-  json.encode(SessionLine {
+  proof stretches.lengths_add_up(seen, session.seen, Int.max_value())
+  SessionLine {
     viewer: closed.viewing.viewer,
     title: closed.viewing.title,
     start: format_instant(session.start),
@@ -65,12 +102,19 @@ pub fn session_line(closed: Closed) -> Text {
     seeks: session.seeks,
     seen_ms: seen.sum(stretch => stretch.to - stretch.from),
     seen: seen.map(stretch => (stretch.from, stretch.to)),
-  })
+  }
 }
 
 data RejectedLine { line: Int, reason: Text, text: Text }
 RejectedLine is Json
 
 pub fn rejected_line(number: Int, reason: Str, line: [u8]) -> Text {
+  claim json.try_decode<RejectedLine>(result) is some(written)
+    and written.line == number
+    and written.reason == reason
+    and written.text == line.utf8_lossy()
+
+  claim not result.has('\n')
+
   json.encode(RejectedLine { line: number, reason, text: line.utf8_lossy() })
 }

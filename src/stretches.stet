@@ -54,3 +54,33 @@ pub fn merged(stretches: [Stretch]) -> List<Stretch> {
 
   joined
 }
+
+// How many of the milliseconds before `end` are covered.
+pub spec fn covered_ms(stretches: [Stretch], end: Int) -> Int {
+  range_list(0, end).count(position => covers(stretches, position))
+}
+
+// Once stretches have been merged, their lengths count each millisecond once.
+pub proof fn lengths_add_up(joined: [Stretch], stretches: [Stretch], end: Int) {
+  require are_apart(joined), every stretch in joined { stretch.to <= end }
+  require every position: Int { covers(joined, position) == covers(stretches, position) }
+  require end <= Int.max_value()
+  claim joined.sum(stretch => stretch.to - stretch.from) == covered_ms(stretches, end)
+
+  apart_lengths_add_up(joined, end)
+}
+
+proof fn apart_lengths_add_up(joined: [Stretch], end: Int) {
+  require are_apart(joined), every stretch in joined { stretch.to <= end }
+  claim joined.sum(stretch => stretch.to - stretch.from) == covered_ms(joined, end)
+
+  if joined.last() is some(last) {
+    spec others = joined[..joined.size - 1]
+    prove every stretch in others { stretch.to < last.from }
+    apart_lengths_add_up(others, last.from)
+    prove covered_ms(others, last.from) == covered_ms(joined, last.from)
+    prove range_list(last.from, last.to).count(position => covers(joined, position))
+      == last.to - last.from
+    prove range_list(last.to, end).count(position => covers(joined, position)) == 0
+  }
+}
