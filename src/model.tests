@@ -1,23 +1,24 @@
 // Compares the whole program with a slow model, which holds everything at once, never restarts,
-// counts in seconds, and calls none of the program's code.
+// and calls none of the program's code. Its times and positions are in milliseconds.
 import server/scenarios { run_command, write_file }
 import ./main
 import ./scene { published }
 
-const silence = 600
-const lateness = 60
+const silence = 600_000
+const lateness = 60_000
+const hour = 3_600_000
 
 data Beat { viewer: Text, title: Text, at: Int, position: Int, is_playing: Bool }
 
 fn clock(at: Int) -> Text {
-  "2027-01-{(1 + at / 86_400).zero_pad(2)}T{(at / 3600 % 24).zero_pad(2)}:"
-    + "{(at / 60 % 60).zero_pad(2)}:{(at % 60).zero_pad(2)}.000Z"
+  "2027-01-{(1 + at / hour / 24).zero_pad(2)}T{(at / hour % 24).zero_pad(2)}:"
+    + "{(at / 60_000 % 60).zero_pad(2)}:{(at / 1000 % 60).zero_pad(2)}.{(at % 1000).zero_pad(3)}Z"
 }
 
 fn Beat.line(self) -> Text {
   state = if @is_playing { "playing" } else { "paused" }
   "\{\"viewer\":\"{@viewer}\",\"title\":\"{@title}\",\"at\":\"{clock(@at)}\","
-    + "\"position_ms\":{@position * 1000},\"state\":\"{state}\"}\n"
+    + "\"position_ms\":{@position},\"state\":\"{state}\"}\n"
 }
 
 // The furthest that `quorum` different viewers in a row have ever got, less the lateness.
@@ -35,34 +36,45 @@ fn watermark(accepted: [Beat], quorum: Int) -> Int {
   furthest - lateness
 }
 
+// Cuts the title wherever a played part starts or ends, and joins up the pieces that were played.
+fn seen_runs(played: [(Int, Int)]) -> List<(Int, Int)> {
+  cuts = Set.of(played.map(part => part.0) + played.map(part => part.1)).keys().sorted()
+  starts = cuts.filter(cut => is_played(played, cut) and not is_played(played, cut - 1))
+  ends = cuts.filter(cut => is_played(played, cut - 1) and not is_played(played, cut))
+  List.filled_by(starts.size, i => (starts[i], ends[i]))
+}
+
+fn is_played(played: [(Int, Int)], position: Int) -> Bool {
+  played.any(((from, to)) => from <= position < to)
+}
+
 fn session_line(beats: [Beat]) -> Text {
-  var watched = 0, paused = 0, seeking = 0, seeks = 0, seen = Set<Int>()
+  var watched = 0, paused = 0, seeking = 0, seeks = 0, played = List<(Int, Int)>()
   for i in 1..beats.size {
     elapsed = beats[i].at - beats[i - 1].at
     moved = beats[i].position - beats[i - 1].position
     expected = if beats[i - 1].is_playing { elapsed } else { 0 }
-    drift = if elapsed >= 10 { 1 } else { 0 }
-    is_steady = (moved - expected).abs() <= drift
+    gap = (moved - expected).abs()
+    is_steady = gap * 10 <= elapsed and gap <= 1000
     if is_steady and expected == 0 {
       paused += elapsed
-    } else if is_steady or moved == 0 or (0 < moved < expected and expected - moved <= 60) {
+    } else if is_steady or moved == 0 or (0 < moved < expected and gap <= 60_000) {
       watched += if is_steady { elapsed } else { moved }
       paused += if is_steady { 0 } else { elapsed - moved }
-      for second in beats[i - 1].position..beats[i].position { _ = seen.add(second) }
+      played.push((beats[i - 1].position, beats[i].position))
     } else {
       seeking += elapsed
       seeks += 1
     }
   }
 
-  starts = seen.keys().filter(second => not seen.has(second - 1)).sorted()
-  ends = seen.keys().filter(second => not seen.has(second + 1)).sorted()
-  runs = List.filled_by(starts.size, i => "[{starts[i] * 1000},{(ends[i] + 1) * 1000}]").join(",")
+  seen = seen_runs(played)
+  runs = seen.map(((from, to)) => "[{from},{to}]").join(",")
   "\{\"viewer\":\"{beats[0].viewer}\",\"title\":\"{beats[0].title}\","
     + "\"start\":\"{clock(beats[0].at)}\",\"end\":\"{clock(beats[beats.size - 1].at)}\","
-    + "\"heartbeats\":{beats.size},\"watched_ms\":{watched * 1000},\"paused_ms\":{paused * 1000},"
-    + "\"seeking_ms\":{seeking * 1000},\"seeks\":{seeks},\"seen_ms\":{seen.size * 1000},"
-    + "\"seen\":[{runs}]}\n"
+    + "\"heartbeats\":{beats.size},\"watched_ms\":{watched},\"paused_ms\":{paused},"
+    + "\"seeking_ms\":{seeking},\"seeks\":{seeks},"
+    + "\"seen_ms\":{seen.sum(((from, to)) => to - from)},\"seen\":[{runs}]}\n"
 }
 
 // What should have been published after these files, and `--until` if there is one.
@@ -91,7 +103,7 @@ fn expected_files(files: [(Text, List<Beat>)], quorum: Int, until: Int) -> Map<T
   sessions.sort_by(beats => (beats[beats.size - 1].at, beats[0].viewer[..], beats[0].title[..]))
   for beats in sessions {
     end = beats[beats.size - 1].at
-    if (end / 3600 + 1) * 3600 + silence <= max(until, watermark(accepted, quorum)) {
+    if (end / hour + 1) * hour + silence <= max(until, watermark(accepted, quorum)) {
       expected.get_or_insert("hours/{clock(end)[..13]}.jsonl", "").add(session_line(beats))
     }
   }
@@ -106,40 +118,69 @@ table Who | viewer: Str | title: Str {
   cy      | "cy"        | "dune"
 }
 
-// These are on each side of the drift, the lateness and the silence.
-table Wait      | seconds: Int {
+// These are on each side of the ten seconds that set the drift, the lateness and the silence.
+table Wait      | ms: Int {
   no_time       | 0
-  brief         | 3
-  usual         | 10
-  just_in_time  | -60
-  just_late     | -61
-  almost_silent | 599
-  silent        | 600
-  long          | 2400
+  instant       | 9
+  brief         | 3009
+  almost_usual  | 9999
+  usual         | 10_000
+  just_in_time  | -60_000
+  just_late     | -60_001
+  almost_silent | 599_999
+  silent        | 600_000
+  long          | 2_400_000
 }
 
-type Move = steady | ahead | behind | still | skip | back
-type Event = beat(Who, Wait, Move, Bool) | beats(Who, Move, Move) | resend(u8) | new_file | run
+type Move =
+  | steady
+  | ahead
+  | skip
+  | lag
+  | stall
+  | behind
+  | longest_stall
+  | away
+  | still
+  | nudge
+  | drag
+  | back
+
+type Event =
+  | beat(Who, Wait, Move, Bool)
+  | beats(Who, Pace, Move, Move)
+  | resend(u8)
+  | new_file
+  | run
+
+type Pace = Wait where it.ms > 0 and it.ms <= 10_000
 type Small = Int where 1 <= it <= 3
 type Events = List<Event> where it.size <= 60
 
 // Makes up heartbeats, each from its viewer's last one.
-type Players { now: Int = 7000, sent: List<Beat> = [] }
+type Players { now: Int = 7_000_000, sent: List<Beat> = [] }
 
 fn Players.next(edit self, who: Who, wait: Wait, move: Move, is_playing: Bool) -> Beat {
-  @now += wait.seconds
+  @now += wait.ms
   last = @sent.last_where(beat => beat.viewer == who.viewer and beat.title == who.title)
   elapsed = (@now - (last?.at else @now)).clamp(0, silence)
+  drift = min(elapsed / 10, 1000)
   change = match move {
     :steady => elapsed
-    :ahead => elapsed + 1
+    :ahead => elapsed + drift
+    :skip => elapsed + drift + 1
+    :lag => elapsed - drift
+    :stall => elapsed - drift - 1
     :behind => elapsed / 2
+    :longest_stall => elapsed - 60_000
+    :away => elapsed - 60_001
     :still => 0
-    :skip => elapsed + 2
-    :back => -15
+    :nudge => drift
+    :drag => -drift - 1
+    :back => -15_000
   }
 
-  position = (last?.position else 2000) + change
+  position = (last?.position else 10_000_000) + change
   beat = Beat { viewer: who.viewer, title: who.title, at: @now, position, is_playing }
   @sent.push(beat)
   beat
@@ -150,7 +191,7 @@ test "the files match the model's, however the work is divided" (
   quorum: Small,
   checkpoint_every: Small?,
 ) with scenarios {
-  var command = "run in out --silence {silence}s --lateness {lateness}s --quorum {quorum}"
+  var command = "run in out --silence {silence}ms --lateness {lateness}ms --quorum {quorum}"
   if checkpoint_every is some(lines) { command.add(" --checkpoint-every {lines}") }
 
   scenarios.run(main.main, autostart: false, () => {
@@ -158,8 +199,8 @@ test "the files match the model's, however the work is divided" (
     for event in events + [:run] {
       match event {
         :beat(who, wait, move, is_playing) => beats.push(players.next(who, wait, move, is_playing))
-        :beats(who, first, second) => for move in [first, second] {
-          beats.push(players.next(who, :usual, move, true))
+        :beats(who, pace, first, second) => for move in [first, second] {
+          beats.push(players.next(who, pace, move, true))
         }
         :resend(back) => if players.sent.get(players.sent.size - 1 - Int(back) % 4) is some(beat) {
           beats.push(beat)
@@ -177,7 +218,7 @@ test "the files match the model's, however the work is divided" (
       }
     }
 
-    until = 3 * 86_400
+    until = 72 * hour
     expect run_command("{command} --until {clock(until)}").exit_code == 0
     expect published() == expected_files(files, quorum, until)
   })
