@@ -21,6 +21,16 @@ fn Beat.line(self) -> Text {
     + "\"position_ms\":{@position},\"state\":\"{state}\"}\n"
 }
 
+type Line = beat(Beat) | blank | unreadable
+
+fn Line.text(self) -> Text {
+  match self {
+    :beat(beat) => beat.line()
+    :blank => " \n"
+    :unreadable => "\{}\n"
+  }
+}
+
 // The furthest that `quorum` different viewers in a row have ever got, less the lateness.
 fn watermark(accepted: [Beat], quorum: Int) -> Int {
   var furthest = 0
@@ -77,15 +87,25 @@ fn session_line(beats: [Beat]) -> Text {
     + "\"seen_ms\":{seen.sum(((from, to)) => to - from)},\"seen\":[{runs}]}\n"
 }
 
-// What should have been published after these files, and `--until` if there is one.
-fn expected_files(files: [(Text, List<Beat>)], quorum: Int, until: Int) -> Map<Text, Text> {
-  var expected = Map<Text, Text>(), accepted = List<Beat>()
-  for (name, beats) in files {
-    for beat in beats {
-      if beat.at < watermark(accepted, quorum) {
-        expected.get_or_insert("late/{name}", "").add(beat.line())
-      } else if not accepted.has(beat) {
-        accepted.push(beat)
+data Expected { files: Map<Text, Text>, totals: Text }
+
+// What should have been published and counted after these files, and `--until` if there is one.
+fn expected_after(files: [(Text, List<Line>)], quorum: Int, until: Int) -> Expected {
+  var expected = Map<Text, Text>(), accepted = List<Beat>(), duplicates = 0, late = 0, rejected = 0
+  for (name, lines) in files {
+    for index, line in lines {
+      match line {
+        :blank => {}
+        :unreadable => {
+          rejected += 1
+          expected.get_or_insert("rejected/{name}", "")
+            .add("\{\"line\":{index + 1}," + `"reason":"\"viewer\": is needed","text":"{}"}` + "\n")
+        }
+        :beat(beat) if beat.at < watermark(accepted, quorum) => {
+          late += 1
+          expected.get_or_insert("late/{name}", "").add(beat.line())
+        }
+        :beat(beat) => if accepted.has(beat) { duplicates += 1 } else { accepted.push(beat) }
       }
     }
   }
@@ -100,15 +120,27 @@ fn expected_files(files: [(Text, List<Beat>)], quorum: Int, until: Int) -> Map<T
     if found is some(index) { sessions[index].push(beat) } else { sessions.push([beat]) }
   }
 
+  now = max(until, watermark(accepted, quorum))
   sessions.sort_by(beats => (beats[beats.size - 1].at, beats[0].viewer[..], beats[0].title[..]))
   for beats in sessions {
     end = beats[beats.size - 1].at
-    if (end / hour + 1) * hour + silence <= max(until, watermark(accepted, quorum)) {
+    if (end / hour + 1) * hour + silence <= now {
       expected.get_or_insert("hours/{clock(end)[..13]}.jsonl", "").add(session_line(beats))
     }
   }
 
-  expected
+  counted = files.sum(((_, lines)) => lines.count(line => line is not :blank))
+  closed = sessions.count(beats => beats[beats.size - 1].at + silence <= now)
+  totals = "\"totals\":\{\"lines\":{counted},\"accepted\":{accepted.size},"
+    + "\"duplicates\":{duplicates},\"late\":{late},\"rejected\":{rejected},"
+    + "\"closed_sessions\":{closed}}"
+  Expected { files: expected, totals }
+}
+
+fn expect_a_run_to_give(command: Str, expected: Expected) {
+  expect run_command(command).exit_code == 0
+  expect published() == expected.files
+  expect run_command("status out").stdout.contains(expected.totals)
 }
 
 table Who | viewer: Str | title: Str {
@@ -150,6 +182,7 @@ type Event =
   | beat(Who, Wait, Move, Bool)
   | beats(Who, Pace, Move, Move)
   | resend(u8)
+  | junk(is_blank: Bool)
   | new_file
   | run
 
@@ -195,31 +228,31 @@ test "the files match the model's, however the work is divided" (
   if checkpoint_every is some(lines) { command.add(" --checkpoint-every {lines}") }
 
   scenarios.run(main.main, autostart: false, () => {
-    var players = Players {}, files = List<(Text, List<Beat>)>(), beats = List<Beat>()
+    var players = Players {}, files = List<(Text, List<Line>)>(), lines = List<Line>()
     for event in events + [:run] {
       match event {
-        :beat(who, wait, move, is_playing) => beats.push(players.next(who, wait, move, is_playing))
+        :beat(who, wait, move, is_playing) =>
+          lines.push(:beat(players.next(who, wait, move, is_playing)))
         :beats(who, pace, first, second) => for move in [first, second] {
-          beats.push(players.next(who, pace, move, true))
+          lines.push(:beat(players.next(who, pace, move, true)))
         }
         :resend(back) => if players.sent.get(players.sent.size - 1 - Int(back) % 4) is some(beat) {
-          beats.push(beat)
+          lines.push(:beat(beat))
         }
+        :junk(is_blank) => lines.push(if is_blank { :blank } else { :unreadable })
         :new_file | :run => {
           name = "{files.size.zero_pad(3)}.jsonl"
-          write_file("in/{name}", beats.map(beat => beat.line()).join(""))
-          files.push((name, replace(edit beats, [])))
+          write_file("in/{name}", lines.map(line => line.text()).join(""))
+          files.push((name, replace(edit lines, [])))
         }
       }
 
       if event is :run {
-        expect run_command(command).exit_code == 0
-        expect published() == expected_files(files, quorum, 0)
+        expect_a_run_to_give(command, expected_after(files, quorum, 0))
       }
     }
 
     until = 72 * hour
-    expect run_command("{command} --until {clock(until)}").exit_code == 0
-    expect published() == expected_files(files, quorum, until)
+    expect_a_run_to_give("{command} --until {clock(until)}", expected_after(files, quorum, until))
   })
 }
