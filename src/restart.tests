@@ -1,11 +1,10 @@
 // Stops the real main in every way, and compares what it leaves with an undisturbed run's files.
-import sim
 import server/scenarios {
-  check_concurrent, kill, power_loss, read_file_bytes, remove_file, run_command, write_file,
+  check_concurrent, power_loss, read_file_bytes, remove_file, run_command, write_file,
 }
 import ./checkpoint
 import ./main
-import ./scene { beat, files_under, published }
+import ./scene { beat, files_under, kill_at, published }
 
 // Ann's session crosses a file, an hour and several checkpoints. Each file has a line to set aside.
 fn with_inbox(scene: fn()) {
@@ -32,11 +31,15 @@ fn with_inbox(scene: fn()) {
   scenarios.run(main.main, autostart: false, files: files, scene)
 }
 
-const options = "--silence 10m --lateness 1m --quorum 1 --until 2027-01-06T13:00:00Z"
-const command = "run in out {options} --checkpoint-every 2"
+fn options(quorum: Int) -> Text {
+  "--silence 10m --lateness 1m --quorum {quorum} --until 2027-01-06T13:00:00Z"
+}
 
-fn undisturbed() -> Map<Text, Text> {
-  expect run_command("run in reference {options}").exit_code == 0
+fn command_for(quorum: Int) -> Text { "run in out {options(quorum)} --checkpoint-every 2" }
+const command: Text = command_for(1)
+
+fn undisturbed(quorum: Int = 1) -> Map<Text, Text> {
+  expect run_command("run in reference {options(quorum)}").exit_code == 0
   files = published("reference")
   expect files.size == 4
   expect files["hours/2027-01-06T11.jsonl"].contains(`"heartbeats":5,"watched_ms":490000,`)
@@ -44,12 +47,6 @@ fn undisturbed() -> Map<Text, Text> {
 }
 
 const most_operations = 800
-
-// Returns false if the run ended before that file operation.
-fn kill_at(operation: Int) -> Bool {
-  (_, killed) = sim.pause_at_file_operation(operation, 1m, () => run_command(command), _ => kill())
-  killed is not none
-}
 
 fn expect_only_whole_files(expected: Map<Text, Text>) {
   for path, contents in published() { expect expected.get(path) == contents }
@@ -61,10 +58,11 @@ fn expect_only_whole_files(expected: Map<Text, Text>) {
   }
 }
 
-fn expect_a_rerun_to_finish(expected: Map<Text, Text>) {
-  expect run_command(command).exit_code == 0
+fn expect_a_rerun_to_finish(expected: Map<Text, Text>, quorum: Int = 1) {
+  expect run_command(command_for(quorum)).exit_code == 0
   power_loss()
   expect published() == expected
+  expect run_command("status out") == run_command("status reference")
   expect not files_under("out/work").any((path, _) => path.ends_with(".jsonl"))
 }
 
@@ -82,12 +80,34 @@ test "after a kill, a power cut or a failing disk, a rerun gives the same files"
 test "a run that's killed at any file operation is finished by the next" with scenarios {
   set_time_limit(300s)
   with_inbox(() => {
-    expected = undisturbed()
+    quorum = each(1, 2)
+    expected = undisturbed(quorum)
     operation = each(1..=most_operations)
-    was_killed = kill_at(operation)
+    was_killed = kill_at(command_for(quorum), operation)
     if operation == most_operations { expect not was_killed }  // So no operation was left out.
     expect_only_whole_files(expected)
-    expect_a_rerun_to_finish(expected)
+    expect_a_rerun_to_finish(expected, quorum)
+  })
+}
+
+// After the first kill, each run is killed one operation later than the last, until one finishes.
+test "the runs that recover from a kill can be killed too, or lose their power" with scenarios {
+  run_as_written()  // The tests above try the same inbox with damage.
+  set_time_limit(300s)
+  with_inbox(() => {
+    quorum = 2
+    expected = undisturbed(quorum)
+    _ = kill_at(command_for(quorum), each(1..=most_operations / 13) * 13)
+    loses_power = each(false, true)
+    var operation = 1
+    while kill_at(command_for(quorum), operation) {
+      if loses_power { power_loss() }
+      for path, contents in published() { expect expected.get(path) == contents }
+      operation += 1
+      expect operation < most_operations
+    }
+
+    expect_a_rerun_to_finish(expected, quorum)
   })
 }
 
@@ -99,7 +119,7 @@ test "two runs at once act as if one ran after the other" with scenarios {
 // Kills runs later and later, until the checkpoint is partway through the first file.
 fn stop_partway() {
   for operation in 1..most_operations by 10 {
-    if saved_place() is none { _ = kill_at(operation) }
+    if saved_place() is none { _ = kill_at(command, operation) }
   }
 
   expect saved_place() == "1.jsonl"
@@ -108,6 +128,18 @@ fn stop_partway() {
 fn saved_place() -> Text? {
   saved = try checkpoint.decode(try read_file_bytes("out/work/checkpoint"))
   saved.reading?.name
+}
+
+test "a run that resumes partway through a file can meet any fault too" with scenarios {
+  set_time_limit(300s)
+  with_inbox(() => {
+    expected = undisturbed()
+    stop_partway()
+    result = simulate(() => run_command(command))
+    expect_only_whole_files(expected)
+    if result.exit_code == 0 { expect published() == expected }
+    expect_a_rerun_to_finish(expected)
+  })
 }
 
 test "an interrupted file is finished before one that has since arrived ahead of it"
