@@ -1,8 +1,9 @@
 // Compares the whole program with a slow model, which holds everything at once, never restarts,
 // and calls none of the program's code. Its times and positions are in milliseconds.
-import server/scenarios { run_command, write_file }
+import sim
+import server/scenarios { power_loss, run_command, write_file }
 import ./main
-import ./scene { published }
+import ./scene { kill_at, published }
 
 const silence = 600_000
 const lateness = 60_000
@@ -143,6 +144,16 @@ fn expect_a_run_to_give(command: Str, expected: Expected) {
   expect run_command("status out").stdout.contains(expected.totals)
 }
 
+// Each run is killed at a random file operation, and the power may then be cut. Most of the kills
+// come early, where the run is still recovering from the one before.
+fn kill_runs(command: Str, count: Int, expected: Expected) {
+  for _ in 0..count {
+    _ = kill_at(command, 1 + Sim.below(sim.one_of([100, 200, 600])))
+    if Sim.below(2) == 0 { power_loss() }
+    for path, contents in published() { expect expected.files.get(path) == contents }
+  }
+}
+
 table Who | viewer: Str | title: Str {
   ann     | "ann"       | "dune"
   ann_too | "ann"       | "up"
@@ -185,6 +196,7 @@ type Event =
   | junk(is_blank: Bool)
   | new_file
   | run
+  | killed_runs(Small)
 
 type Pace = Wait where it.ms > 0 and it.ms <= 10_000
 type Small = Int where 1 <= it <= 3
@@ -219,7 +231,7 @@ fn Players.next(edit self, who: Who, wait: Wait, move: Move, is_playing: Bool) -
   beat
 }
 
-test "the files match the model's, however the work is divided" (
+test "the files match the model's, however the work is divided or interrupted" (
   events: Events,
   quorum: Small,
   checkpoint_every: Small?,
@@ -240,7 +252,7 @@ test "the files match the model's, however the work is divided" (
           lines.push(:beat(beat))
         }
         :junk(is_blank) => lines.push(if is_blank { :blank } else { :unreadable })
-        :new_file | :run => {
+        :new_file | :run | :killed_runs(_) => {
           name = "{files.size.zero_pad(3)}.jsonl"
           write_file("in/{name}", lines.map(line => line.text()).join(""))
           files.push((name, replace(edit lines, [])))
@@ -250,9 +262,16 @@ test "the files match the model's, however the work is divided" (
       if event is :run {
         expect_a_run_to_give(command, expected_after(files, quorum, 0))
       }
+
+      if event is :killed_runs(count) {
+        kill_runs(command, count, expected_after(files, quorum, 0))
+      }
     }
 
     until = 72 * hour
-    expect_a_run_to_give("{command} --until {clock(until)}", expected_after(files, quorum, until))
+    last_command = "{command} --until {clock(until)}"
+    expected = expected_after(files, quorum, until)
+    kill_runs(last_command, Sim.below(3), expected)
+    expect_a_run_to_give(last_command, expected)
   })
 }
