@@ -53,11 +53,7 @@ pub fn makes_no_difference(start: Tracker, events: [Event]) -> Bool {
   closed == all and often == once and often.waiting.keys() == once.waiting.keys()
 }
 
-proof fn nothing_is_due(tracker: Tracker) {
-  claim settles_to(tracker, tracker, [])
-
-  prove in_time_order(tracker.waiting.keys(), tracker.settled).size == 0
-}
+proof fn nothing_is_due(tracker: Tracker) { claim settles_to(tracker, tracker, []) }
 
 // Settling in two steps does what one step would.
 proof fn twice_is_once(a: Tracker, b: Tracker, c: Tracker, first: [Closed], second: [Closed]) {
@@ -90,8 +86,6 @@ proof fn twice_is_once(a: Tracker, b: Tracker, c: Tracker, first: [Closed], seco
   prove every one in second { b.settled - one.session.last.at < silence_ms } by {
     closed_was_open(b.open.get(one.viewing), one, late, b.settled, c.settled, silence_ms)
   }
-
-  prove (first + second).strictly_sorted(is_listed_before)
 }
 
 // A session that's over at `middle` may as well be closed then, as no later heartbeat can join it.

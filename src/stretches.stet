@@ -78,7 +78,6 @@ proof fn apart_lengths_add_up(joined: [Stretch], end: Int) {
     spec others = joined[..joined.size - 1]
     prove every stretch in others { stretch.to < last.from }
     apart_lengths_add_up(others, last.from)
-    prove covered_ms(others, last.from) == covered_ms(joined, last.from)
     prove range_list(last.from, last.to).count(position => covers(joined, position))
       == last.to - last.from
     prove range_list(last.to, end).count(position => covers(joined, position)) == 0

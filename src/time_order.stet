@@ -44,21 +44,14 @@ proof fn ties_are_kept(sorted: [Heartbeat], beats: [Heartbeat], at: Int) {
   require beats.all_distinct(beat => beat), keeps_ties(sorted, beats, is_earlier)
   claim dated(sorted, at) == dated(beats, at)
 
-  prove every i in 0..beats.size { place_in(beats, beats[i]) == i }
   prove every j in 0..sorted.size {
     every i in 0..j {
       if sorted[i].sample.at == sorted[j].sample.at {
         place_in(beats, sorted[i]) < place_in(beats, sorted[j])
       }
     }
-  } by {
-    tied_items_kept_order(sorted, beats, i, j, is_earlier)
   }
 
-  ties_are_in_place(sorted, beats, at)
-  ties_are_in_place(beats, beats, at)
-  permutation_filter(sorted, beats, beat => beat.sample.at == at)
-  permutation_has_same_items(dated(sorted, at), dated(beats, at))
   same_members_sorted(
     dated(sorted, at),
     dated(beats, at),
@@ -67,18 +60,6 @@ proof fn ties_are_kept(sorted: [Heartbeat], beats: [Heartbeat], at: Int) {
 }
 
 spec fn place_in(beats: [Heartbeat], beat: Heartbeat) -> Int { beats.find(beat) else -1 }
-
-proof fn ties_are_in_place(some_beats: [Heartbeat], beats: [Heartbeat], at: Int) {
-  require every j in 0..some_beats.size {
-    every i in 0..j {
-      if some_beats[i].sample.at == some_beats[j].sample.at {
-        place_in(beats, some_beats[i]) < place_in(beats, some_beats[j])
-      }
-    }
-  }
-
-  claim dated(some_beats, at).strictly_sorted((a, b) => place_in(beats, a) < place_in(beats, b))
-}
 
 proof fn before_has_all_ties(beats: [Heartbeat], now: Int, at: Int) {
   require at < now

@@ -84,7 +84,6 @@ pub fn catches_up(start: Watermark, reports: [Report], policy: Policy) -> Instan
 
   var watermark = copy start
   for done, report in reports {
-    invariant done <= watermark.recent.size <= policy.quorum
     invariant watermark.recent[watermark.recent.size - done..] == reports[..done]
     invariant if done == policy.quorum {
       any slowest in reports { slowest.at - policy.lateness_ms <= watermark.at }
@@ -93,7 +92,6 @@ pub fn catches_up(start: Watermark, reports: [Report], policy: Policy) -> Instan
     spec earlier = watermark.recent[..watermark.recent.size - done]
     prove watermark.recent == earlier + reports[..done]
     proof filter_join(earlier, reports[..done], other => other.viewer != report.viewer)
-    proof filter_all(reports[..done], other => other.viewer != report.viewer)
     watermark.observe(report.viewer, report.at, policy)
   }
 
