@@ -27,6 +27,13 @@ type Batch {
 }
 
 pub fn run(from: Path, to: Path, request: Request) -> Outcome {
+  // A run that reports success has committed all that it read.
+  claim if succeeds {
+    after Batch.read_inbox returned _ { Batch.commit returned _ }
+  }
+
+  claim if succeeds { Batch.read_inbox returned _ }
+
   if io.is_within(from, to) {
     fail error.other("the inbox can't be inside the output folder")
   }
