@@ -133,6 +133,9 @@ pub fn Job.is_hour_complete(self, start: Instant) -> Bool {
     every beat in @tracker.waiting { beat.sample.at >= start + output.hour_ms }
   }
 
+  // And it isn't held back once the silence has passed after its end.
+  claim if @tracker.settled >= start + 3_600_000 + @tracker.policy.silence_ms { result }
+
   @tracker.settled - (start + output.hour_ms) >= @tracker.policy.silence_ms
 }
 
