@@ -50,6 +50,17 @@ test "a file that changes while it's read isn't taken as finished" {
   }) fails io.Error { reason: :changed, .. }
 }
 
+test "no line is passed on from what overwrote a file while it was read" {
+  deliver("old\n".repeat(2000))  // It takes more than one read.
+  expect read_rest("in", fresh, (place, line) => {
+    expect line == "old"
+    if place.lines == 0 {
+      Fs.time += 1_000_000_000
+      io.open_to_write("in/a.jsonl").write_at(0, "new\n".repeat(2000))
+    }
+  }) fails io.Error { reason: :changed, .. }
+}
+
 test "a finished file may be sent again or removed, but not changed" {
   deliver("one\n")
   var finished = read_from(fresh).2
