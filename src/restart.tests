@@ -1,6 +1,7 @@
 // Stops the real main in every way, and compares what it leaves with an undisturbed run's files.
+import sim
 import server/scenarios {
-  check_concurrent, power_loss, read_file_bytes, remove_file, run_command, write_file,
+  check_concurrent, main_host, power_loss, read_file_bytes, remove_file, run_command, write_file,
 }
 import ./checkpoint
 import ./main
@@ -163,5 +164,50 @@ test "an interrupted file that's lost stops the runs until it's abandoned" with 
     expect run_command("{command} --abandon 1.jsonl").exit_code == 0
     expect published()["hours/2027-01-06T10.jsonl"].contains(`"viewer":"bob"`)
     expect run_command(command).exit_code == 0
+  })
+}
+
+// One version of a file. Its lines are so long that it takes several reads.
+fn long_file(title: Str) -> Text {
+  padding = "x".repeat(2000)
+  lines = List.filled_by(8, i => beat("ann", "{(8 + i / 2).zero_pad(2)}:0{i % 2}:00", i * 60))
+  lines.join("").replace("dune", title).replace("}", ",\"padding\":\"{padding}\"}")
+}
+
+// Overwrites the input in place, as `cp` does.
+fn overwrite(contents: Str) {
+  main_host().edit_disk((edit disk) => {
+    disk.time += 1_000_000_000
+    disk.write_file("in/1.jsonl", contents)
+  })
+}
+
+test "whenever an input is overwritten, all that's kept comes from one version" with scenarios {
+  run_as_written()
+  set_time_limit(300s)
+  versions = [long_file("dune"), long_file(each("up", "jaws", "amelie"))]
+  scenarios.run(main.main, autostart: false, () => {
+    expected = List.filled_by(2, i => {
+      write_file("in{i}/1.jsonl", versions[i])
+      expect run_command("run in{i} reference{i} {options(1)}").exit_code == 0
+      published("reference{i}")
+    })
+
+    overwrite(versions[0])
+    operation = each(1..=most_operations)
+    (_, overwritten) = sim.pause_at_file_operation(
+      operation,
+      1m,
+      () => run_command(command),
+      _ => overwrite(versions[1]),
+    )
+    if operation == most_operations { expect overwritten is none }
+
+    // With the version that the run had begun on, a rerun gives just that version's files.
+    overwrite(versions[0])
+    begun = if run_command(command).exit_code == 0 { 0 } else { 1 }
+    overwrite(versions[begun])
+    expect run_command(command).exit_code == 0
+    expect published() == expected[begun]
   })
 }
