@@ -27,6 +27,7 @@ pub fn check_unchanged(inbox: Path, edit input: Input) {
 
 // Reads the rest of a file. It passes on each line without its newline, together with how far it
 // had got before that line, which is a place to resume from. Returns how far it got in all.
+// If the file changes meanwhile, it fails before it passes on any of the new contents.
 pub fn read_rest<E>(
   inbox: Path,
   from: Input,
@@ -35,20 +36,30 @@ pub fn read_rest<E>(
   path: Path = "{inbox}/{from.name}"
   if from.lines > 0 and not io.exists(path) { fail cannot_resume(from, "is gone") }
   file = file_details.open_regular_file(path)
-  file.fail_if_changed(() => {
-    if not starts_with(file, from.consumed) { fail cannot_resume(from, "has changed") }
+  opened = file.stat()
+  if not starts_with(file, from.consumed) { fail cannot_resume(from, "has changed") }
 
-    var input = Input { ..from, modified_ns: file.stat().modified.to_nanos() }
-    var reader = file.reader(at: input.consumed.size)
-    while reader.read_until('\n') is some(line) {
-      handle(input, line)
-      input.lines += 1
-      input.consumed.add(line)
-      if input.consumed.size < reader.position() { input.consumed.add("\n") }
+  var input = Input { ..from, modified_ns: opened.modified.to_nanos() }
+  var reader = file.reader(at: input.consumed.size), checked_to = 0
+  while reader.read_until('\n') is some(line) {
+    // A line may be committed as soon as it's passed on, so each read is checked before it's used.
+    if reader.position() > checked_to {
+      check_same(file, opened)
+      checked_to = reader.position() + reader.buffered().size
     }
 
-    input
-  })
+    handle(input, line)
+    input.lines += 1
+    input.consumed.add(line)
+    if input.consumed.size < reader.position() { input.consumed.add("\n") }
+  }
+
+  check_same(file, opened)
+  input
+}
+
+fn check_same(file: io.File, opened: io.Stat) {
+  if file.stat() != opened { fail file.error(:changed) }
 }
 
 fn cannot_resume(input: Input, problem: LogLine) -> error.Error {
