@@ -100,6 +100,16 @@ test "a file that changed after it was read stops the run until it's renamed" wi
   })
 }
 
+test "a run doesn't start over on the drafts of a checkpoint that's lost" with scenarios {
+  with_inbox([beat("ann", "10:00:00", 0)], () => {
+    expect succeed("run in out --until 2027-01-06T10:50:00Z").contains(`"closed_sessions":1`)
+    remove_file("in/1.jsonl")
+    remove_file("out/work/checkpoint")
+    expect complaint("run in out").contains("no checkpoint")
+    expect files_under("out")["work/{ten}"].contains(`"viewer":"ann"`)
+  })
+}
+
 test "a wrong command line changes nothing" with scenarios {
   with_inbox([], () => {
     expect complaint("run nowhere out").contains("no such file or folder")
