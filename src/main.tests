@@ -1,5 +1,6 @@
 // These tests run the real main on a simulated machine.
 import server/scenarios { CommandResult, read_file, remove_file, run_command, write_file }
+import ./output
 import ./scene { beat, files_under, published }
 
 fn with_inbox(lines: [Text], scene: fn()) {
@@ -107,6 +108,18 @@ test "a run doesn't start over on the drafts of a checkpoint that's lost" with s
     remove_file("out/work/checkpoint")
     expect complaint("run in out").contains("no checkpoint")
     expect files_under("out")["work/{ten}"].contains(`"viewer":"ann"`)
+  })
+}
+
+test "a first run never removes or changes a file that it finds" with scenarios {
+  lines = [beat("ann", "10:00:00", 0), crowd("10:10:00"), beat("bob", "10:00:00", 0), "oops\n"]
+  with_inbox(lines, () => {
+    path = each("", "work/")
+      + each(output.folders.map(folder => "{folder}/") + [""])
+      + each("notes.txt", ".hidden", "checkpoint", "1.jsonl", "2027-01-06T10.jsonl")
+    write_file("out/{path}", "theirs")
+    _ = run_command("run in out --until 2027-01-07T00:00:00Z")
+    expect read_file("out/{path}") == "theirs"
   })
 }
 
