@@ -30,4 +30,4 @@ SPEC.md is a brief, so these were decided here. The owner may want other answers
 - A file that a run stopped partway through is finished before any other. Hidden files in the inbox are ignored.
 - A run that stops at a file that's still being written doesn't apply `--until`.
 - A second run on the same output folder fails at once. `status` works at any time.
-- A run refuses an inbox that's inside the output folder, and an output folder that has published files but no checkpoint.
+- A run refuses an inbox that's inside the output folder, and an output folder that has published or unfinished files but no checkpoint.

@@ -39,11 +39,17 @@ pub fn load(top: Path) -> Checkpoint? {
   checkpoint.decode(saved) else fail error.other("{path.display()} is damaged")
 }
 
-// Starting over beside an earlier run's files could split its sessions or count them again.
+// Starting over beside an earlier run's files could split its sessions or count them again. And
+// `recover` would remove any drafts. They can't be a killed first run's, which saves a checkpoint
+// before it writes one.
 pub fn Store.check_unused(self) {
   for folder in output.folders {
     if not io.list_names("{@top}/{folder}").is_empty() {
       fail error.other("{@top.display()} has files in {folder}/, but no checkpoint")
+    }
+
+    if not io.list_names("{@top}/work/{folder}").is_empty() {
+      fail error.other("{@top.display()} has files in work/{folder}/, but no checkpoint")
     }
   }
 }
