@@ -43,6 +43,21 @@ expect_exit 0 "$PROGRAM" run in out --until 2027-01-07T00:00:00Z
 expect_text $hour '"heartbeats":3,"watched_ms":20000,'
 test "$(stat -c %a $hour)" = 444
 
+# A file that's being written holds up the run by whatever link it's reached.
+mkdir -p linked/parts
+exec 3> linked/parts/1
+beat 10:00:00 0 >&3
+ln -s 1 linked/parts/latest
+for target in parts/1 parts/latest "$(pwd -P)/linked/parts/1"; do
+  ln -sf "$target" linked/1.jsonl
+  expect_exit 3 "$PROGRAM" run linked linked-out --until 2027-01-07T00:00:00Z 3>&-
+  expect_text stdout '"lines":0,'
+done
+beat 10:00:10 10000 >&3
+exec 3>&-
+expect_exit 0 "$PROGRAM" run linked linked-out --until 2027-01-07T00:00:00Z
+expect_text linked-$hour '"heartbeats":2,'
+
 # A named pipe is refused, and doesn't hang the run.
 mkfifo in/4.jsonl
 expect_exit 1 timeout 60 "$PROGRAM" run in out
