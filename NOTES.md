@@ -29,5 +29,6 @@ SPEC.md is a brief, so these were decided here. The owner may want other answers
 - An input file is known by its name, which the checkpoint keeps for good. It may be removed once it has been read. If it has changed, runs fail until it's renamed or removed. One with the same size and time is taken to be unchanged.
 - A file that a run stopped partway through is finished before any other. Hidden files in the inbox are ignored.
 - A run that stops at a file that's still being written doesn't apply `--until`.
+- A link in the inbox is followed only if it stays inside the inbox. Any other link, a folder or a pipe that's named `*.jsonl` makes runs fail until it's removed.
 - A second run on the same output folder fails at once. `status` works at any time.
 - A run refuses an inbox that's inside the output folder, and an output folder that has published or unfinished files but no checkpoint.

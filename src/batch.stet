@@ -92,7 +92,7 @@ fn Batch.read_inbox(edit self, from: Path, out: Store) -> Text? {
   }
 
   for input in unread {
-    if io.is_open_for_writing("{from}/{input.name}") == true { return input.name }
+    if inbox.is_being_written(from, input.name) { return input.name }
     @read_file(from, input, out)
   }
 

@@ -10,6 +10,16 @@ pub fn list(inbox: Path) -> List<Text> {
   io.list_names(inbox).filter(name => name.ends_with(".jsonl") and not name.starts_with("."))
 }
 
+// It's false if Linux won't tell. It never tells of a link, so this asks about the link's target.
+pub fn is_being_written(inbox: Path, name: Str) -> Bool {
+  target = file_details.resolve_inside(inbox, name, :follow) catch e {
+    if e.reason is not :missing | :denied | :invalid { fail e }
+    "{inbox}/{name}"  // A link that can't be followed is reported, by name, when it's read.
+  }
+
+  io.is_open_for_writing(target) == true
+}
+
 // Fails if a file that was read to its end has other contents now, since they'd never be read.
 pub fn check_unchanged(inbox: Path, edit input: Input) {
   stat = io.stat("{inbox}/{input.name}") else return

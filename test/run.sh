@@ -58,6 +58,14 @@ exec 3>&-
 expect_exit 0 "$PROGRAM" run linked linked-out --until 2027-01-07T00:00:00Z
 expect_text linked-$hour '"heartbeats":2,'
 
+# A link to nothing, to itself or out of the inbox is refused by name.
+for target in nothing 2.jsonl ../in/1.jsonl; do
+  ln -sf "$target" linked/2.jsonl
+  expect_exit 1 "$PROGRAM" run linked linked-out
+  expect_text stderr 'linked/2.jsonl'
+  rm linked/2.jsonl
+done
+
 # A named pipe is refused, and doesn't hang the run.
 mkfifo in/4.jsonl
 expect_exit 1 timeout 60 "$PROGRAM" run in out
