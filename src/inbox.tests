@@ -73,3 +73,13 @@ test "a finished file may be sent again or removed, but not changed" {
   io.remove("in/a.jsonl")
   check_unchanged("in", edit finished)
 }
+
+test "a new file isn't taken for a finished one with its name, size and time" {
+  deliver("one\n")
+  var finished = read_from(fresh).2
+  time = io.open("in/a.jsonl").stat().modified
+  io.remove("in/a.jsonl")
+  deliver("two\n")
+  file_details.set_times("in/a.jsonl", time, time)
+  expect check_unchanged("in", edit finished) fails error.Error { .. }
+}
