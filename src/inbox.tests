@@ -83,3 +83,47 @@ test "a new file isn't taken for a finished one with its name, size and time" {
   file_details.set_times("in/a.jsonl", time, time)
   expect check_unchanged("in", edit finished) fails error.Error { .. }
 }
+
+type Way = left_alone | in_place | renamed_over | made_again | linked
+data Resend { way: Way, contents: Contents, keeps_time: Bool }
+
+table Contents | text: Str {
+  same         | "one\n"
+  same_size    | "two\n"
+  longer       | "one\ntwo\n"
+}
+
+fn resend(sent: Resend, number: Int, time: system.FileTime) {
+  if sent.way == :left_alone { return }
+
+  // A link may lead to a file that was written in the same tick as the last.
+  if sent.way != :linked { Fs.time += 1_000_000_000 }
+  if sent.way is :made_again | :linked { io.remove("in/a.jsonl") }
+  path: Path = match sent.way {
+    :renamed_over | :linked => "in/part-{number}"
+    else => "in/a.jsonl"
+  }
+
+  file = io.open_to_write(path)
+  file.resize(0)
+  file.add(sent.contents.text)
+  if sent.keeps_time { file_details.set_metadata(file, modified: time) }
+  if sent.way == :renamed_over { io.rename(path, "in/a.jsonl") }
+  if sent.way == :linked { file_details.make_symlink("./part-{number}", "in/a.jsonl") }
+}
+
+test "a finished file passes just when it has what was read, however it's sent" (
+  sends: List<Resend>,
+) {
+  deliver(Contents.same.text)
+  var finished = read_from(fresh).2
+  time = io.open("in/a.jsonl").stat().modified
+  for number, sent in sends {
+    resend(sent, number, time)
+    if io.read("in/a.jsonl") == Contents.same.text {
+      check_unchanged("in", edit finished)
+    } else {
+      expect check_unchanged("in", edit finished) fails error.Error { .. }
+    }
+  }
+}
