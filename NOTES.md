@@ -26,7 +26,7 @@ SPEC.md is a brief, so these were decided here. The owner may want other answers
 - Heartbeats with the same time are taken in the order of arrival. One that matches another in all five fields is a duplicate, or late if its time has passed.
 - A heartbeat that's dated far ahead waits in the checkpoint until its time comes.
 - An hour lists its sessions by their ends, then by viewer and title. Hours are published in order.
-- An input file is known by its name, which the checkpoint keeps for good. It may be removed once it has been read. If it has changed, runs fail until it's renamed or removed. One with the same size and time is taken to be unchanged.
+- An input file is known by its name, which the checkpoint keeps for good. It may be removed once it has been read. If it has changed, runs fail until it's renamed or removed. A file that's overwritten while it's being read fails that run, and nothing of the new contents is kept.
 - A file that a run stopped partway through is finished before any other. Hidden files in the inbox are ignored.
 - A run that stops at a file that's still being written doesn't apply `--until`.
 - A link in the inbox is followed only if it stays inside the inbox. Any other link, a folder or a pipe that's named `*.jsonl` makes runs fail until it's removed.

@@ -13,13 +13,19 @@ pub fn Fingerprint.add(edit self, more: [u8]) {
   @checksum = crc.crc32c(@checksum, more)
 }
 
+// Tells one version of a file from another without reading it. `changed_ns` is the time that the
+// system keeps of any change, which a sender can't set, as it can the modification time.
+pub data Stamp { inode: Int, changed_ns: Int }
+
 // The part of an input file that has been read.
 pub data Input {
   name: Text,
   consumed: Fingerprint = Fingerprint {},
   lines: Int = 0,
-  modified_ns: Int? = none,  // the file's time when it was last found to match `consumed`
+  stamp: Stamp? = none,  // the file's, when it was last found to match `consumed`
 }
+
+pub Input is Bytes { removed = ["modified_ns"] }
 
 pub data Checkpoint {
   job: Job,

@@ -2,7 +2,8 @@
 import error
 import file_details
 import io
-import ./checkpoint { Fingerprint, Input }
+import unix
+import ./checkpoint { Fingerprint, Input, Stamp }
 
 // Returns the heartbeat files in the order of their names. A hidden name, or one with another
 // ending, is how a sender says that a file isn't ready.
@@ -22,17 +23,21 @@ pub fn is_being_written(inbox: Path, name: Str) -> Bool {
 
 // Fails if a file that was read to its end has other contents now, since they'd never be read.
 pub fn check_unchanged(inbox: Path, edit input: Input) {
-  stat = io.stat("{inbox}/{input.name}") else return
-  modified_ns = stat.modified.to_nanos()
-  is_same_size = stat.size == input.consumed.size
-  if is_same_size and modified_ns is not none and modified_ns == input.modified_ns { return }
+  metadata = file_details.metadata("{inbox}/{input.name}", true) else return
+  stamp = stamp_of(metadata)
+  is_same_size = metadata.size == input.consumed.size
+  if is_same_size and stamp is not none and stamp == input.stamp { return }
 
   file = file_details.open_regular_file("{inbox}/{input.name}")
   if not is_same_size or not starts_with(file, input.consumed) {
     fail error.other("{file.name} has changed since it was read. To have it read again, rename it")
   }
 
-  input.modified_ns = modified_ns
+  input.stamp = stamp
+}
+
+fn stamp_of(metadata: unix.Metadata) -> Stamp? {
+  Stamp { inode: metadata.inode, changed_ns: try metadata.changed.to_nanos() }
 }
 
 // Reads the rest of a file. It passes on each line without its newline, together with how far it
@@ -47,9 +52,9 @@ pub fn read_rest<E>(
   if from.lines > 0 and not io.exists(path) { fail cannot_resume(from, "is gone") }
   file = file_details.open_regular_file(path)
   opened = file.stat()
+  var input = Input { ..from, stamp: stamp_of(file_details.metadata_of(file)) }
   if not starts_with(file, from.consumed) { fail cannot_resume(from, "has changed") }
 
-  var input = Input { ..from, modified_ns: opened.modified.to_nanos() }
   var reader = file.reader(at: input.consumed.size), checked_to = 0
   while reader.read_until('\n') is some(line) {
     // A line may be committed as soon as it's passed on, so each read is checked before it's used.

@@ -109,7 +109,9 @@ fn resend(sent: Resend, number: Int, time: system.FileTime) {
   file.add(sent.contents.text)
   if sent.keeps_time { file_details.set_metadata(file, modified: time) }
   if sent.way == :renamed_over { io.rename(path, "in/a.jsonl") }
-  if sent.way == :linked { file_details.make_symlink("./part-{number}", "in/a.jsonl") }
+  if sent.way == :linked {
+    file_details.make_symlink_below(io.Folder.open_to_edit("in"), "a.jsonl", "part-{number}")
+  }
 }
 
 test "a finished file passes just when it has what was read, however it's sent" (
