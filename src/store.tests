@@ -38,6 +38,12 @@ test "an hour appears whole and read-only, once it's complete" {
   expect file_details.metadata("out/hours/1970-01-01T00.jsonl", true)?.mode == read_only
 }
 
+test "a private hour stays private when it's published" {
+  Fs.default_umask = 0o077
+  add_to_hour("a\n", is_last: true)
+  expect file_details.metadata("out/hours/1970-01-01T00.jsonl", true)?.mode == 0o400
+}
+
 test "what was written after the checkpoint is dropped" {
   add_to_hour("a\n")
   Fs.files[draft] = copy "a\nhalf a li".bytes
