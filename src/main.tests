@@ -1,5 +1,9 @@
 // These tests run the real main on a simulated machine.
-import server/scenarios { CommandResult, read_file, remove_file, run_command, write_file }
+import file_details
+import system
+import server/scenarios {
+  CommandResult, main_host, read_file, remove_file, run_command, write_file,
+}
 import ./output
 import ./scene { beat, files_under, published }
 
@@ -21,6 +25,14 @@ fn complaint(arguments: Str, exit_code: Int = 1) -> Text {
 
 fn crowd(clock: Str) -> Text {
   ["x", "y", "z"].map(viewer => beat(viewer, clock, 0)).join("")
+}
+
+fn mode_of(path: Str) -> Int? {
+  main_host().edit_disk((edit disk) => {
+    with Fs, Disk, FileInfo, FileControl = edit disk {
+      file_details.metadata(system.any_path(path), true)?.mode
+    }
+  })
 }
 
 const ten = "hours/2027-01-06T10.jsonl"
@@ -120,6 +132,20 @@ test "a first run never removes or changes a file that it finds" with scenarios 
     write_file("out/{path}", "theirs")
     _ = run_command("run in out --until 2027-01-07T00:00:00Z")
     expect read_file("out/{path}") == "theirs"
+  })
+}
+
+test "each file is as readable as the umask says, and a published one is read-only" with scenarios {
+  lines = [beat("ann", "10:00:00", 0), crowd("11:10:00"), beat("bob", "10:00:00", 0), "oops\n"]
+  with_inbox(lines, () => {
+    umask = each(0..=0o077)
+    main_host().edit_disk((edit disk) => { disk.default_umask = umask })
+    _ = succeed("run in out --until 2027-01-06T11:50:00Z")
+    expect published().size == 3 and files_under("out/work").size == 2
+    for path, _ in files_under("out") {
+      allowed = if path.starts_with("work/") { 0o666 } else { 0o444 }
+      expect mode_of("out/{path}") == allowed & ~umask
+    }
   })
 }
 
