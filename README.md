@@ -44,7 +44,7 @@ An output folder keeps the first three from its first run.
 | `rejected/NAME` | Its lines that aren't heartbeats, with their numbers and the reasons. |
 | `work/` | The checkpoint, and the files that are still growing. Leave it alone. |
 
-Each published file appears whole and read-only, and you may move it away. An hour with no sessions has no file, so ask `status`, whose `published_before` says how far the hours are out.
+Each published file appears whole and read-only, for those whom your umask lets read it, and you may move it away. An hour with no sessions has no file, so ask `status`, whose `published_before` says how far the hours are out.
 
 The exit code is 0 on success, even with late or rejected lines, 1 for a failure and 2 for a wrong command line. It's 3 if the run stopped at a file that's still open for writing. Linux tells that only to the file's owner and root, so senders should write under another name and then rename.
 

@@ -11,7 +11,7 @@ import ./checkpoint { Checkpoint, Fingerprint }
 import ./job { Unwritten }
 import ./output { OutputFile }
 
-const read_only = 0o444
+const read_bits = 0o444
 
 pub type Store { top: Path, lock: io.Lock }
 
@@ -170,7 +170,8 @@ fn Store.publish(self, file: OutputFile, written: Fingerprint) {
   }
 
   if not holds(draft, written) { fail error.other("{draft.display()} is damaged") }
-  file_details.chmod(draft, read_only)
+  mode = file_details.metadata_of(file_details.open_regular_file(draft)).mode
+  file_details.chmod(draft, mode & read_bits)
   io.rename_new(draft, published) catch io.Error { reason: :exists, .. } {
     // A power cut during the rename can leave the file with both names.
     if not holds(published, written) {

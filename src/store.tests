@@ -35,7 +35,7 @@ test "an hour appears whole and read-only, once it's complete" {
   expect not Fs.files.has(published)
   add_to_hour("b\n", is_last: true)
   expect Fs.files[published] == "a\nb\n" and not Fs.files.has(draft)
-  expect file_details.metadata("out/hours/1970-01-01T00.jsonl", true)?.mode == read_only
+  expect file_details.metadata("out/hours/1970-01-01T00.jsonl", true)?.mode == 0o444
 }
 
 test "a private hour stays private when it's published" {

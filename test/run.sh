@@ -1,6 +1,7 @@
 #!/bin/sh
 # Tests what the built program, $PROGRAM, does with real files and locks.
 set -eu
+umask 022
 
 # Runs a command, saves what it prints in the files stdout and stderr, and checks its exit code.
 expect_exit() {
