@@ -30,8 +30,8 @@ The hour has one line:
 |-|-|-|
 | `--silence` | 30m | A session ends after this long with no heartbeat from its viewer for its title. |
 | `--lateness` | 5m | How far behind the present a heartbeat may arrive. |
-| `--quorum` | 3 | The present is the furthest time that this many different viewers in a row have all reached. So a wrong clock doesn't move it, and nor does a lone viewer. |
-| `--until TIME` | | Your promise that the inbox has every heartbeat from before TIME. Use it at the end of the data, or in a quiet spell. It can't be taken back. |
+| `--quorum` | 3 | The present is the furthest time that this many different viewers in a row have all reached. So one wrong clock can't run away with it, and a lone viewer doesn't move it. |
+| `--until TIME` | | Your promise that the inbox has every heartbeat from before TIME. Use it at the end of the data, or in a quiet spell. An hour comes out once TIME is past its end by the silence. It can't be taken back. |
 | `--checkpoint-every LINES` | 100000, or more for a large checkpoint | How much work a kill can undo. |
 | `--abandon NAME` | | Gives up on the rest of a file that a run stopped partway through, and that has since been lost. |
 
@@ -68,21 +68,23 @@ The numbers are those of the rules in NOTES.md. The proofs are about calls that 
 
 1. **Checkpoints change no session.** Wherever they fall, and though each is saved and read back, the same heartbeats are late or duplicates, and the same sessions are closed in the same order (src/any_schedule.stet). That's for the same heartbeats in the same order. Finding the place in the inbox again, and mending the output folder, are only tested.
 2. **Each millisecond of a session is counted once,** as watched, paused or seeking. A heartbeat that's still waiting changes nothing if it comes again, and a late one changes no session. `seen` lists no millisecond twice, and `seen_ms` is how many it lists.
-3. **Skipping isn't watching.** The time between two heartbeats is counted just as the table above says, so a skip that's no larger than the drift passes for playback. A session's line reads back as that session's numbers, and its `seen` has just the parts that were played. How its times are spelled is only tested.
-4. **Silence ends a session, and nothing else does.** Heartbeats are joined in time order, and ties in their order of arrival. One continues its session exactly when it comes before the silence is up, and a session is closed at the first checkpoint after the present has passed that time. The machine's date is never read.
+3. **Skipping isn't watching.** The time between two heartbeats is counted just as the table above says. So a skip can pass for playback if it's within the drift, or if the player sent nothing for about as long as the skipped part lasts. A session's line reads back as that session's numbers, and its `seen` has just the parts that were played. How its times are spelled is only tested.
+4. **Silence ends a session, and nothing else does.** Heartbeats are joined in time order, and ties in their order of arrival. One continues its session exactly when it comes before the silence is up, and a session is closed at the first checkpoint after the present has passed that time by the lateness, or `--until` has reached it. The machine's date is never read.
 5. **A complete hour gets no more sessions.** It has no open session or waiting heartbeat in it, and stays complete as sessions are closed. A file is published only after a checkpoint in which it's complete has been saved. That a late or rejected file gets no more lines once it's complete is only tested.
 6. **No line is lost on its way to the disk.**
    - Each line that's read is taken once, and unless it's blank, is counted as just one of accepted, duplicate, late or rejected.
    - An accepted heartbeat waits until it's joined into one session. A late or rejected line is added to the lines for its file, and each closed session is added once, under the hour of its end.
    - A commit writes and syncs the lines that it holds before it saves the checkpoint that counts them, and a run that succeeds ends with a commit.
    - Splitting a file into lines, telling which are heartbeats, holding the lines until the next commit, and the files' names are only tested. `--abandon` gives up lines on purpose.
-7. **Heartbeats move the present just as far as `--quorum` different viewers in a row have all got,** and no less. Late heartbeats and duplicates don't count. So with a quorum above 1, one wrong clock can't move it. With a quorum of 1 it can, and so can a wrong `--until`.
+7. **Heartbeats move the present just as far as `--quorum` different viewers in a row have all got,** and no less. Late heartbeats and duplicates don't count. So with a quorum above 1, one wrong clock can't take it further than another viewer has got. With a quorum of 1 it can, and so can a wrong `--until`. That `--until` is applied as given, and only once the inbox has been read, is only tested.
 
 The code that joins heartbeats into sessions is also proved never to index out of range, overflow or take heartbeats out of order, apart from counters that would have to pass 2^63.
 
 **Only tested**
 - That a restart gives the same files and the same status, and so never changes a published hour. A simulated run is killed at each of its file operations, with a quorum of 1 and of 2. After every thirteenth of those kills, the runs that recover are killed too, each one operation later, with and without a power cut. New and resumed runs also meet a failing disk, and two runs meet each other. test/kills.py kills the real program on 600,000 heartbeats.
 - That the parts fit together, from the command line and the inbox to the published files and the totals. src/model.tests compares the whole program with a slow model, to the millisecond, on generated inboxes and with runs killed at random.
+- That a run notices an input that's still being written, was overwritten as it was read, or has been replaced since.
+- That a first run leaves alone any files that it finds, and that the output follows the umask.
 
 **Checked on every run:** the checksums of the checkpoint, of each file before it's published, and of an input that's resumed. A checkpoint is refused if it breaks what's claimed of its contents, such as that its totals add up. The rename that publishes a file refuses to replace one.
 
