@@ -89,6 +89,15 @@ test "neither a viewer's wrong clock nor this machine's closes anything" with sc
   })
 }
 
+test "three clocks in a row that are a year ahead make nobody late" with scenarios {
+  wrong = ["xia", "yan", "zed"].map(viewer => beat(viewer, "10:00:00", 0).replace("2027", "2028"))
+  with_inbox([crowd("10:00:00"), wrong.join("")], () => {
+    write_file("in/2.jsonl", crowd("10:00:10"))
+    expect run_command("run in out").stdout.contains(`"accepted":9,"duplicates":0,"late":0,`)
+    expect published().is_empty()
+  })
+}
+
 test "an output folder keeps the settings that it was begun with" with scenarios {
   with_inbox([], () => {
     _ = succeed("run in out --silence 90s --quorum 1")
