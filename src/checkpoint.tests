@@ -1,3 +1,4 @@
+import codec
 import ./job { Unwritten }
 
 // It has an open session, and two waiting heartbeats whose order matters.
@@ -31,4 +32,16 @@ test "a checkpoint that's cut short or has a bit flipped is refused" {
     damaged[index] ^= 1
     expect decode(damaged) is none and decode(saved[..index]) is none
   }
+}
+
+test "a checkpoint from a build that had no horizon gets one of 24 hours" {
+  hex = "84f958c57942db08f260e06247312e6a736f6e6c84c60ddf30d8c789cd8205071a661a2040981ff815041f96"
+    + "3af81847312e6a736f6e6c018287abfcfa1b75d68988185982cd7bdc97859717bf34c66772e826fc60830338"
+    + "a9844aff1ae09304011a40771b1d205d6ceaa20161824414745a83ad42c74a45dd1d00f170eaa201c0da2900"
+    + "826c2dba7641744161820b04ad42a102ad42ba761d00f170eaa20141611d205d6ceaa20186802a0693389ed8"
+    + "c7facfb7f701000001000012f382ba"
+  restored = decode(codec.from_hex(hex) else panic("it isn't hex")) else panic("it can't be read")
+  expect restored.job.tracker.waiting.size == 1
+  expect restored.job.tracker.policy
+    == Policy { silence_ms: 1_800_000, lateness_ms: 300_000, quorum: 1, horizon_ms: 86_400_000 }
 }

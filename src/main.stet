@@ -29,9 +29,10 @@ type Command =
 Command is cli.Cli
 
 data Run {
-  silence: Silence?,  // a session ends after this long with no heartbeat (30m at first)
+  silence: Span?,  // a session ends after this long with no heartbeat (30m at first)
   lateness: Lateness?,  // how far behind the others a heartbeat may arrive (5m at first)
   quorum: Positive?,  // how many viewers have to reach a time before it's believed (3 at first)
+  horizon: Span?,  // a heartbeat further ahead than this has no part in a quorum (24h at first)
   until: Until?,  // promise that INBOX has every heartbeat from before this time
   checkpoint_every: Positive?,  // how many lines to read between checkpoints
   abandon: Text?,  // give up on the rest of a lost file that a run stopped partway through
@@ -43,13 +44,18 @@ Run is cli.Cli {
   abandon as "--abandon NAME"
 }
 
-type Silence = Duration where it >= 1ms, "must be at least 1ms"
+type Span = Duration where it >= 1ms, "must be at least 1ms"
 type Lateness = Duration where it >= 0s, "can't be negative"
 type Until = Moment where time.min_millis <= it.ms() <= time.max_millis
 
 fn Run.request(self) -> batch.Request {
   batch.Request {
-    wanted: Wanted { silence_ms: @silence?.ms(), lateness_ms: @lateness?.ms(), quorum: @quorum },
+    wanted: Wanted {
+      silence_ms: @silence?.ms(),
+      lateness_ms: @lateness?.ms(),
+      quorum: @quorum,
+      horizon_ms: @horizon?.ms(),
+    },
     until: @until?.ms(),
     checkpoint_every: @checkpoint_every,
     abandon: @abandon,

@@ -100,11 +100,12 @@ test "three clocks in a row that are a year ahead make nobody late" with scenari
 
 test "an output folder keeps the settings that it was begun with" with scenarios {
   with_inbox([], () => {
-    _ = succeed("run in out --silence 90s --quorum 1")
+    _ = succeed("run in out --silence 90s --quorum 1 --horizon 2h")
     _ = succeed("run in out")
-    _ = succeed("run in out --silence 1m30s --lateness 5m")
-    expect complaint("run in out {each("--silence 30m", "--lateness 0s", "--quorum 3")}")
-      == `sessions: "out" was begun with --silence 90s --lateness 300s --quorum 1, `
+    _ = succeed("run in out --silence 1m30s --lateness 5m --horizon 120m")
+    changed = each("--silence 30m", "--lateness 0s", "--quorum 3", "--horizon 24h")
+    expect complaint("run in out {changed}")
+      == `sessions: "out" was begun with --silence 90s --lateness 300s --quorum 1 --horizon 7200s, `
         + "which can't be changed\n"
   })
 }
@@ -162,7 +163,9 @@ test "a wrong command line changes nothing" with scenarios {
   with_inbox([], () => {
     expect complaint("run nowhere out").contains("no such file or folder")
     expect complaint("run in in").contains("inside the output folder")
-    for option in ["--silence 0s", "--lateness -1s", "--quorum 0", "--until 11:00"] {
+    for option in [
+      "--silence 0s", "--lateness -1s", "--quorum 0", "--horizon 999us", "--until 11:00",
+    ] {
       expect complaint("run in out {option}", 2).contains(option.cut(' ').0)
     }
 
@@ -177,7 +180,7 @@ test "status shows what the checkpoint holds" with scenarios {
     expect succeed("status out")
       == `{"published_before":"2027-01-06T11:00:00.000Z","late_before":"2027-01-06T11:35:00.000Z",`
         + `"open_sessions":1,"waiting_heartbeats":3,"finished_files":1,"reading":null,`
-        + `"policy":{"silence_ms":1800000,"lateness_ms":300000,"quorum":3},`
+        + `"policy":{"silence_ms":1800000,"lateness_ms":300000,"quorum":3,"horizon_ms":86400000},`
         + `"totals":{"lines":5,"accepted":5,"duplicates":0,"late":0,"rejected":0,"closed_sessions":1}}`
         + "\n"
   })
