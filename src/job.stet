@@ -57,6 +57,19 @@ pub fn Job.take_line(edit self, input: Str, number: Int, line: [u8], edit unwrit
 
   claim @tracker.settled == (old @tracker).settled and @tracker.policy == (old @tracker).policy
 
+  // Once there's a cutoff, no line moves it by more than the horizon. A heartbeat that's beyond the
+  // horizon leaves both it and the row of viewers alone, so no number of them adds up to anything.
+  spec cutoff = (old @tracker).watermark.at
+  claim if cutoff > time.min_millis {
+    cutoff <= @tracker.watermark.at <= cutoff + @tracker.policy.horizon_ms
+  }
+
+  claim if cutoff > time.min_millis and heartbeat.parse(line) returns beat {
+    if beat.sample.at > cutoff + @tracker.policy.lateness_ms + @tracker.policy.horizon_ms {
+      @tracker.watermark == (old @tracker).watermark
+    }
+  }
+
   // Only a blank line goes uncounted.
   spec is_blank = line.trim().is_empty()
   spec was = old @totals

@@ -33,18 +33,18 @@ fn Line.text(self) -> Text {
 }
 
 // The furthest that `quorum` different viewers in a row have ever got, less the lateness.
-fn watermark(accepted: [Beat], quorum: Int) -> Int {
-  var furthest = 0
-  for end in 0..=accepted.size {
+fn cutoff(believed: [Beat], quorum: Int) -> Int? {
+  var reached = List<Int>()
+  for end in 0..=believed.size {
     var latest = Map<Text, Int>()
-    for _, beat in reverse accepted[..end] {
+    for _, beat in reverse believed[..end] {
       if latest.size < quorum and not latest.has(beat.viewer) { latest[beat.viewer] = beat.at }
     }
 
-    if latest.size == quorum and latest.values().min() is some(at) { furthest = max(furthest, at) }
+    if latest.size == quorum and latest.values().min() is some(at) { reached.push(at) }
   }
 
-  furthest - lateness
+  reached.max().map(furthest => furthest - lateness)
 }
 
 // Cuts the title wherever a played part starts or ends, and joins up the pieces that were played.
@@ -91,8 +91,9 @@ fn session_line(beats: [Beat]) -> Text {
 data Expected { files: Map<Text, Text>, totals: Text }
 
 // What should have been published and counted after these files, and `--until` if there is one.
-fn expected_after(files: [(Text, List<Line>)], quorum: Int, until: Int) -> Expected {
+fn expected_after(files: [(Text, List<Line>)], quorum: Int, horizon: Int, until: Int) -> Expected {
   var expected = Map<Text, Text>(), accepted = List<Beat>(), duplicates = 0, late = 0, rejected = 0
+  var believed = List<Beat>()  // those accepted that weren't beyond the horizon
   for (name, lines) in files {
     for index, line in lines {
       match line {
@@ -102,11 +103,16 @@ fn expected_after(files: [(Text, List<Line>)], quorum: Int, until: Int) -> Expec
           expected.get_or_insert("rejected/{name}", "")
             .add("\{\"line\":{index + 1}," + `"reason":"\"viewer\": is needed","text":"{}"}` + "\n")
         }
-        :beat(beat) if beat.at < watermark(accepted, quorum) => {
+        :beat(beat) if beat.at < (cutoff(believed, quorum) else 0) => {
           late += 1
           expected.get_or_insert("late/{name}", "").add(beat.line())
         }
-        :beat(beat) => if accepted.has(beat) { duplicates += 1 } else { accepted.push(beat) }
+        :beat(beat) if accepted.has(beat) => duplicates += 1
+        :beat(beat) => {
+          accepted.push(beat)
+          is_beyond = cutoff(believed, quorum) is some(at) and beat.at > at + lateness + horizon
+          if not is_beyond { believed.push(beat) }
+        }
       }
     }
   }
@@ -121,7 +127,7 @@ fn expected_after(files: [(Text, List<Line>)], quorum: Int, until: Int) -> Expec
     if found is some(index) { sessions[index].push(beat) } else { sessions.push([beat]) }
   }
 
-  now = max(until, watermark(accepted, quorum))
+  now = max(until, cutoff(believed, quorum) else 0)
   sessions.sort_by(beats => (beats[beats.size - 1].at, beats[0].viewer[..], beats[0].title[..]))
   for beats in sessions {
     end = beats[beats.size - 1].at
@@ -175,6 +181,18 @@ table Wait      | ms: Int {
   long          | 2_400_000
 }
 
+table Horizon | ms: Int {
+  short       | 600_000
+  usual       | 86_400_000
+}
+
+// How far past the horizon a wrong clock is.
+table Excess | ms: Int {
+  nothing    | 0
+  barely     | 1
+  days       | 864_000_000
+}
+
 type Move =
   | steady
   | ahead
@@ -192,6 +210,7 @@ type Move =
 type Event =
   | beat(Who, Wait, Move, Bool)
   | beats(Who, Pace, Move, Move)
+  | wrong_clocks(Small, Excess)
   | resend(u8)
   | junk(is_blank: Bool)
   | new_file
@@ -234,9 +253,11 @@ fn Players.next(edit self, who: Who, wait: Wait, move: Move, is_playing: Bool) -
 test "the files match the model's, however the work is divided or interrupted" (
   events: Events,
   quorum: Small,
+  horizon: Horizon,
   checkpoint_every: Small?,
 ) with scenarios {
   var command = "run in out --silence {silence}ms --lateness {lateness}ms --quorum {quorum}"
+  if horizon != :usual { command.add(" --horizon {horizon.ms}ms") }
   if checkpoint_every is some(lines) { command.add(" --checkpoint-every {lines}") }
 
   scenarios.run(main.main, autostart: false, () => {
@@ -247,6 +268,10 @@ test "the files match the model's, however the work is divided or interrupted" (
           lines.push(:beat(players.next(who, wait, move, is_playing)))
         :beats(who, pace, first, second) => for move in [first, second] {
           lines.push(:beat(players.next(who, pace, move, true)))
+        }
+        :wrong_clocks(count, excess) => for viewer in ["xia", "yan", "zed"][..count] {
+          at = players.now + horizon.ms + excess.ms
+          lines.push(:beat(Beat { viewer, title: "dune", at, position: 0, is_playing: true }))
         }
         :resend(back) => if players.sent.get(players.sent.size - 1 - Int(back) % 4) is some(beat) {
           lines.push(:beat(beat))
@@ -260,17 +285,17 @@ test "the files match the model's, however the work is divided or interrupted" (
       }
 
       if event is :run {
-        expect_a_run_to_give(command, expected_after(files, quorum, 0))
+        expect_a_run_to_give(command, expected_after(files, quorum, horizon.ms, 0))
       }
 
       if event is :killed_runs(count) {
-        kill_runs(command, count, expected_after(files, quorum, 0))
+        kill_runs(command, count, expected_after(files, quorum, horizon.ms, 0))
       }
     }
 
     until = 72 * hour
     last_command = "{command} --until {clock(until)}"
-    expected = expected_after(files, quorum, until)
+    expected = expected_after(files, quorum, horizon.ms, until)
     kill_runs(last_command, Sim.below(3), expected)
     expect_a_run_to_give(last_command, expected)
   })
