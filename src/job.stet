@@ -107,8 +107,10 @@ pub fn Job.take_line(edit self, input: Str, number: Int, line: [u8], edit unwrit
         and identical(unwritten, old unwritten)
         and @tracker.waiting.keys() == (old @tracker).waiting.keys() + [beat]
         and identical(@tracker.open, (old @tracker).open)
-        and @tracker.watermark
-          == (old @tracker).watermark.observed(beat.viewing.viewer, beat.sample.at, @tracker.policy)
+        and ((old @tracker).watermark.is_beyond_horizon(beat.sample.at, @tracker.policy)
+          or @tracker.watermark == (old @tracker).watermark.observed(
+            beat.viewing.viewer, beat.sample.at, @tracker.policy,
+          ))
     }
   }
 

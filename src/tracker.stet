@@ -44,7 +44,11 @@ pub fn Tracker.admit(edit self, take beat: Heartbeat) -> Admission {
   // The present moves only by the watermark's rules.
   claim if result == :accepted {
     @watermark
-      == (old @watermark).observed((old beat).viewing.viewer, (old beat).sample.at, @policy)
+      == if (old @watermark).is_beyond_horizon((old beat).sample.at, @policy) {
+        old @watermark
+      } else {
+        (old @watermark).observed((old beat).viewing.viewer, (old beat).sample.at, @policy)
+      }
   }
 
   claim if result == :accepted { @waiting.keys() == (old @waiting).keys() + [old beat] }
@@ -52,7 +56,10 @@ pub fn Tracker.admit(edit self, take beat: Heartbeat) -> Admission {
 
   if beat.sample.at < @watermark.at { return :late }
   if @waiting.has(beat) { return :duplicate }
-  @watermark.observe(beat.viewing.viewer, beat.sample.at, @policy)
+  if not @watermark.is_beyond_horizon(beat.sample.at, @policy) {
+    @watermark.observe(beat.viewing.viewer, beat.sample.at, @policy)
+  }
+
   _ = @waiting.add(beat)
   :accepted
 }

@@ -1,5 +1,5 @@
-// The time before which no more heartbeats are expected. It comes from the heartbeats' own times,
-// and never from this machine's clock.
+// The time before which no more heartbeats are expected, which users know as the cutoff. It comes
+// from the heartbeats' own times, and never from this machine's clock.
 must only panic explicitly
 
 import bytes { Bytes }
@@ -22,6 +22,14 @@ pub type Watermark {
 pub Watermark is Bytes
 
 pub fn Watermark.new() -> Watermark { Watermark {} }
+
+// Whether a heartbeat is dated too far ahead to be observed. None is, until there's a cutoff.
+pub fn Watermark.is_beyond_horizon(self, at: Instant, policy: Policy) -> Bool {
+  claim result == (@at > time.min_millis and at > @at + policy.lateness_ms + policy.horizon_ms)
+
+  lead = at - @at
+  @at > time.min_millis and lead > 0 and lead - policy.lateness_ms > policy.horizon_ms
+}
 
 pub fn Watermark.observe(edit self, viewer: Str, at: Instant, policy: Policy) {
   proved require @recent.size <= policy.quorum
@@ -76,7 +84,8 @@ pub fn Watermark.observed(self, viewer: Str, at: Instant, policy: Policy) -> Wat
   next
 }
 
-// Whatever came before, the present catches up with any `quorum` different viewers in a row.
+// Whatever came before, the present catches up with any `quorum` different viewers that it observes
+// in a row.
 pub fn catches_up(start: Watermark, reports: [Report], policy: Policy) -> Instant {
   proved require start.recent.size <= policy.quorum
   proved require reports.size == policy.quorum and reports.all_distinct(report => report.viewer)

@@ -30,3 +30,18 @@ test "the longest lateness doesn't overflow" {
   patient = Policy { ..usual, lateness_ms: Int.max_value(), quorum: 1 }
   expect after([("a", each(time.min_millis, time.max_millis))], patient) == time.min_millis
 }
+
+test "the longest lateness and horizon don't overflow together" {
+  patient = Policy { ..usual, lateness_ms: Int.max_value(), horizon_ms: each(1, Int.max_value()) }
+  var watermark = Watermark.new()
+  watermark.raise_to(0)
+  expect not watermark.is_beyond_horizon(each(time.min_millis, time.max_millis), patient)
+}
+
+test "there's a horizon only once there's a cutoff" {
+  var watermark = Watermark.new()
+  expect not watermark.is_beyond_horizon(time.max_millis, usual)
+  watermark.raise_to(0)
+  expect not watermark.is_beyond_horizon(86_400_010, usual)
+  expect watermark.is_beyond_horizon(86_400_011, usual)
+}
