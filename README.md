@@ -31,11 +31,12 @@ The hour has one line:
 | `--silence` | 30m | A session ends after this long with no heartbeat from its viewer for its title. |
 | `--lateness` | 5m | How far behind the present a heartbeat may arrive. |
 | `--quorum` | 3 | The present is the furthest time that this many different viewers in a row have all reached. So one wrong clock can't run away with it, and a lone viewer doesn't move it. |
+| `--horizon` | 24h | How far ahead of the present a heartbeat may be, and still have a part in a quorum. It's at least 1ms. |
 | `--until TIME` | | Your promise that the inbox has every heartbeat from before TIME. Use it at the end of the data, or in a quiet spell. An hour comes out once TIME is past its end by the silence. It can't be taken back. |
 | `--checkpoint-every LINES` | 100000, or more for a large checkpoint | How much work a kill can undo. |
 | `--abandon NAME` | | Gives up on the rest of a file that a run stopped partway through, and that has since been lost. |
 
-An output folder keeps the first three from its first run.
+An output folder keeps the first four from its first run.
 
 | In the output folder | What it has |
 |-|-|
@@ -47,6 +48,16 @@ An output folder keeps the first three from its first run.
 Each published file appears whole and read-only, for those whom your umask lets read it, and you may move it away. An hour with no sessions has no file, so ask `status`, whose `published_before` says how far the hours are out.
 
 The exit code is 0 on success, even with late or rejected lines, 1 for a failure and 2 for a wrong command line. It's 3 if the run stopped at a file that's still open for writing. Linux tells that only to the file's owner and root, so senders should write under another name and then rename.
+
+## Wrong clocks and gaps
+
+The *cutoff* is the time before which heartbeats are late, which `status` gives as `late_before`. A heartbeat is *beyond the horizon* if, when it's read, it's dated more than the lateness plus the horizon past the cutoff. It's accepted and waits for its time, but it neither joins a quorum's row of viewers nor breaks it. A run says on standard error how many it accepted.
+
+After a real gap in the data that's longer than the horizon, every heartbeat is beyond it. They all wait, in memory and in the checkpoint, and no more hours come out until you pass `--until` with the time at which the data resumes. The horizon doesn't limit `--until`.
+
+The horizon has its limits:
+- **Clocks that are wrong by less** are believed. A quorum of them moves the cutoff by up to the horizon, and can do so again and again. Other heartbeats are late until they catch up.
+- **The first quorum** is believed whatever it says, unless an earlier run's `--until` has set a cutoff. If it's ahead, the right heartbeats are late, and only a new output folder undoes that. If it's behind by more than the horizon, they're all beyond it, as after a gap, and `--until` gets past that.
 
 ## What counts as watching
 

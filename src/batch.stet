@@ -24,6 +24,7 @@ type Batch {
   checkpoint_every: Positive?,
   unwritten: Unwritten = Map(),
   lines_until_commit: Int = 0,
+  beyond_horizon: Int = 0,  // how many such heartbeats this run has accepted
 }
 
 pub fn run(from: Path, to: Path, request: Request) -> Outcome {
@@ -46,21 +47,36 @@ pub fn run(from: Path, to: Path, request: Request) -> Outcome {
     checkpoint_every: request.checkpoint_every,
   }
 
-  out.recover(edit batch.state)
-  batch.plan_next_commit()
-  before = copy batch.state.job.totals
-
-  if batch.state.reading is some(input) and request.abandon == input.name {
-    batch.state.finish(input)
+  outcome = batch.catch_up(from, out, request) catch e {
+    batch.warn_of_horizon()  // The next run won't, for those that were committed.
+    fail e
   }
 
-  still_being_written = batch.read_inbox(from, out)
+  batch.warn_of_horizon()
+  outcome
+}
+
+fn Batch.catch_up(edit self, from: Path, out: Store, request: Request) -> Outcome {
+  out.recover(edit @state)
+  @plan_next_commit()
+  before = copy @state.job.totals
+
+  if @state.reading is some(input) and request.abandon == input.name { @state.finish(input) }
+
+  still_being_written = @read_inbox(from, out)
   if still_being_written is none and request.until is some(until) {
-    batch.state.job.expect_nothing_before(until)
+    @state.job.expect_nothing_before(until)
   }
 
-  batch.commit(out)
-  Outcome { counts: batch.state.job.totals.since(before), still_being_written }
+  @commit(out)
+  Outcome { counts: @state.job.totals.since(before), still_being_written }
+}
+
+fn Batch.warn_of_horizon(self) {
+  if @beyond_horizon == 0 { return }
+  noun = if @beyond_horizon == 1 { "heartbeat" } else { "heartbeats" }
+  advice: LogLine = "If there's a real gap in the data, --until gets past it"
+  Log.line("sessions: accepted {@beyond_horizon} {noun} beyond the horizon. {advice}")
 }
 
 fn resume_or_start(out: Store, to: Path, wanted: Wanted) -> Checkpoint {
@@ -116,7 +132,8 @@ fn Batch.read_file(edit self, from: Path, start: Input, out: Store) {
       @commit(out)
     }
 
-    @state.job.take_line(place.name, place.lines + 1, line, edit @unwritten)
+    is_beyond_horizon = @state.job.take_line(place.name, place.lines + 1, line, edit @unwritten)
+    @beyond_horizon += Int(is_beyond_horizon)
     @lines_until_commit -= 1
   })
 

@@ -49,8 +49,15 @@ spec fn adds_line(was: Unwritten, now: Unwritten, file: OutputFile, line: [u8]) 
 
 pub fn Job.new(policy: Policy) -> Job { Job { tracker: Tracker.new(policy) } }
 
-// Takes one line, without its newline, from the input file of that name.
-pub fn Job.take_line(edit self, input: Str, number: Int, line: [u8], edit unwritten: Unwritten) {
+// Takes one line, without its newline, from the input file of that name. Returns whether it
+// accepted a heartbeat that's beyond the horizon.
+pub fn Job.take_line(
+  edit self,
+  input: Str,
+  number: Int,
+  line: [u8],
+  edit unwritten: Unwritten,
+) -> ignorable Bool {
   claim every start: Instant {
     unwritten.get(:hour(start)) == (old unwritten).get(:hour(start))
   }
@@ -114,18 +121,22 @@ pub fn Job.take_line(edit self, input: Str, number: Int, line: [u8], edit unwrit
     }
   }
 
-  if line.trim().is_empty() { return }
+  claim result
+    == (@totals.accepted > was.accepted
+      and heartbeat.parse(line) returns beat
+      and (old @tracker).watermark.is_beyond_horizon(beat.sample.at, @tracker.policy))
+
+  if line.trim().is_empty() { return false }
   @totals.lines += 1
   beat = heartbeat.parse(line) catch invalid {
     @totals.rejected += 1
-    return add_line(
-      edit unwritten,
-      :rejected(input),
-      output.rejected_line(number, invalid.reason, line),
-    )
+    add_line(edit unwritten, :rejected(input), output.rejected_line(number, invalid.reason, line))
+    return false
   }
 
-  match @tracker.admit(beat) {
+  is_beyond_horizon = @tracker.watermark.is_beyond_horizon(beat.sample.at, @tracker.policy)
+  admission = @tracker.admit(beat)
+  match admission {
     :accepted => @totals.accepted += 1
     :duplicate => @totals.duplicates += 1
     :late => {
@@ -133,6 +144,8 @@ pub fn Job.take_line(edit self, input: Str, number: Int, line: [u8], edit unwrit
       add_line(edit unwritten, :late(input), line)
     }
   }
+
+  admission == :accepted and is_beyond_horizon
 }
 
 pub fn Job.expect_nothing_before(edit self, at: Instant) { @tracker.expect_nothing_before(at) }

@@ -27,6 +27,11 @@ fn crowd(clock: Str) -> Text {
   ["x", "y", "z"].map(viewer => beat(viewer, clock, 0)).join("")
 }
 
+// Three more viewers, on any day.
+fn others(at: Str) -> Text {
+  ["xia", "yan", "zed"].map(viewer => beat(viewer, "", 0).replace("2027-01-06T", at)).join("")
+}
+
 fn mode_of(path: Str) -> Int? {
   main_host().edit_disk((edit disk) => {
     with Fs, Disk, FileInfo, FileControl = edit disk {
@@ -82,7 +87,9 @@ test "a file that's sent again under another name adds nothing" with scenarios {
 test "neither a viewer's wrong clock nor this machine's closes anything" with scenarios {
   wrong = beat("eve", "10:00:00", 0).replace("2027", "2099")
   with_inbox([crowd("10:00:00"), wrong, crowd("10:00:10")], () => {
-    expect succeed("run in out").contains(`"late":0,"rejected":0,"closed_sessions":0`)
+    first = run_command("run in out")
+    expect first.exit_code == 0 and first.stderr == horizon_warning("1 heartbeat")
+    expect first.stdout.contains(`"late":0,"rejected":0,"closed_sessions":0`)
     scenarios.move_clock(24h * 365)
     write_file("in/2.jsonl", crowd("10:00:20"))
     expect succeed("run in out").contains(`"late":0,"rejected":0,"closed_sessions":0`)
@@ -90,11 +97,74 @@ test "neither a viewer's wrong clock nor this machine's closes anything" with sc
 }
 
 test "three clocks in a row that are a year ahead make nobody late" with scenarios {
-  wrong = ["xia", "yan", "zed"].map(viewer => beat(viewer, "10:00:00", 0).replace("2027", "2028"))
-  with_inbox([crowd("10:00:00"), wrong.join("")], () => {
+  with_inbox([crowd("10:00:00"), others("2028-01-06T10:00:00")], () => {
     write_file("in/2.jsonl", crowd("10:00:10"))
     expect run_command("run in out").stdout.contains(`"accepted":9,"duplicates":0,"late":0,`)
     expect published().is_empty()
+  })
+}
+
+fn horizon_warning(count: Str) -> Text {
+  "sessions: accepted {count} beyond the horizon. "
+    + "If there's a real gap in the data, --until gets past it\n"
+}
+
+test "a heartbeat beyond the horizon is reported once, and doesn't break a row" with scenarios {
+  with_inbox([crowd("10:00:00"), others("2028-01-06T10:00:00")], () => {
+    second = [
+      beat("x", "10:00:10", 10),
+      beat("xia", "10:00:00", 0).replace("2027", "2028"),
+      beat("y", "10:00:10", 10),
+      beat("yan", "10:00:10", 10).replace("2027", "2028"),
+      beat("z", "10:00:10", 10),
+    ]
+    write_file("in/2.jsonl", second.join(""))
+    expect run_command("run in out") == CommandResult {
+      stdout: `{"lines":11,"accepted":10,"duplicates":1,"late":0,"rejected":0,"closed_sessions":0}`
+        + "\n",
+      stderr: horizon_warning("4 heartbeats"),
+    }
+
+    expect succeed("status out").contains(
+      `"late_before":"2027-01-06T09:55:10.000Z","open_sessions":0,"waiting_heartbeats":10,`
+    )
+    expect complaint("run in out --horizon 1h").contains("--horizon")
+    _ = succeed("run in out")
+  })
+}
+
+test "a quorum counts at the horizon, and not a millisecond past it" with scenarios {
+  (at, counts, stderr) = each(
+    ("11:00:00.000", `"accepted":6,"duplicates":0,"late":1,"rejected":0,"closed_sessions":3`, ""),
+    (
+      "11:00:00.001",
+      `"accepted":7,"duplicates":0,"late":0,"rejected":0,"closed_sessions":0`,
+      horizon_warning("3 heartbeats"),
+    ),
+  )
+  with_inbox([crowd("10:00:00"), others("2027-01-06T{at}"), beat("x", "10:00:10", 10)], () => {
+    result = run_command("run in out --horizon 1h")
+    expect result.exit_code == 0 and result.stdout.contains(counts) and result.stderr == stderr
+  })
+}
+
+test "--until gets past a gap that's longer than the horizon" with scenarios {
+  with_inbox([crowd("10:00:00"), crowd("10:00:00").replace("01-06", "01-09")], () => {
+    result = run_command("run in out --until 2027-01-09T10:00:00Z")
+    expect result.exit_code == 0 and result.stderr == horizon_warning("3 heartbeats")
+    expect result.stdout.contains(`"late":0,"rejected":0,"closed_sessions":3`)
+    write_file("in/2.jsonl", others("2027-01-09T12:00:00"))
+    expect succeed("run in out").contains(`"late":0,"rejected":0,"closed_sessions":3`)
+  })
+}
+
+test "a run that fails still says how many it accepted beyond the horizon" with scenarios {
+  run_as_written()
+  wrong = List.filled_by(1000, i => beat("eve", "10:00:00", i).replace("2027", "2028"))
+  with_inbox([crowd("10:00:00"), wrong.join("")], () => {
+    write_file("in/2.jsonl/it's a folder", "")
+    expect complaint("run in out --checkpoint-every 500")
+      .starts_with(horizon_warning("1000 heartbeats"))
   })
 }
 
