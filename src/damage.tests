@@ -1,0 +1,190 @@
+// Harms the drafts of the real main, and puts them back, while a reader takes what's published.
+import sim
+import server/scenarios { power_loss, read_file, remove_file, run_command, write_file }
+import ./main
+import ./scene { beat, files_under, kill_at, published }
+
+const options = "--silence 10m --lateness 1m --quorum 1 --checkpoint-every 1"
+const command: Text = "run in out {options} --until 2027-01-06T13:00:00Z"
+const most_operations = 400
+
+table Draft | path: Str {
+  ten       | "hours/2027-01-06T10.jsonl"
+  late      | "late/1.jsonl"
+  rejected  | "rejected/1.jsonl"
+}
+
+fn Draft.in_work(self) -> Text { "out/work/{@path}" }
+
+type Harm = garbled | emptied | removed
+
+// `expected` has an undisturbed run's files, and `taken` those that the reader has moved away.
+type Site { expected: Map<Text, Text>, taken: Map<Text, Text> = Map() }
+
+// Starts from a killed run whose checkpoint has all three drafts.
+fn with_drafts(scene: fn(edit Site)) {
+  lines = [
+    beat("ann", "10:00:00", 0),
+    beat("bob", "10:30:00", 0),
+    beat("cy", "10:00:00", 0),
+    "oops\n",
+    beat("ann", "11:00:00", 0),
+  ]
+  scenarios.run(main.main, autostart: false, files: [("in/1.jsonl", lines.join("").bytes)], () => {
+    expect run_command(command.replace(" out ", " reference ")).exit_code == 0
+    var operation = 50
+    while not run_command("status out").stdout.contains(`"lines":4,`) {
+      expect kill_at(command, operation)
+      operation += 10
+    }
+
+    var site = Site { expected: published("reference") }
+    expect site.expected.size == 4 and published().is_empty()
+    scene(edit site)
+  })
+}
+
+fn Site.harm(self, draft: Draft, harm: Harm) {
+  if read_file(draft.in_work()) is not none { remove_file(draft.in_work()) }
+  match harm {
+    :garbled => write_file(draft.in_work(), @expected[draft.path].replace("\{", "["))
+    :emptied => write_file(draft.in_work(), "")
+    :removed => {}
+  }
+}
+
+fn Site.put_back(self, draft: Draft) {
+  @harm(draft, :removed)
+  write_file(draft.in_work(), @expected[draft.path])
+}
+
+// The reader moves each published file away, and has had every hour that status says is out.
+fn Site.take_published(edit self) {
+  for path, contents in published() {
+    expect @expected.get(path) == contents
+    @taken[path] = contents
+    remove_file("out/{path}")
+  }
+
+  (_, rest) = run_command("status out").stdout.cut_text(`"published_before":"`)
+  first_not_out = "hours/{(rest else panic("no hour is out"))[..13]}"
+  for path, _ in @expected {
+    if path < first_not_out { expect @taken.has(path) }
+  }
+}
+
+// Putting back what the runs name is enough for the reader to get every file.
+fn Site.expect_to_be_mended(edit self) {
+  for _ in 0..=Draft.all.size {
+    result = run_command(command)
+    @take_published()
+    if result.exit_code == 0 {
+      expect @taken == @expected and files_under("out").keys() == ["work/checkpoint"]
+      expect run_command("status out") == run_command("status reference")
+      return
+    }
+
+    expect result.exit_code == 1
+    for draft in Draft.all {
+      if result.stderr.contains(draft.in_work()) {
+        expect not @taken.has(draft.path)
+        @put_back(draft)
+      }
+    }
+  }
+
+  panic("the runs still fail")
+}
+
+type Step = harm(Draft, Harm) | put_back(Draft) | run | killed_run(loses_power: Bool)
+type Steps = List<Step> where it.size <= 20
+
+test "a draft that was called damaged is named until it's put back, and is never lost" (
+  first: Draft,
+  damage: Harm,
+  wrong_cure: Harm,
+  steps: Steps,
+) with scenarios {
+  set_time_limit(300s)
+  with_drafts((edit site) => {
+    var reported = Set<Draft>(), owed = Set<Draft>()
+    start: List<Step> = [:harm(first, damage), :run, :harm(first, wrong_cure), :run]
+    for step in start + steps + [:run] {
+      match step {
+        :harm(draft, _) | :put_back(draft) if site.taken.has(draft.path) => {}
+        // If a run was killed as it was about to publish this, that would look just like its
+        // rename.
+        :harm(draft, :removed) if not reported.has(draft) and owed.is_empty() => {}
+        :harm(draft, harm) => site.harm(draft, harm)
+        :put_back(draft) => {
+          site.put_back(draft)
+          owed.swap_remove(draft)
+        }
+        :killed_run(loses_power) => {
+          operation = 1 + Sim.below(most_operations)
+          _ = sim.pause_at_file_operation(
+            operation,
+            1m,
+            () => run_command(command),
+            _ => scenarios.kill(),
+          )
+          if loses_power { power_loss() }
+        }
+        :run => {
+          result = run_command(command)
+          for draft in owed {
+            expect result.exit_code == 1 and result.stderr.contains(draft.in_work())
+          }
+
+          owed.extend(
+            Draft.all.filter(draft => result.stderr.contains("{draft.in_work()}\" is damaged"))
+          )
+          reported.add_all(owed)
+        }
+      }
+
+      site.take_published()
+    }
+
+    site.expect_to_be_mended()
+  })
+}
+
+test "after any kill, a mended draft that's removed is told from one that's published"
+    with scenarios {
+  run_as_written()
+  set_time_limit(300s)
+  with_drafts((edit site) => {
+    // An emptied draft is noticed while it's still growing, and a garbled one once it's complete.
+    harm = each(Harm.emptied, Harm.garbled)
+    for draft in Draft.all { site.harm(draft, harm) }
+    expect run_command(command).stderr.contains("is damaged")
+    for draft in Draft.all { site.put_back(draft) }
+
+    operation = each(1..=most_operations)
+    was_killed = kill_at(command, operation)
+    if operation == most_operations { expect not was_killed }
+    site.take_published()
+    for draft in Draft.all { site.harm(draft, :removed) }
+    site.expect_to_be_mended()
+  })
+}
+
+test "drafts that are removed at any moment of a run aren't taken as published" with scenarios {
+  run_as_written()
+  set_time_limit(300s)
+  with_drafts((edit site) => {
+    operation = each(1..=most_operations)
+    (_, removed) = sim.pause_at_file_operation(
+      operation,
+      1m,
+      () => run_command(command),
+      _ => {
+        for draft in Draft.all { site.harm(draft, :removed) }
+      },
+    )
+    if operation == most_operations { expect removed is none }
+    site.take_published()
+    site.expect_to_be_mended()
+  })
+}
