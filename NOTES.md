@@ -12,6 +12,7 @@ None.
 6. No line is lost: it's in a session, waiting in the checkpoint, a duplicate, or set aside as late or rejected. The exception is the rest of a file that's given up by `--abandon`.
 7. One viewer's wrong clock can't end other people's sessions or make their heartbeats late, except with `--quorum 1`.
 8. Once there's a cutoff, no heartbeat moves it by more than the horizon, and those beyond the horizon don't move it at all, however many there are.
+9. `status` never says that an hour is out when it was reported damaged and hasn't been published since.
 
 ## Other rules
 - A heartbeat's other fields are ignored, its time may have any offset, and anything finer than a millisecond is dropped. Blank lines are skipped and not counted.
@@ -31,5 +32,7 @@ None.
 - A run that stops at a file that's still being written doesn't apply `--until`.
 - A sender that runs as another user has to rename a file when it's ready. Otherwise a run may read the part that's there, and only the next run complains.
 - A link in the inbox is followed only if it stays inside the inbox. Any other link, a folder or a pipe that's named `*.jsonl` makes runs fail until it's removed.
+- A file in `work/` that's missing, or can't be read when it's checked, is treated as damaged. After one is reported, runs name all that are, and publish nothing until all are right.
+- After a run is killed, or fails for another reason than damage, a complete file that has gone from `work/` is taken as published, since a reader may have moved it away. A file that was reported damaged is first moved to `work/released/`, so this never applies to its usual name.
 - A second run on the same output folder fails at once. `status` works at any time.
 - A run refuses an inbox that's inside the output folder, and an output folder that has published or unfinished files but no checkpoint.

@@ -59,6 +59,10 @@ The horizon has its limits:
 - **Clocks that are wrong by less** are believed. A quorum of them moves the cutoff by up to the horizon, and can do so again and again. Other heartbeats are late until they catch up.
 - **The first quorum** is believed whatever it says, unless an earlier run's `--until` has set a cutoff. If it's ahead, the right heartbeats are late, and only a new output folder undoes that. If it's behind by more than the horizon, they're all beyond it, as after a gap, and `--until` gets past that.
 
+## A damaged file
+
+If a run says that an hour, late or rejected file in `work/` is damaged, runs exit 1 and name it until its right contents are put back, even if you remove it. `published_before` doesn't pass such an hour. To get the right contents, run the same inputs, with the same options, into a new output folder. Copy the file of that name from there, whether it has been published or is still in `work/`.
+
 ## What counts as watching
 
 Players should send a heartbeat every few seconds, and whenever they pause, resume or seek. Between two heartbeats, the position may drift from the clock by a tenth of the time, up to a second.

@@ -27,7 +27,8 @@ type Batch {
   beyond_horizon: Int = 0,  // how many such heartbeats this run has accepted
 }
 
-pub fn run(from: Path, to: Path, request: Request) -> Outcome {
+// It can't fail with `store.Damaged`, so no damage is reported before the drafts have been held.
+pub fn run(from: Path, to: Path, request: Request) -> Outcome fails io.Error | error.Error {
   // A run that reports success has committed all that it read.
   claim if succeeds {
     after Batch.read_inbox returned _ { Batch.commit returned _ }
@@ -49,7 +50,11 @@ pub fn run(from: Path, to: Path, request: Request) -> Outcome {
 
   outcome = batch.catch_up(from, out, request) catch e {
     batch.warn_of_horizon()  // The next run won't, for those that were committed.
-    fail e
+    match e {
+      store.Damaged(damage) => fail out.hold_drafts(batch.state, damage)
+      io.Error(other) => fail other
+      error.Error(other) => fail other
+    }
   }
 
   batch.warn_of_horizon()

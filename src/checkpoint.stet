@@ -34,6 +34,9 @@ pub data Checkpoint {
   // The output files that may not have been published yet. Anything that's in a draft beyond its
   // fingerprint was written after this checkpoint, and doesn't count.
   drafts: Map<OutputFile, Fingerprint> = Map(),
+  // The drafts that were unpublished when a run found damage. If one of these is gone, it was
+  // removed, whereas any other complete draft may have been published by a run that was killed.
+  held: Set<OutputFile> = Set(),
 }
 
 pub Checkpoint is Bytes { is_saved = true }

@@ -15,7 +15,14 @@ import ./store { Store }
 claim never uses Clock.now
 
 // Only the store changes files, and only its commit publishes one.
-claim never uses files except [files.read, Store.open, Store.recover, Store.commit]
+claim never uses files except [
+  files.read,
+  Store.open,
+  Store.recover,
+  Store.commit,
+  Store.hold_drafts,
+]
+
 claim never uses io.rename_new except [Store.commit]
 
 // A run's work reaches the store only by the function that has claims about it.

@@ -224,7 +224,7 @@ test "an hour that was reported as damaged isn't out because it's removed" with 
 test "a first run never removes or changes a file that it finds" with scenarios {
   lines = [beat("ann", "10:00:00", 0), crowd("10:10:00"), beat("bob", "10:00:00", 0), "oops\n"]
   with_inbox(lines, () => {
-    path = each("", "work/")
+    path = each("", "work/", "work/released/")
       + each(output.folders.map(folder => "{folder}/") + [""])
       + each("notes.txt", ".hidden", "checkpoint", "1.jsonl", "2027-01-06T10.jsonl")
     write_file("out/{path}", "theirs")

@@ -2,7 +2,8 @@
 import error
 import json { Json }
 import time
-import ./heartbeat { format_instant }
+import ./checkpoint { Checkpoint }
+import ./heartbeat { Instant, format_instant }
 import ./job { Totals }
 import ./policy { Policy }
 import ./store
@@ -23,17 +24,8 @@ pub Status is Json { writes_null = true }
 pub fn of(out: Path) -> Status {
   state = store.load(out) else fail error.other("{out.display()} has no checkpoint")
   tracker = state.job.tracker
-
-  // An hour that's complete stays among the drafts until it has been published durably.
-  var published_before = state.job.complete_before()
-  for file, _ in state.drafts {
-    if file is :hour(start) {
-      published_before = published_before.map(end => min(end, start))
-    }
-  }
-
   Status {
-    published_before: published_before.map(format_instant),
+    published_before: published_before(state).map(format_instant),
     late_before: if tracker.settled > time.min_millis {
       format_instant(tracker.settled)
     } else {
@@ -46,4 +38,18 @@ pub fn of(out: Path) -> Status {
     policy: tracker.policy,
     totals: state.job.totals,
   }
+}
+
+// An hour that's complete stays among the drafts until it has been published durably.
+fn published_before(state: Checkpoint) -> Instant? {
+  claim every file, _ in state.drafts {
+    if file is :hour(start) and result is some(end) { end <= start }
+  }
+
+  var before = state.job.complete_before()
+  for file, _ in state.drafts {
+    if file is :hour(start) { before = before.map(end => min(end, start)) }
+  }
+
+  before
 }

@@ -3,17 +3,25 @@
 //
 // Saving the checkpoint is the one step that commits. Drafts are synced before it, and a restart
 // cuts off whatever they got after it. Files are published after it, and a restart finishes that.
+//
+// So a restart takes a complete draft that's gone as published. But people remove files that are
+// called damaged, so before a run says that, it lists its drafts in the checkpoint as held.
 import error
 import file_changes
 import file_details
 import io
+import system
 import ./checkpoint { Checkpoint, Fingerprint }
 import ./job { Unwritten }
 import ./output { OutputFile }
 
 const read_bits = 0o444
+const owner_write_bit = 0o200
 
 pub type Store { top: Path, lock: io.Lock }
+
+// A draft doesn't have what was written to it. Only `hold_drafts` gives out the message.
+pub type Damaged { problem: LogLine }
 
 pub fn Store.open(top: Path) -> Store {
   io.make_folders(top)
@@ -43,6 +51,10 @@ pub fn load(top: Path) -> Checkpoint? {
 // `recover` would remove any drafts. They can't be a killed first run's, which saves a checkpoint
 // before it writes one.
 pub fn Store.check_unused(self) {
+  if io.exists("{@top}/work/released") {
+    fail error.other("{@top.display()} has work/released/, but no checkpoint")
+  }
+
   for folder in output.folders {
     if not io.list_names("{@top}/{folder}").is_empty() {
       fail error.other("{@top.display()} has files in {folder}/, but no checkpoint")
@@ -56,6 +68,8 @@ pub fn Store.check_unused(self) {
 
 // Brings the folder back in line with its checkpoint, wherever the last run stopped.
 pub fn Store.recover(self, edit state: Checkpoint) {
+  @forget_published(edit state)
+  @check_held(state)
   for file, written in state.drafts {
     if not state.is_complete(file) { @append(file, written.size, []) }
   }
@@ -71,11 +85,72 @@ pub fn Store.recover(self, edit state: Checkpoint) {
   }
 }
 
+// Drops the drafts that an earlier run renamed, even if a reader has since taken them away.
+fn Store.forget_published(self, edit state: Checkpoint) {
+  claim identical(state, Checkpoint { ..old state, drafts: state.drafts })
+  claim every file in state.held { state.drafts.get(file) == (old state).drafts.get(file) }
+
+  for file in state.drafts.keys() {
+    if state.held.has(file) or not state.is_complete(file) or io.exists(@find_draft(file)) {
+      continue
+    }
+
+    // That run may have been killed before it synced the two folders.
+    io.sync_parent(@published_path(file))
+    io.sync_parent(@draft_path(file))
+    _ = state.drafts.swap_remove(file)
+  }
+}
+
+// Fails with the names of all the held drafts that don't have their right contents.
+fn Store.check_held(self, state: Checkpoint) {
+  var problems: LogLine? = none
+  for file, written in state.drafts {
+    if not state.held.has(file) { continue }
+    draft = @find_draft(file)
+    is_growing = not state.is_complete(file)
+    check_draft(draft, written, may_have_more: is_growing) catch e {
+      problems = if problems is some(others) { "{others}; {e.problem}" } else { e.problem }
+      continue
+    }
+
+    // What was put back may be a copy of a published file, which is read-only.
+    mode = mode_of(draft)
+    if is_growing and (mode & owner_write_bit) == 0 {
+      file_details.chmod(draft, mode | owner_write_bit)
+    }
+  }
+
+  if problems is some(problem) { fail Damaged { problem } }
+}
+
+// Holds the drafts that this run hasn't published, and then returns the damage to be reported.
+// `state` may be ahead of the drafts, so it's the last checkpoint that's saved again.
+pub fn Store.hold_drafts(self, state: Checkpoint, damage: Damaged) -> error.Error {
+  claim if succeeds { Store.save returned _ }
+  claim before Store.save(_, saved) {
+    last load returned some(loaded)
+      and identical(saved, Checkpoint { ..loaded, drafts: saved.drafts, held: saved.held })
+      and every file, written in loaded.drafts {
+        if state.drafts.has(file) { saved.held.has(file) and saved.drafts.get(file) == written }
+      }
+  }
+
+  claim never uses files except [files.read, Store.save]
+
+  var last_saved = load(@top) else fail error.other("{@top.display()} has no checkpoint")
+  last_saved.drafts.retain((file, _) => state.drafts.has(file))
+  last_saved.held = Set.of(last_saved.drafts.keys())
+  @save(last_saved)
+  error.other("{damage.problem}. Runs will fail until the right contents are put back")
+}
+
 // Saves the state together with the lines that led to it, and publishes what's complete.
 pub fn Store.commit(self, edit state: Checkpoint, unwritten: Unwritten) {
-  // A file is published only when it's complete by a checkpoint that's safely on the disk.
+  // A file is published only when it's complete by a checkpoint that's safely on the disk, and
+  // that lets a restart take it as published.
   claim before Store.publish(_, file, _) {
-    last Store.save(_, saved) returned _ and saved.is_complete(file)
+    last Store.save(_, saved) returned _ and saved.is_complete(file) and not saved.held.has(file)
   }
 
   // A checkpoint is saved only once all the lines that led to it are in their drafts, after what
@@ -123,8 +198,15 @@ pub fn Store.commit(self, edit state: Checkpoint, unwritten: Unwritten) {
 
   @save(state)
 
-  // In the order of their names, so that a reader sees each hour only after the earlier ones.
   complete = state.drafts.keys().filter(file => state.is_complete(file))
+  released = Set.of(complete).intersection(state.held)
+  if not released.is_empty() {
+    for file in released { @release(file, state.drafts[file]) }
+    state.held = state.held.difference(released)
+    @save(state)
+  }
+
+  // In the order of their names, so that a reader sees each hour only after the earlier ones.
   for file in complete.sorted_by(file => file.name()) {
     invariant every other: OutputFile {
       state.draft_size(other) == (old state).draft_size(other) + (unwritten.get(other)?.size else 0)
@@ -151,28 +233,34 @@ fn Store.append(self, file: OutputFile, size: Size, lines: [u8]) {
   claim before file_changes.Writer.sync(_) { file_changes.Writer.add(_, lines) returned _ }
   claim if succeeds { file_changes.Writer.sync returned _ }
 
-  draft = io.open_to_write(@draft_path(file), create: size == 0)
-  if draft.size() < size { fail error.other("{draft.name} is damaged") }
+  path = @draft_path(file)
+  draft = io.open_to_write(path, create: size == 0) catch e {
+    if e.reason is :missing and size > 0 { fail gone(path) }
+    fail e
+  }
+
+  if draft.size() < size { fail damaged(path) }
   file_changes.write_from(draft, size, (edit writer) => {
     writer.add(lines)
     writer.sync()
   })
 }
 
-// This is safe to repeat, even if a reader has since taken the published file away.
-fn Store.publish(self, file: OutputFile, written: Fingerprint) {
-  draft = @draft_path(file)
-  published: Path = "{@top}/{file.folder()}/{file.name()}"
-  if not io.exists(draft) {
-    // An earlier run renamed it, and may have been killed before it synced the two folders.
-    io.sync_parent(published)
-    return io.sync_parent(draft)
-  }
+// Moves a held draft aside before it stops being held. If the run is then killed, removing the file
+// that was called damaged still can't pass for publishing it.
+fn Store.release(self, file: OutputFile, written: Fingerprint) {
+  io.make_folders("{@top}/work/released/{file.folder()}")
+  draft = @find_draft(file)
+  move_checked(draft, written, () => io.rename(draft, @released_path(file)))
+}
 
-  if not holds(draft, written) { fail error.other("{draft.display()} is damaged") }
-  mode = file_details.metadata_of(file_details.open_regular_file(draft)).mode
-  file_details.chmod(draft, mode & read_bits)
-  io.rename_new(draft, published) catch io.Error { reason: :exists, .. } {
+fn Store.publish(self, file: OutputFile, written: Fingerprint) {
+  draft = @find_draft(file)
+  published = @published_path(file)
+  move_checked(draft, written, () => {
+    file_details.chmod(draft, mode_of(draft) & read_bits)
+    io.rename_new(draft, published)
+  }) catch io.Error { reason: :exists, .. } {
     // A power cut during the rename can leave the file with both names.
     if not holds(published, written) {
       fail error.other("{published.display()} is in the way, and won't be replaced")
@@ -184,11 +272,47 @@ fn Store.publish(self, file: OutputFile, written: Fingerprint) {
   }
 }
 
-fn holds(path: Path, expected: Fingerprint) -> Bool {
+fn move_checked(draft: Path, written: Fingerprint, move: fn() fails io.Error) {
+  check_draft(draft, written)
+  move() catch e {
+    if e.reason is :missing { check_draft(draft, written) }  // It may have been removed meanwhile.
+    fail e
+  }
+}
+
+fn check_draft(path: Path, written: Fingerprint, may_have_more: Bool = false) {
+  is_right = holds(path, written, may_have_more) catch e {
+    fail if e.reason is :missing { gone(path) } else { Damaged { problem: "{e}" } }
+  }
+
+  if not is_right { fail damaged(path) }
+}
+
+fn damaged(path: Path) -> Damaged { Damaged { problem: "{path.display()} is damaged" } }
+
+fn gone(path: Path) -> Damaged {
+  Damaged { problem: "{path.display()} is damaged: it's gone" }
+}
+
+fn holds(path: Path, expected: Fingerprint, may_have_more: Bool = false) -> Bool {
   var found = Fingerprint {}
-  file_details.open_regular_file(path).read_with(piece => found.add(piece))
+  max_bytes = if may_have_more { expected.size } else { system.no_limit }
+  file_details.open_regular_file(path).read_with(max_bytes: max_bytes, piece => found.add(piece))
   found == expected
+}
+
+fn mode_of(path: Path) -> Int {
+  file_details.metadata_of(file_details.open_regular_file(path)).mode
+}
+
+fn Store.find_draft(self, file: OutputFile) -> Path {
+  if io.exists(@released_path(file)) { @released_path(file) } else { @draft_path(file) }
 }
 
 fn checkpoint_path(top: Path) -> Path { "{top}/work/checkpoint" }
 fn Store.draft_path(self, file: OutputFile) -> Path { "{@top}/work/{file.folder()}/{file.name()}" }
+fn Store.published_path(self, file: OutputFile) -> Path { "{@top}/{file.folder()}/{file.name()}" }
+
+fn Store.released_path(self, file: OutputFile) -> Path {
+  "{@top}/work/released/{file.folder()}/{file.name()}"
+}

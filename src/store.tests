@@ -25,8 +25,15 @@ fn add_to_hour(text: Str, is_last: Bool = false) {
   store.commit(edit state, unwritten)
 }
 
-fn problem(action: fn() fails io.Error | error.Error) -> Text {
-  action() catch e { return "{e}" }
+fn problem(action: fn() fails io.Error | error.Error | Damaged) -> Text {
+  action() catch e {
+    return match e {
+      Damaged(damage) => "{damage.problem}"
+      io.Error(other) => "{other}"
+      error.Error(other) => "{other}"
+    }
+  }
+
   "none"
 }
 
@@ -64,6 +71,15 @@ test "a damaged draft isn't published" {
   Fs.files[draft] = copy each("x\n", "a").bytes
   expect problem(() => add_to_hour("b\n", is_last: true)).contains("is damaged")
   expect not Fs.files.has(published)
+}
+
+test "a growing draft can be mended with a read-only copy of the whole file" {
+  add_to_hour("a\n")
+  _ = Store.open("out").hold_drafts(load("out") else new_state(), Damaged { problem: "" })
+  Fs.files[draft] = copy "a\nb\n".bytes
+  file_details.chmod("out/work/hours/1970-01-01T00.jsonl", 0o444)
+  add_to_hour("b\n", is_last: true)
+  expect Fs.files[published] == "a\nb\n"
 }
 
 test "someone else's file is never replaced" {
