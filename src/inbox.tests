@@ -61,6 +61,23 @@ test "no line is passed on from what overwrote a file while it was read" {
   }) fails io.Error { reason: :changed, .. }
 }
 
+// Overwrites the file in place, and puts its modification time back.
+fn overwrite_quietly(text: Str) {
+  Fs.time += 1_000_000_000
+  file = io.open_to_write("in/a.jsonl")
+  time = file.stat().modified
+  file.write_at(0, text)
+  file_details.set_metadata(file, modified: time)
+}
+
+test "an overwrite is noticed though it keeps the file's size and time" {
+  deliver("old\n".repeat(2000))
+  expect read_rest("in", fresh, (place, line) => {
+    expect line == "old"
+    if place.lines == 0 { overwrite_quietly("new\n".repeat(2000)) }
+  }) fails io.Error { reason: :changed, .. }
+}
+
 test "a finished file may be sent again or removed, but not changed" {
   deliver("one\n")
   var finished = read_from(fresh).2
