@@ -78,6 +78,43 @@ test "an overwrite is noticed though it keeps the file's size and time" {
   }) fails io.Error { reason: :changed, .. }
 }
 
+type Meddling = mode | linked | moved | removed | replaced
+
+fn meddle(meddling: Meddling) {
+  Fs.time += 1_000_000_000
+  match meddling {
+    :mode => file_details.chmod("in/a.jsonl", 0o400)
+    :linked => file_details.make_hard_link("in/a.jsonl", "in/other")
+    :moved => io.rename("in/a.jsonl", "in/other")
+    :removed => io.remove("in/a.jsonl")
+    :replaced => deliver("new\n".repeat(5000))
+  }
+}
+
+test "whatever else is done to a file, it doesn't hide an overwrite" {
+  deliver("old\n".repeat(5000))
+  (meddling, moment) = (each(Meddling.all), each(0, 1023, 1024, 4999))
+  expect read_rest("in", fresh, (place, line) => {
+    expect line == "old"
+    if place.lines == moment {
+      overwrite_quietly("new\n".repeat(5000))
+      meddle(meddling)
+    }
+  }) fails io.Error { reason: :changed, .. }
+}
+
+// If this failed the run, the next one couldn't go on.
+test "a file that loses its name while it's read is still read to its end" {
+  deliver("old\n".repeat(5000))
+  (meddling, moment) = (each(Meddling.moved, :removed, :replaced), each(0, 1023, 1024, 4999))
+  end = read_rest("in", fresh, (place, line) => {
+    expect line == "old"
+    if place.lines == moment { meddle(meddling) }
+  })
+
+  expect end.lines == 5000
+}
+
 test "a finished file may be sent again or removed, but not changed" {
   deliver("one\n")
   var finished = read_from(fresh).2

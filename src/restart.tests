@@ -1,5 +1,7 @@
 // Stops the real main in every way, and compares what it leaves with an undisturbed run's files.
+import file_details
 import sim
+import system
 import server/scenarios {
   check_concurrent, main_host, power_loss, read_file_bytes, remove_file, run_command, write_file,
 }
@@ -174,18 +176,23 @@ fn long_file(title: Str) -> Text {
   lines.join("").replace("dune", title).replace("}", ",\"padding\":\"{padding}\"}")
 }
 
-// Overwrites the input in place, as `cp` does.
-fn overwrite(contents: Str) {
+// Overwrites the input in place, as `cp` does. With `-p`, each version may get the same time.
+fn overwrite(contents: Str, keeps_time: Bool) {
   main_host().edit_disk((edit disk) => {
     disk.time += 1_000_000_000
     disk.write_file("in/1.jsonl", contents)
+    with Fs, Disk, FileInfo, FileControl = edit disk {
+      time = system.FileTime.from_seconds(1)
+      if keeps_time { file_details.set_times("in/1.jsonl", time, time) }
+    }
   })
 }
 
 test "whenever an input is overwritten, all that's kept comes from one version" with scenarios {
   run_as_written()
   set_time_limit(300s)
-  versions = [long_file("dune"), long_file(each("up", "jaws", "amelie"))]
+  (title, keeps_time) = each(("up", false), ("jaws", false), ("jaws", true), ("amelie", false))
+  versions = [long_file("dune"), long_file(title)]
   scenarios.run(main.main, autostart: false, () => {
     expected = List.filled_by(2, i => {
       write_file("in{i}/1.jsonl", versions[i])
@@ -193,20 +200,20 @@ test "whenever an input is overwritten, all that's kept comes from one version" 
       published("reference{i}")
     })
 
-    overwrite(versions[0])
+    overwrite(versions[0], keeps_time)
     operation = each(1..=most_operations)
     (_, overwritten) = sim.pause_at_file_operation(
       operation,
       1m,
       () => run_command(command),
-      _ => overwrite(versions[1]),
+      _ => overwrite(versions[1], keeps_time),
     )
     if operation == most_operations { expect overwritten is none }
 
     // With the version that the run had begun on, a rerun gives just that version's files.
-    overwrite(versions[0])
+    overwrite(versions[0], keeps_time)
     begun = if run_command(command).exit_code == 0 { 0 } else { 1 }
-    overwrite(versions[begun])
+    overwrite(versions[begun], keeps_time)
     expect run_command(command).exit_code == 0
     expect published() == expected[begun]
   })
