@@ -27,7 +27,9 @@ None.
 - There's a cutoff just when `status` gives a `late_before`. So the very start of the year 0000, which nothing can be before, isn't one.
 - A run that fails also says how many heartbeats it accepted beyond the horizon. The next run counts again those that came after the last checkpoint.
 - An hour lists its sessions by their ends, then by viewer and title. Hours are published in order.
-- An input file is known by its name, which the checkpoint keeps for good. It may be removed once it has been read. If it has changed, runs fail until it's renamed or removed. If its size or time changes while it's being read, that run fails, and keeps nothing of the new contents.
+- An input file is known by its name, which the checkpoint keeps for good. It may be removed once it has been read. If it has changed, runs fail until it's renamed or removed.
+- If an input is overwritten while it's being read, even with its size and modification time kept, that run fails, and keeps nothing of the new contents. A change to its mode or links fails the run too, and the next one goes on.
+- An input that's moved, removed or replaced while it's being read is read to its end, so long as it keeps its size, its modification time and the part that has been read.
 - A file that a run stopped partway through is finished before any other. Hidden files in the inbox are ignored.
 - A run that stops at a file that's still being written doesn't apply `--until`.
 - A sender that runs as another user has to rename a file when it's ready. Otherwise a run may read the part that's there, and only the next run complains.

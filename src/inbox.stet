@@ -51,30 +51,62 @@ pub fn read_rest<E>(
   path: Path = "{inbox}/{from.name}"
   if from.lines > 0 and not io.exists(path) { fail cannot_resume(from, "is gone") }
   file = file_details.open_regular_file(path)
-  opened = file.stat()
-  var input = Input { ..from, stamp: stamp_of(file_details.metadata_of(file)) }
+  var known = file_details.metadata_of(file)
+  var input = Input { ..from, stamp: stamp_of(known) }
   if not starts_with(file, from.consumed) { fail cannot_resume(from, "has changed") }
 
-  var reader = file.reader(at: input.consumed.size), checked_to = 0
-  while reader.read_until('\n') is some(line) {
+  var reader = file.reader(at: input.consumed.size), scanned = input.consumed, line = List<u8>()
+  while reader.fill(1) > 0 {
     // A line may be committed as soon as it's passed on, so each read is checked before it's used.
-    if reader.position() > checked_to {
-      check_same(file, opened)
-      checked_to = reader.position() + reader.buffered().size
+    piece = reader.buffered()
+    check_same(file, path, edit known, scanned, piece)
+
+    var rest = piece
+    loop {
+      (part, after) = rest.cut('\n')
+      line.extend(part)
+      scanned.add(rest.first_items(part.size + 1))
+      rest = after else break
+
+      handle(input, line)
+      line.clear()
+      input.lines += 1
+      input.consumed = scanned
     }
 
-    handle(input, line)
-    input.lines += 1
-    input.consumed.add(line)
-    if input.consumed.size < reader.position() { input.consumed.add("\n") }
+    reader.skip(piece.size)
   }
 
-  check_same(file, opened)
+  if not line.is_empty() {
+    handle(input, line)
+    input.lines += 1
+    input.consumed = scanned
+  }
+
+  check_same(file, path, edit known, scanned, [])
   input
 }
 
-fn check_same(file: io.File, opened: io.Stat) {
-  if file.stat() != opened { fail file.error(:changed) }
+// Fails if the file may have been written since it had the `known` metadata. What has been read of
+// it is `scanned` and then `piece`.
+fn check_same(
+  file: io.File,
+  path: Path,
+  edit known: unix.Metadata,
+  scanned: Fingerprint,
+  piece: [u8],
+) {
+  now = file_details.metadata_of(file)
+  if now.size != known.size or now.modified != known.modified { fail file.error(:changed) }
+  if now.changed == known.changed { return }
+
+  // Losing its name moves that time too. No later run could go on with such a file, so this one
+  // does, if the file still has all that was read.
+  has_name = file_details.metadata(path, true) is some(named) and named.is_same_file(now)
+  var so_far = scanned
+  so_far.add(piece)
+  if has_name or not starts_with(file, so_far) { fail file.error(:changed) }
+  known = now
 }
 
 fn cannot_resume(input: Input, problem: LogLine) -> error.Error {
