@@ -73,6 +73,24 @@ test "a heartbeat for a published hour goes to the late file" with scenarios {
   })
 }
 
+// A heartbeat of this many bytes, not counting its line feed.
+fn padded(line: Str, size: Int) -> Text {
+  padding = "x".repeat(size - line.trim().size - `,"pad":""`.size)
+  line.replace("}", ",\"pad\":\"{padding}\"}")
+}
+
+test "a heartbeat of 16,384 bytes is accepted, and a longer one is rejected" with scenarios {
+  too_long = padded(beat("ann", "10:00:10", 10), 16_385)
+  lines = [padded(beat("ann", "10:00:00", 0), 16_384), too_long, beat("ann", "10:00:20", 20)]
+  with_inbox(lines, () => {
+    expect succeed("run in out --until 2027-01-06T12:00:00Z")
+      == `{"lines":3,"accepted":2,"duplicates":0,"late":0,"rejected":1,"closed_sessions":1}` + "\n"
+    text = too_long[..1024].replace(`"`, `\"`)
+    expect published()["rejected/1.jsonl"]
+      == `{"line":2,"reason":"longer than 16384 bytes","text":"` + text + `"}` + "\n"
+  })
+}
+
 test "a file that's sent again under another name adds nothing" with scenarios {
   lines = [beat("ann", "10:00:00", 0), beat("ann", "10:00:10", 10)]
   with_inbox(lines, () => {
