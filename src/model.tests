@@ -22,13 +22,14 @@ fn Beat.line(self) -> Text {
     + "\"position_ms\":{@position},\"state\":\"{state}\"}\n"
 }
 
-type Line = beat(Beat) | blank | unreadable
+type Line = beat(Beat) | blank | unreadable | too_long
 
 fn Line.text(self) -> Text {
   match self {
     :beat(beat) => beat.line()
     :blank => " \n"
     :unreadable => "\{}\n"
+    :too_long => " ".repeat(16_385) + "\n"
   }
 }
 
@@ -102,6 +103,14 @@ fn expected_after(files: [(Text, List<Line>)], quorum: Int, horizon: Int, until:
           rejected += 1
           expected.get_or_insert("rejected/{name}", "")
             .add("\{\"line\":{index + 1}," + `"reason":"\"viewer\": is needed","text":"{}"}` + "\n")
+        }
+        :too_long => {
+          rejected += 1
+          expected.get_or_insert("rejected/{name}", "").add(
+            "\{\"line\":{index + 1},"
+              + `"reason":"longer than 16384 bytes",`
+              + "\"text\":\"{" ".repeat(1024)}\"}\n"
+          )
         }
         :beat(beat) if beat.at < (cutoff(believed, quorum) else 0) => {
           late += 1
@@ -213,6 +222,7 @@ type Event =
   | wrong_clocks(Small, Excess)
   | resend(u8)
   | junk(is_blank: Bool)
+  | long_line
   | new_file
   | run
   | killed_runs(Small)
@@ -277,6 +287,7 @@ test "the files match the model's, however the work is divided or interrupted" (
           lines.push(:beat(beat))
         }
         :junk(is_blank) => lines.push(if is_blank { :blank } else { :unreadable })
+        :long_line => lines.push(:too_long)
         :new_file | :run | :killed_runs(_) => {
           name = "{files.size.zero_pad(3)}.jsonl"
           write_file("in/{name}", lines.map(line => line.text()).join(""))
