@@ -15,7 +15,7 @@ None.
 9. `status` never says that an hour is out when it was reported damaged and hasn't been published since.
 
 ## Other rules
-- A heartbeat's other fields are ignored, its time may have any offset, and anything finer than a millisecond is dropped. Blank lines are skipped and not counted.
+- A heartbeat's other fields are ignored, its time may have any offset, and anything finer than a millisecond is dropped. Blank lines are skipped and not counted, unless they're too long. A carriage return counts toward a line's length.
 - Viewers and titles are compared byte for byte.
 - A paused player's heartbeats keep its session open.
 - Players are taken to send a heartbeat whenever they pause, resume or seek. So a long gap can pass for playback: a viewer who's silent for 20 minutes and comes back 19½ minutes further on has watched them.

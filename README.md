@@ -42,7 +42,7 @@ An output folder keeps the first four from its first run.
 |-|-|
 | `hours/YYYY-MM-DDTHH.jsonl` | The sessions that ended in that UTC hour. It appears once the silence and the lateness have passed after the hour's end. |
 | `late/NAME` | The heartbeats of the input file NAME that came too late, as they were written. |
-| `rejected/NAME` | Its lines that aren't heartbeats, with their numbers and the reasons. |
+| `rejected/NAME` | Its lines that aren't heartbeats, with their numbers and the reasons. Any line of more than 16,384 bytes, not counting its line feed, goes here, cut to its first 1,024. |
 | `work/` | The checkpoint, and the files that are still growing. Leave it alone. |
 
 Each published file appears whole and read-only, for those whom your umask lets read it, and you may move it away. An hour with no sessions has no file, so ask `status`, whose `published_before` says how far the hours are out.

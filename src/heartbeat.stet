@@ -31,7 +31,18 @@ pub data Invalid { reason: Text }
 data Line { viewer: Name, title: Name, at: Text, position_ms: Position, state: State }
 Line is Json
 
+// This doesn't count the line feed.
+pub const max_line_bytes = 16_384
+
+pub fn is_too_long(line: [u8]) -> Bool { line.size > max_line_bytes }
+
 pub fn parse(line: [u8]) -> Heartbeat {
+  claim if line.size > 16_384 { fails }
+
+  if is_too_long(line) {
+    fail Invalid { reason: "longer than {max_line_bytes} bytes" }
+  }
+
   fields = json.decode_strict<Line>(line, ignores_unknown_names: true) catch e {
     fail Invalid { reason: "{e}" }
   }

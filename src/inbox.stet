@@ -4,6 +4,7 @@ import file_details
 import io
 import unix
 import ./checkpoint { Fingerprint, Input, Stamp }
+import ./heartbeat { max_line_bytes }
 
 // Returns the heartbeat files in the order of their names. A hidden name, or one with another
 // ending, is how a sender says that a file isn't ready.
@@ -42,6 +43,7 @@ fn stamp_of(metadata: unix.Metadata) -> Stamp? {
 
 // Reads the rest of a file. It passes on each line without its newline, together with how far it
 // had got before that line, which is a place to resume from. Returns how far it got in all.
+// A line that's too long is cut short, at one byte over the limit.
 // If the file changes meanwhile, it fails before it passes on any of the new contents.
 pub fn read_rest<E>(
   inbox: Path,
@@ -64,7 +66,7 @@ pub fn read_rest<E>(
     var rest = piece
     loop {
       (part, after) = rest.cut('\n')
-      line.extend(part)
+      line.extend(part.first_items(max_line_bytes + 1 - line.size))
       scanned.add(rest.first_items(part.size + 1))
       rest = after else break
 

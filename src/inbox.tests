@@ -36,6 +36,18 @@ test "reading resumes at any line, with or without a last newline" {
   }
 }
 
+test "a line that's too long is cut short, and reading resumes before or after it" {
+  long = "x".repeat(each(16_384, 16_385, 16_386, 200_000))
+  text = "{long}\ntwo\n{long}{each("", "\n")}"
+  deliver(text)
+  (lines, places, end) = read_from(fresh)
+  expect lines == [long.first_bytes(16_385), "two", long.first_bytes(16_385)]
+  expect end.lines == 3 and end.consumed.size == text.size
+  for index, place in places {
+    expect read_from(place) == (copy lines[index..], copy places[index..], end)
+  }
+}
+
 test "reading doesn't resume in a file whose start has changed" {
   deliver("one\ntwo\n")
   place = read_from(fresh).1[1]

@@ -77,8 +77,8 @@ pub fn Job.take_line(
     }
   }
 
-  // Only a blank line goes uncounted.
-  spec is_blank = line.trim().is_empty()
+  // Only a blank line goes uncounted, and only if it isn't too long.
+  spec is_blank = line.size <= 16_384 and line.trim().is_empty()
   spec was = old @totals
   claim if is_blank {
     identical(self, old self) and identical(unwritten, old unwritten)
@@ -126,7 +126,7 @@ pub fn Job.take_line(
       and heartbeat.parse(line) returns beat
       and (old @tracker).watermark.is_beyond_horizon(beat.sample.at, @tracker.policy))
 
-  if line.trim().is_empty() { return false }
+  if line.trim().is_empty() and not heartbeat.is_too_long(line) { return false }
   @totals.lines += 1
   beat = heartbeat.parse(line) catch invalid {
     @totals.rejected += 1

@@ -44,3 +44,9 @@ test "late and unreadable lines are set aside, and everything but a blank line i
   expect files["rejected/in.jsonl"]
     == `{"line":4,"reason":"\"viewer\": is needed","text":"{}"}` + "\n"
 }
+
+test "a long line's text ends at 1,024 bytes, even inside a character" {
+  (_, files) = after(["x" + "é".repeat(8192)])
+  expect files["rejected/in.jsonl"]
+    == `{"line":1,"reason":"longer than 16384 bytes","text":"x` + "é".repeat(511) + "\u{fffd}\"}\n"
+}

@@ -105,6 +105,8 @@ fn SessionLine.of(closed: Closed) -> SessionLine {
   }
 }
 
+const excerpt_bytes = 1024  // how much is kept of a line that's too long
+
 data RejectedLine { line: Int, reason: Text, text: Text }
 RejectedLine is Json
 
@@ -112,9 +114,10 @@ pub fn rejected_line(number: Int, reason: Str, line: [u8]) -> Text {
   claim json.try_decode<RejectedLine>(result) is some(written)
     and written.line == number
     and written.reason == reason
-    and written.text == line.utf8_lossy()
+    and written.text == (if line.size > 16_384 { line[..1024] } else { line }).utf8_lossy()
 
   claim not result.has('\n')
 
-  json.encode(RejectedLine { line: number, reason, text: line.utf8_lossy() })
+  shown = if heartbeat.is_too_long(line) { line[..excerpt_bytes] } else { line }
+  json.encode(RejectedLine { line: number, reason, text: shown.utf8_lossy() })
 }
