@@ -33,7 +33,7 @@ The hour has one line:
 | `--quorum` | 3 | The present is the furthest time that this many different viewers in a row have all reached. So one wrong clock can't run away with it, and a lone viewer doesn't move it. |
 | `--horizon` | 24h | How far ahead of the present a heartbeat may be, and still have a part in a quorum. It's at least 1ms. |
 | `--until TIME` | | Your promise that the inbox has every heartbeat from before TIME. Use it at the end of the data, or in a quiet spell. An hour comes out once TIME is past its end by the silence. It can't be taken back. |
-| `--checkpoint-every LINES` | 100000, or more for a large checkpoint | How much work a kill can undo. |
+| `--checkpoint-every LINES` | 100000, or more for a large checkpoint | How much work a kill can undo. A checkpoint comes sooner once about 32 MB of late and rejected lines have built up. |
 | `--abandon NAME` | | Gives up on the rest of a file that a run stopped partway through, and that has since been lost. |
 
 An output folder keeps the first four from its first run.

@@ -17,6 +17,7 @@ pub data Outcome {
 }
 
 const min_lines_per_checkpoint = 100_000
+const max_unwritten_bytes = 32_000_000
 
 // A run's work in memory, which is ahead of the disk until the next commit.
 type Batch {
@@ -132,7 +133,7 @@ fn Batch.read_file(edit self, from: Path, start: Input, out: Store) {
       not Job.take_line called and state.reading == if place.lines > 0 { place } else { none }
     }
 
-    if @lines_until_commit == 0 {
+    if @is_commit_due() {
       @state.reading = if place.lines > 0 { place } else { none }
       @commit(out)
     }
@@ -158,6 +159,16 @@ fn Batch.commit(edit self, out: Store) {
   out.commit(edit @state, @unwritten)
   @unwritten.clear()
   @plan_next_commit()
+}
+
+// Long lines that are set aside bring a commit forward, so that they don't pile up in memory. They
+// may be for thousands of files, so they're only added up now and then.
+fn Batch.is_commit_due(self) -> Bool {
+  if @lines_until_commit == 0 { return true }
+  if @lines_until_commit % 128 != 0 { return false }
+  var total = 0
+  for _, lines in @unwritten { total += lines.size }
+  total > max_unwritten_bytes
 }
 
 // A large checkpoint is saved less often, so that the time spent on it stays in proportion.

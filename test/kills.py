@@ -14,6 +14,7 @@ from pathlib import Path
 
 VIEWERS = int(sys.argv[1]) if len(sys.argv) > 1 else 3000
 MIDNIGHT = 1_799_193_600  # 2027-01-06
+LONG_LINE = "\0" * 5_000_000 + "\n"
 rng = random.Random(1)
 
 
@@ -40,8 +41,14 @@ def make_inbox():
     os.mkdir("in")
     for start in range(0, len(arrivals), 250_000):
         lines = (line for _, line in arrivals[start:start + 250_000])
-        Path(f"in/{start:09}.jsonl").write_text("".join(lines))
+        Path(f"in/{start:09}.jsonl").write_text(LONG_LINE + "".join(lines) + wrong_clocks(start))
     return watched
+
+
+def wrong_clocks(position):
+    """A quorum that's a year ahead, as at the end of a file that's sorted by time."""
+    return "".join(f'{{"viewer":"{viewer}","title":"title-0","at":"2028-01-06T00:00:00Z",'
+                   f'"position_ms":{position},"state":"playing"}}\n' for viewer in "xyz")
 
 
 def command(out, *options):
@@ -50,6 +57,10 @@ def command(out, *options):
 
 def hours(out):
     return {path.name: path.read_bytes() for path in Path(out).glob("hours/*")}
+
+
+def rejected(out):
+    return {path.name: path.read_bytes() for path in Path(out).glob("rejected/*")}
 
 
 def status(out):
@@ -83,4 +94,5 @@ while True:
 print(f"it was killed {kills} times")
 assert kills > 0
 assert hours("out") == expected
+assert rejected("out") == rejected("reference") != {}
 assert status("out") == status("reference")
