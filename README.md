@@ -87,19 +87,23 @@ The numbers are those of the rules in NOTES.md. The proofs are about calls that 
 4. **Silence ends a session, and nothing else does.** Heartbeats are joined in time order, and ties in their order of arrival. One continues its session exactly when it comes before the silence is up, and a session is closed at the first checkpoint after the present has passed that time by the lateness, or `--until` has reached it. The machine's date is never read.
 5. **A complete hour gets no more sessions.** It has no open session or waiting heartbeat in it, and stays complete as sessions are closed. A file is published only after a checkpoint in which it's complete has been saved. That a late or rejected file gets no more lines once it's complete is only tested.
 6. **No line is lost on its way to the disk.**
-   - Each line that's read is taken once, and unless it's blank, is counted as just one of accepted, duplicate, late or rejected.
+   - Each line that's read is taken once, and unless it's blank and within the limit, is counted as just one of accepted, duplicate, late or rejected. One that's over 16,384 bytes is rejected, with its first 1,024 as its text.
    - An accepted heartbeat waits until it's joined into one session. A late or rejected line is added to the lines for its file, and each closed session is added once, under the hour of its end.
    - A commit writes and syncs the lines that it holds before it saves the checkpoint that counts them, and a run that succeeds ends with a commit.
-   - Splitting a file into lines, telling which are heartbeats, holding the lines until the next commit, and the files' names are only tested. `--abandon` gives up lines on purpose.
-7. **Heartbeats move the present just as far as `--quorum` different viewers in a row have all got,** and no less. Late heartbeats and duplicates don't count. So with a quorum above 1, one wrong clock can't take it further than another viewer has got. With a quorum of 1 it can, and so can a wrong `--until`. That `--until` is applied as given, and only once the inbox has been read, is only tested.
+   - Splitting a file into lines, cutting long ones short, telling which are heartbeats, holding the lines until the next commit, and the files' names are only tested. `--abandon` gives up lines on purpose.
+7. **Heartbeats move the present just as far as `--quorum` different viewers in a row have all got,** and no less. Late heartbeats, duplicates and those beyond the horizon don't count. So with a quorum above 1, one wrong clock can't take it further than another viewer has got. With a quorum of 1 it can, and so can a wrong `--until`. That `--until` is applied as given, and only once the inbox has been read, is only tested.
+8. **Once there's a cutoff, no line moves it by more than the horizon.** A heartbeat beyond the horizon changes neither the cutoff nor the row of viewers.
+9. **`published_before` never passes an hour that the checkpoint lists as unpublished.** A file that the checkpoint marks as held is never taken as published because it's missing. That a run which reports damage has marked the right files, and that later runs name them until they're mended, is only tested.
 
 The code that joins heartbeats into sessions is also proved never to index out of range, overflow or take heartbeats out of order, apart from counters that would have to pass 2^63.
 
 **Only tested**
-- That a restart gives the same files and the same status, and so never changes a published hour. A simulated run is killed at each of its file operations, with a quorum of 1 and of 2. After every thirteenth of those kills, the runs that recover are killed too, each one operation later, with and without a power cut. New and resumed runs also meet a failing disk, and two runs meet each other. test/kills.py kills the real program on 600,000 heartbeats.
+- That a restart gives the same files and the same status, and so never changes a published hour. A simulated run is killed at each of its file operations, with a quorum of 1 and of 2. After every thirteenth of those kills, the runs that recover are killed too, each one operation later, with and without a power cut. New and resumed runs also meet a failing disk, and two runs meet each other. test/kills.py kills the real program on 600,000 heartbeats, with wrong clocks and long lines among them.
 - That the parts fit together, from the command line and the inbox to the published files and the totals. src/model.tests compares the whole program with a slow model, to the millisecond, on generated inboxes and with runs killed at random.
 - That a run notices an input that's still being written, was overwritten as it was read, or has been replaced since.
 - That a first run leaves alone any files that it finds, and that the output follows the umask.
+- That a damaged file isn't lost. src/damage.tests garbles, empties, removes and restores files between runs and kills, while a reader takes away what's published.
+- The count of heartbeats beyond the horizon, and that long lines don't exhaust memory (test/long_lines.py).
 
 **Checked on every run:** the checksums of the checkpoint, of each file before it's published, and of an input that's resumed. A checkpoint is refused if it breaks what's claimed of its contents, such as that its totals add up. The rename that publishes a file refuses to replace one.
 
