@@ -4,10 +4,11 @@ import bytes
 import ./heartbeat { Heartbeat, Instant, Viewing }
 import ./session { Session }
 import ./settling { after_beat, has_closed, is_listed_before, open_after, settles_to }
+import ./source_order { merged }
 import ./time_order { in_time_order }
 import ./tracker { Closed, Tracker }
 
-pub type Event = beat(Heartbeat) | until(Instant) | checkpoint
+pub type Event = beat(from: Size, Heartbeat) | until(Instant) | add_source(Text) | checkpoint
 
 // Gives the same events to two trackers. At each checkpoint one is settled, saved and read back,
 // while the other is settled only at the end. They admit the same heartbeats, close the same
@@ -24,11 +25,10 @@ pub fn makes_no_difference(start: Tracker, events: [Event]) -> Bool {
     spec was_once = once
     spec was_often = often
     match event {
-      :beat(beat) => {
-        if often.admit(beat) != once.admit(beat) { return false }
-        proof if beat.sample.at >= was_often.settled {
-          time_order.newcomer_waits(was_once.waiting.keys(), beat, was_often.settled)
-        }
+      :beat(from, beat) => if often.admit(from, beat) != once.admit(from, beat) { return false }
+      :add_source(name) => {
+        often.add_source(name)
+        once.add_source(name)
       }
       :until(at) => {
         often.expect_nothing_before(at)
@@ -50,7 +50,10 @@ pub fn makes_no_difference(start: Tracker, events: [Event]) -> Bool {
   closed.append(more)
   all = once.settle()
   proof same_members_sorted(closed, all, is_listed_before)
-  closed == all and often == once and often.waiting.keys() == once.waiting.keys()
+  closed == all
+    and often == once
+    and often.sources.map(source => source.waiting.keys())
+      == once.sources.map(source => source.waiting.keys())
 }
 
 proof fn nothing_is_due(tracker: Tracker) { claim settles_to(tracker, tracker, []) }
@@ -61,10 +64,10 @@ proof fn twice_is_once(a: Tracker, b: Tracker, c: Tracker, first: [Closed], seco
   claim settles_to(a, c, first + second)
 
   spec silence_ms = a.policy.silence_ms
-  spec early = in_time_order(a.waiting.keys(), b.settled)
-  spec late = in_time_order(b.waiting.keys(), c.settled)
-  time_order.order_splits(a.waiting.keys(), b.settled, c.settled)
-  time_order.since_twice(a.waiting.keys(), b.settled, c.settled)
+  spec early = in_time_order(merged(a.sources), b.settled)
+  spec late = in_time_order(merged(b.sources), c.settled)
+  time_order.order_splits(merged(a.sources), b.settled, c.settled)
+  time_order.since_twice(merged(a.sources), b.settled, c.settled)
   prove every viewing: Viewing {
     c.open.get(viewing)
       == open_after(a.open.get(viewing), viewing, early + late, c.settled, silence_ms)

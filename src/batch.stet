@@ -125,7 +125,7 @@ fn Batch.read_file(edit self, from: Path, start: Input, out: Store) {
   end = inbox.read_rest(from, start, (place, line) => {
     // Each line is taken once. A checkpoint comes before it, and says to resume at it.
     claim if succeeds { Job.take_line.calls.size == 1 }
-    claim before Job.take_line(_, input, number, taken, _) {
+    claim before Job.take_line(_, _, input, number, taken, _) {
       input == place.name and number == place.lines + 1 and taken == line
     }
 
@@ -138,7 +138,7 @@ fn Batch.read_file(edit self, from: Path, start: Input, out: Store) {
       @commit(out)
     }
 
-    is_beyond_horizon = @state.job.take_line(place.name, place.lines + 1, line, edit @unwritten)
+    is_beyond_horizon = @state.job.take_line(0, place.name, place.lines + 1, line, edit @unwritten)
     @beyond_horizon += Int(is_beyond_horizon)
     @lines_until_commit -= 1
   })
@@ -174,6 +174,7 @@ fn Batch.is_commit_due(self) -> Bool {
 // A large checkpoint is saved less often, so that the time spent on it stays in proportion.
 fn Batch.plan_next_commit(edit self) {
   tracker = @state.job.tracker
-  entries = tracker.waiting.size + tracker.open.size + @state.finished.size
+  waiting = tracker.sources.sum(source => source.waiting.size)
+  entries = waiting + tracker.open.size + @state.finished.size
   @lines_until_commit = @checkpoint_every else max(min_lines_per_checkpoint, entries)
 }

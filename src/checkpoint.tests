@@ -10,7 +10,7 @@ fn mid_session() -> Checkpoint {
       `{"viewer":"a","title":"t","state":"playing","at":"2027-01-06T10:00:0SZ","position_ms":P}`
         .replace("S", "{second}")
         .replace("P", "{position}")
-    checkpoint.job.take_line("in", 1, line, edit unwritten)
+    checkpoint.job.take_line(0, "in", 1, line, edit unwritten)
   }
 
   checkpoint.job.close_sessions(edit unwritten)
@@ -22,7 +22,7 @@ fn mid_session() -> Checkpoint {
 test "a checkpoint reads back, with its waiting heartbeats in their order" {
   restored = decode(mid_session().encode()) else panic("it can't be read")
   expect restored == mid_session() and restored.job.tracker.open.size == 1
-  expect restored.job.tracker.waiting.map(beat => beat.sample.position) == [2000, 500]
+  expect restored.job.tracker.sources[0].waiting.map(beat => beat.sample.position) == [2000, 500]
 }
 
 test "a checkpoint that's cut short or has a bit flipped is refused" {
@@ -41,7 +41,24 @@ test "a checkpoint from a build that had no horizon gets one of 24 hours" {
     + "826c2dba7641744161820b04ad42a102ad42ba761d00f170eaa20141611d205d6ceaa20186802a0693389ed8"
     + "c7facfb7f701000001000012f382ba"
   restored = decode(codec.from_hex(hex) else panic("it isn't hex")) else panic("it can't be read")
-  expect restored.job.tracker.waiting.size == 1
+  expect restored.job.tracker.count_waiting() == 1
   expect restored.job.tracker.policy
     == Policy { silence_ms: 1_800_000, lateness_ms: 300_000, quorum: 1, horizon_ms: 86_400_000 }
+}
+
+test "a checkpoint from a build that had no sources goes on where it stopped" {
+  hex = "85f958c5790fa042db08f26084c60ddf30d8c789cd8205071a661a6d40981f118bacc51766f81847312e6a73"
+    + "6f6e6c038287abfcfa1b44ba7528191f01606082cd7bdc97859717bf34c66772e826fc62826c2dba76446475"
+    + "6e6543616e6e884a15bf52f461fa772c922f96f8bb49eb00001d00f170eaa20100006083ad42c74a45dd1d00"
+    + "f170eaa201c0da290001840338a984f4d84aff1ae09304011b005c26051a40771b1d60db71eaa20162824414"
+    + "745a83ad42c74a45dd1d406f76eaa201c0da291a407e05826c2dba764464756e6543616e6e824414745a83ad"
+    + "42c74a45dd1d406f76eaa201c0da2900826c2dba764464756e6543616e6e820b04ad42a102ad42ba761d406f"
+    + "76eaa20143616e6e1d60db71eaa20186802a0693389ed8c7facfb7f703000003000082a0c44a"
+  restored = decode(codec.from_hex(hex) else panic("it isn't hex")) else panic("it can't be read")
+  tracker = restored.job.tracker
+  [only] = tracker.sources else panic("it should be one source")
+  expect only.name == "" and only.waiting.map(beat => beat.sample.position) == [360_000, 0]
+  expect only.watermark.at == 1_799_229_660_000 and only.watermark.recent.size == 1
+  expect tracker.settled == only.watermark.at and tracker.open.size == 1
+  expect restored.reading?.lines == 3
 }

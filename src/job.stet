@@ -34,7 +34,7 @@ pub type Job { pub readonly tracker: Tracker, pub readonly totals: Totals = Tota
   // Each line is counted in exactly one way.
   claim @totals.lines == @totals.accepted + @totals.duplicates + @totals.late + @totals.rejected
 
-pub Job is Bytes
+pub Job is Bytes { is_saved = true }
 
 // Lines that still have to be added to the output files.
 pub type Unwritten = Map<OutputFile, List<u8>>
@@ -49,15 +49,17 @@ spec fn adds_line(was: Unwritten, now: Unwritten, file: OutputFile, line: [u8]) 
 
 pub fn Job.new(policy: Policy) -> Job { Job { tracker: Tracker.new(policy) } }
 
-// Takes one line, without its newline, from the input file of that name. Returns whether it
-// accepted a heartbeat that's beyond the horizon.
+// Takes one line, without its newline, from the input file of that name, whose source is at index
+// `from`. Returns whether it accepted a heartbeat that's beyond the horizon.
 pub fn Job.take_line(
   edit self,
+  from: Size,
   input: Str,
   number: Int,
   line: [u8],
   edit unwritten: Unwritten,
 ) -> ignorable Bool {
+  require from < @tracker.sources.size
   claim every start: Instant {
     unwritten.get(:hour(start)) == (old unwritten).get(:hour(start))
   }
@@ -66,14 +68,21 @@ pub fn Job.take_line(
 
   // Once there's a cutoff, no line moves it by more than the horizon. A heartbeat that's beyond the
   // horizon leaves both it and the row of viewers alone, so no number of them adds up to anything.
-  spec cutoff = (old @tracker).watermark.at
+  spec source = (old @tracker).sources[from]
+  spec cutoff = source.watermark.at
+  claim @tracker.sources.size == (old @tracker).sources.size
   claim if cutoff > time.min_millis {
-    cutoff <= @tracker.watermark.at <= cutoff + @tracker.policy.horizon_ms
+    cutoff <= @tracker.sources[from].watermark.at <= cutoff + @tracker.policy.horizon_ms
+  }
+
+  spec folder_cutoff = (old @tracker).cutoff()
+  claim if folder_cutoff > time.min_millis {
+    folder_cutoff <= @tracker.cutoff() <= folder_cutoff + @tracker.policy.horizon_ms
   }
 
   claim if cutoff > time.min_millis and heartbeat.parse(line) returns beat {
     if beat.sample.at > cutoff + @tracker.policy.lateness_ms + @tracker.policy.horizon_ms {
-      @tracker.watermark == (old @tracker).watermark
+      @tracker.sources[from].watermark == source.watermark
     }
   }
 
@@ -99,32 +108,25 @@ pub fn Job.take_line(
       and identical(@tracker, old @tracker)
   }
 
-  // A heartbeat is set aside as it was written if it's late, and otherwise waits, once.
+  // A heartbeat is set aside as it was written if it's late in its own source, and otherwise waits.
   claim if not is_blank and heartbeat.parse(line) returns beat {
-    if beat.sample.at < (old @tracker).watermark.at {
-      @totals == Totals { ..was, lines: @totals.lines, late: was.late + 1 }
-        and adds_line(old unwritten, unwritten, :late(input), line)
-        and identical(@tracker, old @tracker)
-    } else if (old @tracker).waiting.has(beat) {
-      @totals == Totals { ..was, lines: @totals.lines, duplicates: was.duplicates + 1 }
-        and identical(unwritten, old unwritten)
-        and identical(@tracker, old @tracker)
-    } else {
-      @totals == Totals { ..was, lines: @totals.lines, accepted: was.accepted + 1 }
-        and identical(unwritten, old unwritten)
-        and @tracker.waiting.keys() == (old @tracker).waiting.keys() + [beat]
-        and identical(@tracker.open, (old @tracker).open)
-        and ((old @tracker).watermark.is_beyond_horizon(beat.sample.at, @tracker.policy)
-          or @tracker.watermark == (old @tracker).watermark.observed(
-            beat.viewing.viewer, beat.sample.at, @tracker.policy,
-          ))
-    }
+    @tracker.has_taken(old @tracker, from, beat)
+      and if source.is_late(beat) {
+        @totals == Totals { ..was, lines: @totals.lines, late: was.late + 1 }
+          and adds_line(old unwritten, unwritten, :late(input), line)
+      } else if (old @tracker).is_waiting(beat) {
+        @totals == Totals { ..was, lines: @totals.lines, duplicates: was.duplicates + 1 }
+          and identical(unwritten, old unwritten)
+      } else {
+        @totals == Totals { ..was, lines: @totals.lines, accepted: was.accepted + 1 }
+          and identical(unwritten, old unwritten)
+      }
   }
 
   claim result
     == (@totals.accepted > was.accepted
       and heartbeat.parse(line) returns beat
-      and (old @tracker).watermark.is_beyond_horizon(beat.sample.at, @tracker.policy))
+      and source.watermark.is_beyond_horizon(beat.sample.at, @tracker.policy))
 
   if line.trim().is_empty() and not heartbeat.is_too_long(line) { return false }
   @totals.lines += 1
@@ -134,8 +136,9 @@ pub fn Job.take_line(
     return false
   }
 
-  is_beyond_horizon = @tracker.watermark.is_beyond_horizon(beat.sample.at, @tracker.policy)
-  admission = @tracker.admit(beat)
+  is_beyond_horizon =
+    @tracker.sources[from].watermark.is_beyond_horizon(beat.sample.at, @tracker.policy)
+  admission = @tracker.admit(from, beat)
   match admission {
     :accepted => @totals.accepted += 1
     :duplicate => @totals.duplicates += 1
@@ -158,7 +161,9 @@ pub fn Job.is_hour_complete(self, start: Instant) -> Bool {
   }
 
   claim if result {
-    every beat in @tracker.waiting { beat.sample.at >= start + output.hour_ms }
+    every source in @tracker.sources {
+      every beat in source.waiting { beat.sample.at >= start + output.hour_ms }
+    }
   }
 
   // And it isn't held back once the silence has passed after its end.
@@ -179,10 +184,10 @@ pub fn Job.complete_before(self) -> Instant? {
   output.start_of_hour(@tracker.settled - @tracker.policy.silence_ms)
 }
 
-// Whether this is `earlier` settled up to its watermark, with the sessions that this closed
+// Whether this is `earlier` settled up to its cutoff, with the sessions that this closed
 // counted, and added to `was` to give `now`.
 pub spec fn Job.has_filed(self, earlier: Job, was: Unwritten, now: Unwritten) -> Bool {
-  @tracker.settled == earlier.tracker.watermark.at and any over: List<Closed> {
+  @tracker.settled == earlier.tracker.cutoff() and any over: List<Closed> {
     settling.settles_to(earlier.tracker, @tracker, over)
       and adds_sessions(was, now, over)
       and @totals == Totals { ..earlier.totals, closed_sessions: @totals.closed_sessions }

@@ -8,7 +8,10 @@ fn beat(viewer: Str, clock: Str, position_ms: Int) -> Text {
 
 fn after(lines: [Text]) -> (Job, Map<Text, Text>) {
   var job = Job.new(usual), unwritten: Unwritten = Map()
-  for index, line in lines { job.take_line("in.jsonl", index + 1, line, edit unwritten) }
+  for index, line in lines {
+    job.take_line(0, "in.jsonl", index + 1, line, edit unwritten)
+  }
+
   job.close_sessions(edit unwritten)
   files = unwritten.map((file, text) => ("{file.folder()}/{file.name()}", text.utf8_lossy()))
   (job, Map.of_pairs(files))

@@ -1,17 +1,18 @@
 // Defines, for claims, which sessions some heartbeats make.
 import ./heartbeat { Heartbeat, Sample, Viewing }
 import ./session { Session }
-import ./time_order { in_time_order, since }
+import ./source_order { merged }
+import ./time_order { in_time_order }
 import ./tracker { Closed, Tracker }
 
 // Whether `to` and `closed` are what come of joining `from`'s heartbeats, as far as `to.settled`.
 pub spec fn settles_to(from: Tracker, to: Tracker, closed: [Closed]) -> Bool {
   now = to.settled
   silence_ms = from.policy.silence_ms
-  due = in_time_order(from.waiting.keys(), now)
+  due = in_time_order(merged(from.sources), now)
   to.policy == from.policy
-    and to.watermark == from.watermark
-    and to.waiting.keys() == since(from.waiting.keys(), now)
+    and to.sources.size == from.sources.size
+    and (every i, source in to.sources { source.is_rest_of(from.sources[i], now) })
     and (every viewing: Viewing {
       to.open.get(viewing) == open_after(from.open.get(viewing), viewing, due, now, silence_ms)
     })

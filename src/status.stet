@@ -32,7 +32,7 @@ pub fn of(out: Path) -> Status {
       none
     },
     open_sessions: tracker.open.size,
-    waiting_heartbeats: tracker.waiting.size,
+    waiting_heartbeats: tracker.count_waiting(),
     finished_files: state.finished.size,
     reading: state.reading?.name,
     policy: tracker.policy,

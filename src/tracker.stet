@@ -1,8 +1,8 @@
 // Joins heartbeats, which may arrive out of order, into sessions.
 //
-// A heartbeat waits until the watermark has passed it, since nothing earlier can be admitted after
-// that. So sessions are built in time order, and don't depend on how often `settle` is called.
-// any_schedule.stet proves that.
+// A heartbeat waits until every source's watermark has passed it, since nothing earlier can be
+// admitted after that. So sessions are built in time order, and don't depend on how often `settle`
+// is called. any_schedule.stet proves that.
 must only panic explicitly
 
 import bytes { Bytes }
@@ -11,72 +11,150 @@ import ./heartbeat { Heartbeat, Instant, Viewing }
 import ./policy { Policy }
 import ./session { Session }
 import ./settling { after_beat, has_closed, is_listed_before, open_after }
+import ./source { Admission, Source, unnamed }
+import ./source_order { merged }
 import ./time_order { in_time_order, is_earlier }
 import ./watermark { Watermark }
 
 pub type Tracker {
   pub readonly policy: Policy,
-  pub readonly watermark: Watermark,
-  pub readonly settled: Instant = time.min_millis,  // where the watermark was at the last `settle`
-  pub readonly waiting: Set<Heartbeat> = Set(),     // in the order of arrival
+  pub readonly sources: List<Source>,
+  pub readonly settled: Instant = time.min_millis,  // where the cutoff was at the last `settle`
   pub readonly open: Map<Viewing, Session> = Map(),
+}
+  claim @sources.size > 0
+  claim every i in 1..@sources.size { @sources[i - 1].name < @sources[i].name }
+  claim every source in @sources { @settled <= source.watermark.at }
+  claim every source in @sources { source.watermark.recent.size <= @policy.quorum }
+  claim every source in @sources {
+    every beat in source.waiting { beat.sample.at >= @settled }
+  }
+  // No session stays open after enough silence.
+  claim every _, session in @open { 0 < @settled - session.last.at < @policy.silence_ms }
+
+pub Tracker is Bytes {
+  is_saved = true
+  version = 2
+
+  fn upgrade(take old: TrackerV1) -> Tracker {
+    Tracker {
+      policy: old.policy,
+      sources: [Source.new(unnamed, old.watermark, old.waiting)],
+      settled: old.settled,
+      open: old.open,
+    }
+  }
+}
+
+// What was saved before there were sources.
+type TrackerV1 {
+  policy: Policy,
+  watermark: Watermark,
+  settled: Instant = time.min_millis,
+  waiting: Set<Heartbeat> = Set(),
+  open: Map<Viewing, Session> = Map(),
 }
   claim @settled <= @watermark.at
   claim @watermark.recent.size <= @policy.quorum
   claim every beat in @waiting { beat.sample.at >= @settled }
-  // No session stays open after enough silence.
   claim every _, session in @open { 0 < @settled - session.last.at < @policy.silence_ms }
 
-pub Tracker is Bytes
+pub TrackerV1 is Bytes
 
-pub type Admission = accepted | duplicate | late
 pub data Closed { viewing: Viewing, session: Session }
 
-pub fn Tracker.new(policy: Policy) -> Tracker { Tracker { policy, watermark: Watermark.new() } }
+pub fn Tracker.new(policy: Policy, first_source: Str = unnamed) -> Tracker {
+  Tracker { policy, sources: [Source.new(first_source, Watermark.new(), Set())] }
+}
 
-pub fn Tracker.admit(edit self, take beat: Heartbeat) -> Admission {
-  claim (result == :late) == ((old beat).sample.at < (old @watermark).at)
-  claim if result != :late { @waiting.has(old beat) }
-  claim if (old @waiting).has(old beat) { result != :accepted }
-  claim if result != :accepted { identical(self, old self) }
-  claim @waiting.size == (old @waiting).size + Int(result == :accepted)
+// The output folder's cutoff, which is the slowest source's.
+pub fn Tracker.cutoff(self) -> Instant {
+  claim every source in @sources { result <= source.watermark.at }
+  claim any source in @sources { result == source.watermark.at }
 
-  // The present moves only by the watermark's rules.
-  claim if result == :accepted {
-    @watermark
-      == if (old @watermark).is_beyond_horizon((old beat).sample.at, @policy) {
-        old @watermark
+  var earliest: Instant = time.max_millis
+  for source in @sources { earliest = min(earliest, source.watermark.at) }
+  earliest
+}
+
+// Does nothing if there's such a source already. Otherwise the later ones' indexes move up.
+pub fn Tracker.add_source(edit self, name: Str) {
+  claim identical(self, Tracker { ..old self, sources: @sources })
+  claim if (old @sources).any(source => source.name == name) {
+    identical(self, old self)
+  } else {
+    any at, added in @sources {
+      added.name == name
+        and added.watermark.at == (old self).cutoff()
+        and added.watermark.recent.is_empty()
+        and added.waiting.is_empty()
+        and identical(@sources, (old @sources)[..at] + [added] + (old @sources)[at..])
+    }
+  }
+
+  if @sources.any(source => source.name == name) { return }
+  var watermark = Watermark.new()
+  watermark.raise_to(@cutoff())
+  at = @sources.find_where(source => name < source.name) else @sources.size
+  @sources.insert(at, Source.new(name, watermark, Set()))
+}
+
+// Whether this is `was`, after the source at index `from` has sent a heartbeat. The others have no
+// part in that, and it changes none of them.
+pub spec fn Tracker.has_taken(self, was: Tracker, from: Int, beat: Heartbeat) -> Bool {
+  identical(self, Tracker { ..was, sources: @sources })
+    and @sources.size == was.sources.size
+    and every i, source in @sources {
+      if i == from {
+        source.has_taken(was.sources[i], beat, @policy)
       } else {
-        (old @watermark).observed((old beat).viewing.viewer, (old beat).sample.at, @policy)
+        identical(source, was.sources[i])
       }
+    }
+}
+
+pub spec fn Tracker.is_waiting(self, beat: Heartbeat) -> Bool {
+  any source in @sources { source.waiting.has(beat) }
+}
+
+pub fn Tracker.admit(edit self, from: Size, take beat: Heartbeat) -> Admission {
+  require from < @sources.size
+  claim (result == :late) == (old @sources)[from].is_late(old beat)
+  claim (result == :duplicate) == (result != :late and (old self).is_waiting(old beat))
+  claim @has_taken(old self, from, old beat)
+
+  // A source keeps its own copy of what another has sent, so it doesn't matter which was first.
+  is_mirrored = is_among(@sources[..from], beat) or is_among(@sources[from + 1..], beat)
+  admission = @sources[from].admit(beat, @policy)
+  if admission == :accepted and is_mirrored { :duplicate } else { admission }
+}
+
+fn is_among(sources: [Source], beat: Heartbeat) -> Bool {
+  sources.any(source => source.waiting.has(beat))
+}
+
+// A heartbeat that several sources have sent counts once.
+pub fn Tracker.count_waiting(self) -> Int {
+  var count = 0
+  for index, source in @sources {
+    count += source.waiting.count(beat => not is_among(@sources[..index], beat))
   }
 
-  claim if result == :accepted { @waiting.keys() == (old @waiting).keys() + [old beat] }
-  claim identical(self, Tracker { ..old self, watermark: @watermark, waiting: @waiting })
-
-  if beat.sample.at < @watermark.at { return :late }
-  if @waiting.has(beat) { return :duplicate }
-  if not @watermark.is_beyond_horizon(beat.sample.at, @policy) {
-    @watermark.observe(beat.viewing.viewer, beat.sample.at, @policy)
-  }
-
-  _ = @waiting.add(beat)
-  :accepted
+  count
 }
 
 pub fn Tracker.expect_nothing_before(edit self, at: Instant) {
-  claim @watermark.at == max((old @watermark).at, at)
-  claim @watermark.recent == (old @watermark).recent
-  claim identical(self, Tracker { ..old self, watermark: @watermark })
+  claim identical(self, Tracker { ..old self, sources: @sources })
+  claim @sources.size == (old @sources).size
+  claim every i, source in @sources { source.is_raised((old @sources)[i], at) }
 
-  @watermark.raise_to(at)
+  for edit source in @sources { source.expect_nothing_before(at) }
 }
 
-// Joins the heartbeats that the watermark has passed, and returns the sessions that are now over,
+// Joins the heartbeats that the cutoff has passed, and returns the sessions that are now over,
 // in the order of their ends.
 pub fn Tracker.settle(edit self) -> List<Closed> {
-  claim @settled == (old @watermark).at and @policy == old @policy
-  claim @watermark == old @watermark
+  claim @settled == (old self).cutoff() and @policy == old @policy
 
   // A session is closed only after enough silence, and by the first call that could close it.
   claim every closed in result { @settled - closed.session.last.at >= @policy.silence_ms }
@@ -86,12 +164,12 @@ pub fn Tracker.settle(edit self) -> List<Closed> {
   claim settling.settles_to(old self, self, result)
 
   // No heartbeat is lost, or counted in two sessions.
-  claim @waiting.size + heartbeats_in(@open, result)
-    == (old @waiting).size + heartbeats_in(old @open, [])
+  claim merged(@sources).size + heartbeats_in(@open, result)
+    == merged(old @sources).size + heartbeats_in(old @open, [])
 
-  now = @watermark.at
+  now = @cutoff()
   silence = @policy.silence_ms
-  due = take_before(edit @waiting, now)
+  due = take_before(edit @sources, now)
   var over = List<Closed>()
   for done, beat in due {
     invariant every _, session in @open { @settled - silence < session.last.at < now }
@@ -149,31 +227,28 @@ spec fn heartbeats_in(open: Map<Viewing, Session>, over: [Closed]) -> Int {
   open.values().sum(session => session.heartbeats) + over.sum(closed => closed.session.heartbeats)
 }
 
-// Removes the heartbeats from before `now`, and returns them in time order. Ties stay in the order
-// of arrival.
-fn take_before(edit waiting: Set<Heartbeat>, now: Instant) -> List<Heartbeat> {
-  claim every beat in result { beat.sample.at < now and (old waiting).has(beat) }
-  claim every beat in waiting { beat.sample.at >= now }
+// Removes the heartbeats from before `now`, and returns each once, in time order. Ties are in the
+// order of their sources, and then of arrival.
+fn take_before(edit sources: List<Source>, now: Instant) -> List<Heartbeat> {
   claim result.sorted(is_earlier)
-  claim result == in_time_order((old waiting).keys(), now)
-  claim waiting.keys() == time_order.since((old waiting).keys(), now)
-  claim result.size + waiting.size == (old waiting).size
+  claim result == in_time_order(merged(old sources), now)
+  claim sources.size == (old sources).size
+  claim every i, source in sources { source.is_rest_of((old sources)[i], now) }
+  claim result.size + merged(sources).size == merged(old sources).size
 
   var due = List<Heartbeat>()
-  arrived = replace(edit waiting, Set()).into_list()
-  spec all = arrived
-  for done, beat in take arrived {
-    invariant due.size + waiting.size == done
-    invariant due == time_order.before(all[..done], now)
-    invariant waiting.keys() == time_order.since(all[..done], now)
-    invariant every i in done..all.size { not waiting.has(all[i]) }
-
-    if beat.sample.at < now { due.push(beat) } else { _ = waiting.add(beat) }
-  }
-
+  for edit source in sources { due.append(source.take_before(now)) }
+  if sources.size > 1 { due = without_repeats(due) }
   due.sort_by_int(beat => beat.sample.at)
-  proof time_order.sorting_gives_it(due, all, now)
   due
+}
+
+fn without_repeats(take beats: List<Heartbeat>) -> List<Heartbeat> {
+  claim result == source_order.first_places(old beats)
+
+  var seen = Set<Heartbeat>()
+  for beat in take beats { seen.put(beat) }
+  seen.into_list()
 }
 
 fn take_silent(edit open: Map<Viewing, Session>, now: Instant, silence_ms: Int) -> List<Closed> {

@@ -14,7 +14,7 @@ fn summaries(sessions: [Closed]) -> List<Text> {
 
 fn sessions_of(beats: [Heartbeat]) -> List<Text> {
   var tracker = Tracker.new(trusting)
-  for each_beat in beats { _ = tracker.admit(each_beat) }
+  for each_beat in beats { _ = tracker.admit(0, each_beat) }
   tracker.expect_nothing_before(10_000)
   summaries(tracker.settle())
 }
@@ -42,19 +42,75 @@ test "the two sides of a seek keep their order when they have the same time" {
 
 test "a heartbeat that's sent again is a duplicate, and later on it's late" {
   var tracker = Tracker.new(trusting)
-  expect tracker.admit(beat("a", 50, 0)) == :accepted
-  expect tracker.admit(beat("b", 70, 0)) == :accepted
+  expect tracker.admit(0, beat("a", 50, 0)) == :accepted
+  expect tracker.admit(0, beat("b", 70, 0)) == :accepted
   _ = tracker.settle()
-  expect tracker.admit(beat("a", 50, 0)) == :duplicate
-  expect tracker.admit(beat("b", 71, 0)) == :accepted
-  expect tracker.admit(beat("a", 50, 0)) == :late
+  expect tracker.admit(0, beat("a", 50, 0)) == :duplicate
+  expect tracker.admit(0, beat("b", 71, 0)) == :accepted
+  expect tracker.admit(0, beat("a", 50, 0)) == :late
 }
 
 test "a session stays open while a heartbeat that would continue it could still arrive" {
   var tracker = Tracker.new(trusting)
-  _ = tracker.admit(beat("a", 0, 0))
-  _ = tracker.admit(beat("b", 119, 0))
+  _ = tracker.admit(0, beat("a", 0, 0))
+  _ = tracker.admit(0, beat("b", 119, 0))
   expect tracker.settle().is_empty() and tracker.open.size == 1
-  _ = tracker.admit(beat("b", 120, 1))
+  _ = tracker.admit(0, beat("b", 120, 1))
   expect summaries(tracker.settle()) == ["a 0-0 watched 0"]
+}
+
+const east = 0
+const west = 1
+
+fn with_two_sources(policy: Policy = trusting) -> Tracker {
+  var tracker = Tracker.new(policy, "west")
+  tracker.add_source("east")
+  tracker
+}
+
+test "the slowest source sets the cutoff, and each judges its own heartbeats" {
+  var tracker = with_two_sources()
+  expect tracker.admit(west, beat("a", 500, 0)) == :accepted
+  expect tracker.cutoff() == time.min_millis
+  expect tracker.admit(east, beat("b", 100, 0)) == :accepted
+  expect tracker.admit(west, beat("b", 100, 0)) == :late
+  expect tracker.cutoff() == 80 and tracker.settle().is_empty()
+}
+
+test "a mirror's heartbeat is a duplicate, and takes part in its quorum once" {
+  var tracker = with_two_sources(Policy { ..trusting, quorum: 2 })
+  for viewer in ["a", "b"] {
+    expect tracker.admit(west, beat(viewer, 100, 0)) == :accepted
+    expect tracker.admit(east, beat(viewer, 100, 0)) == :duplicate
+  }
+
+  expect tracker.cutoff() == 80 and tracker.count_waiting() == 2
+  _ = tracker.admit(east, beat("c", 200, 0))
+  expect tracker.admit(east, beat("a", 100, 0)) == :duplicate
+  expect tracker.sources[east].watermark.recent.map(report => report.viewer) == ["b", "c"]
+}
+
+test "a tie goes by source and then by arrival, and a mirrored heartbeat by its earliest place" {
+  var tracker = with_two_sources()
+  (first, second) = each((east, west), (west, east))
+  sent: [List<Heartbeat>; 2] = [
+    [beat("a", 0, 50), beat("a", 10, 60), beat("a", 10, 900)],
+    [beat("a", 10, 0), beat("a", 10, 900), beat("a", 10, 60), beat("a", 20, 10)],
+  ]
+  for from in [first, second] {
+    for one in sent[from] { _ = tracker.admit(from, one) }
+  }
+
+  tracker.expect_nothing_before(10_000)
+  closed = tracker.settle()
+  expect summaries(closed) == ["a 0-20 watched 20"] and closed[0].session.heartbeats == 5
+}
+
+test "a source that's added starts at the cutoff, and adding it again changes nothing" {
+  var tracker = with_two_sources()
+  _ = tracker.admit(east, beat("a", 100, 0))
+  _ = tracker.admit(west, beat("a", 500, 0))
+  for name in ["north", "west", "north"] { tracker.add_source(name) }
+  expect tracker.sources.map(source => "{source.name} {source.watermark.at}")
+    == ["east 80", "north 80", "west 480"]
 }
