@@ -115,14 +115,16 @@ fn Batch.read_inbox(edit self, from: Path, out: Store) -> Text? {
 
   for input in unread {
     if inbox.is_being_written(from, input.name) { return input.name }
-    @read_file(from, input, out)
+    var file = inbox.open(from, input)
+    while @read_some(edit file, out) {}
   }
 
   none
 }
 
-fn Batch.read_file(edit self, from: Path, start: Input, out: Store) {
-  end = inbox.read_rest(from, start, (place, line) => {
+// Returns whether the file has more.
+fn Batch.read_some(edit self, edit file: inbox.OpenInput, out: Store) -> Bool {
+  has_more = file.read_some((place, line) => {
     // Each line is taken once. A checkpoint comes before it, and says to resume at it.
     claim if succeeds { Job.take_line.calls.size == 1 }
     claim before Job.take_line(_, _, input, number, taken, _) {
@@ -143,7 +145,8 @@ fn Batch.read_file(edit self, from: Path, start: Input, out: Store) {
     @lines_until_commit -= 1
   })
 
-  @state.finish(end)
+  if not has_more { @state.finish(file.place) }
+  has_more
 }
 
 fn Batch.commit(edit self, out: Store) {

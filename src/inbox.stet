@@ -41,52 +41,69 @@ fn stamp_of(metadata: unix.Metadata) -> Stamp? {
   Stamp { inode: metadata.inode, changed_ns: try metadata.changed.to_nanos() }
 }
 
-// Reads the rest of a file. It passes on each line without its newline, together with how far it
-// had got before that line, which is a place to resume from. Returns how far it got in all.
-// A line that's too long is cut short, at one byte over the limit.
-// If the file changes meanwhile, it fails before it passes on any of the new contents.
-pub fn read_rest<E>(
-  inbox: Path,
-  from: Input,
-  handle: fn(Input, [u8]) fails E | io.Error | error.Error,
-) -> Input {
+// A file that's being read. It stays open between reads, so several can be read side by side.
+pub type OpenInput {
+  pub readonly place: Input,  // as far as the last line that was passed on
+  path: Path,
+  file: io.File,
+  reader: io.Reader,
+  known: unix.Metadata,
+  scanned: Fingerprint,
+  line: List<u8> = [],  // the start of the next one
+}
+
+// Opens a file, to read the rest of it.
+pub fn open(inbox: Path, from: Input) -> OpenInput {
   path: Path = "{inbox}/{from.name}"
   if from.lines > 0 and not io.exists(path) { fail cannot_resume(from, "is gone") }
   file = file_details.open_regular_file(path)
-  var known = file_details.metadata_of(file)
-  var input = Input { ..from, stamp: stamp_of(known) }
+  known = file_details.metadata_of(file)
   if not starts_with(file, from.consumed) { fail cannot_resume(from, "has changed") }
 
-  var reader = file.reader(at: input.consumed.size), scanned = input.consumed, line = List<u8>()
-  while reader.fill(1) > 0 {
+  place = Input { ..from, stamp: stamp_of(known) }
+  reader = file.reader(at: from.consumed.size)
+  OpenInput { place, path, file, reader, known, scanned: from.consumed }
+}
+
+// Reads up to 64 KB, and returns whether there's more. It passes on each line without its newline,
+// together with how far it had got before that line, which is a place to resume from.
+// A line that's too long is cut short, at one byte over the limit.
+// If the file has changed, it fails before it passes on any of the new contents.
+pub fn OpenInput.read_some<E>(
+  edit self,
+  handle: fn(Input, [u8]) fails E | io.Error | error.Error,
+) -> Bool {
+  if @reader.fill(1) > 0 {
     // A line may be committed as soon as it's passed on, so each read is checked before it's used.
-    piece = reader.buffered()
-    check_same(file, path, edit known, scanned, piece)
+    piece = @reader.buffered()
+    check_same(@file, @path, edit @known, @scanned, piece)
 
     var rest = piece
     loop {
       (part, after) = rest.cut('\n')
-      line.extend(part.first_items(max_line_bytes + 1 - line.size))
-      scanned.add(rest.first_items(part.size + 1))
+      @line.extend(part.first_items(max_line_bytes + 1 - @line.size))
+      @scanned.add(rest.first_items(part.size + 1))
       rest = after else break
 
-      handle(input, line)
-      line.clear()
-      input.lines += 1
-      input.consumed = scanned
+      handle(@place, @line)
+      @line.clear()
+      @place.lines += 1
+      @place.consumed = @scanned
     }
 
-    reader.skip(piece.size)
+    @reader.skip(piece.size)
   }
 
-  if not line.is_empty() {
-    handle(input, line)
-    input.lines += 1
-    input.consumed = scanned
+  if @reader.fill(1) > 0 { return true }
+
+  if not @line.is_empty() {
+    handle(@place, @line)
+    @place.lines += 1
+    @place.consumed = @scanned
   }
 
-  check_same(file, path, edit known, scanned, [])
-  input
+  check_same(@file, @path, edit @known, @scanned, [])
+  false
 }
 
 // Fails if the file may have been written since it had the `known` metadata. What has been read of

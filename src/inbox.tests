@@ -10,6 +10,16 @@ fn deliver(text: Str) {
   io.save("in/a.jsonl", text)
 }
 
+fn read_rest<E>(
+  inbox: Path,
+  from: Input,
+  handle: fn(Input, [u8]) fails E | io.Error | error.Error,
+) -> Input {
+  var file = open(inbox, from)
+  while file.read_some(handle) {}
+  file.place
+}
+
 // Returns the lines, the place before each, and the place after the last.
 fn read_from(from: Input) -> (List<Text>, List<Input>, Input) {
   var lines = List<Text>(), places = List<Input>()
@@ -34,6 +44,17 @@ test "reading resumes at any line, with or without a last newline" {
   for index, place in places {
     expect read_from(place) == (copy lines[index..], copy places[index..], end)
   }
+}
+
+test "between two reads, a file's place is one to resume from" {
+  deliver(List.filled_by(2000, number => "line {number}\n").join(""))
+  all = read_from(fresh).0
+  var file = open("in", fresh), lines = List<Text>()
+  while file.read_some((_, line) => lines.push(line.utf8_lossy())) {
+    expect lines.size < all.size and lines + read_from(file.place).0 == all
+  }
+
+  expect lines == all
 }
 
 test "a line that's too long is cut short, and reading resumes before or after it" {
