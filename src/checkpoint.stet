@@ -4,6 +4,7 @@ import crc
 import ./job { Job }
 import ./output { OutputFile }
 import ./policy { Policy }
+import ./source { unnamed }
 
 // Identifies the first `size` bytes of a file.
 pub data Fingerprint { size: Size = 0, checksum: u32 = 0 }
@@ -41,7 +42,9 @@ pub data Checkpoint {
 
 pub Checkpoint is Bytes { is_saved = true }
 
-pub fn Checkpoint.new(policy: Policy) -> Checkpoint { Checkpoint { job: Job.new(policy) } }
+pub fn Checkpoint.new(policy: Policy, first_source: Str = unnamed) -> Checkpoint {
+  Checkpoint { job: Job.new(policy, first_source) }
+}
 
 // No more of this file will be read.
 pub fn Checkpoint.finish(edit self, take input: Input) {

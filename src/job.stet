@@ -6,6 +6,7 @@ import ./heartbeat { Instant }
 import ./output { OutputFile }
 import ./policy { Policy }
 import ./settling
+import ./source { unnamed }
 import ./tracker { Closed, Tracker }
 
 pub data Totals {
@@ -47,7 +48,9 @@ spec fn adds_line(was: Unwritten, now: Unwritten, file: OutputFile, line: [u8]) 
     and every other: OutputFile { other == file or now.get(other) == was.get(other) }
 }
 
-pub fn Job.new(policy: Policy) -> Job { Job { tracker: Tracker.new(policy) } }
+pub fn Job.new(policy: Policy, first_source: Str = unnamed) -> Job {
+  Job { tracker: Tracker.new(policy, first_source) }
+}
 
 // Takes one line, without its newline, from the input file of that name, whose source is at index
 // `from`. Returns whether it accepted a heartbeat that's beyond the horizon.

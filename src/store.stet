@@ -12,8 +12,10 @@ import file_details
 import io
 import system
 import ./checkpoint { Checkpoint, Fingerprint }
+import ./input_name { path_in }
 import ./job { Unwritten }
 import ./output { OutputFile }
+import ./source { unnamed }
 
 const read_bits = 0o444
 const owner_write_bit = 0o200
@@ -78,11 +80,20 @@ pub fn Store.recover(self, edit state: Checkpoint) {
   @commit(edit state, Map())
 
   for folder in output.folders {
-    for name in io.list_names("{@top}/work/{folder}") {
+    drafts: Path = "{@top}/work/{folder}"
+    for name in list_drafts(drafts, state) {
       is_listed = state.drafts.any((file, _) => file.folder() == folder and file.name() == name)
-      if not is_listed { io.remove("{@top}/work/{folder}/{name}") }
+      if not is_listed { io.remove(path_in(drafts, name)) }
     }
   }
+}
+
+// A source's drafts are in a folder of their own.
+fn list_drafts(folder: Path, state: Checkpoint) -> List<Text> {
+  io.list_names(folder).flat_map(name => {
+    if not state.job.tracker.has_source(name) { return [name] }
+    io.list_names("{folder}/{name}").map(file => input_name.of(name, file))
+  })
 }
 
 // Drops the drafts that an earlier run renamed, even if a reader has since taken them away.
@@ -96,6 +107,8 @@ fn Store.forget_published(self, edit state: Checkpoint) {
     }
 
     // That run may have been killed before it synced the two folders.
+    make_source_folder(@top, file)
+    make_source_folder("{@top}/work", file)
     io.sync_parent(@published_path(file))
     io.sync_parent(@draft_path(file))
     _ = state.drafts.swap_remove(file)
@@ -233,6 +246,7 @@ fn Store.append(self, file: OutputFile, size: Size, lines: [u8]) {
   claim before file_changes.Writer.sync(_) { file_changes.Writer.add(_, lines) returned _ }
   claim if succeeds { file_changes.Writer.sync returned _ }
 
+  if size == 0 { make_source_folder("{@top}/work", file) }
   path = @draft_path(file)
   draft = io.open_to_write(path, create: size == 0) catch e {
     if e.reason is :missing and size > 0 { fail gone(path) }
@@ -250,6 +264,7 @@ fn Store.append(self, file: OutputFile, size: Size, lines: [u8]) {
 // that was called damaged still can't pass for publishing it.
 fn Store.release(self, file: OutputFile, written: Fingerprint) {
   io.make_folders("{@top}/work/released/{file.folder()}")
+  make_source_folder("{@top}/work/released", file)
   draft = @find_draft(file)
   move_checked(draft, written, () => io.rename(draft, @released_path(file)))
 }
@@ -257,6 +272,7 @@ fn Store.release(self, file: OutputFile, written: Fingerprint) {
 fn Store.publish(self, file: OutputFile, written: Fingerprint) {
   draft = @find_draft(file)
   published = @published_path(file)
+  make_source_folder(@top, file)
   move_checked(draft, written, () => {
     file_details.chmod(draft, mode_of(draft) & read_bits)
     io.rename_new(draft, published)
@@ -310,9 +326,14 @@ fn Store.find_draft(self, file: OutputFile) -> Path {
 }
 
 fn checkpoint_path(top: Path) -> Path { "{top}/work/checkpoint" }
-fn Store.draft_path(self, file: OutputFile) -> Path { "{@top}/work/{file.folder()}/{file.name()}" }
-fn Store.published_path(self, file: OutputFile) -> Path { "{@top}/{file.folder()}/{file.name()}" }
+fn Store.draft_path(self, file: OutputFile) -> Path { path_under("{@top}/work", file) }
+fn Store.published_path(self, file: OutputFile) -> Path { path_under(@top, file) }
+fn Store.released_path(self, file: OutputFile) -> Path { path_under("{@top}/work/released", file) }
+fn path_under(top: Path, file: OutputFile) -> Path { path_in("{top}/{file.folder()}", file.name()) }
 
-fn Store.released_path(self, file: OutputFile) -> Path {
-  "{@top}/work/released/{file.folder()}/{file.name()}"
+// It's made when it's needed, since a reader may move the whole folder away.
+fn make_source_folder(top: Path, file: OutputFile) {
+  name = file.name()
+  (source, _) = input_name.split(name)
+  if source != unnamed { io.make_folders("{top}/{file.folder()}/{source}") }
 }

@@ -1,4 +1,5 @@
 import system { FakeDisk }
+import ./checkpoint { Input }
 import ./policy { Policy }
 
 with Fs, Disk, FileInfo, FileControl = FakeDisk.new()
@@ -110,4 +111,39 @@ test "a damaged or lost checkpoint isn't taken for a fresh start" {
 test "only one run has the folder at a time" {
   _first = Store.open("out")
   expect problem(() => add_to_hour("a\n")).contains("another run is using")
+}
+
+// Does what one run would, with a late line in a source's file.
+fn add_to_late(input: Str, text: Str, is_last: Bool = false) {
+  store = Store.open("out")
+  var state = load("out") else Checkpoint.new(policy.defaults, "east")
+  store.recover(edit state)
+  if is_last { state.finish(Input { name: input }) }
+  store.commit(edit state, Map.of_pairs([(OutputFile.late(input), copy text.bytes)]))
+}
+
+test "a source's drafts are kept, dropped and published in a folder of its own" {
+  add_to_late("east/1.jsonl", "a\n")
+  Fs.files["out/work/late/east/stray.jsonl"] = []
+  add_to_late("east/1.jsonl", "b\n", is_last: true)
+  expect Fs.files.keys().sorted() == ["out/late/east/1.jsonl", "out/work/checkpoint"]
+  expect Fs.files["out/late/east/1.jsonl"] == "a\nb\n"
+}
+
+test "a reader may take a source's whole folder away" {
+  add_to_late("east/1.jsonl", "a\n", is_last: true)
+  io.remove_tree("out/late/east")
+  add_to_late("east/2.jsonl", "b\n", is_last: true)
+  expect io.list_names("out/late/east") == ["2.jsonl"]
+}
+
+test "a source's draft that was held is published once it's right" {
+  add_to_late("east/1.jsonl", "a\n")
+  _ = Store.open("out").hold_drafts(load("out") else new_state(), Damaged { problem: "" })
+  io.remove("out/work/late/east/1.jsonl")
+  expect problem(() => add_to_late("east/1.jsonl", "b\n")).contains("work/late/east/1.jsonl")
+
+  io.save("out/work/late/east/1.jsonl", "a\n")
+  add_to_late("east/1.jsonl", "b\n", is_last: true)
+  expect Fs.files["out/late/east/1.jsonl"] == "a\nb\n"
 }

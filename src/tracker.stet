@@ -77,6 +77,8 @@ pub fn Tracker.cutoff(self) -> Instant {
   earliest
 }
 
+pub fn Tracker.has_source(self, name: Str) -> Bool { @sources.any(source => source.name == name) }
+
 // Does nothing if there's such a source already. Otherwise the later ones' indexes move up.
 pub fn Tracker.add_source(edit self, name: Str) {
   claim identical(self, Tracker { ..old self, sources: @sources })
@@ -92,7 +94,7 @@ pub fn Tracker.add_source(edit self, name: Str) {
     }
   }
 
-  if @sources.any(source => source.name == name) { return }
+  if @has_source(name) { return }
   var watermark = Watermark.new()
   watermark.raise_to(@cutoff())
   at = @sources.find_where(source => name < source.name) else @sources.size
