@@ -5,8 +5,10 @@ import system
 import ./checkpoint { Checkpoint, Input }
 import ./heartbeat { Instant }
 import ./inbox
+import ./input_name
 import ./job { Job, Totals, Unwritten }
 import ./policy { Positive, Wanted }
+import ./source { unnamed }
 import ./store { Store }
 
 pub data Request { wanted: Wanted, until: Instant?, checkpoint_every: Positive?, abandon: Text? }
@@ -67,7 +69,7 @@ fn Batch.catch_up(edit self, from: Path, out: Store, request: Request) -> Outcom
   @plan_next_commit()
   before = copy @state.job.totals
 
-  if @state.reading is some(input) and request.abandon == input.name { @state.finish(input) }
+  if request.abandon is some(name) { @abandon(name, out) }
 
   still_being_written = @read_inbox(from, out)
   if still_being_written is none and request.until is some(until) {
@@ -76,6 +78,15 @@ fn Batch.catch_up(edit self, from: Path, out: Store, request: Request) -> Outcom
 
   @commit(out)
   Outcome { counts: @state.job.totals.since(before), still_being_written }
+}
+
+fn Batch.abandon(edit self, name: Str, out: Store) {
+  input = @state.reading.get(input_name.split(name).0) else return
+  if input.name != name { return }
+  @state.finish(input)
+
+  // If another source's file is lost too, this run will fail, and the next has to give that one up.
+  if not @state.reading.is_empty() { @commit(out) }
 }
 
 fn Batch.warn_of_horizon(self) {
@@ -104,11 +115,11 @@ fn resume_or_start(out: Store, to: Path, wanted: Wanted) -> Checkpoint {
 // heartbeats late.
 fn Batch.read_inbox(edit self, from: Path, out: Store) -> Text? {
   var unread = List<Input>()
-  if @state.reading is some(interrupted) { unread.push(interrupted) }
+  if @state.reading.get(unnamed) is some(interrupted) { unread.push(interrupted) }
   for name in inbox.list(from) {
     if edit @state.finished.get(name) is some(input) {
       inbox.check_unchanged(from, edit input)
-    } else if @state.reading?.name != name {
+    } else if @state.reading.get(unnamed)?.name != name {
       unread.push(Input { name })
     }
   }
@@ -132,11 +143,13 @@ fn Batch.read_some(edit self, edit file: inbox.OpenInput, out: Store) -> Bool {
     }
 
     claim before Store.commit(_, state, _) {
-      not Job.take_line called and state.reading == if place.lines > 0 { place } else { none }
+      not Job.take_line called
+        and state.reading.get(input_name.split(place.name).0)
+          == if place.lines > 0 { place } else { none }
     }
 
     if @is_commit_due() {
-      @state.reading = if place.lines > 0 { place } else { none }
+      @state.resume_at(place)
       @commit(out)
     }
 

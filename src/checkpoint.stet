@@ -1,6 +1,7 @@
 // All that a run needs in order to go on from where another stopped.
 import bytes { Bytes }
 import crc
+import ./input_name
 import ./job { Job }
 import ./output { OutputFile }
 import ./policy { Policy }
@@ -31,7 +32,7 @@ pub Input is Bytes { removed = ["modified_ns"] }
 pub data Checkpoint {
   job: Job,
   finished: Map<Text, Input> = Map(),
-  reading: Input? = none,
+  reading: Map<Text, Input> = Map(),  // the file that each source is partway through, by source
   // The output files that may not have been published yet. Anything that's in a draft beyond its
   // fingerprint was written after this checkpoint, and doesn't count.
   drafts: Map<OutputFile, Fingerprint> = Map(),
@@ -40,15 +41,41 @@ pub data Checkpoint {
   held: Set<OutputFile> = Set(),
 }
 
-pub Checkpoint is Bytes { is_saved = true }
+pub Checkpoint is Bytes {
+  is_saved = true
+  version = 2
+
+  fn upgrade(take old: CheckpointV1) -> Checkpoint {
+    var reading = Map<Text, Input>()
+    if old.reading is some(input) { reading[unnamed] = input }
+    Checkpoint { job: old.job, finished: old.finished, reading, drafts: old.drafts, held: old.held }
+  }
+}
+
+// What was saved before there were sources.
+data CheckpointV1 {
+  job: Job,
+  finished: Map<Text, Input> = Map(),
+  reading: Input? = none,
+  drafts: Map<OutputFile, Fingerprint> = Map(),
+  held: Set<OutputFile> = Set(),
+}
+
+pub CheckpointV1 is Bytes
 
 pub fn Checkpoint.new(policy: Policy, first_source: Str = unnamed) -> Checkpoint {
   Checkpoint { job: Job.new(policy, first_source) }
 }
 
+// A restart will go on from this place in its file.
+pub fn Checkpoint.resume_at(edit self, place: Input) {
+  source = input_name.split(place.name).0
+  if place.lines > 0 { @reading[source] = place } else { @reading.swap_remove(source) }
+}
+
 // No more of this file will be read.
 pub fn Checkpoint.finish(edit self, take input: Input) {
-  @reading = none
+  @reading.swap_remove(input_name.split(input.name).0)
   @finished[copy input.name] = input
 }
 

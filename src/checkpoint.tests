@@ -14,7 +14,7 @@ fn mid_session() -> Checkpoint {
   }
 
   checkpoint.job.close_sessions(edit unwritten)
-  checkpoint.reading = Input { name: "in", lines: 4 }
+  checkpoint.resume_at(Input { name: "in", lines: 4 })
   checkpoint.drafts[:late("in")] = Fingerprint { size: 3, checksum: 9 }
   checkpoint
 }
@@ -60,5 +60,13 @@ test "a checkpoint from a build that had no sources goes on where it stopped" {
   expect only.name == "" and only.waiting.map(beat => beat.sample.position) == [360_000, 0]
   expect only.watermark.at == 1_799_229_660_000 and only.watermark.recent.size == 1
   expect tracker.settled == only.watermark.at and tracker.open.size == 1
-  expect restored.reading?.lines == 3
+  expect restored.reading[""].lines == 3
+}
+
+test "each source has its own place to resume at" {
+  var checkpoint = Checkpoint.new(policy.defaults, "east")
+  for name in ["east/1.jsonl", "west/1.jsonl"] { checkpoint.resume_at(Input { name, lines: 4 }) }
+  checkpoint.finish(Input { name: "east/1.jsonl", lines: 9 })
+  checkpoint.resume_at(Input { name: "east/2.jsonl" })
+  expect checkpoint.reading.values() == [Input { name: "west/1.jsonl", lines: 4 }]
 }

@@ -130,7 +130,7 @@ fn stop_partway() {
 
 fn saved_place() -> Text? {
   saved = try checkpoint.decode(try read_file_bytes("out/work/checkpoint"))
-  saved.reading?.name
+  saved.reading.get("")?.name
 }
 
 test "a run that resumes partway through a file can meet any fault too" with scenarios {

@@ -34,7 +34,7 @@ pub fn of(out: Path) -> Status {
     open_sessions: tracker.open.size,
     waiting_heartbeats: tracker.count_waiting(),
     finished_files: state.finished.size,
-    reading: state.reading?.name,
+    reading: tracker.sources.filter_map(source => state.reading.get(source.name)?.name).first(),
     policy: tracker.policy,
     totals: state.job.totals,
   }
