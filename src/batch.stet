@@ -11,11 +11,17 @@ import ./policy { Positive, Wanted }
 import ./source { unnamed }
 import ./store { Store }
 
-pub data Request { wanted: Wanted, until: Instant?, checkpoint_every: Positive?, abandon: Text? }
+pub data Request {
+  wanted: Wanted,
+  sources: List<Text>,  // to be added
+  until: Instant?,
+  checkpoint_every: Positive?,
+  abandon: Text?,
+}
 
 pub data Outcome {
-  counts: Totals,              // for this run alone
-  still_being_written: Text?,  // the file that the run stopped at
+  counts: Totals,                   // for this run alone
+  still_being_written: List<Text>,  // the files that held the run up
 }
 
 const min_lines_per_checkpoint = 100_000
@@ -46,10 +52,9 @@ pub fn run(from: Path, to: Path, request: Request) -> Outcome fails io.Error | e
   _ = inbox.list(from)  // A mistyped inbox shouldn't leave an output folder behind.
 
   out = Store.open(to)
-  var batch = Batch {
-    state: resume_or_start(out, to, request.wanted),
-    checkpoint_every: request.checkpoint_every,
-  }
+  var state = resume_or_start(out, to, request)
+  take_up_sources(edit state.job, from, to, request)
+  var batch = Batch { state, checkpoint_every: request.checkpoint_every }
 
   outcome = batch.catch_up(from, out, request) catch e {
     batch.warn_of_horizon()  // The next run won't, for those that were committed.
@@ -72,7 +77,7 @@ fn Batch.catch_up(edit self, from: Path, out: Store, request: Request) -> Outcom
   if request.abandon is some(name) { @abandon(name, out) }
 
   still_being_written = @read_inbox(from, out)
-  if still_being_written is none and request.until is some(until) {
+  if still_being_written.is_empty() and request.until is some(until) {
     @state.job.expect_nothing_before(until)
   }
 
@@ -96,10 +101,11 @@ fn Batch.warn_of_horizon(self) {
   Log.line("sessions: accepted {@beyond_horizon} {noun} beyond the horizon. {advice}")
 }
 
-fn resume_or_start(out: Store, to: Path, wanted: Wanted) -> Checkpoint {
+fn resume_or_start(out: Store, to: Path, request: Request) -> Checkpoint {
+  wanted = request.wanted
   saved = store.load(to) else {
     out.check_unused()
-    return Checkpoint.new(wanted.over(policy.defaults))
+    return Checkpoint.new(wanted.over(policy.defaults), request.sources.first() else unnamed)
   }
 
   in_force = saved.job.tracker.policy
@@ -111,35 +117,71 @@ fn resume_or_start(out: Store, to: Path, wanted: Wanted) -> Checkpoint {
   saved
 }
 
-// Stops at a file that's still being written, and returns its name. To read past it would make its
-// heartbeats late.
-fn Batch.read_inbox(edit self, from: Path, out: Store) -> Text? {
-  var unread = List<Input>()
-  if @state.reading.get(unnamed) is some(interrupted) { unread.push(interrupted) }
-  for name in inbox.list(from) {
-    if edit @state.finished.get(name) is some(input) {
-      inbox.check_unchanged(from, edit input)
-    } else if @state.reading.get(unnamed)?.name != name {
-      unread.push(Input { name })
+// Adds the new sources, or refuses the run. Nothing has been saved yet, so a refusal keeps nothing.
+fn take_up_sources(edit job: Job, from: Path, to: Path, request: Request) {
+  if not job.tracker.has_named_sources() {
+    if request.sources.is_empty() { return }
+    fail error.other("{to.display()} was begun without --sources, so it can't have any")
+  }
+
+  for name in request.sources { job.add_source(name) }
+  inbox.check_only_sources(from, name => job.tracker.has_source(name))
+}
+
+// A source's files that this run has yet to read, in order.
+type Backlog { source: Size, unread: Deque<Input> }
+
+// A source stops at a file that's still being written, since to read past it would make its
+// heartbeats late. Returns the names of such files.
+fn Batch.read_inbox(edit self, from: Path, out: Store) -> List<Text> {
+  var backlogs = List<Backlog>(), still_being_written = List<Text>()
+  for source in 0..@state.job.tracker.sources.size { backlogs.push(@find_backlog(from, source)) }
+
+  for edit backlog in backlogs {
+    while backlog.unread.pop_front() is some(input) {
+      if inbox.is_being_written(from, input.name) {
+        still_being_written.push(input.name)
+        still_being_written.append(@others_being_written(from, backlog))
+        break
+      }
+
+      var file = inbox.open(from, input)
+      while @read_some(backlog.source, edit file, out) {}
     }
   }
 
-  for input in unread {
-    if inbox.is_being_written(from, input.name) { return input.name }
-    var file = inbox.open(from, input)
-    while @read_some(edit file, out) {}
+  still_being_written
+}
+
+fn Batch.find_backlog(edit self, from: Path, source: Size) -> Backlog {
+  source_name = @state.job.tracker.sources[source].name
+  interrupted = @state.reading.get(source_name)
+  var unread = Deque<Input>()
+  if interrupted is some(input) { unread.push_back(input) }
+  for name in inbox.list(from, source_name) {
+    if edit @state.finished.get(name) is some(input) {
+      inbox.check_unchanged(from, edit input)
+    } else if interrupted?.name != name {
+      unread.push_back(Input { name })
+    }
   }
 
-  none
+  Backlog { source, unread }
+}
+
+// A run without sources names only the file that it stopped at.
+fn Batch.others_being_written(self, from: Path, backlog: Backlog) -> List<Text> {
+  if not @state.job.tracker.has_named_sources() { return [] }
+  backlog.unread.map(input => input.name).filter(name => inbox.is_being_written(from, name))
 }
 
 // Returns whether the file has more.
-fn Batch.read_some(edit self, edit file: inbox.OpenInput, out: Store) -> Bool {
+fn Batch.read_some(edit self, source: Size, edit file: inbox.OpenInput, out: Store) -> Bool {
   has_more = file.read_some((place, line) => {
     // Each line is taken once. A checkpoint comes before it, and says to resume at it.
     claim if succeeds { Job.take_line.calls.size == 1 }
-    claim before Job.take_line(_, _, input, number, taken, _) {
-      input == place.name and number == place.lines + 1 and taken == line
+    claim before Job.take_line(_, from, input, number, taken, _) {
+      from == source and input == place.name and number == place.lines + 1 and taken == line
     }
 
     claim before Store.commit(_, state, _) {
@@ -153,7 +195,8 @@ fn Batch.read_some(edit self, edit file: inbox.OpenInput, out: Store) -> Bool {
       @commit(out)
     }
 
-    is_beyond_horizon = @state.job.take_line(0, place.name, place.lines + 1, line, edit @unwritten)
+    is_beyond_horizon =
+      @state.job.take_line(source, place.name, place.lines + 1, line, edit @unwritten)
     @beyond_horizon += Int(is_beyond_horizon)
     @lines_until_commit -= 1
   })

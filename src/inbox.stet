@@ -5,18 +5,50 @@ import io
 import unix
 import ./checkpoint { Fingerprint, Input, Stamp }
 import ./heartbeat { max_line_bytes }
+import ./input_name { folder_in, path_in }
+import ./source { unnamed }
 
-// Returns the heartbeat files in the order of their names. A hidden name, or one with another
-// ending, is how a sender says that a file isn't ready.
-pub fn list(inbox: Path) -> List<Text> {
-  io.list_names(inbox).filter(name => name.ends_with(".jsonl") and not name.starts_with("."))
+// Returns a source's heartbeat files in the order of their names.
+pub fn list(inbox: Path, source: Str = unnamed) -> List<Text> {
+  names = io.list_names(folder_in(inbox, source)) catch e {
+    if e.reason is :missing and source != unnamed { return [] }
+    fail e
+  }
+
+  names.filter(is_ready).map(file => input_name.of(source, file))
+}
+
+// A hidden name, or one with another ending, is how a sender says that a file isn't ready.
+fn is_ready(name: Str) -> Bool { name.ends_with(".jsonl") and not name.starts_with(".") }
+
+// Fails if the top of an inbox with sources has something whose heartbeats would never be read.
+pub fn check_only_sources(inbox: Path, is_source: fn(Str) -> Bool) {
+  var strays: LogLine? = none
+  for name in io.list_names(inbox) {
+    if name.starts_with(".") or is_source(name) { continue }
+    path: Path = "{inbox}/{name}"
+    if not is_ready(name) and not is_folder(path) { continue }
+    strays = if strays is some(others) { "{others}, {path.display()}" } else { "{path.display()}" }
+  }
+
+  if strays is some(paths) {
+    advice: LogLine = "Move heartbeats into a source's folder, or add a folder by --sources"
+    fail error.other("no source has {paths}. {advice}")
+  }
+}
+
+// It's false for a link that can't be followed.
+fn is_folder(path: Path) -> Bool {
+  stat = io.stat(path) catch io.Error { reason: :denied | :invalid | :link, .. } { none }
+  stat?.kind == :folder
 }
 
 // It's false if Linux won't tell. It never tells of a link, so this asks about the link's target.
 pub fn is_being_written(inbox: Path, name: Str) -> Bool {
-  target = file_details.resolve_inside(inbox, name, :follow) catch e {
+  (source, file) = input_name.split(name)
+  target = file_details.resolve_inside(folder_in(inbox, source), file, :follow) catch e {
     if e.reason is not :missing | :denied | :invalid { fail e }
-    "{inbox}/{name}"  // A link that can't be followed is reported, by name, when it's read.
+    path_in(inbox, name)  // A link that can't be followed is reported, by name, when it's read.
   }
 
   io.is_open_for_writing(target) == true
@@ -24,12 +56,12 @@ pub fn is_being_written(inbox: Path, name: Str) -> Bool {
 
 // Fails if a file that was read to its end has other contents now, since they'd never be read.
 pub fn check_unchanged(inbox: Path, edit input: Input) {
-  metadata = file_details.metadata("{inbox}/{input.name}", true) else return
+  metadata = file_details.metadata(path_in(inbox, input.name), true) else return
   stamp = stamp_of(metadata)
   is_same_size = metadata.size == input.consumed.size
   if is_same_size and stamp is not none and stamp == input.stamp { return }
 
-  file = file_details.open_regular_file("{inbox}/{input.name}")
+  file = file_details.open_regular_file(path_in(inbox, input.name))
   if not is_same_size or not starts_with(file, input.consumed) {
     fail error.other("{file.name} has changed since it was read. To have it read again, rename it")
   }
@@ -54,7 +86,7 @@ pub type OpenInput {
 
 // Opens a file, to read the rest of it.
 pub fn open(inbox: Path, from: Input) -> OpenInput {
-  path: Path = "{inbox}/{from.name}"
+  path = path_in(inbox, from.name)
   if from.lines > 0 and not io.exists(path) { fail cannot_resume(from, "is gone") }
   file = file_details.open_regular_file(path)
   known = file_details.metadata_of(file)

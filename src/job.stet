@@ -154,6 +154,7 @@ pub fn Job.take_line(
   admission == :accepted and is_beyond_horizon
 }
 
+pub fn Job.add_source(edit self, name: Str) { @tracker.add_source(name) }
 pub fn Job.expect_nothing_before(edit self, at: Instant) { @tracker.expect_nothing_before(at) }
 
 // Whether every session that ends in the hour from `start` has been closed.

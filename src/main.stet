@@ -8,6 +8,7 @@ import json
 import time
 import ./batch
 import ./policy { Positive, Wanted }
+import ./source
 import ./status
 import ./store { Store }
 
@@ -36,6 +37,7 @@ type Command =
 Command is cli.Cli
 
 data Run {
+  sources: List<Names>,  // read these folders of INBOX, each with its own present, from now on
   silence: Span?,  // a session ends after this long with no heartbeat (30m at first)
   lateness: Lateness?,  // how far behind the others a heartbeat may arrive (5m at first)
   quorum: Positive?,  // how many viewers have to reach a time before it's believed (3 at first)
@@ -46,10 +48,15 @@ data Run {
 }
 
 Run is cli.Cli {
+  sources as "--sources NAME,..."
   until as "--until TIME"
   checkpoint_every as "--checkpoint-every LINES"
   abandon as "--abandon NAME"
 }
+
+type Names = Text
+  where it.split(',').all(source.is_name),
+    "must be names of 1 to 64 lowercase letters, digits, hyphens or underscores"
 
 type Span = Duration where it >= 1ms, "must be at least 1ms"
 type Lateness = Duration where it >= 0s, "can't be negative"
@@ -63,6 +70,7 @@ fn Run.request(self) -> batch.Request {
       quorum: @quorum,
       horizon_ms: @horizon?.ms(),
     },
+    sources: @sources.flat_map(names => names.split(',').map(name => copy name)),
     until: @until?.ms(),
     checkpoint_every: @checkpoint_every,
     abandon: @abandon,
@@ -72,8 +80,12 @@ fn Run.request(self) -> batch.Request {
 fn run(inbox: Path, out: Path, options: Run) -> u8 {
   outcome = batch.run(inbox, out, options.request())
   Console.print(json.encode(outcome.counts))
-  name = outcome.still_being_written else return 0
-  io.report(3, "sessions: stopped at {name}, which is still being written")
+  var exit_code: u8 = 0
+  for name in outcome.still_being_written {
+    exit_code = io.report(3, "sessions: stopped at {name}, which is still being written")
+  }
+
+  exit_code
 }
 
 fn show_status(out: Path) -> u8 {

@@ -5,26 +5,10 @@ import server/scenarios {
   CommandResult, main_host, read_file, remove_file, run_command, write_file,
 }
 import ./output
-import ./scene { beat, files_under, published }
+import ./scene { beat, complaint, crowd, files_under, published, succeed }
 
 fn with_inbox(lines: [Text], scene: fn()) {
   scenarios.run(main, autostart: false, files: [("in/1.jsonl", lines.join("").bytes)], scene)
-}
-
-fn succeed(arguments: Str) -> Text {
-  result = run_command(arguments)
-  expect result.stderr == "" and result.exit_code == 0
-  result.stdout
-}
-
-fn complaint(arguments: Str, exit_code: Int = 1) -> Text {
-  result = run_command(arguments)
-  expect result.exit_code == exit_code
-  result.stderr
-}
-
-fn crowd(clock: Str) -> Text {
-  ["x", "y", "z"].map(viewer => beat(viewer, clock, 0)).join("")
 }
 
 // Three more viewers, on any day.

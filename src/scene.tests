@@ -8,6 +8,22 @@ pub fn beat(viewer: Str, clock: Str, position: Int, state: Str = "playing") -> T
     + "\"position_ms\":{position * 1000},\"state\":\"{state}\"}\n"
 }
 
+pub fn succeed(arguments: Str) -> Text {
+  result = run_command(arguments)
+  expect result.stderr == "" and result.exit_code == 0
+  result.stdout
+}
+
+pub fn complaint(arguments: Str, exit_code: Int = 1) -> Text {
+  result = run_command(arguments)
+  expect result.exit_code == exit_code
+  result.stderr
+}
+
+pub fn crowd(clock: Str) -> Text {
+  ["x", "y", "z"].map(viewer => beat(viewer, clock, 0)).join("")
+}
+
 // The contents of the files under a folder, by their paths below it.
 pub fn files_under(folder: Str) -> Map<Text, Text> {
   main_host().edit_disk((edit disk) => {

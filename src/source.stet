@@ -11,6 +11,10 @@ import ./watermark { Watermark }
 // An inbox that's read without `--sources` is one source, which has this for a name.
 pub const unnamed = ""
 
+pub fn is_name(text: Str) -> Bool {
+  1 <= text.size <= 64 and text.bytes.all(byte => byte is 'a'..='z' | '0'..='9' | '-' | '_')
+}
+
 pub type Source {
   pub readonly name: Text,
   pub readonly watermark: Watermark,

@@ -6,6 +6,7 @@ import ./checkpoint { Checkpoint }
 import ./heartbeat { Instant, format_instant }
 import ./job { Totals }
 import ./policy { Policy }
+import ./source { unnamed }
 import ./store
 
 pub data Status {
@@ -17,27 +18,38 @@ pub data Status {
   reading: Text?,
   policy: Policy,
   totals: Totals,
+  sources: List<SourceStatus> = [],  // It's left out for a folder that has none.
 }
 
-pub Status is Json { writes_null = true }
+pub Status is Json {
+  writes_null = true
+  omits_defaults = true
+}
+
+pub data SourceStatus { name: Text, late_before: Text? }
+pub SourceStatus is Json { writes_null = true }
 
 pub fn of(out: Path) -> Status {
   state = store.load(out) else fail error.other("{out.display()} has no checkpoint")
   tracker = state.job.tracker
   Status {
     published_before: published_before(state).map(format_instant),
-    late_before: if tracker.settled > time.min_millis {
-      format_instant(tracker.settled)
-    } else {
-      none
-    },
+    late_before: format_cutoff(tracker.settled),
     open_sessions: tracker.open.size,
     waiting_heartbeats: tracker.count_waiting(),
     finished_files: state.finished.size,
     reading: tracker.sources.filter_map(source => state.reading.get(source.name)?.name).first(),
     policy: tracker.policy,
     totals: state.job.totals,
+    sources: tracker.sources.filter(source => source.name != unnamed).map(source => SourceStatus {
+      name: source.name,
+      late_before: format_cutoff(source.watermark.at),
+    }),
   }
+}
+
+fn format_cutoff(at: Instant) -> Text? {
+  if at > time.min_millis { format_instant(at) } else { none }
 }
 
 // An hour that's complete stays among the drafts until it has been published durably.

@@ -79,6 +79,8 @@ pub fn Tracker.cutoff(self) -> Instant {
 
 pub fn Tracker.has_source(self, name: Str) -> Bool { @sources.any(source => source.name == name) }
 
+pub fn Tracker.has_named_sources(self) -> Bool { not @has_source(unnamed) }
+
 // Does nothing if there's such a source already. Otherwise the later ones' indexes move up.
 pub fn Tracker.add_source(edit self, name: Str) {
   claim identical(self, Tracker { ..old self, sources: @sources })

@@ -72,5 +72,38 @@ mkfifo in/4.jsonl
 expect_exit 1 timeout 60 "$PROGRAM" run in out
 expect_text stderr '4.jsonl'
 
+# With sources, a file that's being written stops only its own.
+mkdir -p many/east many/north many/west
+for source in east north west; do
+  beat 10:00:00 0 > many/$source/1.jsonl
+  beat 10:00:20 20000 > many/$source/3.jsonl
+done
+exec 3> many/east/2.jsonl 4> many/west/2.jsonl 5> many/west/4.jsonl
+expect_exit 3 "$PROGRAM" run many many-out --sources east,north,west \
+  --until 2027-01-07T00:00:00Z 3>&- 4>&- 5>&-
+expect_text stdout '"lines":4,'
+for name in east/2.jsonl west/2.jsonl west/4.jsonl; do expect_text stderr $name; done
+test ! -e many-$hour
+beat 10:00:10 10000 >&3
+exec 3>&- 4>&- 5>&-
+expect_exit 0 "$PROGRAM" run many many-out --until 2027-01-07T00:00:00Z
+expect_text many-$hour '"heartbeats":3,"watched_ms":20000,'
+
+# At the top, a link that can't be followed is ignored, and one to a folder is a folder.
+for target in nothing other ../in; do
+  ln -sfn $target many/other
+  expect_exit 0 "$PROGRAM" run many many-out
+done
+ln -sfn east many/other
+expect_exit 1 "$PROGRAM" run many many-out
+expect_text stderr 'many/other'
+expect_exit 0 "$PROGRAM" run many many-out --sources other
+expect_text stdout '"lines":3,'
+
+# A link in a source has to stay in that source.
+ln -s ../west/1.jsonl many/north/4.jsonl
+expect_exit 1 "$PROGRAM" run many many-out
+expect_text stderr 'north/4.jsonl'
+
 expect_exit 0 "$PROGRAM" --help
 expect_text stdout usage
