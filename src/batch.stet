@@ -129,7 +129,7 @@ fn take_up_sources(edit job: Job, from: Path, to: Path, request: Request) {
 }
 
 // A source's files that this run has yet to read, in order.
-type Backlog { source: Size, unread: Deque<Input> }
+type Backlog { source: Size, unread: Deque<Input>, open: inbox.OpenInput? = none }
 
 // A source stops at a file that's still being written, since to read past it would make its
 // heartbeats late. Returns the names of such files.
@@ -137,20 +137,30 @@ fn Batch.read_inbox(edit self, from: Path, out: Store) -> List<Text> {
   var backlogs = List<Backlog>(), still_being_written = List<Text>()
   for source in 0..@state.job.tracker.sources.size { backlogs.push(@find_backlog(from, source)) }
 
-  for edit backlog in backlogs {
-    while backlog.unread.pop_front() is some(input) {
+  // The slowest source is always read next, a piece at a time. So none gets far ahead of the
+  // folder's cutoff, with its heartbeats waiting in memory, however long the files are.
+  while backlogs.find_min_by(backlog => @cutoff_of(backlog.source)) is some(slowest) {
+    edit backlog = backlogs[slowest]
+    if edit backlog.open is some(file) {
+      if not @read_some(backlog.source, edit file, out) { backlog.open = none }
+    } else if backlog.unread.pop_front() is some(input) {
       if inbox.is_being_written(from, input.name) {
         still_being_written.push(input.name)
         still_being_written.append(@others_being_written(from, backlog))
-        break
+        backlog.unread.clear()
+      } else {
+        backlog.open = inbox.open(from, input)
       }
-
-      var file = inbox.open(from, input)
-      while @read_some(backlog.source, edit file, out) {}
+    } else {
+      _ = backlogs.remove(slowest)
     }
   }
 
-  still_being_written
+  still_being_written.sorted()
+}
+
+fn Batch.cutoff_of(self, source: Size) -> Instant {
+  @state.job.tracker.sources[source].watermark.at
 }
 
 fn Batch.find_backlog(edit self, from: Path, source: Size) -> Backlog {
@@ -177,6 +187,11 @@ fn Batch.others_being_written(self, from: Path, backlog: Backlog) -> List<Text> 
 
 // Returns whether the file has more.
 fn Batch.read_some(edit self, source: Size, edit file: inbox.OpenInput, out: Store) -> Bool {
+  // A checkpoint that comes in another source's turn says to resume after these lines.
+  claim if succeeds and result and file.place.lines > 0 {
+    @state.reading.get(input_name.split(file.place.name).0) == file.place
+  }
+
   has_more = file.read_some((place, line) => {
     // Each line is taken once. A checkpoint comes before it, and says to resume at it.
     claim if succeeds { Job.take_line.calls.size == 1 }
@@ -201,7 +216,7 @@ fn Batch.read_some(edit self, source: Size, edit file: inbox.OpenInput, out: Sto
     @lines_until_commit -= 1
   })
 
-  if not has_more { @state.finish(file.place) }
+  if has_more { @state.resume_at(file.place) } else { @state.finish(file.place) }
   has_more
 }
 

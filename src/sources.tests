@@ -1,5 +1,5 @@
 // Runs the real main on inboxes that have sources.
-import server/scenarios { read_file, remove_file, run_command, write_file }
+import server/scenarios { run_command, write_file }
 import ./main
 import ./scene { beat, complaint, crowd, files_under, published, succeed }
 
