@@ -8,7 +8,12 @@ import ./source_order { merged }
 import ./time_order { in_time_order }
 import ./tracker { Closed, Tracker }
 
-pub type Event = beat(from: Size, Heartbeat) | until(Instant) | add_source(Text) | checkpoint
+pub type Event =
+  | beat(from: Size, Heartbeat)
+  | until(Instant)
+  | add_source(Text)
+  | retire(List<Text>)
+  | checkpoint
 
 // Gives the same events to two trackers. At each checkpoint one is settled, saved and read back,
 // while the other is settled only at the end. They admit the same heartbeats, close the same
@@ -29,6 +34,10 @@ pub fn makes_no_difference(start: Tracker, events: [Event]) -> Bool {
       :add_source(name) => {
         often.add_source(name)
         once.add_source(name)
+      }
+      :retire(names) => {
+        often.retire(names)
+        once.retire(names)
       }
       :until(at) => {
         often.expect_nothing_before(at)

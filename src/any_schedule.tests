@@ -40,6 +40,8 @@ test "a checkpoint may fall between what several sources send" {
     beat("a", 5, 0),
     beat("b", 200, 0, from: 1),
     beat("a", 140, 0),
+    :retire(["east"]),
+    beat("a", 300, 0),
     :until(400),
   ] {
     events.extend([event, :checkpoint])

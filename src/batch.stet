@@ -14,6 +14,7 @@ import ./store { Store }
 pub data Request {
   wanted: Wanted,
   sources: List<Text>,  // to be added
+  retire: List<Text>,
   until: Instant?,
   checkpoint_every: Positive?,
   abandon: Text?,
@@ -77,8 +78,9 @@ fn Batch.catch_up(edit self, from: Path, out: Store, request: Request) -> Outcom
   if request.abandon is some(name) { @abandon(name, out) }
 
   still_being_written = @read_inbox(from, out)
-  if still_being_written.is_empty() and request.until is some(until) {
-    @state.job.expect_nothing_before(until)
+  if still_being_written.is_empty() {
+    @state.job.retire(request.retire)
+    if request.until is some(until) { @state.job.expect_nothing_before(until) }
   }
 
   @commit(out)
@@ -120,11 +122,19 @@ fn resume_or_start(out: Store, to: Path, request: Request) -> Checkpoint {
 // Adds the new sources, or refuses the run. Nothing has been saved yet, so a refusal keeps nothing.
 fn take_up_sources(edit job: Job, from: Path, to: Path, request: Request) {
   if not job.tracker.has_named_sources() {
-    if request.sources.is_empty() { return }
-    fail error.other("{to.display()} was begun without --sources, so it can't have any")
+    if request.sources.is_empty() and request.retire.is_empty() { return }
+    fail error.other("{to.display()} has no sources, and only its first run can give it any")
   }
 
   for name in request.sources { job.add_source(name) }
+  for name in request.retire {
+    if not job.tracker.has_source(name) { fail error.other("can't retire {name}: no such source") }
+  }
+
+  if not job.tracker.can_retire(request.retire) {
+    fail error.other("can't retire {request.retire.join(",")}: no other source would be left")
+  }
+
   inbox.check_only_sources(from, name => job.tracker.has_source(name))
 }
 

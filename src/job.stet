@@ -155,6 +155,7 @@ pub fn Job.take_line(
 }
 
 pub fn Job.add_source(edit self, name: Str) { @tracker.add_source(name) }
+pub fn Job.retire(edit self, names: [Text]) { @tracker.retire(names) }
 pub fn Job.expect_nothing_before(edit self, at: Instant) { @tracker.expect_nothing_before(at) }
 
 // Whether every session that ends in the hour from `start` has been closed.

@@ -38,6 +38,7 @@ Command is cli.Cli
 
 data Run {
   sources: List<Names>,  // read these folders of INBOX, each with its own present, from now on
+  retire: List<Name>,  // promise that INBOX has all that this source will ever send
   silence: Span?,  // a session ends after this long with no heartbeat (30m at first)
   lateness: Lateness?,  // how far behind the others a heartbeat may arrive (5m at first)
   quorum: Positive?,  // how many viewers have to reach a time before it's believed (3 at first)
@@ -49,10 +50,14 @@ data Run {
 
 Run is cli.Cli {
   sources as "--sources NAME,..."
+  retire as "--retire NAME"
   until as "--until TIME"
   checkpoint_every as "--checkpoint-every LINES"
   abandon as "--abandon NAME"
 }
+
+type Name = Text
+  where source.is_name(it), "must be 1 to 64 lowercase letters, digits, hyphens or underscores"
 
 type Names = Text
   where it.split(',').all(source.is_name),
@@ -71,6 +76,7 @@ fn Run.request(self) -> batch.Request {
       horizon_ms: @horizon?.ms(),
     },
     sources: @sources.flat_map(names => names.split(',').map(name => copy name)),
+    retire: @retire.map(name => name),
     until: @until?.ms(),
     checkpoint_every: @checkpoint_every,
     abandon: @abandon,

@@ -19,6 +19,7 @@ pub type Source {
   pub readonly name: Text,
   pub readonly watermark: Watermark,
   pub readonly waiting: Set<Heartbeat>,  // in the order of arrival
+  pub readonly is_retired: Bool = false,
 }
 
 pub Source is Bytes
@@ -29,7 +30,9 @@ pub fn Source.new(name: Str, take watermark: Watermark, take waiting: Set<Heartb
   Source { name, watermark, waiting }
 }
 
-pub spec fn Source.is_late(self, beat: Heartbeat) -> Bool { beat.sample.at < @watermark.at }
+pub spec fn Source.is_late(self, beat: Heartbeat) -> Bool {
+  @is_retired or beat.sample.at < @watermark.at
+}
 
 // Whether this is `was`, after it has sent one more heartbeat.
 pub spec fn Source.has_taken(self, was: Source, beat: Heartbeat, policy: Policy) -> Bool {
@@ -50,7 +53,7 @@ pub fn Source.admit(edit self, take beat: Heartbeat, policy: Policy) -> Admissio
   claim (result == :duplicate) == (result != :late and (old @waiting).has(old beat))
   claim @has_taken(old self, old beat, policy)
 
-  if beat.sample.at < @watermark.at { return :late }
+  if @is_retired or beat.sample.at < @watermark.at { return :late }
   if @waiting.has(beat) { return :duplicate }
   if not @watermark.is_beyond_horizon(beat.sample.at, policy) {
     @watermark.observe(beat.viewing.viewer, beat.sample.at, policy)
@@ -60,8 +63,9 @@ pub fn Source.admit(edit self, take beat: Heartbeat, policy: Policy) -> Admissio
   :accepted
 }
 
-// Whether this is `was`, with its cutoff raised to `at`.
+// Whether this is `was`, with its cutoff raised to `at` unless it's retired.
 pub spec fn Source.is_raised(self, was: Source, at: Int) -> Bool {
+  if was.is_retired { return identical(self, was) }
   identical(self, Source { ..was, watermark: @watermark })
     and @watermark.at == max(was.watermark.at, at)
     and @watermark.recent == was.watermark.recent
@@ -70,7 +74,17 @@ pub spec fn Source.is_raised(self, was: Source, at: Int) -> Bool {
 pub fn Source.expect_nothing_before(edit self, at: Instant) {
   claim @is_raised(old self, at)
 
-  @watermark.raise_to(at)
+  if not @is_retired { @watermark.raise_to(at) }
+}
+
+pub spec fn Source.is_retired_from(self, was: Source) -> Bool {
+  identical(self, Source { ..was, is_retired: true })
+}
+
+pub fn Source.retire(edit self) {
+  claim @is_retired_from(old self)
+
+  @is_retired = true
 }
 
 // Whether this is `was` without its heartbeats from before `now`.
@@ -79,21 +93,18 @@ pub spec fn Source.is_rest_of(self, was: Source, now: Int) -> Bool {
     and @waiting.keys() == time_order.since(was.waiting.keys(), now)
 }
 
-// Removes the heartbeats from before `now`, and returns them in the order of arrival.
-pub fn Source.take_before(edit self, now: Instant) -> List<Heartbeat> {
-  claim result == time_order.before((old @waiting).keys(), now)
+// Moves the heartbeats from before `now` to the end of `due`, in the order of arrival.
+pub fn Source.move_before(edit self, now: Instant, edit due: List<Heartbeat>) {
+  claim due == old due + time_order.before((old @waiting).keys(), now)
   claim @is_rest_of(old self, now)
 
-  var due = List<Heartbeat>()
   arrived = replace(edit @waiting, Set()).into_list()
   spec all = arrived
   for done, beat in take arrived {
-    invariant due == time_order.before(all[..done], now)
+    invariant due == old due + time_order.before(all[..done], now)
     invariant @waiting.keys() == time_order.since(all[..done], now)
     invariant every i in done..all.size { not @waiting.has(all[i]) }
 
     if beat.sample.at < now { due.push(beat) } else { _ = @waiting.add(beat) }
   }
-
-  due
 }

@@ -27,6 +27,114 @@ test "no source makes another's heartbeats late, and the slowest holds the hours
   })
 }
 
+fn counts(
+  lines: Int,
+  accepted: Int,
+  duplicates: Int,
+  late: Int,
+  rejected: Int,
+  closed: Int,
+) -> Text {
+  "\{\"lines\":{lines},\"accepted\":{accepted},\"duplicates\":{duplicates},\"late\":{late},"
+    + "\"rejected\":{rejected},\"closed_sessions\":{closed}}"
+}
+
+fn beats(viewers: [Str], clock: Str, position: Int) -> Text {
+  viewers.map(viewer => beat(viewer, clock, position)).join("")
+}
+
+const policy =
+  `"policy":{"silence_ms":1800000,"lateness_ms":300000,"quorum":3,"horizon_ms":86400000}`
+
+test "sources mirror each other, and one is added and then retired" with scenarios {
+  with_machine(() => {
+    deliver("west/1.jsonl", [
+      beats(["ann", "bob", "cy"], "10:00:00", 0),
+      beat("ann", "10:00:10", 10),
+      beat("ann", "10:00:40", 40),
+      beats(["bob", "cy", "dee"], "10:20:00", 1200),
+      beat("eve", "10:14:59.999", 0),
+    ])
+    deliver("east/1.jsonl", [
+      beats(["fay", "gus", "hal"], "10:00:10", 0),
+      beat("ivy", "09:55:09.999", 0),
+      "oops\n",
+    ])
+    expect succeed("run in out --sources west,east") == counts(14, 11, 0, 2, 1, 0) + "\n"
+    expect succeed("status out")
+      == `{"published_before":"2027-01-06T09:00:00.000Z","late_before":"2027-01-06T09:55:10.000Z",`
+        + `"open_sessions":0,"waiting_heartbeats":11,"finished_files":2,"reading":null,`
+        + "{policy},\"totals\":{counts(14, 11, 0, 2, 1, 0)},"
+        + `"sources":[{"name":"east","late_before":"2027-01-06T09:55:10.000Z","retired":false},`
+        + `{"name":"west","late_before":"2027-01-06T10:15:00.000Z","retired":false}]}`
+        + "\n"
+
+    deliver("east/2.jsonl", [
+      beat("ann", "10:00:10", 10, "paused"),
+      beats(["bob", "cy", "dee"], "10:20:00", 1200),
+    ])
+    deliver("north/1.jsonl", [beat("joe", "09:55:09.999", 0), beat("kim", "09:55:10", 0)])
+    expect succeed("run in out --sources north") == counts(6, 2, 3, 1, 0, 0) + "\n"
+
+    deliver("north/2.jsonl", [beat("kim", "09:55:20", 10)])
+    expect succeed("run in out --retire north") == counts(1, 1, 0, 0, 0, 0) + "\n"
+    retired = `{"name":"north","late_before":"2027-01-06T09:55:10.000Z","retired":true}`
+    expect succeed("status out")
+      == `{"published_before":"2027-01-06T09:00:00.000Z","late_before":"2027-01-06T10:15:00.000Z",`
+        + `"open_sessions":7,"waiting_heartbeats":3,"finished_files":5,"reading":null,`
+        + "{policy},\"totals\":{counts(21, 14, 3, 3, 1, 0)},"
+        + `"sources":[{"name":"east","late_before":"2027-01-06T10:15:00.000Z","retired":false},`
+        + "{retired},"
+        + `{"name":"west","late_before":"2027-01-06T10:15:00.000Z","retired":false}]}`
+        + "\n"
+
+    deliver("north/3.jsonl", [beat("kim", "12:30:00", 0)])
+    expect succeed("run in out --sources east,north,west --until 2027-01-06T12:00:00Z")
+      == counts(1, 0, 0, 1, 0, 8) + "\n"
+    expect succeed("status out").contains(retired)
+    expect published()[ten].contains(`"heartbeats":4,"watched_ms":40000,`)
+    expect published()["late/east/1.jsonl"] == beat("ivy", "09:55:09.999", 0)
+    expect published()["late/west/1.jsonl"] == beat("eve", "10:14:59.999", 0)
+
+    deliver("south/1.jsonl", [beat("lee", "12:30:00", 0)])
+    expect complaint("run in out").contains("south")
+  })
+}
+
+test "an unknown source can't be retired, nor the last, and the run keeps nothing" with scenarios {
+  with_machine(() => {
+    expect complaint("run in out --retire east").contains("has no sources")
+    expect complaint("run in out --sources east --retire east").contains("no other source")
+    expect files_under("out").is_empty()
+
+    _ = succeed("run in out --sources east,west --retire west")
+    before = files_under("out")
+    deliver("east/1.jsonl", [crowd("10:00:00")])
+    for (options, reason) in [
+      ("--sources north --retire south", "south: no such source"),
+      ("--sources west --retire east", "east: no other source"),
+      ("--sources north --retire north --retire east", "no other source"),
+    ] {
+      expect complaint("run in out {options} --until 2027-01-07T00:00:00Z").contains(reason)
+      expect files_under("out") == before
+    }
+
+    expect succeed("run in out --sources north --retire east --retire west").contains(`"late":0`)
+    expect succeed("status out").count(`"retired":true`) == 2
+  })
+}
+
+test "a source is retired before --until, which then leaves its cutoff alone" with scenarios {
+  with_machine(() => {
+    _ = succeed("run in out --sources east,west --retire east --until 2027-01-06T12:00:00Z")
+    expect succeed("status out").ends_with(
+      `"sources":[{"name":"east","late_before":null,"retired":true},`
+        + `{"name":"west","late_before":"2027-01-06T12:00:00.000Z","retired":false}]}`
+        + "\n"
+    )
+  })
+}
+
 test "each source has its own horizon" with scenarios {
   with_machine(() => {
     deliver("east/1.jsonl", [
@@ -51,6 +159,7 @@ test "a name is 1 to 64 lowercase letters, digits, hyphens or underscores" with 
   with_machine(() => {
     for names in ["", "East", "a,", ",a", "a,,b", "a/b", ".a", "é", "a".repeat(65)] {
       expect complaint("run in out --sources={names}", 2).contains("--sources")
+      expect complaint("run in out --sources a,b --retire={names}", 2).contains("--retire")
     }
 
     expect files_under("out").is_empty()
@@ -65,7 +174,7 @@ test "a folder that was begun without sources refuses them" with scenarios {
     expect succeed("run in out").contains(`"lines":0,`)
     before = files_under("out")
     deliver("1.jsonl", [crowd("10:00:00")])
-    expect complaint("run in out --sources east").contains("begun without --sources")
+    expect complaint("run in out {each("--sources", "--retire")} east").contains("has no sources")
     expect files_under("out") == before
   })
 }

@@ -26,7 +26,7 @@ pub Status is Json {
   omits_defaults = true
 }
 
-pub data SourceStatus { name: Text, late_before: Text? }
+pub data SourceStatus { name: Text, late_before: Text?, retired: Bool }
 pub SourceStatus is Json { writes_null = true }
 
 pub fn of(out: Path) -> Status {
@@ -44,6 +44,7 @@ pub fn of(out: Path) -> Status {
     sources: tracker.sources.filter(source => source.name != unnamed).map(source => SourceStatus {
       name: source.name,
       late_before: format_cutoff(source.watermark.at),
+      retired: source.is_retired,
     }),
   }
 }

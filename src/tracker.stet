@@ -1,8 +1,8 @@
 // Joins heartbeats, which may arrive out of order, into sessions.
 //
-// A heartbeat waits until every source's watermark has passed it, since nothing earlier can be
-// admitted after that. So sessions are built in time order, and don't depend on how often `settle`
-// is called. any_schedule.stet proves that.
+// A heartbeat waits until every source but the retired ones has passed it, since nothing earlier
+// can be admitted after that. So sessions are built in time order, and don't depend on how often
+// `settle` is called. any_schedule.stet proves that.
 must only panic explicitly
 
 import bytes { Bytes }
@@ -22,9 +22,9 @@ pub type Tracker {
   pub readonly settled: Instant = time.min_millis,  // where the cutoff was at the last `settle`
   pub readonly open: Map<Viewing, Session> = Map(),
 }
-  claim @sources.size > 0
+  claim any source in @sources { not source.is_retired }
   claim every i in 1..@sources.size { @sources[i - 1].name < @sources[i].name }
-  claim every source in @sources { @settled <= source.watermark.at }
+  claim every source in @sources { source.is_retired or @settled <= source.watermark.at }
   claim every source in @sources { source.watermark.recent.size <= @policy.quorum }
   claim every source in @sources {
     every beat in source.waiting { beat.sample.at >= @settled }
@@ -67,13 +67,16 @@ pub fn Tracker.new(policy: Policy, first_source: Str = unnamed) -> Tracker {
   Tracker { policy, sources: [Source.new(first_source, Watermark.new(), Set())] }
 }
 
-// The output folder's cutoff, which is the slowest source's.
+// The output folder's cutoff, which is that of the slowest source that isn't retired.
 pub fn Tracker.cutoff(self) -> Instant {
-  claim every source in @sources { result <= source.watermark.at }
-  claim any source in @sources { result == source.watermark.at }
+  claim every source in @sources { source.is_retired or result <= source.watermark.at }
+  claim any source in @sources { not source.is_retired and result == source.watermark.at }
 
   var earliest: Instant = time.max_millis
-  for source in @sources { earliest = min(earliest, source.watermark.at) }
+  for source in @sources {
+    if not source.is_retired { earliest = min(earliest, source.watermark.at) }
+  }
+
   earliest
 }
 
@@ -92,6 +95,7 @@ pub fn Tracker.add_source(edit self, name: Str) {
         and added.watermark.at == (old self).cutoff()
         and added.watermark.recent.is_empty()
         and added.waiting.is_empty()
+        and not added.is_retired
         and identical(@sources, (old @sources)[..at] + [added] + (old @sources)[at..])
     }
   }
@@ -101,6 +105,24 @@ pub fn Tracker.add_source(edit self, name: Str) {
   watermark.raise_to(@cutoff())
   at = @sources.find_where(source => name < source.name) else @sources.size
   @sources.insert(at, Source.new(name, watermark, Set()))
+}
+
+// Whether a source would be left that isn't retired.
+pub fn Tracker.can_retire(self, names: [Text]) -> Bool {
+  @sources.any(source => not source.is_retired and not names.has(source.name))
+}
+
+pub fn Tracker.retire(edit self, names: [Text]) {
+  require @can_retire(names)
+  claim identical(self, Tracker { ..old self, sources: @sources })
+  claim @sources.size == (old @sources).size
+  claim every i, was in old @sources {
+    if names.has(was.name) { @sources[i].is_retired_from(was) } else { identical(@sources[i], was) }
+  }
+
+  for edit source in @sources {
+    if names.has(source.name) { source.retire() }
+  }
 }
 
 // Whether this is `was`, after the source at index `from` has sent a heartbeat. The others have no
@@ -241,7 +263,7 @@ fn take_before(edit sources: List<Source>, now: Instant) -> List<Heartbeat> {
   claim result.size + merged(sources).size == merged(old sources).size
 
   var due = List<Heartbeat>()
-  for edit source in sources { due.append(source.take_before(now)) }
+  for edit source in sources { source.move_before(now, edit due) }
   if sources.size > 1 { due = without_repeats(due) }
   due.sort_by_int(beat => beat.sample.at)
   due

@@ -11,8 +11,8 @@ import sys
 import time
 from pathlib import Path
 
-FEW_HOURS = 4
-MANY_HOURS = int(sys.argv[1]) if len(sys.argv) > 1 else 24
+FEW_HOURS = 12  # The allocator's peak takes about a dozen checkpoints to level off.
+MANY_HOURS = int(sys.argv[1]) if len(sys.argv) > 1 else 48
 MIDNIGHT = 1_799_193_600  # 2027-01-06
 
 # Each source's viewers. Some are in two sources, and one source is much smaller than the rest.
@@ -54,6 +54,5 @@ def peak_memory(hours, seconds_per_file):
     return usage.ru_maxrss
 
 
-usual = peak_memory(FEW_HOURS, 900)
-assert peak_memory(MANY_HOURS, 900) < usual * 1.5
-assert peak_memory(MANY_HOURS, MANY_HOURS * 3600) < usual * 1.5
+assert peak_memory(MANY_HOURS, 900) < 1.5 * peak_memory(FEW_HOURS, 900)
+assert peak_memory(MANY_HOURS, MANY_HOURS * 3600) < 1.5 * peak_memory(FEW_HOURS, FEW_HOURS * 3600)

@@ -79,7 +79,7 @@ for source in east north west; do
   beat 10:00:20 20000 > many/$source/3.jsonl
 done
 exec 3> many/east/2.jsonl 4> many/west/2.jsonl 5> many/west/4.jsonl
-expect_exit 3 "$PROGRAM" run many many-out --sources east,north,west \
+expect_exit 3 "$PROGRAM" run many many-out --sources east,north,west --retire east \
   --until 2027-01-07T00:00:00Z 3>&- 4>&- 5>&-
 expect_text stdout '"lines":4,'
 for name in east/2.jsonl west/2.jsonl west/4.jsonl; do expect_text stderr $name; done
