@@ -91,11 +91,55 @@ fn session_line(beats: [Beat]) -> Text {
 
 data Expected { files: Map<Text, Text>, totals: Text }
 
-// What should have been published and counted after these files, and `--until` if there is one.
-fn expected_after(files: [(Text, List<Line>)], quorum: Int, horizon: Int, until: Int) -> Expected {
-  var expected = Map<Text, Text>(), accepted = List<Beat>(), duplicates = 0, late = 0, rejected = 0
-  var believed = List<Beat>()  // those accepted that weren't beyond the horizon
-  for (name, lines) in files {
+// What an output folder is told, in order. An inbox without sources has one, whose name is "".
+type Step = add(Text) | file(source: Text, name: Text, List<Line>) | retire(Text) | until(Int)
+
+data Collector {
+  floor: Int?,  // where it started, or the furthest `--until`
+  in_time: List<Beat> = [],
+  believed: List<Beat> = [],  // those in time that weren't beyond the horizon
+  is_retired: Bool = false,
+}
+
+fn Collector.cutoff(self, quorum: Int) -> Int? {
+  [@floor, cutoff(@believed, quorum)].filter_map(at => at).max()
+}
+
+fn folder_cutoff(sources: Map<Text, Collector>, quorum: Int) -> Int? {
+  cutoffs = sources.values().filter(one => not one.is_retired).map(one => one.cutoff(quorum))
+  if cutoffs.has(none) { none } else { cutoffs.filter_map(at => at).min() }
+}
+
+fn describe(sources: Map<Text, Collector>, quorum: Int) -> Text {
+  if sources.has("") { return "" }
+  rows = sources.keys().sorted().map(name => {
+    late_before = sources[name].cutoff(quorum).map(at => "\"{clock(at)}\"") else "null"
+    "\{\"name\":\"{name}\",\"late_before\":{late_before},\"retired\":{sources[name].is_retired}}"
+  })
+
+  ",\"sources\":[{rows.join(",")}]"
+}
+
+// What should have been published and counted after these steps.
+fn expected_after(steps: [Step], quorum: Int, horizon: Int) -> Expected {
+  var expected = Map<Text, Text>(), sources = Map<Text, Collector>()
+  var counted = 0, late = 0, rejected = 0
+  for step in steps {
+    match step {
+      :add(name) => if not sources.has(name) {
+        floor = folder_cutoff(sources, quorum)
+        sources[name] = Collector { floor }
+      }
+      :retire(name) => sources[name].is_retired = true
+      :until(at) => for _, edit source in sources {
+        if not source.is_retired { source.floor = max(source.floor else at, at) }
+      }
+      :file(_, _, _) => {}
+    }
+
+    :file(from, name, lines) = step else continue
+    edit source = sources[from]
+    counted += lines.count(line => line is not :blank)
     for index, line in lines {
       match line {
         :blank => {}
@@ -112,18 +156,23 @@ fn expected_after(files: [(Text, List<Line>)], quorum: Int, horizon: Int, until:
               + "\"text\":\"{" ".repeat(1024)}\"}\n"
           )
         }
-        :beat(beat) if beat.at < (cutoff(believed, quorum) else 0) => {
+        :beat(beat) if source.is_retired or beat.at < (source.cutoff(quorum) else 0) => {
           late += 1
           expected.get_or_insert("late/{name}", "").add(beat.line())
         }
-        :beat(beat) if accepted.has(beat) => duplicates += 1
+        :beat(beat) if source.in_time.has(beat) => {}
         :beat(beat) => {
-          accepted.push(beat)
-          is_beyond = cutoff(believed, quorum) is some(at) and beat.at > at + lateness + horizon
-          if not is_beyond { believed.push(beat) }
+          source.in_time.push(beat)
+          is_beyond = source.cutoff(quorum) is some(at) and beat.at > at + lateness + horizon
+          if not is_beyond { source.believed.push(beat) }
         }
       }
     }
+  }
+
+  var accepted = List<Beat>()
+  for name in sources.keys().sorted() {
+    for beat in sources[name].in_time { accepted.push_unique(beat) }
   }
 
   var sessions = List<List<Beat>>()
@@ -136,7 +185,7 @@ fn expected_after(files: [(Text, List<Line>)], quorum: Int, horizon: Int, until:
     if found is some(index) { sessions[index].push(beat) } else { sessions.push([beat]) }
   }
 
-  now = max(until, cutoff(believed, quorum) else 0)
+  now = folder_cutoff(sources, quorum) else 0
   sessions.sort_by(beats => (beats[beats.size - 1].at, beats[0].viewer[..], beats[0].title[..]))
   for beats in sessions {
     end = beats[beats.size - 1].at
@@ -145,11 +194,11 @@ fn expected_after(files: [(Text, List<Line>)], quorum: Int, horizon: Int, until:
     }
   }
 
-  counted = files.sum(((_, lines)) => lines.count(line => line is not :blank))
+  duplicates = counted - accepted.size - late - rejected
   closed = sessions.count(beats => beats[beats.size - 1].at + silence <= now)
   totals = "\"totals\":\{\"lines\":{counted},\"accepted\":{accepted.size},"
     + "\"duplicates\":{duplicates},\"late\":{late},\"rejected\":{rejected},"
-    + "\"closed_sessions\":{closed}}"
+    + "\"closed_sessions\":{closed}}{describe(sources, quorum)}}"
   Expected { files: expected, totals }
 }
 
@@ -260,54 +309,151 @@ fn Players.next(edit self, who: Who, wait: Wait, move: Move, is_playing: Bool) -
   beat
 }
 
+fn Players.lines_for(edit self, event: Event, horizon: Horizon) -> List<Line> {
+  match event {
+    :beat(who, wait, move, is_playing) => [:beat(@next(who, wait, move, is_playing))]
+    :beats(who, pace, first, second) =>
+      [first, second].map(move => Line.beat(@next(who, pace, move, true)))
+    :wrong_clocks(count, excess) => ["xia", "yan", "zed"][..count].map(viewer => {
+      at = @now + horizon.ms + excess.ms
+      Line.beat(Beat { viewer, title: "dune", at, position: 0, is_playing: true })
+    })
+    :resend(back) => [:beat(@sent.get(@sent.size - 1 - Int(back) % 4) else return [])]
+    :junk(is_blank) => [if is_blank { :blank } else { :unreadable }]
+    :long_line => [:too_long]
+    :new_file | :run | :killed_runs(_) => []
+  }
+}
+
+fn command_for(quorum: Int, horizon: Horizon, checkpoint_every: Int?) -> Text {
+  var command = "run in out --silence {silence}ms --lateness {lateness}ms --quorum {quorum}"
+  if horizon != :usual { command.add(" --horizon {horizon.ms}ms") }
+  if checkpoint_every is some(lines) { command.add(" --checkpoint-every {lines}") }
+  command
+}
+
+fn deliver(edit steps: List<Step>, source: Str, lines: [Line]) {
+  name = "{source}/{steps.size.zero_pad(3)}.jsonl".trim_prefix("/")
+  write_file("in/{name}", lines.map(line => line.text()).join(""))
+  steps.push(:file(source, name, lines))
+}
+
 test "the files match the model's, however the work is divided or interrupted" (
   events: Events,
   quorum: Small,
   horizon: Horizon,
   checkpoint_every: Small?,
 ) with scenarios {
-  var command = "run in out --silence {silence}ms --lateness {lateness}ms --quorum {quorum}"
-  if horizon != :usual { command.add(" --horizon {horizon.ms}ms") }
-  if checkpoint_every is some(lines) { command.add(" --checkpoint-every {lines}") }
-
+  command = command_for(quorum, horizon, checkpoint_every)
   scenarios.run(main.main, autostart: false, () => {
-    var players = Players {}, files = List<(Text, List<Line>)>(), lines = List<Line>()
+    var players = Players {}, steps: List<Step> = [:add("")], lines = List<Line>()
     for event in events + [:run] {
-      match event {
-        :beat(who, wait, move, is_playing) =>
-          lines.push(:beat(players.next(who, wait, move, is_playing)))
-        :beats(who, pace, first, second) => for move in [first, second] {
-          lines.push(:beat(players.next(who, pace, move, true)))
-        }
-        :wrong_clocks(count, excess) => for viewer in ["xia", "yan", "zed"][..count] {
-          at = players.now + horizon.ms + excess.ms
-          lines.push(:beat(Beat { viewer, title: "dune", at, position: 0, is_playing: true }))
-        }
-        :resend(back) => if players.sent.get(players.sent.size - 1 - Int(back) % 4) is some(beat) {
-          lines.push(:beat(beat))
-        }
-        :junk(is_blank) => lines.push(if is_blank { :blank } else { :unreadable })
-        :long_line => lines.push(:too_long)
-        :new_file | :run | :killed_runs(_) => {
-          name = "{files.size.zero_pad(3)}.jsonl"
-          write_file("in/{name}", lines.map(line => line.text()).join(""))
-          files.push((name, replace(edit lines, [])))
-        }
+      lines.append(players.lines_for(event, horizon))
+      if event is :new_file | :run | :killed_runs(_) {
+        deliver(edit steps, "", replace(edit lines, []))
       }
 
       if event is :run {
-        expect_a_run_to_give(command, expected_after(files, quorum, horizon.ms, 0))
+        expect_a_run_to_give(command, expected_after(steps, quorum, horizon.ms))
       }
 
       if event is :killed_runs(count) {
-        kill_runs(command, count, expected_after(files, quorum, horizon.ms, 0))
+        kill_runs(command, count, expected_after(steps, quorum, horizon.ms))
       }
     }
 
     until = 72 * hour
     last_command = "{command} --until {clock(until)}"
-    expected = expected_after(files, quorum, horizon.ms, until)
+    expected = expected_after(steps + [:until(until)], quorum, horizon.ms)
     kill_runs(last_command, Sim.below(3), expected)
     expect_a_run_to_give(last_command, expected)
+  })
+}
+
+// North is added later, if at all, and comes between the others by name.
+type Region = east | north | west
+
+type News =
+  | sent(Event, Region)
+  | mirrored(Event)
+  | tie(Who, Move, Move, Region)  // one heartbeat from this region, and another from west
+  | run(Run)
+
+type Stream = List<News> where it.size <= 40
+
+data Run {
+  adds_north: Bool,
+  stalled: Region? = none,  // Its files come only in a later run.
+  lines_per_file: FileSize = 12,
+  retires: Region? = none,
+  until_now: Bool = false,
+  kills: Small?,
+}
+
+type FileSize = Int where 3 <= it <= 12
+
+fn Players.send(edit self, news: News, horizon: Horizon, edit unsent: Map<Region, List<Line>>) {
+  match news {
+    :sent(event, region) => unsent[region].append(@lines_for(event, horizon))
+    :mirrored(event) => {
+      lines = @lines_for(event, horizon)
+      for _, edit file in unsent { file.extend(lines) }
+    }
+    :tie(who, first, second, region) => {
+      unsent[region].push(:beat(@next(who, :usual, first, true)))
+      unsent[:west].push(:beat(@next(who, :no_time, second, true)))
+    }
+    :run(_) => {}
+  }
+}
+
+// The model takes the files in the order of their delivery, and the program by their cutoffs.
+test "with sources, the files match the model's, however they interleave" (
+  stream: Stream,
+  quorum: Small,
+  horizon: Horizon,
+  checkpoint_every: Small?,
+) with scenarios {
+  set_time_limit(300s)
+  command = command_for(quorum, horizon, checkpoint_every) + " --sources west,east"
+  scenarios.run(main.main, autostart: false, files: [("in/.keep", "".bytes)], () => {
+    var players = Players {}, steps: List<Step> = [:add("west"), :add("east")]
+    var unsent = Map.of(Region.all, region => (region, List<Line>()))
+    var added = Set.of([Region.east, :west]), retired = Set<Region>()
+    for index, news in stream + [:run(Run { adds_north: true, until_now: true, kills: 2 })] {
+      players.send(news, horizon, edit unsent)
+      :run(run) = news else continue
+
+      var options = ""
+      if run.adds_north {
+        options.add(" --sources north")
+        steps.push(:add("north"))
+        added.add(:north)
+      }
+
+      for region in added {
+        if region == run.stalled { continue }
+        lines = replace(edit unsent[region], [])
+        for part in lines.chunks(run.lines_per_file) { deliver(edit steps, region.name, part) }
+      }
+
+      if run.retires is some(region)
+          and added.has(region)
+          and added.any(other => other != region and not retired.has(other)) {
+        options.add(" --retire {region.name}")
+        steps.push(:retire(region.name))
+        retired.add(region)
+      }
+
+      if run.until_now {
+        at = if index < stream.size { players.now } else { 72 * hour }
+        options.add(" --until {clock(at)}")
+        steps.push(:until(at))
+      }
+
+      expected = expected_after(steps, quorum, horizon.ms)
+      kill_runs(command + options, run.kills else 0, expected)
+      expect_a_run_to_give(command + options, expected)
+    }
   })
 }
