@@ -1,0 +1,103 @@
+// Stops the real main while it reads sources side by side, and compares what it leaves with an
+// undisturbed run's files.
+import server/scenarios { check_concurrent, power_loss, read_file_bytes, remove_file, run_command }
+import ./checkpoint
+import ./main
+import ./scene { beat, complaint, files_under, kill_at, published, succeed }
+
+// The lines are so long that a file takes several turns. Ann's session has a mirrored heartbeat and
+// a tie, and each source has a line to set aside.
+fn with_inbox(scene: fn()) {
+  east = [
+    beat("bob", "10:30:00", 0),
+    beat("cy", "10:00:00", 0),
+    beat("ann", "10:59:50", 10),
+    beat("ann", "11:00:00", 20),
+    beat("ann", "11:20:00", 0),
+  ]
+  west = [
+    beat("ann", "10:59:40", 0),
+    "oops\n",
+    beat("ann", "11:00:00", 900),
+    beat("ann", "11:00:00", 20),
+    beat("ann", "11:00:10", 910),
+  ]
+  texts = [east, west].map(lines => lines.join("").replace("}", " ".repeat(1500) + "}"))
+  files: [(Str, [u8])] = [("in/east/1.jsonl", texts[0].bytes), ("in/west/1.jsonl", texts[1].bytes)]
+  scenarios.run(main.main, autostart: false, files: files, scene)
+}
+
+const options: Text = "--sources east,west --silence 10m --lateness 1m --quorum 1 --retire west "
+  + "--until 2027-01-06T13:00:00Z"
+
+const command: Text = "run in out {options} --checkpoint-every 2"
+const most_operations = 900
+
+fn undisturbed() -> Map<Text, Text> {
+  _ = succeed("run in reference {options}")
+  files = published("reference")
+  expect files.size == 4 and files.has("late/east/1.jsonl") and files.has("rejected/west/1.jsonl")
+  expect files["hours/2027-01-06T11.jsonl"].contains(`"heartbeats":5,"watched_ms":30000,`)
+  files
+}
+
+fn expect_a_rerun_to_finish(expected: Map<Text, Text>) {
+  for path, contents in published() { expect expected.get(path) == contents }
+  _ = succeed(command)
+  power_loss()
+  expect published() == expected
+  expect run_command("status out") == run_command("status reference")
+  expect not files_under("out/work").any((path, _) => path.ends_with(".jsonl"))
+}
+
+test "with sources, a run that's killed at any file operation is finished by the next"
+    with scenarios {
+  run_as_written()
+  set_time_limit(300s)
+  with_inbox(() => {
+    expected = undisturbed()
+    operation = each(1..=most_operations)
+    was_killed = kill_at(command, operation)
+    if operation == most_operations { expect not was_killed }  // So no operation was left out.
+    if each(false, true) { power_loss() }
+    expect_a_rerun_to_finish(expected)
+  })
+}
+
+test "with sources, a rerun gives the same files after a power cut or a failing disk"
+    with scenarios {
+  set_time_limit(300s)
+  with_inbox(() => {
+    expected = undisturbed()
+    result = simulate(() => run_command(command))
+    if result.exit_code == 0 { expect published() == expected }
+    expect_a_rerun_to_finish(expected)
+  })
+}
+
+test "with sources, two runs at once act as if one ran after the other" with scenarios {
+  set_time_limit(300s)
+  with_inbox(() => check_concurrent(command, command, busy: ["another run is using"]))
+}
+
+fn files_partway() -> Int {
+  saved = read_file_bytes("out/work/checkpoint") else return 0
+  checkpoint.decode(saved)?.reading.size else panic("it can't be read")
+}
+
+test "files that two sources were partway through can be given up in either order" with scenarios {
+  run_as_written()
+  with_inbox(() => {
+    for operation in 1..most_operations by 10 {
+      if files_partway() < 2 { _ = kill_at(command, operation) }
+    }
+
+    expect files_partway() == 2 and succeed("status out").contains(`"reading":"east/1.jsonl"`)
+    (first, second) = each(("east/1.jsonl", "west/1.jsonl"), ("west/1.jsonl", "east/1.jsonl"))
+    for name in [first, second] { remove_file("in/{name}") }
+    expect complaint("{command} --abandon 1.jsonl").contains("/1.jsonl, which is gone")
+    expect complaint("{command} --abandon {first}").contains("{second}, which is gone")
+    _ = succeed("{command} --abandon {second}")
+    expect published().has("late/east/1.jsonl") and published().has("rejected/west/1.jsonl")
+  })
+}
