@@ -1,9 +1,12 @@
 // Proves that the sessions don't depend on when checkpoints fall, which rule 1 in NOTES.md rests
 // on. The program never runs this.
 import bytes
+import ./checkpoint
 import ./heartbeat { Heartbeat, Instant, Viewing }
+import ./policy { Policy }
 import ./session { Session }
 import ./settling { after_beat, has_closed, is_listed_before, open_after, settles_to }
+import ./source { Source }
 import ./source_order { merged }
 import ./time_order { in_time_order }
 import ./tracker { Closed, Tracker }
@@ -27,42 +30,185 @@ pub fn makes_no_difference(start: Tracker, events: [Event]) -> Bool {
   for event in events {
     invariant settles_to(once, often, closed)
 
-    spec was_once = once
-    spec was_often = often
     match event {
-      :beat(from, beat) => if often.admit(from, beat) != once.admit(from, beat) { return false }
-      :add_source(name) => {
-        often.add_source(name)
-        once.add_source(name)
+      :beat(from, beat) => if not admit_to_both(edit once, edit often, closed, from, beat) {
+        return false
       }
-      :retire(names) => {
-        often.retire(names)
-        once.retire(names)
-      }
-      :until(at) => {
-        often.expect_nothing_before(at)
-        once.expect_nothing_before(at)
-      }
+      :add_source(name) => add_to_both(edit once, edit often, closed, name)
+      :retire(names) => retire_in_both(edit once, edit often, closed, names)
+      :until(at) => raise_both(edit once, edit often, closed, at)
       :checkpoint => {
-        more = often.settle()
-        proof twice_is_once(once, was_often, often, closed, more)
-        closed.append(more)
-        often = bytes.try_decode<Tracker>(bytes.encode(often)) else return false
+        settle_again(once, edit often, edit closed)
+        often = read_back(often) else return false
       }
     }
   }
 
   spec was_once = once
-  spec was_often = often
-  more = often.settle()
-  proof twice_is_once(once, was_often, often, closed, more)
-  closed.append(more)
+  settle_again(once, edit often, edit closed)
   all = once.settle()
   proof same_members_sorted(closed, all, is_listed_before)
+  proof only_one_outcome(was_once, often, closed, once, all)
   closed == all
     and often == once
     and often.sources.map(source => source.waiting.keys())
       == once.sources.map(source => source.waiting.keys())
+}
+
+fn settle_again(once: Tracker, edit often: Tracker, edit closed: List<Closed>) {
+  claim if settles_to(once, old often, old closed) {
+    settles_to(once, often, closed) and often.settled == once.cutoff()
+  }
+
+  spec was = often
+  prove if settles_to(once, often, closed) { often.cutoff() == once.cutoff() }
+  more = often.settle()
+  proof if settles_to(once, was, closed) { twice_is_once(once, was, often, closed, more) }
+  closed.append(more)
+}
+
+fn read_back(tracker: Tracker) -> Tracker? {
+  claim result is some(restored) and identical(restored, tracker)
+
+  restored = try bytes.try_decode<Tracker>(bytes.encode(tracker))
+  proof checkpoint.tracker_is_identical(restored, tracker)
+  restored
+}
+
+proof fn only_one_outcome(
+  start: Tracker,
+  a: Tracker,
+  from_a: [Closed],
+  b: Tracker,
+  from_b: [Closed],
+) {
+  require settles_to(start, a, from_a), settles_to(start, b, from_b), a.settled == b.settled
+  claim a == b and identical(a.sources, b.sources)
+
+  maps_go_by_entries()
+  prove every i in 0..a.sources.size { identical(a.sources[i], b.sources[i]) } by {
+    only_one_rest(start.sources[i], a.sources[i], b.sources[i], a.settled)
+  }
+
+  prove every viewing: Viewing { a.open.get(viewing) == b.open.get(viewing) }
+  prove a.open == b.open
+}
+
+proof fn only_one_rest(whole: Source, a: Source, b: Source, now: Int) {
+  require a.is_rest_of(whole, now), b.is_rest_of(whole, now)
+  claim identical(a, b)
+
+  maps_go_by_entries()
+  prove a.waiting.keys() == b.waiting.keys()
+  prove identical(a.waiting, b.waiting)
+}
+
+// Returns whether they made the same of it.
+fn admit_to_both(
+  edit once: Tracker,
+  edit often: Tracker,
+  closed: [Closed],
+  from: Size,
+  beat: Heartbeat,
+) -> Bool {
+  claim if settles_to(old once, old often, closed) { result and settles_to(once, often, closed) }
+
+  spec was_once = once
+  spec was_often = often
+  is_same = often.admit(from, beat) == once.admit(from, beat)
+  proof if settles_to(was_once, was_often, closed) {
+    both_take(
+      was_once.sources[from],
+      once.sources[from],
+      was_often.sources[from],
+      often.sources[from],
+      beat,
+      once.policy,
+      often.settled,
+    )
+    prove every i in 0..once.sources.size {
+      beat.sample.at < often.settled
+        or was_often.sources[i].waiting.has(beat) == was_once.sources[i].waiting.has(beat)
+    } by {
+      rest_has_it(was_once.sources[i], was_often.sources[i], beat, often.settled)
+    }
+
+    prove every i, source in often.sources { source.is_rest_of(once.sources[i], often.settled) }
+    source_order.same_past(was_once.sources, once.sources, often.settled)
+  }
+
+  is_same
+}
+
+proof fn both_take(
+  whole: Source,
+  next_whole: Source,
+  rest: Source,
+  next_rest: Source,
+  beat: Heartbeat,
+  policy: Policy,
+  now: Int,
+) {
+  require rest.is_rest_of(whole, now), rest.is_retired or now <= rest.watermark.at
+  require next_whole.has_taken(whole, beat, policy), next_rest.has_taken(rest, beat, policy)
+  claim next_rest.is_rest_of(next_whole, now)
+  claim time_order.before(next_whole.waiting.keys(), now)
+    == time_order.before(whole.waiting.keys(), now)
+
+  rest_has_it(whole, rest, beat, now)
+  filter_join(whole.waiting.keys(), [beat], other => other.sample.at >= now)
+  filter_join(whole.waiting.keys(), [beat], other => other.sample.at < now)
+}
+
+proof fn rest_has_it(whole: Source, rest: Source, beat: Heartbeat, now: Int) {
+  require rest.is_rest_of(whole, now)
+  claim beat.sample.at < now or rest.waiting.has(beat) == whole.waiting.has(beat)
+
+  prove rest.waiting.has(beat) == rest.waiting.keys().has(beat)
+  prove whole.waiting.has(beat) == whole.waiting.keys().has(beat)
+}
+
+fn retire_in_both(edit once: Tracker, edit often: Tracker, closed: [Closed], names: [Text]) {
+  claim if settles_to(old once, old often, closed) { settles_to(once, often, closed) }
+
+  spec agreed = settles_to(once, often, closed)
+  spec was = once.sources
+  often.retire(names)
+  once.retire(names)
+  proof if agreed {
+    prove every i, source in often.sources { source.is_rest_of(once.sources[i], often.settled) }
+    source_order.same_past(was, once.sources, often.settled)
+  }
+}
+
+fn raise_both(edit once: Tracker, edit often: Tracker, closed: [Closed], at: Instant) {
+  claim if settles_to(old once, old often, closed) { settles_to(once, often, closed) }
+
+  spec agreed = settles_to(once, often, closed)
+  spec was = once.sources
+  often.expect_nothing_before(at)
+  once.expect_nothing_before(at)
+  proof if agreed {
+    prove every i, source in often.sources { source.is_rest_of(once.sources[i], often.settled) }
+    source_order.same_past(was, once.sources, often.settled)
+  }
+}
+
+fn add_to_both(edit once: Tracker, edit often: Tracker, closed: [Closed], name: Str) {
+  claim if settles_to(old once, old often, closed) { settles_to(once, often, closed) }
+
+  spec agreed = settles_to(once, often, closed)
+  spec was = once.sources
+  prove if agreed { often.cutoff() == once.cutoff() }
+  often.add_source(name)
+  once.add_source(name)
+  spec at = was.find_where(source => name < source.name) else was.size
+  proof if once.sources.size > was.size {
+    source_order.empty_source_adds_nothing(was[..at], once.sources[at], was[at..])
+    prove was[..at] + was[at..] == was
+  }
+
+  prove merged(once.sources) == merged(was)
 }
 
 proof fn nothing_is_due(tracker: Tracker) { claim settles_to(tracker, tracker, []) }
@@ -75,8 +221,12 @@ proof fn twice_is_once(a: Tracker, b: Tracker, c: Tracker, first: [Closed], seco
   spec silence_ms = a.policy.silence_ms
   spec early = in_time_order(merged(a.sources), b.settled)
   spec late = in_time_order(merged(b.sources), c.settled)
+  source_order.rests_merge(a.sources, b.sources, b.settled)
   time_order.order_splits(merged(a.sources), b.settled, c.settled)
-  time_order.since_twice(merged(a.sources), b.settled, c.settled)
+  prove every i in 0..a.sources.size { c.sources[i].is_rest_of(a.sources[i], c.settled) } by {
+    time_order.since_twice(a.sources[i].waiting.keys(), b.settled, c.settled)
+  }
+
   prove every viewing: Viewing {
     c.open.get(viewing)
       == open_after(a.open.get(viewing), viewing, early + late, c.settled, silence_ms)

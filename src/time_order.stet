@@ -83,9 +83,20 @@ proof fn last_tie_is_last(sorted: [Heartbeat], now: Int) {
   claim before(sorted, now) == before(sorted, now - 1) + dated(sorted, now - 1)
 }
 
-pub proof fn newcomer_waits(beats: [Heartbeat], beat: Heartbeat, now: Int) {
-  require beat.sample.at >= now
-  claim in_time_order(beats + [beat], now) == in_time_order(beats, now)
+// Later heartbeats have no part in the order.
+pub proof fn only_the_past_counts(beats: [Heartbeat], upto: Int, now: Int) {
+  require upto <= now
+  decreases max(upto - time.min_millis, 0)
+  claim in_time_order(before(beats, now), upto) == in_time_order(beats, upto)
+
+  if upto > time.min_millis {
+    only_the_past_counts(beats, upto - 1, now)
+    before_has_all_ties(beats, now, upto - 1)
+  }
+}
+
+pub proof fn sizes_add_up(beats: [Heartbeat], now: Int) {
+  claim before(beats, now).size + since(beats, now).size == beats.size
 }
 
 pub proof fn since_twice(beats: [Heartbeat], middle: Int, now: Int) {

@@ -12,7 +12,7 @@ import ./policy { Policy }
 import ./session { Session }
 import ./settling { after_beat, has_closed, is_listed_before, open_after }
 import ./source { Admission, Source, unnamed }
-import ./source_order { merged }
+import ./source_order { all_sent, first_places, merged }
 import ./time_order { in_time_order, is_earlier }
 import ./watermark { Watermark }
 
@@ -73,7 +73,11 @@ pub fn Tracker.cutoff(self) -> Instant {
   claim any source in @sources { not source.is_retired and result == source.watermark.at }
 
   var earliest: Instant = time.max_millis
-  for source in @sources {
+  for done, source in @sources {
+    invariant every other in @sources[..done] { other.is_retired or earliest <= other.watermark.at }
+    invariant earliest == time.max_millis
+      or any other in @sources { not other.is_retired and earliest == other.watermark.at }
+
     if not source.is_retired { earliest = min(earliest, source.watermark.at) }
   }
 
@@ -163,7 +167,8 @@ fn is_among(sources: [Source], beat: Heartbeat) -> Bool {
 pub fn Tracker.count_waiting(self) -> Int {
   var count = 0
   for index, source in @sources {
-    count += source.waiting.count(beat => not is_among(@sources[..index], beat))
+    more = source.waiting.count(beat => not is_among(@sources[..index], beat))
+    count = count.checked_add(more) else panic("they all fit in memory")
   }
 
   count
@@ -256,6 +261,14 @@ spec fn heartbeats_in(open: Map<Viewing, Session>, over: [Closed]) -> Int {
 // Removes the heartbeats from before `now`, and returns each once, in time order. Ties are in the
 // order of their sources, and then of arrival.
 fn take_before(edit sources: List<Source>, now: Instant) -> List<Heartbeat> {
+  claim every beat in result {
+    beat.sample.at < now and any source in old sources { source.waiting.has(beat) }
+  }
+
+  claim every source in sources {
+    every beat in source.waiting { beat.sample.at >= now }
+  }
+
   claim result.sorted(is_earlier)
   claim result == in_time_order(merged(old sources), now)
   claim sources.size == (old sources).size
@@ -263,17 +276,40 @@ fn take_before(edit sources: List<Source>, now: Instant) -> List<Heartbeat> {
   claim result.size + merged(sources).size == merged(old sources).size
 
   var due = List<Heartbeat>()
-  for edit source in sources { source.move_before(now, edit due) }
+  spec was = sources
+  for done in 0..sources.size {
+    invariant sources.size == was.size
+    invariant due == time_order.before(all_sent(was[..done]), now)
+    invariant every i in 0..done { sources[i].is_rest_of(was[i], now) }
+    invariant every i in done..was.size { identical(sources[i], was[i]) }
+
+    proof source_order.one_more_source(was, done, now)
+    sources[done].move_before(now, edit due)
+  }
+
+  prove was[..was.size] == was
+  proof source_order.filter_keeps_places(all_sent(was), beat => beat.sample.at < now)
+  proof if was.size == 1 { source_order.no_repeats(was[0].waiting.keys()) }
   if sources.size > 1 { due = without_repeats(due) }
+  prove due == time_order.before(merged(was), now)
   due.sort_by_int(beat => beat.sample.at)
+  proof time_order.sorting_gives_it(due, merged(was), now)
+  proof source_order.rests_merge(was, sources, now)
+  proof time_order.sizes_add_up(merged(was), now)
   due
 }
 
 fn without_repeats(take beats: List<Heartbeat>) -> List<Heartbeat> {
-  claim result == source_order.first_places(old beats)
+  claim result == first_places(old beats)
 
   var seen = Set<Heartbeat>()
-  for beat in take beats { seen.put(beat) }
+  for done, beat in take beats {
+    invariant seen.keys() == first_places((old beats)[..done])
+
+    proof source_order.one_more((old beats)[..done], beat)
+    seen.put(beat)
+  }
+
   seen.into_list()
 }
 
