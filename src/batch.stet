@@ -46,6 +46,10 @@ pub fn run(from: Path, to: Path, request: Request) -> Outcome fails io.Error | e
 
   claim if succeeds { Batch.read_inbox returned _ }
 
+  // A run that's refused for its sources reads no heartbeats, and saves nothing.
+  claim before Batch.read_inbox(_, _, _) { take_up_sources returned _ }
+  claim before Store.commit(_, _, _) { take_up_sources returned _ }
+
   if io.is_within(from, to) {
     fail error.other("the inbox can't be inside the output folder")
   }
@@ -71,6 +75,13 @@ pub fn run(from: Path, to: Path, request: Request) -> Outcome fails io.Error | e
 }
 
 fn Batch.catch_up(edit self, from: Path, out: Store, request: Request) -> Outcome {
+  // A promise applies only once the inbox has been read, and no file was still being written.
+  claim before Job.retire(_, names) {
+    last Batch.read_inbox returned held_up and held_up.is_empty() and names == request.retire
+  }
+
+  claim before Job.expect_nothing_before(_, at) { Job.retire returned _ and at == request.until }
+
   out.recover(edit @state)
   @plan_next_commit()
   before = copy @state.job.totals
