@@ -12,14 +12,11 @@ pub fn can_be_swapped(start: Tracker, a: Sent, b: Sent) -> Bool {
   require a.from != b.from and a.from < start.sources.size and b.from < start.sources.size
   claim result
 
-  proof maps_go_by_entries()
   var one = copy start, other = copy start
   a_first = one.admit(a.from, a.beat)
   b_second = one.admit(b.from, b.beat)
   b_first = other.admit(b.from, b.beat)
   a_second = other.admit(a.from, a.beat)
-  prove every i in 0..start.sources.size { identical(one.sources[i], other.sources[i]) }
-  prove identical(one, other)
 
   (a_first == :late) == (a_second == :late)
     and (b_first == :late) == (b_second == :late)

@@ -24,7 +24,6 @@ pub type Event =
 pub fn makes_no_difference(start: Tracker, events: [Event]) -> Bool {
   claim result
 
-  proof maps_go_by_entries()
   var often = copy start, once = copy start, closed = List<Closed>()
   proof nothing_is_due(start)
   for event in events {
@@ -61,7 +60,6 @@ fn settle_again(once: Tracker, edit often: Tracker, edit closed: List<Closed>) {
   }
 
   spec was = often
-  prove if settles_to(once, often, closed) { often.cutoff() == once.cutoff() }
   more = often.settle()
   proof if settles_to(once, was, closed) { twice_is_once(once, was, often, closed, more) }
   closed.append(more)
@@ -85,13 +83,11 @@ proof fn only_one_outcome(
   require settles_to(start, a, from_a), settles_to(start, b, from_b), a.settled == b.settled
   claim a == b and identical(a.sources, b.sources)
 
-  maps_go_by_entries()
   prove every i in 0..a.sources.size { identical(a.sources[i], b.sources[i]) } by {
     only_one_rest(start.sources[i], a.sources[i], b.sources[i], a.settled)
   }
 
   prove every viewing: Viewing { a.open.get(viewing) == b.open.get(viewing) }
-  prove a.open == b.open
 }
 
 proof fn only_one_rest(whole: Source, a: Source, b: Source, now: Int) {
@@ -99,8 +95,6 @@ proof fn only_one_rest(whole: Source, a: Source, b: Source, now: Int) {
   claim identical(a, b)
 
   maps_go_by_entries()
-  prove a.waiting.keys() == b.waiting.keys()
-  prove identical(a.waiting, b.waiting)
 }
 
 // Returns whether they made the same of it.
@@ -133,7 +127,6 @@ fn admit_to_both(
       rest_has_it(was_once.sources[i], was_often.sources[i], beat, often.settled)
     }
 
-    prove every i, source in often.sources { source.is_rest_of(once.sources[i], often.settled) }
     source_order.same_past(was_once.sources, once.sources, often.settled)
   }
 
@@ -154,18 +147,11 @@ proof fn both_take(
   claim next_rest.is_rest_of(next_whole, now)
   claim time_order.before(next_whole.waiting.keys(), now)
     == time_order.before(whole.waiting.keys(), now)
-
-  rest_has_it(whole, rest, beat, now)
-  filter_join(whole.waiting.keys(), [beat], other => other.sample.at >= now)
-  filter_join(whole.waiting.keys(), [beat], other => other.sample.at < now)
 }
 
 proof fn rest_has_it(whole: Source, rest: Source, beat: Heartbeat, now: Int) {
   require rest.is_rest_of(whole, now)
   claim beat.sample.at < now or rest.waiting.has(beat) == whole.waiting.has(beat)
-
-  prove rest.waiting.has(beat) == rest.waiting.keys().has(beat)
-  prove whole.waiting.has(beat) == whole.waiting.keys().has(beat)
 }
 
 fn retire_in_both(edit once: Tracker, edit often: Tracker, closed: [Closed], names: [Text]) {
@@ -175,10 +161,7 @@ fn retire_in_both(edit once: Tracker, edit often: Tracker, closed: [Closed], nam
   spec was = once.sources
   often.retire(names)
   once.retire(names)
-  proof if agreed {
-    prove every i, source in often.sources { source.is_rest_of(once.sources[i], often.settled) }
-    source_order.same_past(was, once.sources, often.settled)
-  }
+  proof if agreed { source_order.same_past(was, once.sources, often.settled) }
 }
 
 fn raise_both(edit once: Tracker, edit often: Tracker, closed: [Closed], at: Instant) {
@@ -188,10 +171,7 @@ fn raise_both(edit once: Tracker, edit often: Tracker, closed: [Closed], at: Ins
   spec was = once.sources
   often.expect_nothing_before(at)
   once.expect_nothing_before(at)
-  proof if agreed {
-    prove every i, source in often.sources { source.is_rest_of(once.sources[i], often.settled) }
-    source_order.same_past(was, once.sources, often.settled)
-  }
+  proof if agreed { source_order.same_past(was, once.sources, often.settled) }
 }
 
 fn add_to_both(edit once: Tracker, edit often: Tracker, closed: [Closed], name: Str) {

@@ -110,11 +110,7 @@ pub proof fn reads_back(checkpoint: Checkpoint) {
   claim decode(checkpoint.encode()) == checkpoint
   claim if decode(checkpoint.encode()) returns some(restored) { identical(restored, checkpoint) }
 
-  maps_go_by_entries()
-  if decode(checkpoint.encode()) returns some(restored) {
-    prove bytes.is_copy(restored, checkpoint)
-    copy_is_identical(restored, checkpoint)
-  }
+  if decode(checkpoint.encode()) returns some(restored) { copy_is_identical(restored, checkpoint) }
 }
 
 // The search is too long unless it's taken a part at a time.

@@ -103,7 +103,6 @@ pub fn Source.move_before(edit self, now: Instant, edit due: List<Heartbeat>) {
   for done, beat in take arrived {
     invariant due == old due + time_order.before(all[..done], now)
     invariant @waiting.keys() == time_order.since(all[..done], now)
-    invariant every i in done..all.size { not @waiting.has(all[i]) }
 
     if beat.sample.at < now { due.push(beat) } else { _ = @waiting.add(beat) }
   }

@@ -42,8 +42,6 @@ pub proof fn filter_keeps_places(beats: [Heartbeat], keep: fn(Heartbeat) -> Bool
 pub proof fn one_more(beats: [Heartbeat], beat: Heartbeat) {
   claim first_places(beats + [beat])
     == if beats.has(beat) { first_places(beats) } else { first_places(beats) + [beat] }
-
-  prove (beats + [beat])[..beats.size] == beats
 }
 
 pub proof fn no_repeats(beats: [Heartbeat]) {
@@ -68,20 +66,13 @@ proof fn rests_join(from: [Source], to: [Source], now: Int) {
   decreases from.size
   claim all_sent(to) == since(all_sent(from), now)
 
-  if from.last() is some(last) {
-    rests_join(from[..from.size - 1], to[..to.size - 1], now)
-    filter_join(all_sent(from[..from.size - 1]), last.waiting.keys(), beat => beat.sample.at >= now)
-  }
+  if from.last() is some(last) { rests_join(from[..from.size - 1], to[..to.size - 1], now) }
 }
 
 pub proof fn one_more_source(sources: [Source], done: Int, now: Int) {
   require 0 <= done < sources.size
   claim before(all_sent(sources[..done + 1]), now)
     == before(all_sent(sources[..done]), now) + before(sources[done].waiting.keys(), now)
-
-  prove sources[..done + 1][..done] == sources[..done]
-
-  filter_join(all_sent(sources[..done]), sources[done].waiting.keys(), beat => beat.sample.at < now)
 }
 
 // Sources that have the same heartbeats from before `now` give them in the same order.
@@ -94,6 +85,8 @@ pub proof fn same_past(a: [Source], b: [Source], now: Int) {
   claim in_time_order(merged(a), now) == in_time_order(merged(b), now)
 
   same_past_joined(a, b, now)
+
+  // Each side's past is then what's left of the same list without its repeats.
   filter_keeps_places(all_sent(a), beat => beat.sample.at < now)
   filter_keeps_places(all_sent(b), beat => beat.sample.at < now)
   time_order.only_the_past_counts(merged(a), now, now)
@@ -112,8 +105,6 @@ proof fn same_past_joined(a: [Source], b: [Source], now: Int) {
   if a.size > 0 {
     spec last = a.size - 1
     same_past_joined(a[..last], b[..last], now)
-    filter_join(all_sent(a[..last]), a[last].waiting.keys(), beat => beat.sample.at < now)
-    filter_join(all_sent(b[..last]), b[last].waiting.keys(), beat => beat.sample.at < now)
   }
 }
 
@@ -125,7 +116,5 @@ pub proof fn empty_source_adds_nothing(earlier: [Source], added: Source, later: 
   if later.size > 0 {
     spec rest = later[..later.size - 1]
     empty_source_adds_nothing(earlier, added, rest)
-    prove (earlier + [added] + later)[..earlier.size + later.size] == earlier + [added] + rest
-    prove (earlier + later)[..earlier.size + rest.size] == earlier + rest
   }
 }

@@ -73,8 +73,7 @@ pub fn Tracker.cutoff(self) -> Instant {
   claim any source in @sources { not source.is_retired and result == source.watermark.at }
 
   var earliest: Instant = time.max_millis
-  for done, source in @sources {
-    invariant every other in @sources[..done] { other.is_retired or earliest <= other.watermark.at }
+  for source in @sources {
     invariant earliest == time.max_millis
       or any other in @sources { not other.is_retired and earliest == other.watermark.at }
 
