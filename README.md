@@ -32,11 +32,13 @@ The hour has one line:
 | `--lateness` | 5m | How far behind the present a heartbeat may arrive. |
 | `--quorum` | 3 | The present is the furthest time that this many different viewers in a row have all reached. So one wrong clock can't run away with it, and a lone viewer doesn't move it. |
 | `--horizon` | 24h | How far ahead of the present a heartbeat may be, and still have a part in a quorum. It's at least 1ms. |
+| `--sources NAME,...` | | Reads these folders of the inbox, each with its own present. See "Several sources". |
+| `--retire NAME` | | Your promise that the inbox has all that this source will ever send. It can't be taken back. |
 | `--until TIME` | | Your promise that the inbox has every heartbeat from before TIME. Use it at the end of the data, or in a quiet spell. An hour comes out once TIME is past its end by the silence. It can't be taken back. |
 | `--checkpoint-every LINES` | 100000, or more for a large checkpoint | How much work a kill can undo. A checkpoint comes sooner once about 32 MB of late and rejected lines have built up. |
 | `--abandon NAME` | | Gives up on the rest of a file that a run stopped partway through, and that has since been lost. |
 
-An output folder keeps the first four from its first run.
+An output folder keeps the first four from its first run, and every source that it's given.
 
 | In the output folder | What it has |
 |-|-|
@@ -49,9 +51,41 @@ Each published file appears whole and read-only, for those whom your umask lets 
 
 The exit code is 0 on success, even with late or rejected lines, 1 for a failure and 2 for a wrong command line. It's 3 if the run stopped at a file that's still open for writing. Linux tells that only to the file's owner and root, so senders should write under another name and then rename.
 
+## Several sources
+
+If several collectors' files cover the same minutes, give each a folder in the inbox, and begin a new output folder with
+
+    sessions run inbox viewing --sources east,west
+
+A name is 1 to 64 lowercase ASCII letters, digits, hyphens or underscores. Each folder is read as an inbox is, and a missing one is empty. An input is then known as `east/1.jsonl`: in messages, `status` and `--abandon`, and under `late/` and `rejected/`.
+
+- **The output folder keeps its sources,** so later runs needn't name them. `--sources` adds any new names, which start at the folder's cutoff, and removes none. A folder that was begun without sources refuses `--sources` and `--retire`.
+- **Nothing is passed over.** A run refuses a heartbeat file at the top of the inbox, or a folder there that's neither hidden nor a source. A refused run exits 1, reads no heartbeats and keeps none of its options.
+- **Each source has its own cutoff** and row of viewers, which alone decide which of its heartbeats are late or beyond the horizon. The folder's cutoff, which closes sessions and publishes hours, is the earliest among the sources that aren't retired. There's none until each has one. `--until` raises them all, apart from the retired ones.
+- **Sessions are joined across sources.** A heartbeat that another source has had accepted is a duplicate, unless it's late in its own, and still takes part in its own source's quorum. Ties go by the sources' names, and then by arrival.
+- **A file that's still being written** stops only its own source. The run names each one and exits 3, without applying `--until` or `--retire`.
+
+A run always reads on in the source that's furthest behind. So when every source has files for the same hours, a longer backlog takes no more memory.
+
+### A source that has stopped
+
+The slowest source holds back every hour. If `published_before` stops moving, look at the end of `sessions status viewing`:
+
+    "sources":[{"name":"east","late_before":"2027-01-06T15:55:00.000Z","retired":false},{"name":"west","late_before":"2027-01-06T09:55:00.000Z","retired":false}]
+
+The one to look into isn't retired, and has the earliest `late_before`, or null. Here that's west. It may have sent nothing, be stopped at a file that's still being written, have fewer viewers than the quorum, or be beyond its horizon. You can:
+
+| | How | What it costs |
+|-|-|-|
+| Wait | Keep running. The hours come out once its files arrive. | Nothing is lost, but no later hour comes out, and all that the others send meanwhile waits in memory and in the checkpoint. `waiting_heartbeats` counts it. |
+| Skip the gap | `--until 2027-01-06T15:55:00Z` | Whatever any source sends afterward from before that time is late. So choose a time no later than the others' `late_before`. If west stays silent, you have to do it again. |
+| Give it up | `--retire west` | Its files that are in the inbox are read first. After that its cutoff stays put, and all that it sends is late, for good. If it comes back, add it under a new name. The last source can't be retired. |
+
+A million waiting heartbeats take about 200 MB of memory and 50 MB of checkpoint, and add about a second to every run, even one that has nothing to read. One that several sources have sent is held once for each. Both options apply only after the inbox has been read, so that run still needs the memory for all that's waiting.
+
 ## Wrong clocks and gaps
 
-The *cutoff* is the time before which heartbeats are late, which `status` gives as `late_before`. A heartbeat is *beyond the horizon* if, when it's read, it's dated more than the lateness plus the horizon past the cutoff. It's accepted and waits for its time, but it neither joins a quorum's row of viewers nor breaks it. A run says on standard error how many it accepted.
+The *cutoff* is the time before which heartbeats are late, which `status` gives as `late_before`. With sources, all of this section applies to each one. A heartbeat is *beyond the horizon* if, when it's read, it's dated more than the lateness plus the horizon past the cutoff. It's accepted and waits for its time, but it neither joins a quorum's row of viewers nor breaks it. A run says on standard error how many it accepted.
 
 After a real gap in the data that's longer than the horizon, every heartbeat is beyond it. They all wait, in memory and in the checkpoint, and no more hours come out until you pass `--until` with the time at which the data resumes. The horizon doesn't limit `--until`.
 
@@ -61,7 +95,7 @@ The horizon has its limits:
 
 ## A damaged file
 
-If a run says that an hour, late or rejected file in `work/` is damaged, runs exit 1 and name it until its right contents are put back, even if you remove it. `published_before` doesn't pass such an hour. To get the right contents, run the same inputs, with the same options, into a new output folder. Copy the file of that name from there, whether it has been published or is still in `work/`.
+If a run says that an hour, late or rejected file in `work/` is damaged, runs exit 1 and name it until its right contents are put back, even if you remove it. `published_before` doesn't pass such an hour. To get the right contents, run the same inputs, with the same options, into a new output folder. If sources were added or retired along the way, do that at the same points. Copy the file of that name from there, whether it has been published or is still in `work/`.
 
 ## What counts as watching
 
@@ -81,25 +115,30 @@ The numbers are those of the rules in NOTES.md. The proofs are about calls that 
 
 **Proved**
 
-1. **Checkpoints change no session.** Wherever they fall, and though each is saved and read back, the same heartbeats are late or duplicates, and the same sessions are closed in the same order (src/any_schedule.stet). That's for the same heartbeats in the same order. Finding the place in the inbox again, and mending the output folder, are only tested.
-2. **Each millisecond of a session is counted once,** as watched, paused or seeking. A heartbeat that's still waiting changes nothing if it comes again, and a late one changes no session. `seen` lists no millisecond twice, and `seen_ms` is how many it lists.
+1. **Checkpoints change no session.** Wherever they fall, and though each is saved and read back, the same heartbeats are late or duplicates, and the same sessions are closed in the same order (src/any_schedule.stet). That's for the same heartbeats, additions, retirements and uses of `--until`, in the same order. Finding the place in the inbox again, and mending the output folder, are only tested.
+2. **Each millisecond of a session is counted once,** as watched, paused or seeking. A heartbeat that's still waiting is joined only once, however often it comes and from whichever sources, and a late one changes no session. `seen` lists no millisecond twice, and `seen_ms` is how many it lists.
 3. **Skipping isn't watching.** The time between two heartbeats is counted just as the table above says. So a skip can pass for playback if it's within the drift, or if the player sent nothing for about as long as the skipped part lasts. A session's line reads back as that session's numbers, and its `seen` has just the parts that were played. How its times are spelled is only tested.
-4. **Silence ends a session, and nothing else does.** Heartbeats are joined in time order, and ties in their order of arrival. One continues its session exactly when it comes before the silence is up, and a session is closed at the first checkpoint after the present has passed that time by the lateness, or `--until` has reached it. The machine's date is never read.
+4. **Silence ends a session, and nothing else does.** Heartbeats are joined in time order, and ties by their sources' names and then by arrival, each at its earliest such place. One continues its session exactly when it comes before the silence is up, and a session is closed at the first checkpoint after the folder's cutoff has reached that time. That's the earliest cutoff of a source that isn't retired. The machine's date is never read.
 5. **A complete hour gets no more sessions.** It has no open session or waiting heartbeat in it, and stays complete as sessions are closed. A file is published only after a checkpoint in which it's complete has been saved. That a late or rejected file gets no more lines once it's complete is only tested.
 6. **No line is lost on its way to the disk.**
    - Each line that's read is taken once, and unless it's blank and within the limit, is counted as just one of accepted, duplicate, late or rejected. One that's over 16,384 bytes is rejected, with its first 1,024 as its text.
    - An accepted heartbeat waits until it's joined into one session. A late or rejected line is added to the lines for its file, and each closed session is added once, under the hour of its end.
    - A commit writes and syncs the lines that it holds before it saves the checkpoint that counts them, and a run that succeeds ends with a commit.
    - Splitting a file into lines, cutting long ones short, telling which are heartbeats, holding the lines until the next commit, and the files' names are only tested. `--abandon` gives up lines on purpose.
-7. **Heartbeats move the present just as far as `--quorum` different viewers in a row have all got,** and no less. Late heartbeats, duplicates and those beyond the horizon don't count. So with a quorum above 1, one wrong clock can't take it further than another viewer has got. With a quorum of 1 it can, and so can a wrong `--until`. That `--until` is applied as given, and only once the inbox has been read, is only tested.
-8. **Once there's a cutoff, no line moves it by more than the horizon.** A heartbeat beyond the horizon changes neither the cutoff nor the row of viewers.
+7. **Heartbeats move their source's present just as far as `--quorum` different viewers in a row have all got,** and no less. Late heartbeats, those that the same source has already sent and those beyond the horizon don't count. So with a quorum above 1, one wrong clock can't take it further than another viewer has got. With a quorum of 1 it can, and so can a wrong `--until`. `--until` and `--retire` are applied only once the inbox has been read with no file reported as still being written. That they're then applied, and as they were typed, is only tested.
+8. **Once there's a cutoff, no line moves it by more than the horizon,** be it a source's or the folder's. A heartbeat beyond the horizon changes neither the cutoff nor the row of viewers.
 9. **`published_before` never passes an hour that the checkpoint lists as unpublished.** A file that the checkpoint marks as held is never taken as published because it's missing. That a run which reports damage has marked the right files, and that later runs name them until they're mended, is only tested.
+10. **A heartbeat is late just when it's before its own source's cutoff, or that source is retired.** It changes no other source. A source that's added starts at the folder's cutoff, and `--until` leaves a retired one alone. That each file is read as its own source's is only tested.
+11. **Two sources' heartbeats can be swapped.** The same ones are late, as many are accepted, and the same is left to make sessions from (src/any_interleaving.stet). That whole runs publish the same files, however their inputs interleave, is only tested.
 
 The code that joins heartbeats into sessions is also proved never to index out of range, overflow or take heartbeats out of order, apart from counters that would have to pass 2^63.
 
 **Only tested**
 - That a restart gives the same files and the same status, and so never changes a published hour. A simulated run is killed at each of its file operations, with a quorum of 1 and of 2. After every thirteenth of those kills, the runs that recover are killed too, each one operation later, with and without a power cut. New and resumed runs also meet a failing disk, and two runs meet each other. test/kills.py kills the real program on 600,000 heartbeats, with wrong clocks and long lines among them.
 - That the parts fit together, from the command line and the inbox to the published files and the totals. src/model.tests compares the whole program with a slow model, to the millisecond, on generated inboxes and with runs killed at random.
+- All of that with sources too. src/sources_restart.tests kills a run at each file operation while it's partway through two sources' files, and the model's sources mirror each other, tie, stall, and are added and retired.
+- Which runs are refused for their sources. It's proved that such a run reads no heartbeats and commits nothing.
+- That a longer backlog takes no more memory (rule 12, test/backlog.py).
 - That a run notices an input that's still being written, was overwritten as it was read, or has been replaced since.
 - That a first run leaves alone any files that it finds, and that the output follows the umask.
 - That a damaged file isn't lost. src/damage.tests garbles, empties, removes and restores files between runs and kills, while a reader takes away what's published.
@@ -107,4 +146,4 @@ The code that joins heartbeats into sessions is also proved never to index out o
 
 **Checked on every run:** the checksums of the checkpoint, of each file before it's published, and of an input that's resumed. A checkpoint is refused if it breaks what's claimed of its contents, such as that its totals add up. The rename that publishes a file refuses to replace one.
 
-On a four-core machine, 12 million heartbeats (1.3 GB) took 10 to 14 seconds and about 125 MB. Memory grows with the open sessions and the heartbeats that are waiting out the lateness.
+On a four-core machine, 12 million heartbeats (1.3 GB) took 10 to 14 seconds and about 125 MB. Memory grows with the open sessions and the heartbeats that are waiting out the lateness, or waiting for a slower source. A backlog of 42 million from four sources, with 255 viewers over 16 days, took 40 seconds and 43 MB.
