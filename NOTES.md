@@ -1,12 +1,12 @@
 # Notes
 
 ## Open questions
-None.
+- **Whose speed counts when several sources send one heartbeat with different speeds?** The ticket says the copy that's read first. But which source is read first depends on how their files interleave and on where a run was killed, so that would break rules 1 and 11. So it's the first copy from the first source by name that sent it in time, which is the copy that already gives the heartbeat its place. Within one source it's the copy that's read first, as the ticket says. The names decide even if an `--until`, an addition or a retirement came between the copies, since a kill can change which side of one a file is read on. Is that the copy you want?
 
 ## Rules that must always hold
 1. A restart changes nothing: however often a run is killed, I get the same files, with no session split. That goes for a folder with sources too.
-2. No second is counted twice, even if a heartbeat is sent twice, or by several sources.
-3. What a viewer skipped by seeking never counts as watched, except for a skip that's within the drift, or that falls in a gap between heartbeats of about its own length.
+2. No second is counted twice, even if a heartbeat is sent twice, by several sources or with different speeds. At any speed, a session's watched, paused and seeking times add up to its length.
+3. What a viewer skipped by seeking never counts as watched, except where playback at the earlier heartbeat's speed could have covered the distance, allowing for drift and rounding.
 4. A session ends when, and only when, its heartbeats' own times show enough silence.
 5. An hour that has been published is complete, and never changes.
 6. No line is lost: it's in a session, waiting in the checkpoint, a duplicate, or set aside as late or rejected. The exception is the rest of a file that's given up by `--abandon`.
@@ -16,17 +16,21 @@ None.
 10. No heartbeat is late because of what another source sent, unless its source was added afterward or is retired.
 11. How the sources' files interleave, within a run or across runs, changes no published file, so long as each source's come in order, on the same side of each `--until`, addition and retirement.
 12. When every source has files waiting for the same hours, memory doesn't grow with the number of those hours, however the files divide them.
+13. Heartbeats that give no speed make the same files as they did before there were speeds.
 
 ## Other rules
 - A heartbeat's other fields are ignored, its time may have any offset, and anything finer than a millisecond is dropped. Blank lines are skipped and not counted, unless they're too long. A carriage return counts toward a line's length.
 - Viewers and titles are compared byte for byte.
 - A paused player's heartbeats keep its session open.
 - Players are taken to send a heartbeat whenever they pause, resume or seek. So a long gap can pass for playback: a viewer who's silent for 20 minutes and comes back 19½ minutes further on has watched them.
-- Playback is at 1x. Faster playback looks like seeking, so ten minutes at 1.25x count as none watched.
+- `speed_percent` is a whole number from 25 to 400, and is 100 if it's missing or null. Any other value has its line rejected, even a late one. As with `position_ms`, `150.0` is a whole number, and one with an exponent is refused.
+- The heartbeats that an older build has read are at 100, whatever their lines said.
+- A heartbeat's speed holds until the next. A move forward after a playing heartbeat is multiplied by 100, divided by that speed and rounded down before it's judged. `watched_ms` is time on the clock, and `seen` is positions in the title.
+- A player that doesn't give its speed is taken to be at 1x, so its ten minutes at 1.25x count as none watched.
 - One viewer's devices share a session for a title. If they're at different places, each heartbeat looks like a seek.
 - A source's files, or those of an inbox without sources, continue each other in the order of their names, and their lines are roughly in time order. Heartbeats that overlap or are out of order by more than the lateness, as in a file that's grouped by viewer, are late. A `--lateness` as long as a file avoids that.
 - Each heartbeat takes time in proportion to `--quorum`. If that's as large as the audience, one stuck clock holds up every hour. It also takes a lookup for each source.
-- Heartbeats with the same time are taken in the order of their sources' names, and then of arrival. One that matches another in all five fields is a duplicate, or late if its time has passed in its own source.
+- Heartbeats with the same time are taken in the order of their sources' names, and then of arrival. One that matches another in viewer, title, time, position and state is a duplicate, whatever its speed, or late if its time has passed in its own source. The first copy in that order decides the speed.
 - A duplicate takes part in a source's quorum only the first time that this source sends it. It's never counted among those accepted beyond the horizon.
 - There's a cutoff just when `status` gives a `late_before`. So the very start of the year 0000, which nothing can be before, isn't one.
 - A run that fails also says how many heartbeats it accepted beyond the horizon. The next run counts again those that came after the last checkpoint.
