@@ -63,6 +63,31 @@ test "a checkpoint from a build that had no sources goes on where it stopped" {
   expect restored.reading[""].lines == 3
 }
 
+test "a checkpoint from a build that had no speeds has all its heartbeats at 100" {
+  hex = "860000f958c5790fa042db08f202606060644c656173742f312e6a736f6e6c84c60ddf30d8c789cd8205071a"
+    + "661a6b40981fc9fe4244d46cf8184c656173742f312e6a736f6e6c038287abfcfa1b6808f1a2195f014c7765"
+    + "73742f312e6a736f6e6c84c60ddf30d8c789cd8205071a661a6c40981fc9fe4244d46cf8184c776573742f31"
+    + "2e6a736f6e6c018287abfcfa1b58bff8a3187682cd7bdc978500009717bf34c6672fea0262826c2dba764464"
+    + "756e6543616e6e884a15bf52f461fa772c922f96f8bb49eb00001d00f170eaa20100006083ad42c74a45dd1d"
+    + "00f170eaa201c0da290001840338a984f4d84aff198813011b005c26051a40771b1d880471eaa201a204df30"
+    + "3e3f72e826fc44656173740062824414745a83ad42c74a45dd1d101871eaa201c0da29191027826c2dba7644"
+    + "64756e6543616e6e824414745a83ad42c74a45dd1d101871eaa201c0da291aa0bb0d826c2dba764464756e65"
+    + "43616e6e820b04ad42a102ad42ba761d101871eaa20143616e6e1d880471eaa2014477657374006182441474"
+    + "5a83ad42c74a45dd1d101871eaa201c0da29191027826c2dba764464756e6543616e6e820b04ad42a102ad42"
+    + "ba761d101871eaa20143616e6e1d880471eaa20186802a0693389ed8c7facfb7f703010004000060f49220"
+  restored = decode(codec.from_hex(hex) else panic("it isn't hex")) else panic("it can't be read")
+  var tracker = copy restored.job.tracker
+  expect tracker.open.values().map(session => session.last.speed) == [100]
+  expect tracker.sources.map(source => source.waiting.size) == [2, 1]
+
+  // Ann played from 0 s to 10 s, which both sources sent, and then skipped to 900 s.
+  tracker.expect_nothing_before(1_800_000_000_000)
+  [closed] = tracker.settle() else panic("it should be one session")
+  session = closed.session
+  expect (session.heartbeats, session.watched_ms, session.seeks) == (3, 10_000, 1)
+  expect session.last.position == 900_000 and session.last.speed == 100
+}
+
 test "each source has its own place to resume at" {
   var checkpoint = Checkpoint.new(policy.defaults, "east")
   for name in ["east/1.jsonl", "west/1.jsonl"] { checkpoint.resume_at(Input { name, lines: 4 }) }

@@ -9,13 +9,17 @@ pub type Instant = Int where time.min_millis <= it <= time.max_millis
 // Milliseconds from the start of a title.
 pub type Position = Int where it >= 0
 
+// How fast a title is being played, as a percentage.
+pub type Speed = Int where 25 <= it <= 400
+pub const normal_speed = 100
+
 pub type Name = Text where not it.is_empty(), "can't be empty"
 
 pub type State = playing | paused
 pub State is Json
 
 // What a player reported, apart from whose it is.
-pub data Sample { at: Instant, position: Position, state: State }
+pub data Sample { at: Instant, position: Position, state: State, speed: Speed = normal_speed }
 pub Sample is Bytes
 
 // Heartbeats can only be in the same session if they have the same Viewing.

@@ -30,3 +30,11 @@ test "a scene that's replayed takes time to watch, but is seen only once" {
   expect session.watched_ms == 20_000
   expect session.seen == [Stretch { from: 0, to: 10_000 }]
 }
+
+test "a speed holds until the next heartbeat, and what's seen stays positions in the title" {
+  var session = Session.new(Sample { at: 0, position: 0, state: :playing, speed: 200 })
+  session.extend(Sample { at: 10_000, position: 20_000, state: :playing, speed: 50 })
+  session.extend(Sample { at: 20_000, position: 22_000, state: :playing, speed: 400 })
+  expect (session.watched_ms, session.paused_ms, session.seeking_ms) == (14_000, 6000, 0)
+  expect session.seen == [Stretch { from: 0, to: 22_000 }]
+}

@@ -1,7 +1,7 @@
 // Decides what a viewer did between one heartbeat and the next.
 must only panic explicitly
 
-import ./heartbeat { Sample }
+import ./heartbeat { Sample, Speed, normal_speed }
 
 pub type Step =
   // If this is less than the time that passed, the player stood still too.
@@ -20,11 +20,23 @@ spec fn is_drift(gap: Int, passed: Int) -> Bool { gap.abs() * 10 <= passed and g
 // was away, and may have come back at any place.
 const longest_stall_ms = 60_000
 
+// How long it takes to play this much of a title, or none if that's more than an Int holds.
+fn time_to_play(distance: Int, speed: Speed) -> Int? {
+  distance.mul_div(normal_speed, speed, :floor)
+}
+
 pub fn between(earlier: Sample, later: Sample) -> Step {
   require earlier.at <= later.at
 
   spec passed = later.at - earlier.at
-  spec moved = later.position - earlier.position
+  spec distance = later.position - earlier.position
+
+  // Speed has a part only in a move forward while playing.
+  spec moved = if earlier.state == :playing and distance > 0 {
+    distance * 100 / earlier.speed
+  } else {
+    distance
+  }
 
   // Nobody watches for longer than the time that passed, or while paused, or backward.
   claim if result is :played(watched) { 0 < watched <= passed }
@@ -33,7 +45,11 @@ pub fn between(earlier: Sample, later: Sample) -> Step {
   // A jump that playback can't explain is a seek.
   claim if moved > passed + 1000 or moved * 10 > passed * 11 { result == :sought }
 
-  // So is coming back further on after being away.
+  // Put another way, what counts as watched could have been played in the time, with a second for
+  // drift and a millisecond for rounding.
+  claim if result is :played(watched) { distance * 100 < (watched + 1001) * earlier.speed }
+
+  // Coming back further on after being away is a seek too.
   claim if earlier.state == :playing and 0 < moved < passed - 60_000 { result == :sought }
 
   // Real watching isn't lost, and a real pause isn't a seek.
@@ -59,8 +75,10 @@ pub fn between(earlier: Sample, later: Sample) -> Step {
     return if advance.abs() <= drift { :paused } else { :sought }
   }
 
-  if advance < 0 or advance > elapsed + drift { return :sought }
-  if advance == 0 { return :paused }
-  if elapsed - advance > longest_stall_ms { return :sought }
-  :played(if advance >= elapsed - drift { elapsed } else { advance })
+  if advance < 0 { return :sought }
+  needed = time_to_play(advance, earlier.speed) else return :sought
+  if needed > elapsed + drift { return :sought }
+  if needed == 0 { return :paused }
+  if elapsed - needed > longest_stall_ms { return :sought }
+  :played(if needed >= elapsed - drift { elapsed } else { needed })
 }
