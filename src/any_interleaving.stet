@@ -23,6 +23,6 @@ pub fn can_be_swapped(start: Tracker, a: Sent, b: Sent) -> Bool {
     and Int(a_first == :accepted) + Int(b_second == :accepted)
       == Int(b_first == :accepted) + Int(a_second == :accepted)
     and one == other
-    and one.sources.map(source => source.waiting.keys())
-      == other.sources.map(source => source.waiting.keys())
+    and one.sources.map(source => source.waiting.entry_list())
+      == other.sources.map(source => source.waiting.entry_list())
 }

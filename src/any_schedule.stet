@@ -50,8 +50,8 @@ pub fn makes_no_difference(start: Tracker, events: [Event]) -> Bool {
   proof only_one_outcome(was_once, often, closed, once, all)
   closed == all
     and often == once
-    and often.sources.map(source => source.waiting.keys())
-      == once.sources.map(source => source.waiting.keys())
+    and often.sources.map(source => source.waiting.entry_list())
+      == once.sources.map(source => source.waiting.entry_list())
 }
 
 fn settle_again(once: Tracker, edit often: Tracker, edit closed: List<Closed>) {
@@ -122,7 +122,7 @@ fn admit_to_both(
     )
     prove every i in 0..once.sources.size {
       beat.sample.at < often.settled
-        or was_often.sources[i].waiting.has(beat) == was_once.sources[i].waiting.has(beat)
+        or was_often.sources[i].waiting.has(beat.id()) == was_once.sources[i].waiting.has(beat.id())
     } by {
       rest_has_it(was_once.sources[i], was_often.sources[i], beat, often.settled)
     }
@@ -145,13 +145,12 @@ proof fn both_take(
   require rest.is_rest_of(whole, now), rest.is_retired or now <= rest.watermark.at
   require next_whole.has_taken(whole, beat, policy), next_rest.has_taken(rest, beat, policy)
   claim next_rest.is_rest_of(next_whole, now)
-  claim time_order.before(next_whole.waiting.keys(), now)
-    == time_order.before(whole.waiting.keys(), now)
+  claim time_order.before(next_whole.beats(), now) == time_order.before(whole.beats(), now)
 }
 
 proof fn rest_has_it(whole: Source, rest: Source, beat: Heartbeat, now: Int) {
   require rest.is_rest_of(whole, now)
-  claim beat.sample.at < now or rest.waiting.has(beat) == whole.waiting.has(beat)
+  claim beat.sample.at < now or rest.waiting.has(beat.id()) == whole.waiting.has(beat.id())
 }
 
 fn retire_in_both(edit once: Tracker, edit often: Tracker, closed: [Closed], names: [Text]) {
@@ -204,7 +203,7 @@ proof fn twice_is_once(a: Tracker, b: Tracker, c: Tracker, first: [Closed], seco
   source_order.rests_merge(a.sources, b.sources, b.settled)
   time_order.order_splits(merged(a.sources), b.settled, c.settled)
   prove every i in 0..a.sources.size { c.sources[i].is_rest_of(a.sources[i], c.settled) } by {
-    time_order.since_twice(a.sources[i].waiting.keys(), b.settled, c.settled)
+    time_order.since_twice(a.sources[i].beats(), b.settled, c.settled)
   }
 
   prove every viewing: Viewing {

@@ -22,7 +22,7 @@ fn mid_session() -> Checkpoint {
 test "a checkpoint reads back, with its waiting heartbeats in their order" {
   restored = decode(mid_session().encode()) else panic("it can't be read")
   expect restored == mid_session() and restored.job.tracker.open.size == 1
-  expect restored.job.tracker.sources[0].waiting.map(beat => beat.sample.position) == [2000, 500]
+  expect restored.job.tracker.sources[0].waiting.map((id, _) => id.position) == [2000, 500]
 }
 
 test "a checkpoint that's cut short or has a bit flipped is refused" {
@@ -57,7 +57,7 @@ test "a checkpoint from a build that had no sources goes on where it stopped" {
   restored = decode(codec.from_hex(hex) else panic("it isn't hex")) else panic("it can't be read")
   tracker = restored.job.tracker
   [only] = tracker.sources else panic("it should be one source")
-  expect only.name == "" and only.waiting.map(beat => beat.sample.position) == [360_000, 0]
+  expect only.name == "" and only.waiting.map((id, _) => id.position) == [360_000, 0]
   expect only.watermark.at == 1_799_229_660_000 and only.watermark.recent.size == 1
   expect tracker.settled == only.watermark.at and tracker.open.size == 1
   expect restored.reading[""].lines == 3
@@ -72,13 +72,14 @@ test "a checkpoint from a build that had no speeds has all its heartbeats at 100
     + "00f170eaa201c0da290001840338a984f4d84aff198813011b005c26051a40771b1d880471eaa201a204df30"
     + "3e3f72e826fc44656173740062824414745a83ad42c74a45dd1d101871eaa201c0da29191027826c2dba7644"
     + "64756e6543616e6e824414745a83ad42c74a45dd1d101871eaa201c0da291aa0bb0d826c2dba764464756e65"
-    + "43616e6e820b04ad42a102ad42ba761d101871eaa20143616e6e1d880471eaa2014477657374006182441474"
+    + "43616e6e820b04ad42a102ad42ba761d101871eaa20143616e6e1d880471eaa2014477657374016182441474"
     + "5a83ad42c74a45dd1d101871eaa201c0da29191027826c2dba764464756e6543616e6e820b04ad42a102ad42"
-    + "ba761d101871eaa20143616e6e1d880471eaa20186802a0693389ed8c7facfb7f703010004000060f49220"
+    + "ba761d101871eaa20143616e6e1d880471eaa20186802a0693389ed8c7facfb7f703010004000089c8e062"
   restored = decode(codec.from_hex(hex) else panic("it isn't hex")) else panic("it can't be read")
   var tracker = copy restored.job.tracker
   expect tracker.open.values().map(session => session.last.speed) == [100]
-  expect tracker.sources.map(source => source.waiting.size) == [2, 1]
+  expect tracker.sources.map(source => source.waiting.values()) == [[100, 100], [100]]
+  expect tracker.sources.map(source => source.is_retired) == [false, true]
 
   // Ann played from 0 s to 10 s, which both sources sent, and then skipped to 900 s.
   tracker.expect_nothing_before(1_800_000_000_000)

@@ -29,6 +29,21 @@ pub Viewing is Bytes
 pub data Heartbeat { viewing: Viewing, sample: Sample }
 pub Heartbeat is Bytes
 
+// All that a heartbeat shares with its duplicates. A player that resends one stamps it with the
+// speed that it has by then, so the speed is no part of this.
+pub data HeartbeatId { viewing: Viewing, at: Instant, position: Position, state: State }
+pub HeartbeatId is Bytes
+
+pub fn Heartbeat.id(take self) -> HeartbeatId {
+  Sample { at, position, state, .. } = @sample
+  HeartbeatId { viewing: take @viewing, at, position, state }
+}
+
+pub fn HeartbeatId.with_speed(take self, speed: Speed) -> Heartbeat {
+  sample = Sample { at: @at, position: @position, state: @state, speed }
+  Heartbeat { viewing: take @viewing, sample }
+}
+
 pub data Invalid { reason: Text }
 
 // A heartbeat as it's written in an input file.

@@ -167,7 +167,7 @@ pub fn Job.is_hour_complete(self, start: Instant) -> Bool {
 
   claim if result {
     every source in @tracker.sources {
-      every beat in source.waiting { beat.sample.at >= start + output.hour_ms }
+      every id, _ in source.waiting { id.at >= start + output.hour_ms }
     }
   }
 

@@ -3,7 +3,7 @@
 must only panic explicitly
 
 import bytes { Bytes }
-import ./heartbeat { Heartbeat, Instant }
+import ./heartbeat { Heartbeat, HeartbeatId, Instant, Speed }
 import ./policy { Policy }
 import ./time_order
 import ./watermark { Watermark }
@@ -18,16 +18,46 @@ pub fn is_name(text: Str) -> Bool {
 pub type Source {
   pub readonly name: Text,
   pub readonly watermark: Watermark,
-  pub readonly waiting: Set<Heartbeat>,  // in the order of arrival
+  pub readonly waiting: Map<HeartbeatId, Speed>,  // in the order of arrival
   pub readonly is_retired: Bool = false,
 }
 
-pub Source is Bytes
+pub Source is Bytes {
+  is_saved = true
+  version = 2
+
+  fn upgrade(take old: SourceV1) -> Source {
+    Source { ..Source.new(old.name, old.watermark, old.waiting), is_retired: old.is_retired }
+  }
+}
+
+// What was saved before there were speeds.
+type SourceV1 {
+  name: Text,
+  watermark: Watermark,
+  waiting: Set<Heartbeat>,
+  is_retired: Bool = false,
+}
+
+pub SourceV1 is Bytes
 
 pub type Admission = accepted | duplicate | late
 
-pub fn Source.new(name: Str, take watermark: Watermark, take waiting: Set<Heartbeat>) -> Source {
+pub fn Source.new(name: Str, take watermark: Watermark, take beats: Set<Heartbeat>) -> Source {
+  var waiting = Map<HeartbeatId, Speed>()
+  for beat in take beats.into_list() {
+    speed = beat.sample.speed
+    waiting.put(beat.id(), speed)
+  }
+
   Source { name, watermark, waiting }
+}
+
+// The waiting heartbeats, in the order of arrival.
+pub spec fn Source.beats(self) -> [Heartbeat] { beats_in(@waiting) }
+
+pub spec fn beats_in(speeds: Map<HeartbeatId, Speed>) -> [Heartbeat] {
+  speeds.entry_list().map(entry => entry.key.with_speed(entry.value))
 }
 
 pub spec fn Source.is_late(self, beat: Heartbeat) -> Bool {
@@ -36,9 +66,9 @@ pub spec fn Source.is_late(self, beat: Heartbeat) -> Bool {
 
 // Whether this is `was`, after it has sent one more heartbeat.
 pub spec fn Source.has_taken(self, was: Source, beat: Heartbeat, policy: Policy) -> Bool {
-  if was.is_late(beat) or was.waiting.has(beat) { return identical(self, was) }
+  if was.is_late(beat) or was.waiting.has(beat.id()) { return identical(self, was) }
   identical(self, Source { ..was, watermark: @watermark, waiting: @waiting })
-    and @waiting.keys() == was.waiting.keys() + [beat]
+    and @beats() == was.beats() + [beat]
     and if was.watermark.is_beyond_horizon(beat.sample.at, policy) {
       @watermark == was.watermark
     } else {
@@ -47,19 +77,20 @@ pub spec fn Source.has_taken(self, was: Source, beat: Heartbeat, policy: Policy)
     }
 }
 
-pub fn Source.admit(edit self, take beat: Heartbeat, policy: Policy) -> Admission {
+pub fn Source.admit(edit self, take id: HeartbeatId, speed: Speed, policy: Policy) -> Admission {
   proved require @watermark.recent.size <= policy.quorum
-  claim (result == :late) == (old self).is_late(old beat)
-  claim (result == :duplicate) == (result != :late and (old @waiting).has(old beat))
-  claim @has_taken(old self, old beat, policy)
+  spec beat = (old id).with_speed(speed)
+  claim (result == :late) == (old self).is_late(beat)
+  claim (result == :duplicate) == (result != :late and (old @waiting).has(old id))
+  claim @has_taken(old self, beat, policy)
 
-  if @is_retired or beat.sample.at < @watermark.at { return :late }
-  if @waiting.has(beat) { return :duplicate }
-  if not @watermark.is_beyond_horizon(beat.sample.at, policy) {
-    @watermark.observe(beat.viewing.viewer, beat.sample.at, policy)
+  if @is_retired or id.at < @watermark.at { return :late }
+  if @waiting.has(id) { return :duplicate }
+  if not @watermark.is_beyond_horizon(id.at, policy) {
+    @watermark.observe(id.viewing.viewer, id.at, policy)
   }
 
-  _ = @waiting.add(beat)
+  @waiting.put(id, speed)
   :accepted
 }
 
@@ -90,20 +121,20 @@ pub fn Source.retire(edit self) {
 // Whether this is `was` without its heartbeats from before `now`.
 pub spec fn Source.is_rest_of(self, was: Source, now: Int) -> Bool {
   identical(self, Source { ..was, waiting: @waiting })
-    and @waiting.keys() == time_order.since(was.waiting.keys(), now)
+    and @beats() == time_order.since(was.beats(), now)
 }
 
 // Moves the heartbeats from before `now` to the end of `due`, in the order of arrival.
 pub fn Source.move_before(edit self, now: Instant, edit due: List<Heartbeat>) {
-  claim due == old due + time_order.before((old @waiting).keys(), now)
+  claim due == old due + time_order.before((old self).beats(), now)
   claim @is_rest_of(old self, now)
 
-  arrived = replace(edit @waiting, Set()).into_list()
-  spec all = arrived
-  for done, beat in take arrived {
+  spec all = @beats()
+  arrived = replace(edit @waiting, Map()).into_list()
+  for done, (id, speed) in take arrived {
     invariant due == old due + time_order.before(all[..done], now)
-    invariant @waiting.keys() == time_order.since(all[..done], now)
+    invariant @beats() == time_order.since(all[..done], now)
 
-    if beat.sample.at < now { due.push(beat) } else { _ = @waiting.add(beat) }
+    if id.at < now { due.push(id.with_speed(speed)) } else { @waiting.put(id, speed) }
   }
 }

@@ -3,29 +3,40 @@ import ./heartbeat { Heartbeat }
 import ./source { Source }
 import ./time_order { before, in_time_order, since }
 
-// The waiting heartbeats by source, and then by arrival. Each is at its earliest such place.
+// The waiting heartbeats by source, and then by arrival. Each is at its earliest such place, with
+// the speed that it has there.
 pub spec fn merged(sources: [Source]) -> [Heartbeat] { first_places(all_sent(sources)) }
 
 pub spec fn all_sent(sources: [Source]) -> [Heartbeat] {
   claim every beat in result {
-    any source in sources { source.waiting.has(beat) }
+    any source in sources { source.beats().has(beat) }
   }
 
   last = sources.last() else return []
-  all_sent(sources[..sources.size - 1]) + last.waiting.keys()
+  all_sent(sources[..sources.size - 1]) + last.beats()
+}
+
+// Whether one of these differs from `beat` only in speed, if at all.
+pub spec fn has_copy(beats: [Heartbeat], beat: Heartbeat) -> Bool {
+  any other in beats { other.id() == beat.id() }
 }
 
 pub spec fn first_places(beats: [Heartbeat]) -> [Heartbeat] {
-  claim every beat: Heartbeat { result.has(beat) == beats.has(beat) }
-  claim result.all_distinct(beat => beat)
+  claim every beat in result { beats.has(beat) }
+  claim every beat in beats { has_copy(result, beat) }
+  claim result.all_distinct(beat => beat.id())
 
   last = beats.last() else return []
   earlier = beats[..beats.size - 1]
-  if earlier.has(last) { first_places(earlier) } else { first_places(earlier) + [last] }
+  if has_copy(earlier, last) { first_places(earlier) } else { first_places(earlier) + [last] }
 }
 
 // It makes no difference whether repeats are dropped before a filter or after it.
 pub proof fn filter_keeps_places(beats: [Heartbeat], keep: fn(Heartbeat) -> Bool) {
+  require every a in beats {
+    every b in beats { a.id() != b.id() or keep(a) == keep(b) }
+  }
+
   decreases beats.size
   claim first_places(beats.filter(keep)) == first_places(beats).filter(keep)
 
@@ -41,11 +52,11 @@ pub proof fn filter_keeps_places(beats: [Heartbeat], keep: fn(Heartbeat) -> Bool
 
 pub proof fn one_more(beats: [Heartbeat], beat: Heartbeat) {
   claim first_places(beats + [beat])
-    == if beats.has(beat) { first_places(beats) } else { first_places(beats) + [beat] }
+    == if has_copy(beats, beat) { first_places(beats) } else { first_places(beats) + [beat] }
 }
 
 pub proof fn no_repeats(beats: [Heartbeat]) {
-  require beats.all_distinct(beat => beat)
+  require beats.all_distinct(beat => beat.id())
   decreases beats.size
   claim first_places(beats) == beats
 
@@ -72,15 +83,13 @@ proof fn rests_join(from: [Source], to: [Source], now: Int) {
 pub proof fn one_more_source(sources: [Source], done: Int, now: Int) {
   require 0 <= done < sources.size
   claim before(all_sent(sources[..done + 1]), now)
-    == before(all_sent(sources[..done]), now) + before(sources[done].waiting.keys(), now)
+    == before(all_sent(sources[..done]), now) + before(sources[done].beats(), now)
 }
 
 // Sources that have the same heartbeats from before `now` give them in the same order.
 pub proof fn same_past(a: [Source], b: [Source], now: Int) {
   require a.size == b.size
-  require every i in 0..a.size {
-    before(a[i].waiting.keys(), now) == before(b[i].waiting.keys(), now)
-  }
+  require every i in 0..a.size { before(a[i].beats(), now) == before(b[i].beats(), now) }
 
   claim in_time_order(merged(a), now) == in_time_order(merged(b), now)
 
@@ -95,9 +104,7 @@ pub proof fn same_past(a: [Source], b: [Source], now: Int) {
 
 proof fn same_past_joined(a: [Source], b: [Source], now: Int) {
   require a.size == b.size
-  require every i in 0..a.size {
-    before(a[i].waiting.keys(), now) == before(b[i].waiting.keys(), now)
-  }
+  require every i in 0..a.size { before(a[i].beats(), now) == before(b[i].beats(), now) }
 
   decreases a.size
   claim before(all_sent(a), now) == before(all_sent(b), now)

@@ -7,7 +7,7 @@ must only panic explicitly
 
 import bytes { Bytes }
 import time
-import ./heartbeat { Heartbeat, Instant, Viewing }
+import ./heartbeat { Heartbeat, HeartbeatId, Instant, Speed, Viewing }
 import ./policy { Policy }
 import ./session { Session }
 import ./settling { after_beat, has_closed, is_listed_before, open_after }
@@ -27,7 +27,7 @@ pub type Tracker {
   claim every source in @sources { source.is_retired or @settled <= source.watermark.at }
   claim every source in @sources { source.watermark.recent.size <= @policy.quorum }
   claim every source in @sources {
-    every beat in source.waiting { beat.sample.at >= @settled }
+    every id, _ in source.waiting { id.at >= @settled }
   }
   // No session stays open after enough silence.
   claim every _, session in @open { 0 < @settled - session.last.at < @policy.silence_ms }
@@ -143,7 +143,7 @@ pub spec fn Tracker.has_taken(self, was: Tracker, from: Int, beat: Heartbeat) ->
 }
 
 pub spec fn Tracker.is_waiting(self, beat: Heartbeat) -> Bool {
-  any source in @sources { source.waiting.has(beat) }
+  any source in @sources { source.waiting.has(beat.id()) }
 }
 
 pub fn Tracker.admit(edit self, from: Size, take beat: Heartbeat) -> Admission {
@@ -153,20 +153,22 @@ pub fn Tracker.admit(edit self, from: Size, take beat: Heartbeat) -> Admission {
   claim @has_taken(old self, from, old beat)
 
   // A source keeps its own copy of what another has sent, so it doesn't matter which was first.
-  is_mirrored = is_among(@sources[..from], beat) or is_among(@sources[from + 1..], beat)
-  admission = @sources[from].admit(beat, @policy)
+  speed = beat.sample.speed
+  id = beat.id()
+  is_mirrored = is_among(@sources[..from], id) or is_among(@sources[from + 1..], id)
+  admission = @sources[from].admit(id, speed, @policy)
   if admission == :accepted and is_mirrored { :duplicate } else { admission }
 }
 
-fn is_among(sources: [Source], beat: Heartbeat) -> Bool {
-  sources.any(source => source.waiting.has(beat))
+fn is_among(sources: [Source], id: HeartbeatId) -> Bool {
+  sources.any(source => source.waiting.has(id))
 }
 
 // A heartbeat that several sources have sent counts once.
 pub fn Tracker.count_waiting(self) -> Int {
   var count = 0
   for index, source in @sources {
-    more = source.waiting.count(beat => not is_among(@sources[..index], beat))
+    more = source.waiting.count((id, _) => not is_among(@sources[..index], id))
     count = count.checked_add(more) else panic("they all fit in memory")
   }
 
@@ -258,14 +260,14 @@ spec fn heartbeats_in(open: Map<Viewing, Session>, over: [Closed]) -> Int {
 }
 
 // Removes the heartbeats from before `now`, and returns each once, in time order. Ties are in the
-// order of their sources, and then of arrival.
+// order of their sources, and then of arrival, and the first copy in that order gives the speed.
 fn take_before(edit sources: List<Source>, now: Instant) -> List<Heartbeat> {
   claim every beat in result {
-    beat.sample.at < now and any source in old sources { source.waiting.has(beat) }
+    beat.sample.at < now and any source in old sources { source.beats().has(beat) }
   }
 
   claim every source in sources {
-    every beat in source.waiting { beat.sample.at >= now }
+    every id, _ in source.waiting { id.at >= now }
   }
 
   claim result.sorted(is_earlier)
@@ -288,7 +290,7 @@ fn take_before(edit sources: List<Source>, now: Instant) -> List<Heartbeat> {
 
   prove was[..was.size] == was
   proof source_order.filter_keeps_places(all_sent(was), beat => beat.sample.at < now)
-  proof if was.size == 1 { source_order.no_repeats(was[0].waiting.keys()) }
+  proof if was.size == 1 { source_order.no_repeats(was[0].beats()) }
   if sources.size > 1 { due = without_repeats(due) }
   prove due == time_order.before(merged(was), now)
   due.sort_by_int(beat => beat.sample.at)
@@ -301,15 +303,19 @@ fn take_before(edit sources: List<Source>, now: Instant) -> List<Heartbeat> {
 fn without_repeats(take beats: List<Heartbeat>) -> List<Heartbeat> {
   claim result == first_places(old beats)
 
-  var seen = Set<Heartbeat>()
+  var speeds = Map<HeartbeatId, Speed>()
   for done, beat in take beats {
-    invariant seen.keys() == first_places((old beats)[..done])
+    invariant source.beats_in(speeds) == first_places((old beats)[..done])
 
     proof source_order.one_more((old beats)[..done], beat)
-    seen.put(beat)
+    speed = beat.sample.speed
+    id = beat.id()
+    if not speeds.has(id) { speeds.put(id, speed) }
   }
 
-  seen.into_list()
+  var firsts = List<Heartbeat>()
+  for (id, speed) in take speeds.into_list() { firsts.push(id.with_speed(speed)) }
+  firsts
 }
 
 fn take_silent(edit open: Map<Viewing, Session>, now: Instant, silence_ms: Int) -> List<Closed> {

@@ -59,6 +59,19 @@ test "a session stays open while a heartbeat that would continue it could still 
   expect summaries(tracker.settle()) == ["a 0-0 watched 0"]
 }
 
+fn Heartbeat.at_speed(self, speed: Speed) -> Heartbeat { @id().with_speed(speed) }
+
+test "a copy with another speed is a duplicate, which changes neither the speed nor the quorum" {
+  var tracker = Tracker.new(Policy { ..trusting, quorum: 2 })
+  expect tracker.admit(0, beat("a", 0, 0).at_speed(200)) == :accepted
+  expect tracker.admit(0, beat("a", 10, 20)) == :accepted
+  before = copy tracker
+  expect tracker.admit(0, beat("a", 0, 0).at_speed(each(25, 100, 400))) == :duplicate
+  expect tracker == before
+  tracker.expect_nothing_before(10_000)
+  expect summaries(tracker.settle()) == ["a 0-10 watched 10"]
+}
+
 const east = 0
 const west = 1
 
@@ -104,6 +117,29 @@ test "a tie goes by source and then by arrival, and a mirrored heartbeat by its 
   tracker.expect_nothing_before(10_000)
   closed = tracker.settle()
   expect summaries(closed) == ["a 0-20 watched 20"] and closed[0].session.heartbeats == 5
+}
+
+test "between sources, the first by name decides the speed, whichever is read first" {
+  var tracker = with_two_sources()
+  (first, second) = each((east, west), (west, east))
+  speeds: [Speed; 2] = [200, each(50, 400)]
+  expect tracker.admit(first, beat("a", 0, 0).at_speed(speeds[first])) == :accepted
+  expect tracker.admit(second, beat("a", 0, 0).at_speed(speeds[second])) == :duplicate
+  expect tracker.count_waiting() == 1
+  _ = tracker.admit(west, beat("a", 10, 20))
+  tracker.expect_nothing_before(10_000)
+  closed = tracker.settle()
+  expect summaries(closed) == ["a 0-10 watched 10"] and closed[0].session.heartbeats == 2
+}
+
+test "a copy that's late in its own source has no say in the speed" {
+  var tracker = with_two_sources()
+  _ = tracker.admit(east, beat("b", 100, 0))
+  expect tracker.admit(east, beat("a", 0, 0).at_speed(50)) == :late
+  expect tracker.admit(west, beat("a", 0, 0).at_speed(200)) == :accepted
+  _ = tracker.admit(west, beat("a", 10, 20))
+  tracker.expect_nothing_before(10_000)
+  expect summaries(tracker.settle()) == ["a 0-10 watched 10", "b 100-100 watched 0"]
 }
 
 test "a source that's added starts at the cutoff, and adding it again changes nothing" {
