@@ -23,7 +23,7 @@
 - Viewers and titles are compared byte for byte.
 - A paused player's heartbeats keep its session open.
 - Players are taken to send a heartbeat whenever they pause, resume or seek. So a long gap can pass for playback: a viewer who's silent for 20 minutes and comes back 19½ minutes further on has watched them.
-- `speed_percent` is a whole number from 25 to 400, and is 100 if it's missing or null. Any other value has its line rejected, even a late one. As with `position_ms`, `150.0` is a whole number, and one with an exponent is refused.
+- `speed_percent` is a whole number from 25 to 400, and is 100 if it's missing or null. Any other value has its line rejected, even a late one. It's spelled as `position_ms` is, so `150.0` passes, but `150.000` and `1.5e2` don't.
 - The heartbeats that an older build has read are at 100, whatever their lines said.
 - A heartbeat's speed holds until the next. A move forward after a playing heartbeat is multiplied by 100, divided by that speed and rounded down before it's judged. `watched_ms` is time on the clock, and `seen` is positions in the title.
 - A player that doesn't give its speed is taken to be at 1x, so its ten minutes at 1.25x count as none watched.

@@ -47,7 +47,15 @@ pub fn HeartbeatId.with_speed(take self, speed: Speed) -> Heartbeat {
 pub data Invalid { reason: Text }
 
 // A heartbeat as it's written in an input file.
-data Line { viewer: Name, title: Name, at: Text, position_ms: Position, state: State }
+data Line {
+  viewer: Name,
+  title: Name,
+  at: Text,
+  position_ms: Position,
+  state: State,
+  speed_percent: Speed?,
+}
+
 Line is Json
 
 // This doesn't count the line feed.
@@ -67,9 +75,10 @@ pub fn parse(line: [u8]) -> Heartbeat {
   }
 
   moment = time.parse(fields.at) else fail Invalid { reason: `"at": must be an RFC 3339 time` }
+  speed = fields.speed_percent else normal_speed
   Heartbeat {
     viewing: Viewing { viewer: fields.viewer, title: fields.title },
-    sample: Sample { at: moment.ms(), position: fields.position_ms, state: fields.state },
+    sample: Sample { at: moment.ms(), position: fields.position_ms, state: fields.state, speed },
   }
 }
 

@@ -28,6 +28,26 @@ test "a line that's refused says which field is wrong" {
   expect reason_for(valid.replace("paused", "stopped")).starts_with(`"state": `)
 }
 
+fn with_speed(value: Str) -> Text { valid.replace("}", ",\"speed_percent\":{value}}") }
+
+test "a speed is a whole number from 25 to 400, and is 100 if it's missing or null" {
+  speed = each(25..=400)
+  expect parse(with_speed("{speed}")) == parse(valid).id().with_speed(speed)
+  expect parse(with_speed("150.0")).sample.speed == 150
+  expect parse(each(valid, with_speed("null"))).sample.speed == 100
+}
+
+test "any other speed is refused by name" {
+  numbers = ["24", "401", "0", "-100", "150.5", "1.5", "1.5e2", "1e999", "9223372036854775808"]
+  others = [`"150"`, `""`, "true", "[]", "[150]", "\{}"]
+  for value in numbers[..] + others {
+    expect reason_for(with_speed(value)).starts_with(`"speed_percent": `)
+  }
+
+  // This isn't a JSON value, so the whole line is at fault.
+  expect reason_for(with_speed("NaN")).starts_with("must be JSON")
+}
+
 test "a line that's cut short is refused" {
   expect parse(valid.bytes[..each(0..valid.size)]) fails Invalid { .. }
 }
