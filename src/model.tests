@@ -9,7 +9,16 @@ const silence = 600_000
 const lateness = 60_000
 const hour = 3_600_000
 
-data Beat { viewer: Text, title: Text, at: Int, position: Int, is_playing: Bool }
+data Beat {
+  viewer: Text,
+  title: Text,
+  at: Int,
+  position: Int,
+  is_playing: Bool,
+  speed: Int? = none,
+}
+
+fn Beat.is_copy_of(self, other: Beat) -> Bool { Beat { ..self, speed: other.speed } == other }
 
 fn clock(at: Int) -> Text {
   "2027-01-{(1 + at / hour / 24).zero_pad(2)}T{(at / hour % 24).zero_pad(2)}:"
@@ -18,8 +27,9 @@ fn clock(at: Int) -> Text {
 
 fn Beat.line(self) -> Text {
   state = if @is_playing { "playing" } else { "paused" }
+  speed = @speed.map(percent => ",\"speed_percent\":{percent}") else ""
   "\{\"viewer\":\"{@viewer}\",\"title\":\"{@title}\",\"at\":\"{clock(@at)}\","
-    + "\"position_ms\":{@position},\"state\":\"{state}\"}\n"
+    + "\"position_ms\":{@position},\"state\":\"{state}\"{speed}}\n"
 }
 
 type Line = beat(Beat) | blank | unreadable | too_long
@@ -64,7 +74,8 @@ fn session_line(beats: [Beat]) -> Text {
   var watched = 0, paused = 0, seeking = 0, seeks = 0, played = List<(Int, Int)>()
   for i in 1..beats.size {
     elapsed = beats[i].at - beats[i - 1].at
-    moved = beats[i].position - beats[i - 1].position
+    var moved = beats[i].position - beats[i - 1].position
+    if beats[i - 1].is_playing and moved > 0 { moved = moved * 100 / (beats[i - 1].speed else 100) }
     expected = if beats[i - 1].is_playing { elapsed } else { 0 }
     gap = (moved - expected).abs()
     is_steady = gap * 10 <= elapsed and gap <= 1000
@@ -73,7 +84,7 @@ fn session_line(beats: [Beat]) -> Text {
     } else if is_steady or moved == 0 or (0 < moved < expected and gap <= 60_000) {
       watched += if is_steady { elapsed } else { moved }
       paused += if is_steady { 0 } else { elapsed - moved }
-      played.push((beats[i - 1].position, beats[i].position))
+      if moved > 0 { played.push((beats[i - 1].position, beats[i].position)) }
     } else {
       seeking += elapsed
       seeks += 1
@@ -160,7 +171,7 @@ fn expected_after(steps: [Step], quorum: Int, horizon: Int) -> Expected {
           late += 1
           expected.get_or_insert("late/{name}", "").add(beat.line())
         }
-        :beat(beat) if source.in_time.has(beat) => {}
+        :beat(beat) if source.in_time.any(other => other.is_copy_of(beat)) => {}
         :beat(beat) => {
           source.in_time.push(beat)
           is_beyond = source.cutoff(quorum) is some(at) and beat.at > at + lateness + horizon
@@ -172,7 +183,9 @@ fn expected_after(steps: [Step], quorum: Int, horizon: Int) -> Expected {
 
   var accepted = List<Beat>()
   for name in sources.keys().sorted() {
-    for beat in sources[name].in_time { accepted.push_unique(beat) }
+    for beat in sources[name].in_time {
+      if not accepted.any(other => other.is_copy_of(beat)) { accepted.push(beat) }
+    }
   }
 
   var sessions = List<List<Beat>>()
@@ -251,6 +264,14 @@ table Excess | ms: Int {
   days       | 864_000_000
 }
 
+table Speed | percent: Int? {
+  unsaid    | none
+  normal    | 100
+  slowest   | 25
+  odd       | 133
+  fastest   | 400
+}
+
 type Move =
   | steady
   | ahead
@@ -261,6 +282,7 @@ type Move =
   | longest_stall
   | away
   | still
+  | creep
   | nudge
   | drag
   | back
@@ -270,6 +292,8 @@ type Event =
   | beats(Who, Pace, Move, Move)
   | wrong_clocks(Small, Excess)
   | resend(u8)
+  | resend_at(u8, Speed)
+  | change_speed(Speed)
   | junk(is_blank: Bool)
   | long_line
   | new_file
@@ -281,7 +305,7 @@ type Small = Int where 1 <= it <= 3
 type Events = List<Event> where it.size <= 60
 
 // Makes up heartbeats, each from its viewer's last one.
-type Players { now: Int = 7_000_000, sent: List<Beat> = [] }
+type Players { now: Int = 7_000_000, sent: List<Beat> = [], speed: Speed = :unsaid }
 
 fn Players.next(edit self, who: Who, wait: Wait, move: Move, is_playing: Bool) -> Beat {
   @now += wait.ms
@@ -298,16 +322,23 @@ fn Players.next(edit self, who: Who, wait: Wait, move: Move, is_playing: Bool) -
     :longest_stall => elapsed - 60_000
     :away => elapsed - 60_001
     :still => 0
+    :creep => 1
     :nudge => drift
     :drag => -drift - 1
     :back => -15_000
   }
 
-  position = (last?.position else 10_000_000) + change
-  beat = Beat { viewer: who.viewer, title: who.title, at: @now, position, is_playing }
+  // Playback is at the last heartbeat's speed. The other moves are the same at any.
+  is_playback = move is not (:creep | :nudge | :drag | :back)
+  distance = if is_playback { (change * (last?.speed else 100)).ceil_div(100) } else { change }
+  position = (last?.position else 20_000_000) + distance
+  speed = @speed.percent
+  beat = Beat { viewer: who.viewer, title: who.title, at: @now, position, is_playing, speed }
   @sent.push(beat)
   beat
 }
+
+fn Players.recent(self, back: u8) -> Beat? { @sent.get(@sent.size - 1 - Int(back) % 4) }
 
 fn Players.lines_for(edit self, event: Event, horizon: Horizon) -> List<Line> {
   match event {
@@ -318,7 +349,14 @@ fn Players.lines_for(edit self, event: Event, horizon: Horizon) -> List<Line> {
       at = @now + horizon.ms + excess.ms
       Line.beat(Beat { viewer, title: "dune", at, position: 0, is_playing: true })
     })
-    :resend(back) => [:beat(@sent.get(@sent.size - 1 - Int(back) % 4) else return [])]
+    :resend(back) => [:beat(@recent(back) else return [])]
+    :resend_at(back, speed) => [
+      :beat(Beat { ..(@recent(back) else return []), speed: speed.percent }),
+    ]
+    :change_speed(speed) => {
+      @speed = speed
+      []
+    }
     :junk(is_blank) => [if is_blank { :blank } else { :unreadable }]
     :long_line => [:too_long]
     :new_file | :run | :killed_runs(_) => []
@@ -377,6 +415,7 @@ type News =
   | sent(Event, Region)
   | mirrored(Event)
   | tie(Who, Move, Move, Region)  // one heartbeat from this region, and another from west
+  | dispute(Who, Speed, Region)   // west's heartbeat, this region's copy of it, and west's next
   | run(Run)
 
 type Stream = List<News> where it.size <= 40
@@ -402,6 +441,12 @@ fn Players.send(edit self, news: News, horizon: Horizon, edit unsent: Map<Region
     :tie(who, first, second, region) => {
       unsent[region].push(:beat(@next(who, :usual, first, true)))
       unsent[:west].push(:beat(@next(who, :no_time, second, true)))
+    }
+    :dispute(who, speed, region) => {
+      beat = @next(who, :usual, :steady, true)
+      unsent[:west].push(:beat(beat))
+      unsent[region].push(:beat(Beat { ..beat, speed: speed.percent }))
+      unsent[:west].push(:beat(@next(who, :usual, :steady, true)))
     }
     :run(_) => {}
   }

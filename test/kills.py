@@ -18,31 +18,40 @@ LONG_LINE = "\0" * 5_000_000 + "\n"
 rng = random.Random(1)
 
 
+def line(fields, speed):
+    return f'{{{fields},"speed_percent":{speed}}}\n' if speed else f"{{{fields}}}\n"
+
+
 def make_inbox():
-    """Writes the heartbeats, a little out of order. Returns each viewer's time spent watching."""
-    arrivals, watched = [], {}
+    """Writes the heartbeats, a little out of order. Returns what each viewer watched and saw."""
+    arrivals, watched, seen = [], {}, {}
     for number in range(VIEWERS):
         viewer, at, position = f"viewer-{number}", MIDNIGHT + rng.randrange(4 * 3600), 0
-        watched[viewer] = 0
+        watched[viewer] = seen[viewer] = 0
+        speeds = [None] if number % 2 else [None, 25, 100, 125, 400]
         for remaining in reversed(range(rng.randrange(1, 400))):
             action = rng.choices(["play", "pause", "skip"], [90, 7, 3])[0]
             stamp = time.strftime("%Y-%m-%dT%H:%M:%SZ", time.gmtime(at))
             state = "paused" if action == "pause" else "playing"
-            line = (f'{{"viewer":"{viewer}","title":"title-{number % 50}","at":"{stamp}",'
-                    f'"position_ms":{position},"state":"{state}"}}\n')
-            for _ in range(2 if rng.random() < 0.01 else 1):
-                arrivals.append((at + rng.randrange(60), line))
+            fields = (f'"viewer":"{viewer}","title":"title-{number % 50}","at":"{stamp}",'
+                      f'"position_ms":{position},"state":"{state}"')
+            speed, arrival = rng.choice(speeds), at + rng.randrange(60)
+            arrivals.append((arrival, line(fields, speed)))
+            if rng.random() < 0.01:
+                arrivals.append((arrival + rng.randrange(1, 60), line(fields, rng.choice(speeds))))
             at += 10
-            position += {"play": 10_000, "pause": 0, "skip": 90_000}[action]
+            played = 100 * (speed or 100)
+            position += {"play": played, "pause": 0, "skip": 90_000}[action]
             if action == "play" and remaining:
                 watched[viewer] += 10_000
+                seen[viewer] += played
 
     arrivals.sort()
     os.mkdir("in")
     for start in range(0, len(arrivals), 250_000):
-        lines = (line for _, line in arrivals[start:start + 250_000])
+        lines = (text for _, text in arrivals[start:start + 250_000])
         Path(f"in/{start:09}.jsonl").write_text(LONG_LINE + "".join(lines) + wrong_clocks(start))
-    return watched
+    return watched, seen
 
 
 def wrong_clocks(position):
@@ -67,7 +76,7 @@ def status(out):
     return json.loads(subprocess.check_output([os.environ["PROGRAM"], "status", out]))
 
 
-watched = make_inbox()
+watched, seen = make_inbox()
 began = time.monotonic()
 subprocess.run(command("reference"), check=True)
 print(f"an undisturbed run took {time.monotonic() - began:.1f} s")
@@ -76,7 +85,7 @@ expected = hours("reference")
 sessions = [json.loads(line) for contents in expected.values() for line in contents.splitlines()]
 assert len(sessions) == VIEWERS
 assert {session["viewer"]: session["watched_ms"] for session in sessions} == watched
-assert all(session["seen_ms"] == session["watched_ms"] for session in sessions)
+assert {session["viewer"]: session["seen_ms"] for session in sessions} == seen
 
 # Each run gets a little longer than the last, so that one finishes on any machine.
 kills = 0
