@@ -44,6 +44,14 @@ pub fn HeartbeatId.with_speed(take self, speed: Speed) -> Heartbeat {
   Heartbeat { viewing: take @viewing, sample }
 }
 
+// Heartbeats have the same id just when they differ in nothing but speed, and splitting one into
+// its id and its speed loses nothing.
+pub proof fn only_speed_is_left_out(a: Heartbeat, b: Heartbeat) {
+  claim (a.id() == b.id())
+    == (a.viewing == b.viewing and a.sample == Sample { ..b.sample, speed: a.sample.speed })
+  claim a.id().with_speed(a.sample.speed) == a
+}
+
 pub data Invalid { reason: Text }
 
 // A heartbeat as it's written in an input file.

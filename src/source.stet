@@ -135,6 +135,11 @@ pub fn Source.move_before(edit self, now: Instant, edit due: List<Heartbeat>) {
     invariant due == old due + time_order.before(all[..done], now)
     invariant @beats() == time_order.since(all[..done], now)
 
+    prove all[done] == id.with_speed(speed)
+    prove all[..done + 1] == all[..done] + [all[done]]
+    proof filter_join(all[..done], [all[done]], beat => beat.sample.at >= now)
+    prove every beat in all[..done] { beat.id() != id }
+    prove not @waiting.has(id)
     if id.at < now { due.push(id.with_speed(speed)) } else { @waiting.put(id, speed) }
   }
 }
