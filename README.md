@@ -62,7 +62,7 @@ A name is 1 to 64 lowercase ASCII letters, digits, hyphens or underscores. Each 
 - **The output folder keeps its sources,** so later runs needn't name them. `--sources` adds any new names, which start at the folder's cutoff, and removes none. A folder that was begun without sources refuses `--sources` and `--retire`.
 - **Nothing is passed over.** A run refuses a heartbeat file at the top of the inbox, or a folder there that's neither hidden nor a source. A refused run exits 1, reads no heartbeats and keeps none of its options.
 - **Each source has its own cutoff** and row of viewers, which alone decide which of its heartbeats are late or beyond the horizon. The folder's cutoff, which closes sessions and publishes hours, is the earliest among the sources that aren't retired. There's none until each has one. `--until` raises them all, apart from the retired ones.
-- **Sessions are joined across sources.** A heartbeat that another source has had accepted is a duplicate, unless it's late in its own, and still takes part in its own source's quorum. Ties go by the sources' names, and then by arrival.
+- **Sessions are joined across sources.** A heartbeat that another source has had accepted is a duplicate, unless it's late in its own, and still takes part in its own source's quorum. Ties go by the sources' names, and then by arrival, and so does the choice of speed if its copies disagree.
 - **A file that's still being written** stops only its own source. The run names each one and exits 3, without applying `--until` or `--retire`.
 
 A run always reads on in the source that's furthest behind. So when every source has files for the same hours, a longer backlog takes no more memory.
@@ -99,7 +99,7 @@ If a run says that an hour, late or rejected file in `work/` is damaged, runs ex
 
 ## What counts as watching
 
-Players should send a heartbeat every few seconds, and whenever they pause, resume or seek. Between two heartbeats, the position may drift from the clock by a tenth of the time, up to a second.
+Players should send a heartbeat every few seconds, and whenever they pause, resume, seek or change speed. Between two heartbeats, the position may drift from the clock by a tenth of the time, up to a second.
 
 | The earlier one was | and the position | so the time was |
 |-|-|-|
@@ -109,6 +109,16 @@ Players should send a heartbeat every few seconds, and whenever they pause, resu
 | paused | stayed within the drift | paused |
 | either | did anything else | seeking |
 
+### Playback speeds
+
+A heartbeat may have `"speed_percent"`, a whole number from 25 to 400, so 150 means 1.5x. If it's missing or null, the speed is 100. With any other value, the line is rejected.
+
+The earlier heartbeat's speed holds until the next. If it was playing and the position went forward, the distance is multiplied by 100, divided by that speed and rounded down, and the table judges the result. If that's 0, the position didn't move. Speed has no part in a move backward, or after a paused heartbeat. `watched_ms` is time on the clock, and `seen` is positions in the title, so ten seconds at 2x give `"watched_ms":10000` and `"seen_ms":20000`.
+
+A heartbeat that differs from another only in speed is a duplicate, unless it's late. Within a source, the copy that's read first decides the speed. If several sources sent it in time, the first of them by name decides, whichever was read first, so that the files don't depend on kills or on how the sources interleave.
+
+An output folder from before there were speeds goes on as it is, with the heartbeats that it has already read at 100. Once this build has run on it, an older one can't.
+
 ## How sure it is
 
 The numbers are those of the rules in NOTES.md. The proofs are about calls that return, and stop where the program reads a line or touches the disk.
@@ -116,9 +126,9 @@ The numbers are those of the rules in NOTES.md. The proofs are about calls that 
 **Proved**
 
 1. **Checkpoints change no session.** Wherever they fall, and though each is saved and read back, the same heartbeats are late or duplicates, and the same sessions are closed in the same order (src/any_schedule.stet). That's for the same heartbeats, additions, retirements and uses of `--until`, in the same order. Finding the place in the inbox again, and mending the output folder, are only tested.
-2. **Each millisecond of a session is counted once,** as watched, paused or seeking. A heartbeat that's still waiting is joined only once, however often it comes and from whichever sources, and a late one changes no session. `seen` lists no millisecond twice, and `seen_ms` is how many it lists.
-3. **Skipping isn't watching.** The time between two heartbeats is counted just as the table above says. So a skip can pass for playback if it's within the drift, or if the player sent nothing for about as long as the skipped part lasts. A session's line reads back as that session's numbers, and its `seen` has just the parts that were played. How its times are spelled is only tested.
-4. **Silence ends a session, and nothing else does.** Heartbeats are joined in time order, and ties by their sources' names and then by arrival, each at its earliest such place. One continues its session exactly when it comes before the silence is up, and a session is closed at the first checkpoint after the folder's cutoff has reached that time. That's the earliest cutoff of a source that isn't retired. The machine's date is never read.
+2. **Each millisecond of a session is counted once,** as watched, paused or seeking, at any speed. A heartbeat that's still waiting is joined only once, however often it comes, at whatever speeds and from whichever sources, and a late one changes no session. `seen` lists no millisecond twice, and `seen_ms` is how many it lists.
+3. **Skipping isn't watching.** The time between two heartbeats is counted just as the table above says, at the earlier one's speed. So a skip can pass for playback only if playing at that speed could have covered it, allowing for drift and rounding, as when the player sent nothing for that long. A session's line reads back as that session's numbers, and its `seen` has just the parts that were played. Reading the speed from a line, and how a session's times are spelled, are only tested.
+4. **Silence ends a session, and nothing else does.** Heartbeats are joined in time order, and ties by their sources' names and then by arrival, each at its earliest such place and with the speed that it has there. One continues its session exactly when it comes before the silence is up, and a session is closed at the first checkpoint after the folder's cutoff has reached that time. That's the earliest cutoff of a source that isn't retired. The machine's date is never read.
 5. **A complete hour gets no more sessions.** It has no open session or waiting heartbeat in it, and stays complete as sessions are closed. A file is published only after a checkpoint in which it's complete has been saved. That a late or rejected file gets no more lines once it's complete is only tested.
 6. **No line is lost on its way to the disk.**
    - Each line that's read is taken once, and unless it's blank and within the limit, is counted as just one of accepted, duplicate, late or rejected. One that's over 16,384 bytes is rejected, with its first 1,024 as its text.
@@ -129,14 +139,15 @@ The numbers are those of the rules in NOTES.md. The proofs are about calls that 
 8. **Once there's a cutoff, no line moves it by more than the horizon,** be it a source's or the folder's. A heartbeat beyond the horizon changes neither the cutoff nor the row of viewers.
 9. **`published_before` never passes an hour that the checkpoint lists as unpublished.** A file that the checkpoint marks as held is never taken as published because it's missing. That a run which reports damage has marked the right files, and that later runs name them until they're mended, is only tested.
 10. **A heartbeat is late just when it's before its own source's cutoff, or that source is retired.** It changes no other source. A source that's added starts at the folder's cutoff, and `--until` leaves a retired one alone. That each file is read as its own source's is only tested.
-11. **Two sources' heartbeats can be swapped.** The same ones are late, as many are accepted, and the same is left to make sessions from (src/any_interleaving.stet). That whole runs publish the same files, however their inputs interleave, is only tested.
+11. **Two sources' heartbeats can be swapped.** The same ones are late, as many are accepted, and the same is left to make sessions from, speeds included (src/any_interleaving.stet). That whole runs publish the same files, however their inputs interleave, is only tested.
 
 The code that joins heartbeats into sessions is also proved never to index out of range, overflow or take heartbeats out of order, apart from counters that would have to pass 2^63.
 
 **Only tested**
 - That a restart gives the same files and the same status, and so never changes a published hour. A simulated run is killed at each of its file operations, with a quorum of 1 and of 2. After every thirteenth of those kills, the runs that recover are killed too, each one operation later, with and without a power cut. New and resumed runs also meet a failing disk, and two runs meet each other. test/kills.py kills the real program on 600,000 heartbeats, with wrong clocks and long lines among them.
 - That the parts fit together, from the command line and the inbox to the published files and the totals. src/model.tests compares the whole program with a slow model, to the millisecond, on generated inboxes and with runs killed at random.
-- All of that with sources too. src/sources_restart.tests kills a run at each file operation while it's partway through two sources' files, and the model's sources mirror each other, tie, stall, and are added and retired.
+- All of that with sources too. src/sources_restart.tests kills a run at each file operation while it's partway through two sources' files, and the model's sources mirror each other, tie, stall, disagree on speeds, and are added and retired.
+- That heartbeats with no speed make the same files as before (rule 13), and that older builds' checkpoints open, with their heartbeats at 100.
 - Which runs are refused for their sources. It's proved that such a run reads no heartbeats and commits nothing.
 - That a longer backlog takes no more memory (rule 12, test/backlog.py).
 - That a run notices an input that's still being written, was overwritten as it was read, or has been replaced since.
