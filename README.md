@@ -95,7 +95,7 @@ The horizon has its limits:
 
 ## A damaged file
 
-If a run says that an hour, late or rejected file in `work/` is damaged, runs exit 1 and name it until its right contents are put back, even if you remove it. `published_before` doesn't pass such an hour. To get the right contents, run the same inputs, with the same options, into a new output folder. If sources were added or retired along the way, do that at the same points. Copy the file of that name from there, whether it has been published or is still in `work/`.
+If a run says that an hour, late or rejected file in `work/` is damaged, runs exit 1 and name it until its right contents are put back, even if you remove it. `published_before` doesn't pass such an hour. To get the right contents, run the same inputs, with the same options, into a new output folder. If sources were added or retired along the way, do that at the same points. If a build from before there were speeds read lines that gave one, use that build for those inputs. Copy the file of that name from there, whether it has been published or is still in `work/`.
 
 ## What counts as watching
 
