@@ -121,25 +121,29 @@ An output folder from before there were speeds goes on as it is, with the heartb
 
 ## How sure it is
 
-The numbers are those of the rules in NOTES.md. The proofs are about calls that return, and stop where the program reads a line or touches the disk.
+The numbers are those of the rules in NOTES.md. The proofs say what the program does with the heartbeats, settings and sources that it's handed, provided that it doesn't crash or hang. For every rule, these jobs are only tested:
+- **Options:** that they take effect as you typed them, which includes adding and retiring sources.
+- **Reading:** finding the inbox's files, reading each as its own source's, splitting it into lines, telling which are heartbeats, and reading their fields, such as the speed.
+- **Restarting:** finding the place in the inbox again, and putting the output folder back in order.
+- **Naming:** the output files' names, and how times are spelled.
 
 **Proved**
 
-1. **Checkpoints change no session.** Wherever they fall, and though each is saved and read back, the same heartbeats are late or duplicates, and the same sessions are closed in the same order (src/any_schedule.stet). That's for the same heartbeats, additions, retirements and uses of `--until`, in the same order. Finding the place in the inbox again, and mending the output folder, are only tested.
-2. **Each millisecond of a session is counted once,** as watched, paused or seeking, at any speed. A heartbeat that's still waiting is joined only once, however often it comes, at whatever speeds and from whichever sources, and a late one changes no session. `seen` lists no millisecond twice, and `seen_ms` is how many it lists.
-3. **Skipping isn't watching.** The time between two heartbeats is counted just as the table above says, at the earlier one's speed. So a skip can pass for playback only if playing at that speed could have covered it, allowing for drift and rounding, as when the player sent nothing for that long. A session's line reads back as that session's numbers, and its `seen` has just the parts that were played. Reading the speed from a line, and how a session's times are spelled, are only tested.
-4. **Silence ends a session, and nothing else does.** Heartbeats are joined in time order, and ties by their sources' names and then by arrival, each at its earliest such place and with the speed that it has there. One continues its session exactly when it comes before the silence is up, and a session is closed at the first checkpoint after the folder's cutoff has reached that time. That's the earliest cutoff of a source that isn't retired. The machine's date is never read.
-5. **A complete hour gets no more sessions.** It has no open session or waiting heartbeat in it, and stays complete as sessions are closed. A file is published only after a checkpoint in which it's complete has been saved. That a late or rejected file gets no more lines once it's complete is only tested.
-6. **No line is lost on its way to the disk.**
-   - Each line that's read is taken once, and unless it's blank and within the limit, is counted as just one of accepted, duplicate, late or rejected. One that's over 16,384 bytes is rejected, with its first 1,024 as its text.
-   - An accepted heartbeat waits until it's joined into one session. A late or rejected line is added to the lines for its file, and each closed session is added once, under the hour of its end.
-   - A commit writes and syncs the lines that it holds before it saves the checkpoint that counts them, and a run that succeeds ends with a commit.
-   - Splitting a file into lines, cutting long ones short, telling which are heartbeats, holding the lines until the next commit, and the files' names are only tested. `--abandon` gives up lines on purpose.
-7. **Heartbeats move their source's present just as far as `--quorum` different viewers in a row have all got,** and no less. Late heartbeats, those that the same source has already sent and those beyond the horizon don't count. So with a quorum above 1, one wrong clock can't take it further than another viewer has got. With a quorum of 1 it can, and so can a wrong `--until`. `--until` and `--retire` are applied only once the inbox has been read with no file reported as still being written. That they're then applied, and as they were typed, is only tested.
-8. **Once there's a cutoff, no line moves it by more than the horizon,** be it a source's or the folder's. A heartbeat beyond the horizon changes neither the cutoff nor the row of viewers.
-9. **`published_before` never passes an hour that the checkpoint lists as unpublished.** A file that the checkpoint marks as held is never taken as published because it's missing. That a run which reports damage has marked the right files, and that later runs name them until they're mended, is only tested.
-10. **A heartbeat is late just when it's before its own source's cutoff, or that source is retired.** It changes no other source. A source that's added starts at the folder's cutoff, and `--until` leaves a retired one alone. That each file is read as its own source's is only tested.
-11. **Two sources' heartbeats can be swapped.** The same ones are late, as many are accepted, and the same is left to make sessions from, speeds included (src/any_interleaving.stet). That whole runs publish the same files, however their inputs interleave, is only tested.
+1. **Checkpoints change no session.** Given the same heartbeats, additions, retirements and uses of `--until` in the same order, it doesn't matter when checkpoints are saved and read back. The same heartbeats are late or duplicates, and the same sessions are closed in the same order (src/any_schedule.stet).
+2. **Each millisecond of a session is counted once,** as watched, paused or seeking, at any speed. A heartbeat is joined to a session only once, however often it comes, at whatever speeds and from whichever sources. A late one changes no session. `seen` lists no millisecond twice, and `seen_ms` is how many it lists.
+3. **Skipping isn't watching.** The time between two heartbeats is counted just as the table under "What counts as watching" says, at the earlier one's speed. So a skip passes for playback only if playing at that speed could have covered it, allowing for drift and rounding. A session's line has that session's numbers, and its `seen` has just the parts that were played.
+4. **Silence ends a session, and nothing else does.** A heartbeat continues its session exactly when it comes before the silence is up. A session is closed at the first checkpoint after every source that isn't retired has a cutoff at or past the end of that silence. Heartbeats are joined in time order, with ties going by source name and then by arrival. Of several copies, the first in that order gives the place and the speed. The machine's date is never read.
+5. **A complete hour gets no more sessions.** An hour is complete once the folder's cutoff is past its end by the silence. By then, no open session or waiting heartbeat can end in it. A checkpoint is saved before any file is published. That an hour, late or rejected file is published only once it has all its lines is only tested.
+6. **Every line that's read is accounted for.**
+   - It's counted once, as accepted, duplicate, late or rejected, unless it's blank. One that's over 16,384 bytes is rejected even if it's blank, with its first 1,024 as its text.
+   - An accepted heartbeat waits until it's joined into one session. Each closed session is filed once, under the hour of its end, and each late or rejected line under its input's name.
+   - The lines that are on hand at a checkpoint are safely on the disk before it's saved, and a run that succeeds ends with a checkpoint. That none is dropped while it waits for one is only tested.
+   - `--abandon` gives up unread lines on purpose.
+7. **Heartbeats move their source's present just as far as `--quorum` different viewers in a row have all got.** Late heartbeats, those that the same source has already sent and those beyond the horizon don't count. So with a quorum above 1, one wrong clock can't take it further than another viewer has got. With a quorum of 1 it can, and so can a wrong `--until`. `--until` and `--retire` are never applied before the inbox has been read, or in a run that reports a file as still being written.
+8. **Once there's a cutoff, no line moves it by more than the horizon,** be it a source's cutoff or the folder's. A heartbeat beyond the horizon neither moves it nor has a part in a quorum.
+9. **`published_before` never passes an hour that the checkpoint lists as having an unpublished file.** Once the checkpoint records that a file may be damaged, that file is never taken as published just because it's missing. The rest is only tested: that `published_before` doesn't pass an hour that could still get sessions, that the right files are recorded, and that runs name them until they're mended.
+10. **A heartbeat is late just when it's before its own source's cutoff, or that source is retired.** No heartbeat moves another source's cutoff. A source that's added starts at the folder's cutoff, and `--until` leaves a retired one alone.
+11. **It doesn't matter which of two sources' heartbeats is read first.** The same ones are late, as many are accepted, and the same heartbeats and speeds are left to make sessions from (src/any_interleaving.stet). That whole runs publish the same files, however their inputs interleave, is only tested.
 
 The code that joins heartbeats into sessions is also proved never to index out of range, overflow or take heartbeats out of order, apart from counters that would have to pass 2^63.
 
@@ -148,7 +152,7 @@ The code that joins heartbeats into sessions is also proved never to index out o
 - That the parts fit together, from the command line and the inbox to the published files and the totals. src/model.tests compares the whole program with a slow model, to the millisecond, on generated inboxes and with runs killed at random.
 - All of that with sources too. src/sources_restart.tests kills a run at each file operation while it's partway through two sources' files, and the model's sources mirror each other, tie, stall, disagree on speeds, and are added and retired.
 - That heartbeats with no speed make the same files as before (rule 13), and that older builds' checkpoints open, with their heartbeats at 100.
-- Which runs are refused for their sources. It's proved that such a run reads no heartbeats and commits nothing.
+- Which runs are refused for their sources. It's proved that such a run reads no heartbeats and saves no checkpoint.
 - That a longer backlog takes no more memory (rule 12, test/backlog.py).
 - That a run notices an input that's still being written, was overwritten as it was read, or has been replaced since.
 - That a first run leaves alone any files that it finds, and that the output follows the umask.
