@@ -1,7 +1,7 @@
 # Notes
 
 ## Open questions
-- **Whose speed counts when several sources send one heartbeat with different speeds?** The ticket says the copy that's read first. But which source is read first depends on how their files interleave and on where a run was killed, so that would break rules 1 and 11. So it's the first copy from the first source by name that sent it in time, which is the copy that already gives the heartbeat its place. Within one source it's the copy that's read first, as the ticket says. The names decide even if an `--until`, an addition or a retirement came between the copies, since a kill can change which side of one a file is read on. Is that the copy you want?
+None.
 
 ## Rules that must always hold
 1. A restart changes nothing: however often a run is killed, I get the same files, with no session split. That goes for a folder with sources too.
@@ -15,7 +15,7 @@
 9. `status` never says that an hour is out when it was reported damaged and hasn't been published since.
 10. No heartbeat is late because of what another source sent, unless its source was added afterward or is retired.
 11. How the sources' files interleave, within a run or across runs, changes no published file, so long as each source's come in order, on the same side of each `--until`, addition and retirement.
-12. When every source has files waiting for the same hours, memory doesn't grow with the number of those hours, however the files divide them.
+12. When every source has files waiting for the same hours, memory doesn't grow with the number of those hours, however the files divide them. The exception is a source whose cutoff isn't moving, as when it has fewer viewers than the quorum.
 13. Heartbeats that give no speed make the same files as they did before there were speeds.
 
 ## Other rules
@@ -30,7 +30,7 @@
 - One viewer's devices share a session for a title. If they're at different places, each heartbeat looks like a seek.
 - A source's files, or those of an inbox without sources, continue each other in the order of their names, and their lines are roughly in time order. Heartbeats that overlap or are out of order by more than the lateness, as in a file that's grouped by viewer, are late. A `--lateness` as long as a file avoids that.
 - Each heartbeat takes time in proportion to `--quorum`. If that's as large as the audience, one stuck clock holds up every hour. It also takes a lookup for each source.
-- Heartbeats with the same time are taken in the order of their sources' names, and then of arrival. One that matches another in viewer, title, time, position and state is a duplicate, whatever its speed, or late if its time has passed in its own source. The first copy in that order decides the speed.
+- Heartbeats with the same time are taken in the order of their sources' names, and then of arrival. One that matches another in viewer, title, time, position and state is a duplicate, whatever its speed, or late if its time has passed in its own source. The first copy in that order decides the speed. So when sources disagree, it's the first by name that sent it in time, even if an `--until`, an addition or a retirement came between the copies.
 - A duplicate takes part in a source's quorum only the first time that this source sends it. It's never counted among those accepted beyond the horizon.
 - There's a cutoff just when `status` gives a `late_before`. So the very start of the year 0000, which nothing can be before, isn't one.
 - A run that fails also says how many heartbeats it accepted beyond the horizon. The next run counts again those that came after the last checkpoint.

@@ -65,7 +65,7 @@ A name is 1 to 64 lowercase ASCII letters, digits, hyphens or underscores. Each 
 - **Sessions are joined across sources.** A heartbeat that another source has had accepted is a duplicate, unless it's late in its own, and still takes part in its own source's quorum. Ties go by the sources' names, and then by arrival, and so does the choice of speed if its copies disagree.
 - **A file that's still being written** stops only its own source. The run names each one and exits 3, without applying `--until` or `--retire`.
 
-A run always reads on in the source that's furthest behind. So when every source has files for the same hours, a longer backlog takes no more memory.
+A run always reads on in the source that's furthest behind. So when every source has files for the same hours, a longer backlog takes no more memory, unless a source's cutoff isn't moving.
 
 ### A source that has stopped
 
