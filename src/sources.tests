@@ -212,3 +212,20 @@ test "a file that changed is known by its source too" with scenarios {
     expect complaint("run in out").contains(`west/1.jsonl" has changed`)
   })
 }
+
+test "a run that reports damage keeps the source that it added" with scenarios {
+  with_machine(() => {
+    deliver("east/1.jsonl", ["10:00:00", "10:40:00"].map(at => beats(["a", "b", "c"], at, 0)))
+    expect succeed("run in out --sources east") == counts(6, 6, 0, 0, 0, 3) + "\n"
+    right = files_under("out/work")[ten]
+    write_file("out/work/{ten}", "x")
+    expect complaint("run in out --sources west").contains("damaged")
+
+    write_file("out/work/{ten}", right)
+    deliver("east/2.jsonl", [beats(["a", "b", "c"], "12:30:00", 0)])
+    expect succeed("run in out") == counts(3, 3, 0, 0, 0, 0) + "\n" and published().is_empty()
+
+    deliver("west/1.jsonl", [beat("w", "10:41:00", 0), beat("w", "10:41:10", 10)])
+    expect succeed("run in out") == counts(2, 2, 0, 0, 0, 0) + "\n"
+  })
+}
