@@ -48,7 +48,7 @@ pub fn run(from: Path, to: Path, request: Request) -> Outcome fails io.Error | e
 
   // A run that's refused for its sources reads no heartbeats, and saves nothing.
   claim before Batch.read_inbox(_, _, _) { take_up_sources returned _ }
-  claim before Store.commit(_, _, _) { take_up_sources returned _ }
+  claim before Store.save(_, _) { take_up_sources returned _ }
 
   if io.is_within(from, to) {
     fail error.other("the inbox can't be inside the output folder")
@@ -58,7 +58,9 @@ pub fn run(from: Path, to: Path, request: Request) -> Outcome fails io.Error | e
 
   out = Store.open(to)
   var state = resume_or_start(out, to, request)
+  old_sources = state.job.tracker.sources.size
   take_up_sources(edit state.job, from, to, request)
+  if state.job.tracker.sources.size > old_sources { out.keep_options(state) }
   var batch = Batch { state, checkpoint_every: request.checkpoint_every }
 
   outcome = batch.catch_up(from, out, request) catch e {

@@ -19,6 +19,7 @@ claim never uses Clock.now
 claim never uses files except [
   files.read,
   Store.open,
+  Store.keep_options,
   Store.recover,
   Store.commit,
   Store.hold_drafts,

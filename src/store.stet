@@ -68,6 +68,10 @@ pub fn Store.check_unused(self) {
   }
 }
 
+// Saves the last checkpoint again, with what this run's options have changed in it. This comes
+// before `recover`, which may fail.
+pub fn Store.keep_options(self, state: Checkpoint) { @save(state) }
+
 // Brings the folder back in line with its checkpoint, wherever the last run stopped.
 pub fn Store.recover(self, edit state: Checkpoint) {
   @forget_published(edit state)
