@@ -17,6 +17,7 @@ None.
 11. How the sources' files interleave, within a run or across runs, changes no published file, so long as each source's come in order, on the same side of each `--until`, addition and retirement.
 12. When every source has files waiting for the same hours, memory doesn't grow with the number of those hours, however the files divide them. The exception is a source whose cutoff isn't moving, as when it has fewer viewers than the quorum.
 13. Heartbeats that give no speed make the same files as they did before there were speeds.
+14. A file that arrives in order is never overtaken, whenever runs happen.
 
 ## Other rules
 - A heartbeat's other fields are ignored, its time may have any offset, and anything finer than a millisecond is dropped. Blank lines are skipped and not counted, unless they're too long. A carriage return counts toward a line's length.
@@ -38,6 +39,7 @@ None.
 - An input file is known by its name, which the checkpoint keeps for good. It may be removed once it has been read. If it has changed, runs fail until it's renamed or removed.
 - If an input is overwritten while it's being read, even with its size and modification time kept, that run fails, and keeps nothing of the new contents. A change to its mode or links fails the run too, and the next one goes on.
 - An input that's moved, removed or replaced while it's being read is read to its end, so long as it keeps its size, its modification time and the part that has been read.
+- A file that arrives during a run may wait for the next one, and so `--until` and `--retire` don't wait for it. Files that keep arriving don't keep a run from finishing.
 - A file that a run stopped partway through is finished before any other of its source. Hidden files in the inbox are ignored.
 - Sources are read side by side, so a kill may leave a file partway in each. `status` gives the first source's as `reading`. If several are lost, each takes a run with `--abandon`.
 - A run that stops at a file that's still being written doesn't apply `--until` or `--retire`, even if that file is a retired source's. With sources, it names the later files that are still being written too.

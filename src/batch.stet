@@ -191,7 +191,11 @@ fn Batch.find_backlog(edit self, from: Path, source: Size) -> Backlog {
   interrupted = @state.reading.get(source_name)
   var unread = Deque<Input>()
   if interrupted is some(input) { unread.push_back(input) }
-  for name in inbox.list(from, source_name) {
+  names = inbox.list_without_gaps(from, source_name, name => {
+    not @state.finished.has(name) and interrupted?.name != name
+  })
+
+  for name in names {
     if edit @state.finished.get(name) is some(input) {
       inbox.check_unchanged(from, edit input)
     } else if interrupted?.name != name {

@@ -38,4 +38,7 @@ test "whatever a listing misses as files arrive in order, a run takes them up wi
   unread = batch.find_backlog("in", 0).unread.map(input => input.name)
   expect unread == arrived.first_items(unread.size).map(file => input_name.of(source, file))
   expect unread.size >= waiting and Fs.list.calls.size < most_listings
+
+  // stet warns of answers that are left over.
+  while Fs.list.calls.size < most_listings { _ = inbox.list("in") }
 }

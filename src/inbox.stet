@@ -18,6 +18,16 @@ pub fn list(inbox: Path, source: Str = unnamed) -> List<Text> {
   names.filter(is_ready).map(file => input_name.of(source, file))
 }
 
+// Like `list`, but if files are arriving in order, no new one is listed without those before it.
+//
+// A listing may miss a file that arrives during it, and yet have a later one. A second listing has
+// all that arrived before the first one's last new file, but can't be trusted beyond that.
+pub fn list_without_gaps(inbox: Path, source: Str, is_new: fn(Str) -> Bool) -> List<Text> {
+  first = list(inbox, source)
+  last_new = first.filter(name => is_new(name)).max() else return first
+  list(inbox, source).filter(name => name <= last_new or not is_new(name))
+}
+
 // A hidden name, or one with another ending, is how a sender says that a file isn't ready.
 fn is_ready(name: Str) -> Bool { name.ends_with(".jsonl") and not name.starts_with(".") }
 
