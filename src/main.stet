@@ -3,6 +3,8 @@
 //
 // Turns files of playback heartbeats into hourly files of viewing sessions.
 import cli
+import file_changes
+import file_details
 import io
 import json
 import time
@@ -25,6 +27,26 @@ claim never uses files except [
   Store.hold_drafts,
 ]
 
+// A run's files are changed through the folder that it opened and locked, and never by a path,
+// which may have come to name another folder.
+claim never uses files except [
+  files.read,
+  io.Folder.open_or_create,
+  io.Folder.lock,
+  io.Folder.make_folders,
+  io.Folder.open_to_write,
+  io.Folder.save,
+  io.Folder.rename,
+  io.Folder.rename_new,
+  io.Folder.remove,
+  io.Folder.sync,
+  file_changes.write_from,
+  file_changes.Writer.add,
+  file_changes.Writer.sync,
+  file_details.set_metadata,
+]
+
+claim never uses io.Folder.open_or_create except [Store.open]
 claim never uses io.rename_new except [Store.commit]
 
 // A run's work reaches the store only by the function that has claims about it.

@@ -1,4 +1,5 @@
 // Runs the real main beside other output folders, which it has to leave alone.
+import file_details
 import sim
 import server/scenarios { main_host, read_file, remove_file, run_command, write_file }
 import ./main
@@ -13,6 +14,12 @@ fn rename(from: Path, to: Path) {
     with Fs, Disk, FileInfo, FileControl = edit disk {
       expect Fs.rename(:path(from), :path(to)) is :done
     }
+  })
+}
+
+fn link(target: Path, at: Path) {
+  main_host().edit_disk((edit disk) => {
+    with Fs, Disk, FileInfo, FileControl = edit disk { file_details.make_symlink(target, at) }
   })
 }
 
@@ -37,5 +44,64 @@ test "a run doesn't overwrite the folder that has replaced its own" with scenari
 
     _ = succeed("run in2 out --until 2027-01-06T12:00:00Z")
     expect published()[ten].lines().size == 1 and published()[ten].contains(`"viewer":"ann"`)
+  })
+}
+
+const most_operations = 900
+
+// Each run on these leaves hour 10 growing or publishes it, and has lines to set aside.
+fn deliver_first() {
+  write_file("in/east/1.jsonl", crowd("10:00:00") + crowd("10:40:00") + "oops\n")
+}
+
+fn deliver_second() {
+  lines = crowd("10:50:00") + beat("ann", "10:00:00", 0) + crowd("11:40:00") + crowd("12:20:00")
+  write_file("in/east/2.jsonl", lines)
+}
+
+type Switch = replaced | relinked
+
+test "whenever its folder is replaced or relinked, a run keeps to it" with scenarios {
+  run_as_written()
+  set_time_limit(300s)
+  with_machine(() => {
+    switch = each(Switch.all)
+    own: Path = if switch == :replaced { "out" } else { "old" }
+    deliver_first()
+    _ = succeed("run in {own} --sources east")
+
+    // Its files have the same names. A run that begins there is refused, for its silence.
+    _ = succeed("run in new --sources east --silence 29m")
+    other = files_under("new")
+    deliver_second()
+    _ = succeed("run in reference --sources east")
+    if switch == :relinked {
+      link("old", "out")
+      link("new", "next")
+    }
+
+    operation = each(1..=most_operations)
+    (result, switched) = sim.pause_at_file_operation(
+      operation,
+      1m,
+      () => run_command("run in out --silence 30m --checkpoint-every 5"),
+      _ => if switch == :replaced {
+        rename("out", "old")
+        rename("new", "out")
+      } else {
+        rename("next", "out")
+      },
+    )
+    if operation == most_operations { expect switched is none }  // So no operation was left out.
+    if switched is none { return }
+
+    expect files_under(if switch == :replaced { "out" } else { "new" }) == other
+    if result.exit_code != 0 {
+      expect result.exit_code == 1
+      _ = succeed("run in old")
+    }
+
+    expect published("old") == published("reference") and published("old").size == 3
+    expect succeed("status old") == succeed("status reference")
   })
 }
