@@ -18,6 +18,7 @@ None.
 12. When every source has files waiting for the same hours, memory doesn't grow with the number of those hours, however the files divide them. The exception is a source whose cutoff isn't moving, as when it has fewer viewers than the quorum.
 13. Heartbeats that give no speed make the same files as they did before there were speeds.
 14. A file that arrives in order is never overtaken, whenever runs happen.
+15. A run changes no other output folder's files.
 
 ## Other rules
 - A heartbeat's other fields are ignored, its time may have any offset, and anything finer than a millisecond is dropped. Blank lines are skipped and not counted, unless they're too long. A carriage return counts toward a line's length.
@@ -49,5 +50,7 @@ None.
 - A link in the inbox is followed only if it stays inside the inbox, and one in a source's folder only if it stays inside that. Any other link, a folder or a pipe that's named `*.jsonl` makes runs fail until it's removed.
 - A file in `work/` that's missing, or can't be read when it's checked, is treated as damaged. After one is reported, runs name all that are, and publish nothing until all are right.
 - After a run is killed, or fails for another reason than damage, a complete file that has gone from `work/` is taken as published, since a reader may have moved it away. A file that was reported damaged is first moved to `work/released/`, so this never applies to its usual name.
+- If the output folder is moved, replaced or relinked during a run, that run goes on in the folder that it began in, or exits 1. Its messages still use the name that it was given.
+- `hours/`, `late/`, `rejected/`, `work/` and the same three in `work/` may be links that stay inside the output folder. A run follows no other link there.
 - A second run on the same output folder fails at once. `status` works at any time.
 - A run refuses an inbox that's inside the output folder, and an output folder that has published or unfinished files but no checkpoint.

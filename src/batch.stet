@@ -118,7 +118,7 @@ fn Batch.warn_of_horizon(self) {
 
 fn resume_or_start(out: Store, to: Path, request: Request) -> Checkpoint {
   wanted = request.wanted
-  saved = store.load(to) else {
+  saved = out.last_saved() else {
     out.check_unused()
     return Checkpoint.new(wanted.over(policy.defaults), request.sources.first() else unnamed)
   }

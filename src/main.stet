@@ -47,7 +47,7 @@ claim never uses files except [
 ]
 
 claim never uses io.Folder.open_or_create except [Store.open]
-claim never uses io.rename_new except [Store.commit]
+claim never uses io.Folder.rename_new except [Store.commit]
 
 // A run's work reaches the store only by the function that has claims about it.
 claim never uses Store.commit except [batch.Batch.commit, Store.recover]

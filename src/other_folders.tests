@@ -105,3 +105,19 @@ test "whenever its folder is replaced or relinked, a run keeps to it" with scena
     expect succeed("status old") == succeed("status reference")
   })
 }
+
+test "a link in the output folder is followed, if it stays inside" with scenarios {
+  run_as_written()
+  with_machine(() => {
+    deliver_first()
+    _ = succeed("run in out --sources east")
+    linked: Path = each("out/hours", "out/work", "out/work/hours")
+    rename(linked, "{linked}-real")
+    link(if "{linked}" == "out/work" { "work-real" } else { "hours-real" }, linked)
+    deliver_second()
+    _ = succeed("run in out")
+    _ = succeed("run in reference --sources east")
+    expect published().values().has(published("reference")[ten])
+    expect succeed("status out") == succeed("status reference")
+  })
+}

@@ -12,7 +12,7 @@ import file_details
 import io
 import system
 import ./checkpoint { Checkpoint, Fingerprint }
-import ./input_name { path_in }
+import ./input_name
 import ./job { Unwritten }
 import ./output { OutputFile }
 import ./source { unnamed }
@@ -20,50 +20,63 @@ import ./source { unnamed }
 const read_bits = 0o444
 const owner_write_bit = 0o200
 
-pub type Store { top: Path, lock: io.Lock }
+// The folder stays open, and every path is below it. So a run keeps to the folder that it locked,
+// even if that's moved, or its name is given to another.
+pub type Store {
+  top: io.Folder,
+  lock: io.Lock,
+  places: Map<Text, Text>,  // where the folders such as work/hours are, since they may be links
+}
 
 // A draft doesn't have what was written to it. Only `hold_drafts` gives out the message.
 pub type Damaged { problem: LogLine }
 
-pub fn Store.open(top: Path) -> Store {
-  io.make_folders(top)
+pub fn Store.open(path: Path) -> Store {
+  top = io.Folder.open_or_create(path)
 
   // The system releases the lock however this process ends, so it's never left stale.
-  lock = io.lock("{top}/", 0s) catch io.Error { reason: :busy, .. } {
-    fail error.other("another run is using {top.display()}")
+  lock = top.lock(0s) catch io.Error { reason: :busy, .. } {
+    fail error.other("another run is using {path.display()}")
   }
 
-  io.make_folders("{top}/work")
-  for folder in output.folders {
-    io.make_folders("{top}/{folder}")
-    io.make_folders("{top}/work/{folder}")
-  }
+  // An open folder follows no links, so they're followed here, while the path still names it.
+  folders: List<Text> = output.folders.flat_map(folder => ["{folder}", "work/{folder}"]) + ["work"]
+  places = Map.of(folders, name => (name, file_details.resolve_inside_text(path, name, :follow)))
+  named = file_details.metadata(path, true)
+  if named?.is_same_file(file_details.metadata_of(top)) != true { fail io.error(path, :changed) }
 
-  Store { top, lock }
+  for _, place in places { top.make_folders(place) }
+  Store { top, lock, places }
 }
 
 // Returns none if no run has used this folder. It needs no lock, since a save is atomic.
 pub fn load(top: Path) -> Checkpoint? {
-  path = checkpoint_path(top)
+  path: Path = "{top}/work/checkpoint"
   saved = io.read(path) catch io.Error { reason: :missing, .. } { return none }
   checkpoint.decode(saved) else fail error.other("{path.display()} is damaged")
+}
+
+pub fn Store.last_saved(self) -> Checkpoint? {
+  path = @checkpoint_path()
+  saved = @top.read(path) catch io.Error { reason: :missing, .. } { return none }
+  checkpoint.decode(saved) else fail error.other("{@top.name_of(path)} is damaged")
 }
 
 // Starting over beside an earlier run's files could split its sessions or count them again. And
 // `recover` would remove any drafts. They can't be a killed first run's, which saves a checkpoint
 // before it writes one.
 pub fn Store.check_unused(self) {
-  if io.exists("{@top}/work/released") {
-    fail error.other("{@top.display()} has work/released/, but no checkpoint")
+  if @top.exists("{@places["work"]}/released") {
+    fail error.other("{@top.name} has work/released/, but no checkpoint")
   }
 
   for folder in output.folders {
-    if not io.list_names("{@top}/{folder}").is_empty() {
-      fail error.other("{@top.display()} has files in {folder}/, but no checkpoint")
+    if not @top.list_names(@folder(:published, folder)).is_empty() {
+      fail error.other("{@top.name} has files in {folder}/, but no checkpoint")
     }
 
-    if not io.list_names("{@top}/work/{folder}").is_empty() {
-      fail error.other("{@top.display()} has files in work/{folder}/, but no checkpoint")
+    if not @top.list_names(@folder(:draft, folder)).is_empty() {
+      fail error.other("{@top.name} has files in work/{folder}/, but no checkpoint")
     }
   }
 }
@@ -84,19 +97,19 @@ pub fn Store.recover(self, edit state: Checkpoint) {
   @commit(edit state, Map())
 
   for folder in output.folders {
-    drafts: Path = "{@top}/work/{folder}"
-    for name in list_drafts(drafts, state) {
+    drafts = @folder(:draft, folder)
+    for name in @list_drafts(drafts, state) {
       is_listed = state.drafts.any((file, _) => file.folder() == folder and file.name() == name)
-      if not is_listed { io.remove(path_in(drafts, name)) }
+      if not is_listed { @top.remove("{drafts}/{name}") }
     }
   }
 }
 
 // A source's drafts are in a folder of their own.
-fn list_drafts(folder: Path, state: Checkpoint) -> List<Text> {
-  io.list_names(folder).flat_map(name => {
+fn Store.list_drafts(self, folder: Str, state: Checkpoint) -> List<Text> {
+  @top.list_names(folder).flat_map(name => {
     if not state.job.tracker.has_source(name) { return [name] }
-    io.list_names("{folder}/{name}").map(file => input_name.of(name, file))
+    @top.list_names("{folder}/{name}").map(file => input_name.of(name, file))
   })
 }
 
@@ -106,15 +119,16 @@ fn Store.forget_published(self, edit state: Checkpoint) {
   claim every file in state.held { state.drafts.get(file) == (old state).drafts.get(file) }
 
   for file in state.drafts.keys() {
-    if state.held.has(file) or not state.is_complete(file) or io.exists(@find_draft(file)) {
+    if state.held.has(file) or not state.is_complete(file) or @top.exists(@find_draft(file)) {
       continue
     }
 
     // That run may have been killed before it synced the two folders.
-    make_source_folder(@top, file)
-    make_source_folder("{@top}/work", file)
-    io.sync_parent(@published_path(file))
-    io.sync_parent(@draft_path(file))
+    for stage in [Stage.published, :draft] {
+      @make_source_folder(stage, file)
+      @top.sync(@parent(stage, file))
+    }
+
     _ = state.drafts.swap_remove(file)
   }
 }
@@ -126,15 +140,15 @@ fn Store.check_held(self, state: Checkpoint) {
     if not state.held.has(file) { continue }
     draft = @find_draft(file)
     is_growing = not state.is_complete(file)
-    check_draft(draft, written, may_have_more: is_growing) catch e {
+    @check_draft(draft, written, may_have_more: is_growing) catch e {
       problems = if problems is some(others) { "{others}; {e.problem}" } else { e.problem }
       continue
     }
 
     // What was put back may be a copy of a published file, which is read-only.
-    mode = mode_of(draft)
+    mode = @mode_of(draft)
     if is_growing and (mode & owner_write_bit) == 0 {
-      file_details.chmod(draft, mode | owner_write_bit)
+      file_details.set_metadata(@top, draft, mode: mode | owner_write_bit)
     }
   }
 
@@ -146,7 +160,7 @@ fn Store.check_held(self, state: Checkpoint) {
 pub fn Store.hold_drafts(self, state: Checkpoint, damage: Damaged) -> error.Error {
   claim if succeeds { Store.save returned _ }
   claim before Store.save(_, saved) {
-    last load returned some(loaded)
+    last Store.last_saved returned some(loaded)
       and identical(saved, Checkpoint { ..loaded, drafts: saved.drafts, held: saved.held })
       and every file, written in loaded.drafts {
         if state.drafts.has(file) { saved.held.has(file) and saved.drafts.get(file) == written }
@@ -155,7 +169,7 @@ pub fn Store.hold_drafts(self, state: Checkpoint, damage: Damaged) -> error.Erro
 
   claim never uses files except [files.read, Store.save]
 
-  var last_saved = load(@top) else fail error.other("{@top.display()} has no checkpoint")
+  var last_saved = @last_saved() else fail error.other("{@top.name} has no checkpoint")
   last_saved.drafts.retain((file, _) => state.drafts.has(file))
   last_saved.held = Set.of(last_saved.drafts.keys())
   @save(last_saved)
@@ -239,9 +253,9 @@ pub fn Store.commit(self, edit state: Checkpoint, unwritten: Unwritten) {
 }
 
 fn Store.save(self, state: Checkpoint) {
-  claim if succeeds { io.save(durable: true) returned _ }
+  claim if succeeds { io.Folder.save(durable: true) returned _ }
 
-  io.save(checkpoint_path(@top), state.encode())
+  @top.save(@checkpoint_path(), state.encode())
 }
 
 // Cuts a draft to `size`, adds the lines, and syncs it.
@@ -250,14 +264,14 @@ fn Store.append(self, file: OutputFile, size: Size, lines: [u8]) {
   claim before file_changes.Writer.sync(_) { file_changes.Writer.add(_, lines) returned _ }
   claim if succeeds { file_changes.Writer.sync returned _ }
 
-  if size == 0 { make_source_folder("{@top}/work", file) }
-  path = @draft_path(file)
-  draft = io.open_to_write(path, create: size == 0) catch e {
-    if e.reason is :missing and size > 0 { fail gone(path) }
+  if size == 0 { @make_source_folder(:draft, file) }
+  path = @path(:draft, file)
+  draft = @top.open_to_write(path, create: size == 0) catch e {
+    if e.reason is :missing and size > 0 { fail @gone(path) }
     fail e
   }
 
-  if draft.size() < size { fail damaged(path) }
+  if draft.size() < size { fail @damaged(path) }
   file_changes.write_from(draft, size, (edit writer) => {
     writer.add(lines)
     writer.sync()
@@ -267,77 +281,93 @@ fn Store.append(self, file: OutputFile, size: Size, lines: [u8]) {
 // Moves a held draft aside before it stops being held. If the run is then killed, removing the file
 // that was called damaged still can't pass for publishing it.
 fn Store.release(self, file: OutputFile, written: Fingerprint) {
-  io.make_folders("{@top}/work/released/{file.folder()}")
-  make_source_folder("{@top}/work/released", file)
+  @top.make_folders(@parent(:released, file))
   draft = @find_draft(file)
-  move_checked(draft, written, () => io.rename(draft, @released_path(file)))
+  @move_checked(draft, written, () => @top.rename(draft, @path(:released, file)))
 }
 
 fn Store.publish(self, file: OutputFile, written: Fingerprint) {
   draft = @find_draft(file)
-  published = @published_path(file)
-  make_source_folder(@top, file)
-  move_checked(draft, written, () => {
-    file_details.chmod(draft, mode_of(draft) & read_bits)
-    io.rename_new(draft, published)
+  published = @path(:published, file)
+  @make_source_folder(:published, file)
+  @move_checked(draft, written, () => {
+    file_details.set_metadata(@top, draft, mode: @mode_of(draft) & read_bits)
+    @top.rename_new(draft, published)
   }) catch io.Error { reason: :exists, .. } {
     // A power cut during the rename can leave the file with both names.
-    if not holds(published, written) {
-      fail error.other("{published.display()} is in the way, and won't be replaced")
+    if not @holds(published, written) {
+      fail error.other("{@top.name_of(published)} is in the way, and won't be replaced")
     }
 
-    io.sync(published)
-    io.sync_parent(published)
-    io.remove(draft)
+    @top.sync(published)
+    @top.sync(@parent(:published, file))
+    @top.remove(draft)
   }
 }
 
-fn move_checked(draft: Path, written: Fingerprint, move: fn() fails io.Error) {
-  check_draft(draft, written)
+fn Store.move_checked(self, draft: Str, written: Fingerprint, move: fn() fails io.Error) {
+  @check_draft(draft, written)
   move() catch e {
-    if e.reason is :missing { check_draft(draft, written) }  // It may have been removed meanwhile.
+    if e.reason is :missing { @check_draft(draft, written) }  // It may have been removed meanwhile.
     fail e
   }
 }
 
-fn check_draft(path: Path, written: Fingerprint, may_have_more: Bool = false) {
-  is_right = holds(path, written, may_have_more) catch e {
-    fail if e.reason is :missing { gone(path) } else { Damaged { problem: "{e}" } }
+fn Store.check_draft(self, path: Str, written: Fingerprint, may_have_more: Bool = false) {
+  is_right = @holds(path, written, may_have_more) catch e {
+    fail if e.reason is :missing { @gone(path) } else { Damaged { problem: "{e}" } }
   }
 
-  if not is_right { fail damaged(path) }
+  if not is_right { fail @damaged(path) }
 }
 
-fn damaged(path: Path) -> Damaged { Damaged { problem: "{path.display()} is damaged" } }
-
-fn gone(path: Path) -> Damaged {
-  Damaged { problem: "{path.display()} is damaged: it's gone" }
+fn Store.damaged(self, path: Str) -> Damaged {
+  Damaged { problem: "{@top.name_of(path)} is damaged" }
 }
 
-fn holds(path: Path, expected: Fingerprint, may_have_more: Bool = false) -> Bool {
+fn Store.gone(self, path: Str) -> Damaged {
+  Damaged { problem: "{@top.name_of(path)} is damaged: it's gone" }
+}
+
+fn Store.holds(self, path: Str, expected: Fingerprint, may_have_more: Bool = false) -> Bool {
   var found = Fingerprint {}
   max_bytes = if may_have_more { expected.size } else { system.no_limit }
-  file_details.open_regular_file(path).read_with(max_bytes: max_bytes, piece => found.add(piece))
+  @top.open(path).read_with(max_bytes: max_bytes, piece => found.add(piece))
   found == expected
 }
 
-fn mode_of(path: Path) -> Int {
-  file_details.metadata_of(file_details.open_regular_file(path)).mode
+fn Store.mode_of(self, path: Str) -> Int { file_details.metadata_of(@top.open(path)).mode }
+
+fn Store.find_draft(self, file: OutputFile) -> Text {
+  released = @path(:released, file)
+  if @top.exists(released) { released } else { @path(:draft, file) }
 }
 
-fn Store.find_draft(self, file: OutputFile) -> Path {
-  if io.exists(@released_path(file)) { @released_path(file) } else { @draft_path(file) }
+// Where an output file is, on its way out. Only one that was held is ever in `released`.
+type Stage = draft | released | published
+
+fn Store.checkpoint_path(self) -> Text { "{@places["work"]}/checkpoint" }
+
+// `name` is one of `output.folders`.
+fn Store.folder(self, stage: Stage, name: Str) -> Text {
+  match stage {
+    :draft => @places["work/{name}"]
+    :released => "{@places["work"]}/released/{name}"
+    :published => @places[name]
+  }
 }
 
-fn checkpoint_path(top: Path) -> Path { "{top}/work/checkpoint" }
-fn Store.draft_path(self, file: OutputFile) -> Path { path_under("{@top}/work", file) }
-fn Store.published_path(self, file: OutputFile) -> Path { path_under(@top, file) }
-fn Store.released_path(self, file: OutputFile) -> Path { path_under("{@top}/work/released", file) }
-fn path_under(top: Path, file: OutputFile) -> Path { path_in("{top}/{file.folder()}", file.name()) }
+fn Store.path(self, stage: Stage, file: OutputFile) -> Text {
+  "{@folder(stage, file.folder())}/{file.name()}"
+}
+
+fn Store.parent(self, stage: Stage, file: OutputFile) -> Text {
+  path = @path(stage, file)
+  path.cut_last('/').0
+}
 
 // It's made when it's needed, since a reader may move the whole folder away.
-fn make_source_folder(top: Path, file: OutputFile) {
+fn Store.make_source_folder(self, stage: Stage, file: OutputFile) {
   name = file.name()
-  (source, _) = input_name.split(name)
-  if source != unnamed { io.make_folders("{top}/{file.folder()}/{source}") }
+  if input_name.split(name).0 != unnamed { @top.make_folders(@parent(stage, file)) }
 }
