@@ -105,5 +105,17 @@ ln -s ../west/1.jsonl many/north/4.jsonl
 expect_exit 1 "$PROGRAM" run many many-out
 expect_text stderr 'north/4.jsonl'
 
+# A copy that's made of hard links goes on by itself, and can't change a published hour.
+mkdir first second
+beat 10:00:00 0 > first/1.jsonl
+beat 10:50:00 0 > second/2.jsonl
+expect_exit 0 "$PROGRAM" run first original --until 2027-01-06T10:40:00Z
+cp -al original snap
+expect_exit 0 "$PROGRAM" run second original --until 2027-01-06T12:00:00Z
+expect_exit 0 "$PROGRAM" run first snap --until 2027-01-06T12:00:00Z
+wc -l original/hours/* snap/hours/* > counts
+expect_text counts '2 original/hours/2027-01-06T10.jsonl'
+expect_text counts '1 snap/hours/2027-01-06T10.jsonl'
+
 expect_exit 0 "$PROGRAM" --help
 expect_text stdout usage
