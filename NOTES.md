@@ -52,5 +52,6 @@ None.
 - After a run is killed, or fails for another reason than damage, a complete file that has gone from `work/` is taken as published, since a reader may have moved it away. A file that was reported damaged is first moved to `work/released/`, so this never applies to its usual name.
 - If the output folder is moved, replaced or relinked during a run, that run goes on in the folder that it began in, or exits 1. Its messages still use the name that it was given.
 - `hours/`, `late/`, `rejected/`, `work/` and the same three in `work/` may be links that stay inside the output folder. A run follows no other link there.
+- Output folders that share files by hard links, as after `cp -al`, go on as full copies would. A run copies a shared file in `work/` before it changes or publishes it, so it needs room for that.
 - A second run on the same output folder fails at once. `status` works at any time.
 - A run refuses an inbox that's inside the output folder, and an output folder that has published or unfinished files but no checkpoint.

@@ -35,11 +35,13 @@ claim never uses files except [
   io.Folder.lock,
   io.Folder.make_folders,
   io.Folder.open_to_write,
+  io.Folder.create_new,
   io.Folder.save,
   io.Folder.rename,
   io.Folder.rename_new,
   io.Folder.remove,
   io.Folder.sync,
+  io.File.add,
   file_changes.write_from,
   file_changes.Writer.add,
   file_changes.Writer.sync,

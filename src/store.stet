@@ -139,16 +139,8 @@ fn Store.check_held(self, state: Checkpoint) {
   for file, written in state.drafts {
     if not state.held.has(file) { continue }
     draft = @find_draft(file)
-    is_growing = not state.is_complete(file)
-    @check_draft(draft, written, may_have_more: is_growing) catch e {
+    @check_draft(draft, written, may_have_more: not state.is_complete(file)) catch e {
       problems = if problems is some(others) { "{others}; {e.problem}" } else { e.problem }
-      continue
-    }
-
-    // What was put back may be a copy of a published file, which is read-only.
-    mode = @mode_of(draft)
-    if is_growing and (mode & owner_write_bit) == 0 {
-      file_details.set_metadata(@top, draft, mode: mode | owner_write_bit)
     }
   }
 
@@ -266,6 +258,12 @@ fn Store.append(self, file: OutputFile, size: Size, lines: [u8]) {
 
   if size == 0 { @make_source_folder(:draft, file) }
   path = @path(:draft, file)
+
+  // It's read-only if it was put back from a published file, or shared with one.
+  if @unshare(file, path) is some(mode) and (mode & owner_write_bit) == 0 {
+    file_details.set_metadata(@top, path, mode: mode | owner_write_bit)
+  }
+
   draft = @top.open_to_write(path, create: size == 0) catch e {
     if e.reason is :missing and size > 0 { fail @gone(path) }
     fail e
@@ -276,6 +274,23 @@ fn Store.append(self, file: OutputFile, size: Size, lines: [u8]) {
     writer.add(lines)
     writer.sync()
   })
+}
+
+// Gives a draft a copy of its own if it has other names, as after `cp -al`, since those may be
+// another folder's files. Returns its mode, or none if no file is there.
+fn Store.unshare(self, file: OutputFile, draft: Str) -> Int? {
+  found = try file_details.metadata_in(@top, draft)
+  if found.kind != :file { return none }
+  if found.links > 1 {
+    // No input has a hidden name, so `recover` takes one that's left here for a stray draft.
+    spare = "{@folder(:draft, file.folder())}/.copy"
+    @top.remove(spare)
+    own = @top.create_new(spare, replacing: draft)
+    @top.open(draft).read_with(piece => own.add(piece))
+    @top.rename(spare, draft)
+  }
+
+  found.mode
 }
 
 // Moves a held draft aside before it stops being held. If the run is then killed, removing the file
@@ -291,7 +306,8 @@ fn Store.publish(self, file: OutputFile, written: Fingerprint) {
   published = @path(:published, file)
   @make_source_folder(:published, file)
   @move_checked(draft, written, () => {
-    file_details.set_metadata(@top, draft, mode: @mode_of(draft) & read_bits)
+    mode = @unshare(file, draft) else fail @top.error(draft, :missing)
+    file_details.set_metadata(@top, draft, mode: mode & read_bits)
     @top.rename_new(draft, published)
   }) catch io.Error { reason: :exists, .. } {
     // A power cut during the rename can leave the file with both names.
@@ -335,8 +351,6 @@ fn Store.holds(self, path: Str, expected: Fingerprint, may_have_more: Bool = fal
   @top.open(path).read_with(max_bytes: max_bytes, piece => found.add(piece))
   found == expected
 }
-
-fn Store.mode_of(self, path: Str) -> Int { file_details.metadata_of(@top.open(path)).mode }
 
 fn Store.find_draft(self, file: OutputFile) -> Text {
   released = @path(:released, file)
