@@ -188,3 +188,62 @@ test "drafts that are removed at any moment of a run aren't taken as published" 
     site.expect_to_be_mended()
   })
 }
+
+// Harms these drafts, and runs until all of them have been named. Returns the command that gives
+// them up, and from then on expects every other file.
+fn Site.lose(edit self, lost: [Draft], harm: Harm) -> Text {
+  for draft in lost { @harm(draft, harm) }
+  expect run_command(command).exit_code == 1
+  message = run_command(command).stderr
+  expect lost.all(draft => message.contains(draft.in_work()))
+
+  @expected.retain((path, _) => not lost.any(draft => draft.path == path))
+  command + lost.map(draft => " --give-up {draft.path}").join("")
+}
+
+fn Site.expect_only_to_lose(edit self, lost: [Draft]) {
+  @take_published()
+  expect @taken == @expected and files_under("out").keys() == ["work/checkpoint"]
+  names = lost.map(draft => "\"{draft.path}\"").sorted().join(",")
+  expect run_command("status out").stdout
+    == run_command("status reference").stdout.replace("}\n", ",\"given_up\":[{names}]}\n")
+}
+
+type Drafts = List<Draft> where 1 <= it.size <= 3
+
+test "giving up any damaged files gets the rest out, however often that run is killed" (
+  drafts: Drafts,
+  harm: Harm,
+  power_losses: List<Bool>,
+) with scenarios {
+  set_time_limit(300s)
+  with_drafts((edit site) => {
+    giving_up = site.lose(drafts, harm)
+    for loses_power in power_losses.first_items(4) {
+      _ = kill_at(giving_up, 1 + Sim.below(most_operations))
+      if loses_power { power_loss() }
+      site.take_published()
+    }
+
+    expect run_command(giving_up).exit_code == 0
+    site.expect_only_to_lose(Set.of(drafts).keys())
+  })
+}
+
+test "a run that gives up a file can be killed at any file operation" with scenarios {
+  run_as_written()
+  set_time_limit(300s)
+  with_drafts((edit site) => {
+    (draft, harm) = each((Draft.ten, Harm.garbled), (Draft.late, Harm.removed))
+    giving_up = site.lose([draft], harm)
+    operation = each(1..=most_operations)
+    was_killed = kill_at(giving_up, operation)
+    if operation == most_operations { expect not was_killed }
+    site.take_published()
+
+    // Once status lists it, no run needs to be told again.
+    is_given_up = run_command("status out").stdout.contains("given_up")
+    expect run_command(if is_given_up { command } else { giving_up }).exit_code == 0
+    site.expect_only_to_lose([draft])
+  })
+}

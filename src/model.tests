@@ -3,7 +3,7 @@
 import sim
 import server/scenarios { power_loss, run_command, write_file }
 import ./main
-import ./scene { kill_at, published }
+import ./scene { files_under, kill_at, published }
 
 const silence = 600_000
 const lateness = 60_000
@@ -103,7 +103,12 @@ fn session_line(beats: [Beat]) -> Text {
 data Expected { files: Map<Text, Text>, totals: Text }
 
 // What an output folder is told, in order. An inbox without sources has one, whose name is "".
-type Step = add(Text) | file(source: Text, name: Text, List<Line>) | retire(Text) | until(Int)
+type Step =
+  | add(Text)
+  | file(source: Text, name: Text, List<Line>)
+  | retire(Text)
+  | until(Int)
+  | give_up(Text)
 
 data Collector {
   floor: Int?,  // where it started, or the furthest `--until`
@@ -134,7 +139,7 @@ fn describe(sources: Map<Text, Collector>, quorum: Int) -> Text {
 // What should have been published and counted after these steps.
 fn expected_after(steps: [Step], quorum: Int, horizon: Int) -> Expected {
   var expected = Map<Text, Text>(), sources = Map<Text, Collector>()
-  var counted = 0, late = 0, rejected = 0
+  var counted = 0, late = 0, rejected = 0, given_up = List<Text>()
   for step in steps {
     match step {
       :add(name) => if not sources.has(name) {
@@ -145,6 +150,7 @@ fn expected_after(steps: [Step], quorum: Int, horizon: Int) -> Expected {
       :until(at) => for _, edit source in sources {
         if not source.is_retired { source.floor = max(source.floor else at, at) }
       }
+      :give_up(name) => given_up.push(name)
       :file(_, _, _) => {}
     }
 
@@ -207,11 +213,15 @@ fn expected_after(steps: [Step], quorum: Int, horizon: Int) -> Expected {
     }
   }
 
+  expected.retain((name, _) => not given_up.has(name))
+  names = given_up.sorted().map(name => "\"{name}\"").join(",")
+  losses = if given_up.is_empty() { "" } else { ",\"given_up\":[{names}]" }
+
   duplicates = counted - accepted.size - late - rejected
   closed = sessions.count(beats => beats[beats.size - 1].at + silence <= now)
   totals = "\"totals\":\{\"lines\":{counted},\"accepted\":{accepted.size},"
     + "\"duplicates\":{duplicates},\"late\":{late},\"rejected\":{rejected},"
-    + "\"closed_sessions\":{closed}}{describe(sources, quorum)}}"
+    + "\"closed_sessions\":{closed}}{describe(sources, quorum)}{losses}}"
   Expected { files: expected, totals }
 }
 
@@ -229,6 +239,17 @@ fn kill_runs(command: Str, count: Int, expected: Expected) {
     if Sim.below(2) == 0 { power_loss() }
     for path, contents in published() { expect expected.files.get(path) == contents }
   }
+}
+
+// Damages an hour that's growing, if there is one, and has a run report it. Returns the option that
+// gives it up.
+fn lose_an_hour(command: Str, edit steps: List<Step>) -> Text {
+  name =
+    files_under("out/work").keys().filter(path => path.starts_with("hours/")).min() else return ""
+  write_file("out/work/{name}", "x")
+  expect run_command(command).stderr.contains("is damaged")
+  steps.push(:give_up(name))
+  " --give-up {name}"
 }
 
 table Who | viewer: Str | title: Str {
@@ -299,6 +320,7 @@ type Event =
   | new_file
   | run
   | killed_runs(Small)
+  | lost_hour
 
 type Pace = Wait where it.ms > 0 and it.ms <= 10_000
 type Small = Int where 1 <= it <= 3
@@ -359,6 +381,12 @@ fn Players.lines_for(edit self, event: Event, horizon: Horizon) -> List<Line> {
     }
     :junk(is_blank) => [if is_blank { :blank } else { :unreadable }]
     :long_line => [:too_long]
+    // These close some sessions, so that there's usually an hour to lose.
+    :lost_hour => [Wait.usual, :silent, :silent].flat_map(wait => [
+      Line.beat(@next(:ann, wait, :steady, true)),
+      Line.beat(@next(:bob, :no_time, :steady, true)),
+      Line.beat(@next(:cy, :no_time, :steady, true)),
+    ])
     :new_file | :run | :killed_runs(_) => []
   }
 }
@@ -385,18 +413,21 @@ test "the files match the model's, however the work is divided or interrupted" (
   command = command_for(quorum, horizon, checkpoint_every)
   scenarios.run(main.main, autostart: false, () => {
     var players = Players {}, steps: List<Step> = [:add("")], lines = List<Line>()
+    var give_up = ""
     for event in events + [:run] {
       lines.append(players.lines_for(event, horizon))
-      if event is :new_file | :run | :killed_runs(_) {
+      if event is :new_file | :run | :killed_runs(_) | :lost_hour {
         deliver(edit steps, "", replace(edit lines, []))
       }
 
-      if event is :run {
-        expect_a_run_to_give(command, expected_after(steps, quorum, horizon.ms))
+      if event is :run | :lost_hour {
+        expect_a_run_to_give(command + give_up, expected_after(steps, quorum, horizon.ms))
       }
 
+      if event is :lost_hour { give_up = lose_an_hour(command, edit steps) }
+
       if event is :killed_runs(count) {
-        kill_runs(command, count, expected_after(steps, quorum, horizon.ms))
+        kill_runs(command + give_up, count, expected_after(steps, quorum, horizon.ms))
       }
     }
 
@@ -427,6 +458,7 @@ data Run {
   retires: Region? = none,
   until_now: Bool = false,
   kills: Small?,
+  loses_hour: Bool = false,
 }
 
 type FileSize = Int where 3 <= it <= 12
@@ -464,12 +496,13 @@ test "with sources, the files match the model's, however they interleave" (
   scenarios.run(main.main, autostart: false, files: [("in/.keep", "".bytes)], () => {
     var players = Players {}, steps: List<Step> = [:add("west"), :add("east")]
     var unsent = Map.of(Region.all, region => (region, List<Line>()))
-    var added = Set.of([Region.east, :west]), retired = Set<Region>()
+    var added = Set.of([Region.east, :west]), retired = Set<Region>(), give_up = ""
     for index, news in stream + [:run(Run { adds_north: true, until_now: true, kills: 2 })] {
       players.send(news, horizon, edit unsent)
       :run(run) = news else continue
 
-      var options = ""
+      if run.loses_hour { players.send(:mirrored(:lost_hour), horizon, edit unsent) }
+      var options = copy give_up
       if run.adds_north {
         options.add(" --sources north")
         steps.push(:add("north"))
@@ -499,6 +532,7 @@ test "with sources, the files match the model's, however they interleave" (
       expected = expected_after(steps, quorum, horizon.ms)
       kill_runs(command + options, run.kills else 0, expected)
       expect_a_run_to_give(command + options, expected)
+      if run.loses_hour { give_up = lose_an_hour(command, edit steps) }
     }
   })
 }
