@@ -9,16 +9,17 @@ None.
 3. What a viewer skipped by seeking never counts as watched, except where playback at the earlier heartbeat's speed could have covered the distance, allowing for drift and rounding.
 4. A session ends when, and only when, its heartbeats' own times show enough silence.
 5. An hour that has been published is complete, and never changes.
-6. No line is lost: it's in a session, waiting in the checkpoint, a duplicate, or set aside as late or rejected. The exception is the rest of a file that's given up by `--abandon`.
+6. No line is lost: it's in a session, waiting in the checkpoint, a duplicate, or set aside as late or rejected. The exceptions are the rest of a file that's given up by `--abandon`, and the lines of an output file that's given up by `--give-up`.
 7. One viewer's wrong clock can't end other people's sessions or make their heartbeats late, except with `--quorum 1`.
 8. Once there's a cutoff, a source's or the folder's, no heartbeat moves it by more than the horizon, and those beyond the horizon don't move it at all, however many there are.
-9. `status` never says that an hour is out when it was reported damaged and hasn't been published since.
+9. `status` never says that an hour is out when it was reported damaged and hasn't been published since, unless it has been given up.
 10. No heartbeat is late because of what another source sent, unless its source was added afterward or is retired.
 11. How the sources' files interleave, within a run or across runs, changes no published file, so long as each source's come in order, on the same side of each `--until`, addition and retirement.
 12. When every source has files waiting for the same hours, memory doesn't grow with the number of those hours, however the files divide them. The exception is a source whose cutoff isn't moving, as when it has fewer viewers than the quorum.
 13. Heartbeats that give no speed make the same files as they did before there were speeds.
 14. A file that arrives in order is never overtaken, whenever runs happen.
 15. A run changes no other output folder's files.
+16. Giving up a file changes no other, even if that run is killed.
 
 ## Other rules
 - A heartbeat's other fields are ignored, its time may have any offset, and anything finer than a millisecond is dropped. Blank lines are skipped and not counted, unless they're too long. A carriage return counts toward a line's length.
@@ -48,7 +49,9 @@ None.
 - With sources, other files at the top of the inbox are ignored, and so is a link there that can't be followed. A link to a folder counts as a folder, and so does the output folder, if it's there.
 - A sender that runs as another user has to rename a file when it's ready. Otherwise a run may read the part that's there, and only the next run complains.
 - A link in the inbox is followed only if it stays inside the inbox, and one in a source's folder only if it stays inside that. Any other link, a folder or a pipe that's named `*.jsonl` makes runs fail until it's removed.
-- A file in `work/` that's missing, or can't be read when it's checked, is treated as damaged. After one is reported, runs name all that are, and publish nothing until all are right.
+- A file in `work/` that's missing, or can't be read when it's checked, is treated as damaged. After one is reported, runs name all that are, and publish nothing until all are right or given up.
+- A file stops counting as reported once a run finds all of them right. If it's damaged again, a run has to report that before `--give-up` takes it. If an older build reported the damage, any file that was unpublished then counts as reported.
+- A run with a wrong name for `--give-up` is refused, so it keeps no new source either. Otherwise its files stay given up, even if it then fails or exits 3.
 - After a run is killed, or fails for another reason than damage, a complete file that has gone from `work/` is taken as published, since a reader may have moved it away. A file that was reported damaged is first moved to `work/released/`, so this never applies to its usual name.
 - If the output folder is moved, replaced or relinked during a run, that run goes on in the folder that it began in, or exits 1. Its messages still use the name that it was given.
 - `hours/`, `late/`, `rejected/`, `work/` and the same three in `work/` may be links that stay inside the output folder. A run follows no other link there.

@@ -18,6 +18,7 @@ pub data Request {
   until: Instant?,
   checkpoint_every: Positive?,
   abandon: Text?,
+  give_up: List<Text>,
 }
 
 pub data Outcome {
@@ -46,9 +47,17 @@ pub fn run(from: Path, to: Path, request: Request) -> Outcome fails io.Error | e
 
   claim if succeeds { Batch.read_inbox returned _ }
 
-  // A run that's refused for its sources reads no heartbeats, and saves nothing.
-  claim before Batch.read_inbox(_, _, _) { take_up_sources returned _ }
-  claim before Store.save(_, _) { take_up_sources returned _ }
+  // A run that's refused for its sources, or for a name to give up, reads no heartbeats, and saves
+  // nothing.
+  claim before Batch.read_inbox(_, _, _) {
+    take_up_sources returned _ and Store.find_lost returned _
+  }
+
+  claim before Store.save(_, _) { take_up_sources returned _ and Store.find_lost returned _ }
+
+  claim before Checkpoint.give_up(_, file) {
+    last Store.find_lost(_, _, names) returned lost and names == request.give_up and lost.has(file)
+  }
 
   if io.is_within(from, to) {
     fail error.other("the inbox can't be inside the output folder")
@@ -60,7 +69,10 @@ pub fn run(from: Path, to: Path, request: Request) -> Outcome fails io.Error | e
   var state = resume_or_start(out, to, request)
   old_sources = state.job.tracker.sources.size
   take_up_sources(edit state.job, from, to, request)
-  if state.job.tracker.sources.size > old_sources { out.keep_options(state) }
+  lost = out.find_lost(state, request.give_up)
+  for file in lost { state.give_up(file) }
+  if state.job.tracker.sources.size > old_sources or not lost.is_empty() { out.keep_options(state) }
+
   var batch = Batch { state, checkpoint_every: request.checkpoint_every }
 
   outcome = batch.catch_up(from, out, request) catch e {

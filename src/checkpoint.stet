@@ -42,16 +42,49 @@ pub data Checkpoint {
   // The drafts that were unpublished when a run found damage. If one of these is gone, it was
   // removed, whereas any other complete draft may have been published by a run that was killed.
   held: Set<OutputFile> = Set(),
+  reported: Set<OutputFile> = Set(),  // called damaged by a run, and not found right since
+  given_up: Set<OutputFile> = Set(),  // These have no drafts, and their lines are dropped.
 }
 
 pub Checkpoint is Bytes {
   is_saved = true
+  version = 3
+
+  // An older build didn't record which of the held drafts it had named.
+  fn upgrade(take old: CheckpointV2) -> Checkpoint {
+    Checkpoint {
+      job: old.job,
+      finished: old.finished,
+      reading: old.reading,
+      drafts: old.drafts,
+      reported: copy old.held,
+      held: old.held,
+    }
+  }
+}
+
+// What was saved before files could be given up.
+data CheckpointV2 {
+  job: Job,
+  finished: Map<Text, Input> = Map(),
+  reading: Map<Text, Input> = Map(),
+  drafts: Map<OutputFile, Fingerprint> = Map(),
+  held: Set<OutputFile> = Set(),
+}
+
+pub CheckpointV2 is Bytes {
   version = 2
 
-  fn upgrade(take old: CheckpointV1) -> Checkpoint {
+  fn upgrade(take old: CheckpointV1) -> CheckpointV2 {
     var reading = Map<Text, Input>()
     if old.reading is some(input) { reading[unnamed] = input }
-    Checkpoint { job: old.job, finished: old.finished, reading, drafts: old.drafts, held: old.held }
+    CheckpointV2 {
+      job: old.job,
+      finished: old.finished,
+      reading,
+      drafts: old.drafts,
+      held: old.held,
+    }
   }
 }
 
@@ -80,6 +113,24 @@ pub fn Checkpoint.resume_at(edit self, place: Input) {
 pub fn Checkpoint.finish(edit self, take input: Input) {
   @reading.swap_remove(input_name.split(input.name).0)
   @finished[copy input.name] = input
+}
+
+pub fn Checkpoint.give_up(edit self, file: OutputFile) {
+  claim @given_up.has(file) and not @drafts.has(file)
+
+  // It changes no count, and nothing about any other file.
+  claim identical(@job, old @job) and @finished == old @finished and @reading == old @reading
+  claim every other: OutputFile {
+    other == file
+      or (@drafts.get(other) == (old @drafts).get(other)
+        and @held.has(other) == (old @held).has(other)
+        and @given_up.has(other) == (old @given_up).has(other))
+  }
+
+  _ = @drafts.swap_remove(file)
+  @held.swap_remove(file)
+  @reported.swap_remove(file)
+  @given_up.add(file)
 }
 
 pub spec fn Checkpoint.draft_size(self, file: OutputFile) -> Int { @drafts.get(file)?.size else 0 }

@@ -89,6 +89,21 @@ test "a checkpoint from a build that had no speeds has all its heartbeats at 100
   expect session.last.position == 900_000 and session.last.speed == 100
 }
 
+test "an hour that an older build reported as damaged counts as reported" {
+  hex = "860000f958c5790fa042db08f20262c10c9a1d00f170eaa2018287abfcfa1b71ed47261937026061c10c9a1d"
+    + "00f170eaa2016247312e6a736f6e6c84c60ddf30d8c789cd8205071a661a5f40981fd22dd8eaba71f8184731"
+    + "2e6a736f6e6c068287abfcfa1bda9b653119280282cd7bdc978500009717bf34c6672fea0260840338a984f4"
+    + "d84aff1ae09304031b005c26051a40771b1d20fc90eaa201a1050000df303e3f72e826fc0240006684ad42c7"
+    + "4a745a45dd1d009095eaa201c0da29826c2dba764464756e65416100186484ad42c74a745a45dd1d009095ea"
+    + "a201c0da29826c2dba764464756e65416200186484ad42c74a745a45dd1d009095eaa201c0da29826c2dba76"
+    + "4464756e654163001864820b04ad42a302ad42ba761d009095eaa20141611d009095eaa20141621d009095ea"
+    + "a20141631d20fc90eaa20186802a0693389ed8c7facfb7f70600000600035835e743"
+  restored = decode(codec.from_hex(hex) else panic("it isn't hex")) else panic("it can't be read")
+  expect restored.reported.map(file => file.path()) == ["hours/2027-01-06T10.jsonl"]
+  expect restored.held == restored.reported and restored.given_up.is_empty()
+  expect restored.drafts.size == 1 and restored.finished.size == 1
+}
+
 test "each source has its own place to resume at" {
   var checkpoint = Checkpoint.new(policy.defaults, "east")
   for name in ["east/1.jsonl", "west/1.jsonl"] { checkpoint.resume_at(Input { name, lines: 4 }) }

@@ -16,6 +16,7 @@ fn request() -> Request {
     until: none,
     checkpoint_every: none,
     abandon: none,
+    give_up: [],
   }
 }
 

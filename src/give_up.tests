@@ -19,7 +19,7 @@ test "the later hours come out once a damaged one is given up" with scenarios {
 
     write_file("out/work/{ten}", "x")
     message = complaint("run in out")
-    expect message.contains("damaged") and message.contains("--give-up \"{ten}\"")
+    expect message.contains("damaged") and message.contains("--give-up {ten}")
     expect succeed("run in out --give-up {ten} --until 2027-01-06T15:00:00Z")
       == `{"lines":0,"accepted":0,"duplicates":0,"late":0,"rejected":0,"closed_sessions":7}` + "\n"
     expect succeed("status out")

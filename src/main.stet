@@ -40,6 +40,7 @@ claim never uses files except [
   io.Folder.rename,
   io.Folder.rename_new,
   io.Folder.remove,
+  io.Folder.remove_tree,
   io.Folder.sync,
   io.File.add,
   file_changes.write_from,
@@ -71,6 +72,7 @@ data Run {
   until: Until?,  // promise that INBOX has every heartbeat from before this time
   checkpoint_every: Positive?,  // how many lines to read between checkpoints
   abandon: Text?,  // give up on the rest of a lost file that a run stopped partway through
+  give_up: List<Text>,  // never publish this file, which a run has reported as damaged
 }
 
 Run is cli.Cli {
@@ -79,6 +81,7 @@ Run is cli.Cli {
   until as "--until TIME"
   checkpoint_every as "--checkpoint-every LINES"
   abandon as "--abandon NAME"
+  give_up as "--give-up NAME"
 }
 
 type Name = Text
@@ -105,6 +108,7 @@ fn Run.request(self) -> batch.Request {
     until: @until?.ms(),
     checkpoint_every: @checkpoint_every,
     abandon: @abandon,
+    give_up: @give_up,
   }
 }
 

@@ -28,6 +28,9 @@ pub fn OutputFile.name(self) -> Text {
   }
 }
 
+// Where it's published, which is how `--give-up` and `status` name it.
+pub fn OutputFile.path(self) -> Text { "{@folder()}/{@name()}" }
+
 pub fn start_of_hour(at: Instant) -> Instant {
   claim result <= at < result + hour_ms and result % hour_ms == 0
 

@@ -10,7 +10,7 @@ import ./source { unnamed }
 import ./store
 
 pub data Status {
-  published_before: Text?,  // An earlier hour that has no file had no sessions.
+  published_before: Text?,  // An earlier hour that has no file had no sessions, or was given up.
   late_before: Text?,
   open_sessions: Int,
   waiting_heartbeats: Int,
@@ -19,6 +19,7 @@ pub data Status {
   policy: Policy,
   totals: Totals,
   sources: List<SourceStatus> = [],  // It's left out for a folder that has none.
+  given_up: List<Text> = [],         // So is this.
 }
 
 pub Status is Json {
@@ -46,6 +47,7 @@ pub fn of(out: Path) -> Status {
       late_before: format_cutoff(source.watermark.at),
       retired: source.is_retired,
     }),
+    given_up: state.given_up.map(file => file.path()).sorted(),
   }
 }
 

@@ -28,8 +28,8 @@ pub type Store {
   places: Map<Text, Text>,  // where the folders such as work/hours are, since they may be links
 }
 
-// A draft doesn't have what was written to it. Only `hold_drafts` gives out the message.
-pub type Damaged { problem: LogLine }
+// These drafts don't have what was written to them. Only `hold_drafts` gives out the message.
+pub type Damaged { files: List<OutputFile>, problem: LogLine }
 
 pub fn Store.open(path: Path) -> Store {
   top = io.Folder.open_or_create(path)
@@ -81,6 +81,41 @@ pub fn Store.check_unused(self) {
   }
 }
 
+// Returns the files of these names that haven't been given up yet. It fails unless each of those
+// has been reported as damaged, and still is.
+pub fn Store.find_lost(self, state: Checkpoint, names: [Text]) -> List<OutputFile> {
+  claim if succeeds {
+    every file in result {
+      state.reported.has(file) and names.has(file.path()) and Store.check_draft(file: file) failed _
+    }
+  }
+
+  given_up = Set.of(state.given_up.map(file => file.path()))
+  reported = Map.of(state.reported.keys(), file => (file.path(), file))
+  var lost = List<OutputFile>(), refusals: LogLine? = none
+  for name in names {
+    if given_up.has(name) { continue }
+    var reason: LogLine = "no run has reported it as damaged"
+    if reported.get(name) is some(file) {
+      if @find_damage(state, file) is not none {
+        lost.push(file)
+        continue
+      }
+
+      reason = "it has its right contents"
+    }
+
+    refusals = join(refusals, "can't give up {name}: {reason}")
+  }
+
+  if refusals is some(message) { fail error.other(message) }
+  lost
+}
+
+fn join(earlier: LogLine?, next: LogLine) -> LogLine {
+  if earlier is some(others) { "{others}; {next}" } else { next }
+}
+
 // Saves the last checkpoint again, with what this run's options have changed in it. This comes
 // before `recover`, which may fail.
 pub fn Store.keep_options(self, state: Checkpoint) { @save(state) }
@@ -89,12 +124,19 @@ pub fn Store.keep_options(self, state: Checkpoint) { @save(state) }
 pub fn Store.recover(self, edit state: Checkpoint) {
   @forget_published(edit state)
   @check_held(state)
+  state.reported.clear()
   for file, written in state.drafts {
     if not state.is_complete(file) { @append(file, written.size, []) }
   }
 
   // The last run may have been killed before its save was durable, so this saves it again.
   @commit(edit state, Map())
+
+  for file in state.given_up {
+    for path in [@path(:draft, file), @path(:released, file)] {
+      if @top.exists(path) { @top.remove_tree(path) }
+    }
+  }
 
   for folder in output.folders {
     drafts = @folder(:draft, folder)
@@ -135,16 +177,25 @@ fn Store.forget_published(self, edit state: Checkpoint) {
 
 // Fails with the names of all the held drafts that don't have their right contents.
 fn Store.check_held(self, state: Checkpoint) {
-  var problems: LogLine? = none
-  for file, written in state.drafts {
-    if not state.held.has(file) { continue }
-    draft = @find_draft(file)
-    @check_draft(draft, written, may_have_more: not state.is_complete(file)) catch e {
-      problems = if problems is some(others) { "{others}; {e.problem}" } else { e.problem }
+  var files = List<OutputFile>(), problems: LogLine? = none
+  for file, _ in state.drafts {
+    if state.held.has(file) and @find_damage(state, file) is some(problem) {
+      files.push(file)
+      problems = join(problems, problem)
     }
   }
 
-  if problems is some(problem) { fail Damaged { problem } }
+  if problems is some(problem) { fail Damaged { files, problem } }
+}
+
+fn Store.find_damage(self, state: Checkpoint, file: OutputFile) -> LogLine? {
+  draft = @find_draft(file)
+  is_growing = not state.is_complete(file)
+  @check_draft(file, draft, state.drafts[file], may_have_more: is_growing) catch e {
+    return e.problem
+  }
+
+  none
 }
 
 // Holds the drafts that this run hasn't published, and then returns the damage to be reported.
@@ -153,7 +204,12 @@ pub fn Store.hold_drafts(self, state: Checkpoint, damage: Damaged) -> error.Erro
   claim if succeeds { Store.save returned _ }
   claim before Store.save(_, saved) {
     last Store.last_saved returned some(loaded)
-      and identical(saved, Checkpoint { ..loaded, drafts: saved.drafts, held: saved.held })
+      and identical(saved, Checkpoint {
+        ..loaded,
+        drafts: saved.drafts,
+        held: saved.held,
+        reported: saved.reported,
+      })
       and every file, written in loaded.drafts {
         if state.drafts.has(file) { saved.held.has(file) and saved.drafts.get(file) == written }
       }
@@ -164,8 +220,13 @@ pub fn Store.hold_drafts(self, state: Checkpoint, damage: Damaged) -> error.Erro
   var last_saved = @last_saved() else fail error.other("{@top.name} has no checkpoint")
   last_saved.drafts.retain((file, _) => state.drafts.has(file))
   last_saved.held = Set.of(last_saved.drafts.keys())
+  last_saved.reported = Set.of(damage.files)
   @save(last_saved)
-  error.other("{damage.problem}. Runs will fail until the right contents are put back")
+
+  advice: LogLine = "Runs will fail until the right contents are put back"
+  last_resort: LogLine =
+    "As a last resort, lose a file for good by --give-up {damage.files[0].path()}"
+  error.other("{damage.problem}. {advice}. {last_resort}")
 }
 
 // Saves the state together with the lines that led to it, and publishes what's complete.
@@ -177,23 +238,30 @@ pub fn Store.commit(self, edit state: Checkpoint, unwritten: Unwritten) {
   }
 
   // A checkpoint is saved only once all the lines that led to it are in their drafts, after what
-  // the last checkpoint had there. Nothing else is added.
+  // the last checkpoint had there. Nothing else is added, and nothing to a file that's given up.
   claim before Store.save(_, saved) {
-    identical(saved.job, (old state).job) and every file, lines in unwritten {
-      any Store.append(_, to, size, added) returned _ {
-        to == file and size == (old state).draft_size(file) and added == lines
+    identical(saved.job, (old state).job)
+      and saved.given_up == (old state).given_up
+      and every file, lines in unwritten {
+        saved.given_up.has(file)
+          or any Store.append(_, to, size, added) returned _ {
+            to == file and size == (old state).draft_size(file) and added == lines
+          }
       }
-    }
   }
 
   claim before Store.append(_, file, size, lines) {
-    unwritten.get(file) == lines and size == (old state).draft_size(file) and not Store.save called
+    unwritten.get(file) == lines
+      and size == (old state).draft_size(file)
+      and not Store.save called
+      and not (old state).given_up.has(file)
   }
 
   // The checkpoint counts those lines, so a restart won't cut them off.
   claim before Store.save(_, saved) {
     every file: OutputFile {
-      saved.draft_size(file) == (old state).draft_size(file) + (unwritten.get(file)?.size else 0)
+      saved.draft_size(file)
+          == (old state).draft_size(file) + bytes_owed(old state, unwritten, file)
         or Store.publish(file: file) returned _
     }
   }
@@ -204,16 +272,18 @@ pub fn Store.commit(self, edit state: Checkpoint, unwritten: Unwritten) {
     invariant every other: OutputFile {
       state.draft_size(other)
         == (old state).draft_size(other)
-          + if _rest.has(other) { 0 } else { unwritten.get(other)?.size else 0 }
+          + if _rest.has(other) { 0 } else { bytes_owed(old state, unwritten, other) }
     }
 
     invariant every done, its_lines in unwritten {
       _rest.has(done)
+        or state.given_up.has(done)
         or any Store.append(_, to, size, added) returned _ {
           to == done and size == (old state).draft_size(done) and added == its_lines
         }
     }
 
+    if state.given_up.has(file) { continue }
     edit written = state.drafts.get_or_insert(file, Fingerprint {})
     @append(file, written.size, lines)
     written.add(lines)
@@ -232,7 +302,8 @@ pub fn Store.commit(self, edit state: Checkpoint, unwritten: Unwritten) {
   // In the order of their names, so that a reader sees each hour only after the earlier ones.
   for file in complete.sorted_by(file => file.name()) {
     invariant every other: OutputFile {
-      state.draft_size(other) == (old state).draft_size(other) + (unwritten.get(other)?.size else 0)
+      state.draft_size(other)
+          == (old state).draft_size(other) + bytes_owed(old state, unwritten, other)
         or Store.publish(file: other) returned _
     }
 
@@ -242,6 +313,10 @@ pub fn Store.commit(self, edit state: Checkpoint, unwritten: Unwritten) {
 
   // This tells `status` that those files will outlast a power cut, which their names alone don't.
   if not complete.is_empty() { @save(state) }
+}
+
+spec fn bytes_owed(state: Checkpoint, unwritten: Unwritten, file: OutputFile) -> Int {
+  if state.given_up.has(file) { 0 } else { unwritten.get(file)?.size else 0 }
 }
 
 fn Store.save(self, state: Checkpoint) {
@@ -265,11 +340,11 @@ fn Store.append(self, file: OutputFile, size: Size, lines: [u8]) {
   }
 
   draft = @top.open_to_write(path, create: size == 0) catch e {
-    if e.reason is :missing and size > 0 { fail @gone(path) }
+    if e.reason is :missing and size > 0 { fail @gone(file, path) }
     fail e
   }
 
-  if draft.size() < size { fail @damaged(path) }
+  if draft.size() < size { fail @damaged(file, path) }
   file_changes.write_from(draft, size, (edit writer) => {
     writer.add(lines)
     writer.sync()
@@ -298,14 +373,14 @@ fn Store.unshare(self, file: OutputFile, draft: Str) -> Int? {
 fn Store.release(self, file: OutputFile, written: Fingerprint) {
   @top.make_folders(@parent(:released, file))
   draft = @find_draft(file)
-  @move_checked(draft, written, () => @top.rename(draft, @path(:released, file)))
+  @move_checked(file, draft, written, () => @top.rename(draft, @path(:released, file)))
 }
 
 fn Store.publish(self, file: OutputFile, written: Fingerprint) {
   draft = @find_draft(file)
   published = @path(:published, file)
   @make_source_folder(:published, file)
-  @move_checked(draft, written, () => {
+  @move_checked(file, draft, written, () => {
     mode = @unshare(file, draft) else fail @top.error(draft, :missing)
     file_details.set_metadata(@top, draft, mode: mode & read_bits)
     @top.rename_new(draft, published)
@@ -321,28 +396,45 @@ fn Store.publish(self, file: OutputFile, written: Fingerprint) {
   }
 }
 
-fn Store.move_checked(self, draft: Str, written: Fingerprint, move: fn() fails io.Error) {
-  @check_draft(draft, written)
+fn Store.move_checked(
+  self,
+  file: OutputFile,
+  draft: Str,
+  written: Fingerprint,
+  move: fn() fails io.Error,
+) {
+  @check_draft(file, draft, written)
   move() catch e {
-    if e.reason is :missing { @check_draft(draft, written) }  // It may have been removed meanwhile.
+    // It may have been removed meanwhile.
+    if e.reason is :missing { @check_draft(file, draft, written) }
     fail e
   }
 }
 
-fn Store.check_draft(self, path: Str, written: Fingerprint, may_have_more: Bool = false) {
+fn Store.check_draft(
+  self,
+  file: OutputFile,
+  path: Str,
+  written: Fingerprint,
+  may_have_more: Bool = false,
+) {
   is_right = @holds(path, written, may_have_more) catch e {
-    fail if e.reason is :missing { @gone(path) } else { Damaged { problem: "{e}" } }
+    fail if e.reason is :missing {
+      @gone(file, path)
+    } else {
+      Damaged { files: [file], problem: "{e}" }
+    }
   }
 
-  if not is_right { fail @damaged(path) }
+  if not is_right { fail @damaged(file, path) }
 }
 
-fn Store.damaged(self, path: Str) -> Damaged {
-  Damaged { problem: "{@top.name_of(path)} is damaged" }
+fn Store.damaged(self, file: OutputFile, path: Str) -> Damaged {
+  Damaged { files: [file], problem: "{@top.name_of(path)} is damaged" }
 }
 
-fn Store.gone(self, path: Str) -> Damaged {
-  Damaged { problem: "{@top.name_of(path)} is damaged: it's gone" }
+fn Store.gone(self, file: OutputFile, path: Str) -> Damaged {
+  Damaged { files: [file], problem: "{@top.name_of(path)} is damaged: it's gone" }
 }
 
 fn Store.holds(self, path: Str, expected: Fingerprint, may_have_more: Bool = false) -> Bool {

@@ -76,7 +76,8 @@ test "a damaged draft isn't published" {
 
 test "a growing draft can be mended with a read-only copy of the whole file" {
   add_to_hour("a\n")
-  _ = Store.open("out").hold_drafts(load("out") else new_state(), Damaged { problem: "" })
+  _ = Store.open("out")
+    .hold_drafts(load("out") else new_state(), Damaged { files: [:hour(0)], problem: "" })
   Fs.files[draft] = copy "a\nb\n".bytes
   file_details.chmod("out/work/hours/1970-01-01T00.jsonl", 0o444)
   add_to_hour("b\n", is_last: true)
@@ -139,7 +140,11 @@ test "a reader may take a source's whole folder away" {
 
 test "a source's draft that was held is published once it's right" {
   add_to_late("east/1.jsonl", "a\n")
-  _ = Store.open("out").hold_drafts(load("out") else new_state(), Damaged { problem: "" })
+  _ = Store.open("out").hold_drafts(load("out") else new_state(), Damaged {
+    files: [:late("east/1.jsonl")],
+    problem: "",
+  })
+
   io.remove("out/work/late/east/1.jsonl")
   expect problem(() => add_to_late("east/1.jsonl", "b\n")).contains("work/late/east/1.jsonl")
 
