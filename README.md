@@ -37,6 +37,7 @@ The hour has one line:
 | `--until TIME` | | Your promise that the inbox has every heartbeat from before TIME. Use it at the end of the data, or in a quiet spell. An hour comes out once TIME is past its end by the silence. It can't be taken back. |
 | `--checkpoint-every LINES` | 100000, or more for a large checkpoint | How much work a kill can undo. A checkpoint comes sooner once about 32 MB of late and rejected lines have built up. |
 | `--abandon NAME` | | Gives up on the rest of a file that a run stopped partway through, and that has since been lost. |
+| `--give-up NAME` | | Gives up an output file that a run has reported as damaged. See "A damaged file". It can't be taken back. |
 
 An output folder keeps the first four from its first run, and every source that it's given.
 
@@ -95,7 +96,30 @@ The horizon has its limits:
 
 ## A damaged file
 
-If a run says that an hour, late or rejected file in `work/` is damaged, runs exit 1 and name it until its right contents are put back, even if you remove it. `published_before` doesn't pass such an hour. To get the right contents, run the same inputs, with the same options, into a new output folder. If sources were added or retired along the way, do that at the same points. If a build from before there were speeds read lines that gave one, use that build for those inputs. Copy the file of that name from there, whether it has been published or is still in `work/`.
+If a run says that an hour, late or rejected file in `work/` is damaged, runs exit 1 and name it, even if you remove it, until its right contents are put back or you give it up. `published_before` doesn't pass such an hour meanwhile.
+
+### Remaking it
+
+Repeat the folder's history in a new inbox and a new output folder. That takes:
+- **Every input since the folder's first run,** with the same name and contents, including those that you've removed. Cut one that you passed to `--abandon` after the last line that was read.
+- **The order in which they were read.** If a file was delayed until a later one had been read, leave it out of the new inbox until a run has read that one there too.
+- **The same `--silence`, `--lateness`, `--quorum` and `--horizon`,** which `status` gives.
+- **Each `--until`, added source and `--retire` that took effect,** after the same files as before, and ahead of the rest.
+- **The same build,** for any inputs whose speeds were ignored by a build from before there were speeds.
+
+No output gives that order or those options. So if you may want a remake, keep the inputs, and a log of each run's command line and of the files that it had.
+
+Once the new folder has got at least as far as the old one, copy the file of that name over the damaged one, whether it has been published there or is still in `work/`. The next run checks it.
+
+### Giving it up
+
+As a last resort, name the file by where it would be published:
+
+    sessions run inbox viewing --give-up hours/2027-01-06T10.jsonl --give-up late/east/1.jsonl
+
+It's never published, nor are any lines that it would still get. What's left of it in `work/` is removed, so copy that first if you want it. The run goes on, and all counts and other files are as if there had been no damage. `published_before` may pass such an hour, and from then on `status` ends with the sorted names, as in `"given_up":["hours/2027-01-06T10.jsonl"]`.
+
+A run has to have reported the file as damaged, and it has to be damaged or missing still. Naming one that's already given up does nothing. With any other name, the run exits 1, names it and gives up nothing.
 
 ## What counts as watching
 

@@ -123,3 +123,29 @@ test "a source's late file is given up with the lines that it would still get" w
     expect succeed("status out").contains(`"lines":24,"accepted":3,"duplicates":0,"late":20,`)
   })
 }
+
+// This follows "A damaged file" in README.md.
+test "an hour is remade by the same files and --until, in the order that runs met them"
+    with scenarios {
+  with_machine(() => {
+    history: List<(Text, Text, Text)> = [
+      ("2.jsonl", crowd("10:10:00"), ""),
+      ("1.jsonl", beat("ann", "10:00:00", 0), "--until 2027-01-06T10:20:00Z"),
+      ("3.jsonl", beat("bob", "10:15:00", 0) + crowd("11:00:00"), ""),
+    ]
+    for out in ["out", "remade"] {
+      for (name, lines, options) in history {
+        write_file("{out}-in/{name}", lines)
+        _ = succeed("run {out}-in {out} {options}".trim())
+      }
+    }
+
+    expect succeed("status out").contains(`"late":2,`)
+    write_file("out/work/{ten}", "x")
+    expect complaint("run out-in out").contains("is damaged")
+    _ = succeed("run remade-in remade --until 2027-01-06T15:00:00Z")
+    write_file("out/work/{ten}", published("remade")[ten])
+    _ = succeed("run out-in out --until 2027-01-06T15:00:00Z")
+    expect published() == published("remade")
+  })
+}
