@@ -41,7 +41,7 @@ None.
 - An input file is known by its name, which the checkpoint keeps for good. It may be removed once it has been read. If it has changed, runs fail until it's renamed or removed.
 - If an input is overwritten while it's being read, even with its size and modification time kept, that run fails, and keeps nothing of the new contents. A change to its mode or links fails the run too, and the next one goes on.
 - An input that's moved, removed or replaced while it's being read is read to its end, so long as it keeps its size, its modification time and the part that has been read.
-- A file that arrives during a run may wait for the next one, and so `--until` and `--retire` don't wait for it. Files that keep arriving don't keep a run from finishing.
+- A file arrives in order if its name comes after those of all its source's earlier files that are still unread. One that arrives during a run may wait for the next one, and so `--until` and `--retire` don't wait for it. Files that keep arriving don't keep a run from finishing.
 - A file that a run stopped partway through is finished before any other of its source. Hidden files in the inbox are ignored.
 - Sources are read side by side, so a kill may leave a file partway in each. `status` gives the first source's as `reading`. If several are lost, each takes a run with `--abandon`.
 - A run that stops at a file that's still being written doesn't apply `--until` or `--retire`, even if that file is a retired source's. With sources, it names the later files that are still being written too.
@@ -56,5 +56,6 @@ None.
 - If the output folder is moved, replaced or relinked during a run, that run goes on in the folder that it began in, or exits 1. Its messages still use the name that it was given.
 - `hours/`, `late/`, `rejected/`, `work/` and the same three in `work/` may be links that stay inside the output folder. A run follows no other link there.
 - Output folders that share files by hard links, as after `cp -al`, go on as full copies would. A run copies a shared file in `work/` before it changes or publishes it, so it needs room for that.
+- A growing file in `work/` that's read-only is made writable again.
 - A second run on the same output folder fails at once. `status` works at any time.
 - A run refuses an inbox that's inside the output folder, and an output folder that has published or unfinished files but no checkpoint.

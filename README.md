@@ -24,7 +24,7 @@ The hour has one line:
 
 `watched_ms`, `paused_ms` and `seeking_ms` add up to the session's length. `seen` lists the parts of the title that were played, and `seen_ms` is their total, so a replayed scene counts once there.
 
-`run` reads the inbox's new `*.jsonl` files in the order of their names, and prints its counts. Run it whenever files have arrived. While heartbeats keep coming it needs no `--until`, since later ones close the earlier hours.
+`run` reads the inbox's new `*.jsonl` files in the order of their names, and prints its counts. Run it whenever files have arrived, or while they're arriving. One that comes during a run may wait for the next, but if they come in the order of their names, no later one is read before it. While heartbeats keep coming it needs no `--until`, since later ones close the earlier hours.
 
 | Option | Default | Meaning |
 |-|-|-|
@@ -48,7 +48,9 @@ An output folder keeps the first four from its first run, and every source that 
 | `rejected/NAME` | Its lines that aren't heartbeats, with their numbers and the reasons. Any line of more than 16,384 bytes, not counting its line feed, goes here, cut to its first 1,024. |
 | `work/` | The checkpoint, and the files that are still growing. Leave it alone. |
 
-Each published file appears whole and read-only, for those whom your umask lets read it, and you may move it away. An hour with no sessions has no file, so ask `status`, whose `published_before` says how far the hours are out.
+Each published file appears whole and read-only, for those whom your umask lets read it, and you may move it away. An hour with no sessions has no file, so ask `status`, whose `published_before` says how far the hours are out, and whose `given_up` lists any exceptions.
+
+A run keeps to the output folder that it began in, or exits 1, even if that's moved, replaced or relinked meanwhile. Between runs you may copy the folder, even by `cp -al`, and each copy goes on by itself.
 
 The exit code is 0 on success, even with late or rejected lines, 1 for a failure and 2 for a wrong command line. It's 3 if the run stopped at a file that's still open for writing. Linux tells that only to the file's owner and root, so senders should write under another name and then rename.
 
@@ -141,7 +143,7 @@ The earlier heartbeat's speed holds until the next. If it was playing and the po
 
 A heartbeat that differs from another only in speed is a duplicate, unless it's late. Within a source, the copy that's read first decides the speed. If several sources sent it in time, the first of them by name decides, whichever was read first, so that the files don't depend on kills or on how the sources interleave.
 
-An output folder from before there were speeds goes on as it is, with the heartbeats that it has already read at 100. Once this build has run on it, an older one can't.
+An output folder from before there were speeds goes on as it is, with the heartbeats that it has already read at 100. Once this build has run on any output folder, an older one can't.
 
 ## How sure it is
 
@@ -161,13 +163,17 @@ The numbers are those of the rules in NOTES.md. The proofs say what the program 
 6. **Every line that's read is accounted for.**
    - It's counted once, as accepted, duplicate, late or rejected, unless it's blank. One that's over 16,384 bytes is rejected even if it's blank, with its first 1,024 as its text.
    - An accepted heartbeat waits until it's joined into one session. Each closed session is filed once, under the hour of its end, and each late or rejected line under its input's name.
-   - The lines that are on hand at a checkpoint are safely on the disk before it's saved, and a run that succeeds ends with a checkpoint. That none is dropped while it waits for one is only tested.
-   - `--abandon` gives up unread lines on purpose.
+   - The lines that are on hand at a checkpoint are safely on the disk before it's saved, unless their file has been given up, and a run that succeeds ends with a checkpoint. That none is dropped while it waits for one is only tested.
+   - `--abandon` gives up unread lines on purpose, and `--give-up` an output file's.
 7. **Heartbeats move their source's present just as far as `--quorum` different viewers in a row have all got.** Late heartbeats, those that the same source has already sent and those beyond the horizon don't count. So with a quorum above 1, one wrong clock can't take it further than another viewer has got. With a quorum of 1 it can, and so can a wrong `--until`. `--until` and `--retire` are never applied before the inbox has been read, or in a run that reports a file as still being written.
 8. **Once there's a cutoff, no line moves it by more than the horizon,** be it a source's cutoff or the folder's. A heartbeat beyond the horizon neither moves it nor has a part in a quorum.
-9. **`published_before` never passes an hour that the checkpoint lists as having an unpublished file.** Once the checkpoint records that a file may be damaged, that file is never taken as published just because it's missing. The rest is only tested: that `published_before` doesn't pass an hour that could still get sessions, that the right files are recorded, and that runs name them until they're mended.
+9. **`published_before` never passes an hour that the checkpoint lists as having an unpublished file.** Once the checkpoint records that a file may be damaged, that file is never taken as published just because it's missing. The rest is only tested: that `published_before` doesn't pass an hour that could still get sessions, that the right files are recorded, and that runs name them until they're mended or given up.
 10. **A heartbeat is late just when it's before its own source's cutoff, or that source is retired.** No heartbeat moves another source's cutoff. A source that's added starts at the folder's cutoff, and `--until` leaves a retired one alone.
 11. **It doesn't matter which of two sources' heartbeats is read first.** The same ones are late, as many are accepted, and the same heartbeats and speeds are left to make sessions from (src/any_interleaving.stet). That whole runs publish the same files, however their inputs interleave, is only tested.
+
+Of rules 14 to 16, these parts are proved:
+- **A run changes files only through the folder that it opened** (rule 15), and never by that folder's name. That it leaves alone the files that another folder shares by hard links is only tested.
+- **A file is given up only if you named it,** the checkpoint lists it as reported, and it has just failed its check. That changes no count, and nothing that the checkpoint has on any other file (rule 16). No more lines are written to it. That it's never published, and that a kill changes none of this, is only tested.
 
 The code that joins heartbeats into sessions is also proved never to index out of range, overflow or take heartbeats out of order, apart from counters that would have to pass 2^63.
 
@@ -176,11 +182,13 @@ The code that joins heartbeats into sessions is also proved never to index out o
 - That the parts fit together, from the command line and the inbox to the published files and the totals. src/model.tests compares the whole program with a slow model, to the millisecond, on generated inboxes and with runs killed at random.
 - All of that with sources too. src/sources_restart.tests kills a run at each file operation while it's partway through two sources' files, and the model's sources mirror each other, tie, stall, disagree on speeds, and are added and retired.
 - That heartbeats with no speed make the same files as before (rule 13), and that older builds' checkpoints open, with their heartbeats at 100.
-- Which runs are refused for their sources. It's proved that such a run reads no heartbeats and saves no checkpoint.
+- Which runs are refused, for their sources or for a name to give up. It's proved that such a run reads no heartbeats and saves no checkpoint. That any other run that fails keeps its new sources is tested.
+- That a file that arrives in order isn't overtaken (rule 14). src/batch.tests draws what each listing misses, and test/arrivals.py renames files into an inbox of 35,000 as runs start.
+- That other output folders are left alone. src/other_folders.tests replaces or relinks the folder at each file operation, and src/copies.tests compares hard-linked copies with full ones.
 - That a longer backlog takes no more memory (rule 12, test/backlog.py).
 - That a run notices an input that's still being written, was overwritten as it was read, or has been replaced since.
 - That a first run leaves alone any files that it finds, and that the output follows the umask.
-- That a damaged file isn't lost. src/damage.tests garbles, empties, removes and restores files between runs and kills, while a reader takes away what's published.
+- That a damaged file isn't lost. src/damage.tests garbles, empties, removes and restores files between runs and kills, while a reader takes away what's published. It also gives files up, and kills that run at each file operation, and the slow model gives up hours.
 - The count of heartbeats beyond the horizon, and that long lines don't exhaust memory (test/long_lines.py).
 
 **Checked on every run:** the checksums of the checkpoint, of each file before it's published, and of an input that's resumed. A checkpoint is refused if it breaks what's claimed of its contents, such as that its totals add up. The rename that publishes a file refuses to replace one.
