@@ -247,3 +247,20 @@ test "a run that gives up a file can be killed at any file operation" with scena
     site.expect_only_to_lose([draft])
   })
 }
+
+test "a power cut doesn't bring back a mended draft that a killed run published" with scenarios {
+  run_as_written()
+  set_time_limit(300s)
+  with_drafts((edit site) => {
+    site.harm(:ten, :garbled)
+    expect run_command(command).stderr.contains("is damaged")
+    site.put_back(:ten)
+
+    operation = each(1..=most_operations)
+    was_killed = kill_at(command, operation)
+    if operation == most_operations { expect not was_killed }
+    expect run_command(command).exit_code == 0
+    power_loss()
+    site.expect_to_be_mended()
+  })
+}
