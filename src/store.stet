@@ -171,6 +171,7 @@ fn Store.forget_published(self, edit state: Checkpoint) {
       @top.sync(@parent(stage, file))
     }
 
+    @top.sync(@parent(:released, file))  // It left from there if it had been held.
     _ = state.drafts.swap_remove(file)
   }
 }
