@@ -1,6 +1,8 @@
 // Harms the drafts of the real main, and puts them back, while a reader takes what's published.
+import io
 import sim
-import server/scenarios { power_loss, read_file, remove_file, run_command, write_file }
+import system
+import server/scenarios { main_host, power_loss, read_file, remove_file, run_command, write_file }
 import ./main
 import ./scene { beat, files_under, kill_at, published }
 
@@ -58,12 +60,23 @@ fn Site.put_back(self, draft: Draft) {
   write_file(draft.in_work(), @expected[draft.path])
 }
 
+// `remove_file` also empties the file, which shows if a power cut brings back an earlier name.
+fn unlink(path: Str) {
+  main_host().edit_disk((edit disk) => {
+    with Fs, Disk, FileInfo, FileControl = edit disk {
+      (folder, some(name)) = path.cut_last('/') else panic("it's in a folder")
+      parent = io.Folder.open_to_edit(system.any_path(folder))
+      expect FileControl.remove_in(parent.handle, name) is :done
+    }
+  })
+}
+
 // The reader moves each published file away, and has had every hour that status says is out.
 fn Site.take_published(edit self) {
   for path, contents in published() {
     expect @expected.get(path) == contents
     @taken[path] = contents
-    remove_file("out/{path}")
+    unlink("out/{path}")
   }
 
   (_, rest) = run_command("status out").stdout.cut_text(`"published_before":"`)
