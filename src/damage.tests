@@ -277,3 +277,27 @@ test "a power cut doesn't bring back a mended draft that a killed run published"
     site.expect_to_be_mended()
   })
 }
+
+test "a file that's put where a released draft was isn't taken for it" with scenarios {
+  run_as_written()
+  set_time_limit(300s)
+  with_drafts((edit site) => {
+    site.harm(:ten, :garbled)
+    expect run_command(command).stderr.contains("is damaged")
+    site.put_back(:ten)
+    var earlier = 10
+    while read_file("out/work/released/{Draft.ten.path}") is none {
+      expect kill_at(command, earlier)
+      earlier += 5
+    }
+
+    site.harm(:ten, :garbled)
+    most = most_operations * 3 / 4
+    operation = each(1..=most)
+    was_killed = kill_at(command, operation)
+    if operation == most { expect not was_killed }
+    site.take_published()
+    expect run_command(command).exit_code == 0
+    site.expect_to_be_mended()
+  })
+}
