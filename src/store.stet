@@ -382,6 +382,9 @@ fn Store.publish(self, file: OutputFile, written: Fingerprint) {
   published = @path(:published, file)
   @make_source_folder(:published, file)
   @move_checked(file, draft, written, () => {
+    // After a kill, a file that has been put at its usual name would be taken for the draft.
+    if draft != @path(:draft, file) { @top.remove(@path(:draft, file)) }
+
     mode = @unshare(file, draft) else fail @top.error(draft, :missing)
     file_details.set_metadata(@top, draft, mode: mode & read_bits)
     @top.rename_new(draft, published)
