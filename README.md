@@ -168,12 +168,11 @@ The numbers are those of the rules in NOTES.md. The proofs say what the program 
 7. **Heartbeats move their source's present just as far as `--quorum` different viewers in a row have all got.** Late heartbeats, those that the same source has already sent and those beyond the horizon don't count. So with a quorum above 1, one wrong clock can't take it further than another viewer has got. With a quorum of 1 it can, and so can a wrong `--until`. `--until` and `--retire` are never applied before the inbox has been read, or in a run that reports a file as still being written.
 8. **Once there's a cutoff, no line moves it by more than the horizon,** be it a source's cutoff or the folder's. A heartbeat beyond the horizon neither moves it nor has a part in a quorum.
 9. **`published_before` never passes an hour that the checkpoint lists as having an unpublished file.** Once the checkpoint records that a file may be damaged, that file is never taken as published just because it's missing. The rest is only tested: that `published_before` doesn't pass an hour that could still get sessions, that the right files are recorded, and that runs name them until they're mended or given up.
-10. **A heartbeat is late just when it's before its own source's cutoff, or that source is retired.** No heartbeat moves another source's cutoff. A source that's added starts at the folder's cutoff, and `--until` leaves a retired one alone.
-11. **It doesn't matter which of two sources' heartbeats is read first.** The same ones are late, as many are accepted, and the same heartbeats and speeds are left to make sessions from (src/any_interleaving.stet). That whole runs publish the same files, however their inputs interleave, is only tested.
+10. **A heartbeat is late just when it's before its own source's cutoff, or that source is retired.** No heartbeat moves another source's cutoff. A source that's added starts at the folder's cutoff, and `--until` leaves a retired one alone. **It doesn't matter which of two sources' heartbeats is read first.** The same ones are late, as many are accepted, and the same heartbeats and speeds are left to make sessions from (src/any_interleaving.stet). That whole runs publish the same files, however their inputs interleave, is only tested.
 
-Of rules 14 to 16, these parts are proved:
-- **A run changes files only through the folder that it opened** (rule 15), and never by that folder's name. That it leaves alone the files that another folder shares by hard links is only tested.
-- **A file is given up only if you named it,** the checkpoint lists it as reported, and it has just failed its check. That changes no count, and nothing that the checkpoint has on any other file (rule 16). No more lines are written to it. That it's never published, and that a kill changes none of this, is only tested.
+Of rules 9 and 13, these parts are proved:
+- **A run changes files only through the folder that it opened** (rule 13), and never by that folder's name. That it leaves alone the files that another folder shares by hard links is only tested.
+- **A file is given up only if you named it,** the checkpoint lists it as reported, and it has just failed its check. That changes no count, and nothing that the checkpoint has on any other file (rule 9). No more lines are written to it. That it's never published, and that a kill changes none of this, is only tested.
 
 The code that joins heartbeats into sessions is also proved never to index out of range, overflow or take heartbeats out of order, apart from counters that would have to pass 2^63.
 
@@ -181,11 +180,11 @@ The code that joins heartbeats into sessions is also proved never to index out o
 - That a restart gives the same files and the same status, and so never changes a published hour. A simulated run is killed at each of its file operations, with a quorum of 1 and of 2. After every thirteenth of those kills, the runs that recover are killed too, each one operation later, with and without a power cut. New and resumed runs also meet a failing disk, and two runs meet each other. test/kills.py kills the real program on 600,000 heartbeats, with wrong clocks and long lines among them.
 - That the parts fit together, from the command line and the inbox to the published files and the totals. src/model.tests compares the whole program with a slow model, to the millisecond, on generated inboxes and with runs killed at random.
 - All of that with sources too. src/sources_restart.tests kills a run at each file operation while it's partway through two sources' files, and the model's sources mirror each other, tie, stall, disagree on speeds, and are added and retired.
-- That heartbeats with no speed make the same files as before (rule 13), and that older builds' checkpoints open, with their heartbeats at 100.
+- That heartbeats with no speed make the same files as before, and that older builds' checkpoints open, with their heartbeats at 100.
 - Which runs are refused, for their sources or for a name to give up. It's proved that such a run reads no heartbeats and saves no checkpoint. That any other run that fails keeps its new sources is tested.
-- That a file that arrives in order isn't overtaken (rule 14). src/batch.tests draws what each listing misses, and test/arrivals.py renames files into an inbox of 35,000 as runs start.
+- That a file that arrives in order isn't overtaken (rule 12). src/batch.tests draws what each listing misses, and test/arrivals.py renames files into an inbox of 35,000 as runs start.
 - That other output folders are left alone. src/other_folders.tests replaces or relinks the folder at each file operation, and src/copies.tests compares hard-linked copies with full ones.
-- That a longer backlog takes no more memory (rule 12, test/backlog.py).
+- That a longer backlog takes no more memory (rule 11, test/backlog.py).
 - That a run notices an input that's still being written, was overwritten as it was read, or has been replaced since.
 - That a first run leaves alone any files that it finds, and that the output follows the umask.
 - That a damaged file isn't lost. src/damage.tests garbles, empties, removes and restores files between runs and kills, while a reader takes away what's published. It also gives files up, and kills that run at each file operation, and the slow model gives up hours.

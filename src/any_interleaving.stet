@@ -1,5 +1,5 @@
-// Proves that it doesn't matter how the sources' heartbeats interleave, which rules 10 and 11 in
-// NOTES.md rest on. The program never runs this.
+// Proves that it doesn't matter how the sources' heartbeats interleave, which rule 10 in NOTES.md
+// rests on. The program never runs this.
 import ./heartbeat { Heartbeat }
 import ./tracker { Tracker }
 
