@@ -3,8 +3,7 @@ import io
 import sim
 import system
 import server/scenarios { main_host, power_loss, read_file, remove_file, run_command, write_file }
-import ./main
-import ./scene { beat, files_under, kill_at, published }
+import ./scene { beat, files_under, kill_at, published, with_inbox }
 
 const options = "--silence 10m --lateness 1m --quorum 1 --checkpoint-every 1"
 const command: Text = "run in out {options} --until 2027-01-06T13:00:00Z"
@@ -32,7 +31,7 @@ fn with_drafts(scene: fn(edit Site)) {
     "oops\n",
     beat("ann", "11:00:00", 0),
   ]
-  scenarios.run(main.main, autostart: false, files: [("in/1.jsonl", lines.join("").bytes)], () => {
+  with_inbox(lines, () => {
     expect run_command(command.replace(" out ", " reference ")).exit_code == 0
     var operation = 50
     while not run_command("status out").stdout.contains(`"lines":4,`) {

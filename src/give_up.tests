@@ -1,11 +1,9 @@
 // Gives up damaged files, with the real main.
 import server/scenarios { remove_file, run_command, write_file }
-import ./main
-import ./scene { beat, complaint, crowd, files_under, kill_at, published, succeed }
-
-const ten = "hours/2027-01-06T10.jsonl"
-
-fn with_machine(scene: fn()) { scenarios.run(main.main, autostart: false, scene) }
+import ./scene {
+  beat, complaint, counts, crowd, files_under, kill_at, policy_and_totals, published, succeed, ten,
+  with_machine,
+}
 
 test "the later hours come out once a damaged one is given up" with scenarios {
   with_machine(() => {
@@ -20,14 +18,12 @@ test "the later hours come out once a damaged one is given up" with scenarios {
     write_file("out/work/{ten}", "x")
     message = complaint("run in out")
     expect message.contains("damaged") and message.contains("--give-up {ten}")
-    expect succeed("run in out --give-up {ten} --until 2027-01-06T15:00:00Z")
-      == `{"lines":0,"accepted":0,"duplicates":0,"late":0,"rejected":0,"closed_sessions":7}` + "\n"
+    expect succeed("run in out --give-up {ten} --until 2027-01-06T15:00:00Z") == counts(closed: 7)
     expect succeed("status out")
       == `{"published_before":"2027-01-06T14:00:00.000Z","late_before":"2027-01-06T15:00:00.000Z",`
         + `"open_sessions":0,"waiting_heartbeats":0,"finished_files":3,"reading":null,`
-        + `"policy":{"silence_ms":1800000,"lateness_ms":300000,"quorum":3,"horizon_ms":86400000},`
-        + `"totals":{"lines":11,"accepted":11,"duplicates":0,"late":0,"rejected":0,"closed_sessions":10},`
-        + `"sources":[{"name":"east","late_before":"2027-01-06T15:00:00.000Z","retired":false},`
+        + policy_and_totals(counts(accepted: 11, closed: 10))
+        + `,"sources":[{"name":"east","late_before":"2027-01-06T15:00:00.000Z","retired":false},`
         + `{"name":"west","late_before":"2027-01-06T15:00:00.000Z","retired":false}],`
         + `"given_up":["hours/2027-01-06T10.jsonl"]}`
         + "\n"
@@ -120,7 +116,7 @@ test "a source's late file is given up with the lines that it would still get" w
     expect complaint(command).contains("--give-up {late}")
     _ = succeed("{command} --give-up {late}")
     expect published().keys() == ["rejected/east/1.jsonl"]
-    expect succeed("status out").contains(`"lines":24,"accepted":3,"duplicates":0,"late":20,`)
+    expect succeed("status out").contains(counts(accepted: 3, late: 20, rejected: 1).trim())
   })
 }
 

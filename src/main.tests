@@ -5,10 +5,9 @@ import server/scenarios {
   CommandResult, main_host, read_file, remove_file, run_command, write_file,
 }
 import ./output
-import ./scene { beat, complaint, crowd, files_under, published, succeed }
-
-fn with_inbox(lines: [Text], scene: fn()) {
-  scenarios.run(main, autostart: false, files: [("in/1.jsonl", lines.join("").bytes)], scene)
+import ./scene {
+  beat, complaint, counts, crowd, files_under, policy_and_totals, published, succeed, ten,
+  with_inbox,
 }
 
 // Three more viewers, on any day.
@@ -24,12 +23,9 @@ fn mode_of(path: Str) -> Int? {
   })
 }
 
-const ten = "hours/2027-01-06T10.jsonl"
-
 test "a session goes on across files and runs, and is published with its hour" with scenarios {
   with_inbox([beat("ann", "10:00:00", 0), beat("ann", "10:00:10", 10), crowd("10:06:00")], () => {
-    expect succeed("run in out")
-      == `{"lines":5,"accepted":5,"duplicates":0,"late":0,"rejected":0,"closed_sessions":0}` + "\n"
+    expect succeed("run in out") == counts(accepted: 5)
 
     write_file("in/2.jsonl", beat("ann", "10:05:10", 310) + crowd("11:34:59"))
     expect succeed("run in out").contains(`"closed_sessions":4`) and published().is_empty()
@@ -50,7 +46,7 @@ test "a heartbeat for a published hour goes to the late file" with scenarios {
     before = published()[ten]
 
     write_file("in/2.jsonl", beat("ann", "10:00:10", 10) + "oops\n")
-    expect succeed("run in out").contains(`"late":1,"rejected":1`)
+    expect succeed("run in out") == counts(late: 1, rejected: 1)
     expect published().size == 3 and published()[ten] == before
     expect published()["late/2.jsonl"] == beat("ann", "10:00:10", 10)
     expect published()["rejected/2.jsonl"].starts_with(`{"line":2,`)
@@ -68,7 +64,7 @@ test "a heartbeat of 16,384 bytes is accepted, and a longer one is rejected" wit
   lines = [padded(beat("ann", "10:00:00", 0), 16_384), too_long, beat("ann", "10:00:20", 20)]
   with_inbox(lines, () => {
     expect succeed("run in out --until 2027-01-06T12:00:00Z")
-      == `{"lines":3,"accepted":2,"duplicates":0,"late":0,"rejected":1,"closed_sessions":1}` + "\n"
+      == counts(accepted: 2, rejected: 1, closed: 1)
     text = too_long[..1024].replace(`"`, `\"`)
     expect published()["rejected/1.jsonl"]
       == `{"line":2,"reason":"longer than 16384 bytes","text":"` + text + `"}` + "\n"
@@ -91,17 +87,17 @@ test "neither a viewer's wrong clock nor this machine's closes anything" with sc
   with_inbox([crowd("10:00:00"), wrong, crowd("10:00:10")], () => {
     first = run_command("run in out")
     expect first.exit_code == 0 and first.stderr == horizon_warning("1 heartbeat")
-    expect first.stdout.contains(`"late":0,"rejected":0,"closed_sessions":0`)
+    expect first.stdout == counts(accepted: 7)
     scenarios.move_clock(24h * 365)
     write_file("in/2.jsonl", crowd("10:00:20"))
-    expect succeed("run in out").contains(`"late":0,"rejected":0,"closed_sessions":0`)
+    expect succeed("run in out") == counts(accepted: 3)
   })
 }
 
 test "three clocks in a row that are a year ahead make nobody late" with scenarios {
   with_inbox([crowd("10:00:00"), others("2028-01-06T10:00:00")], () => {
     write_file("in/2.jsonl", crowd("10:00:10"))
-    expect run_command("run in out").stdout.contains(`"accepted":9,"duplicates":0,"late":0,`)
+    expect run_command("run in out").stdout == counts(accepted: 9)
     expect published().is_empty()
   })
 }
@@ -122,8 +118,7 @@ test "a heartbeat beyond the horizon is reported once, and doesn't break a row" 
     ]
     write_file("in/2.jsonl", second.join(""))
     expect run_command("run in out") == CommandResult {
-      stdout: `{"lines":11,"accepted":10,"duplicates":1,"late":0,"rejected":0,"closed_sessions":0}`
-        + "\n",
+      stdout: counts(accepted: 10, duplicates: 1),
       stderr: horizon_warning("4 heartbeats"),
     }
 
@@ -136,17 +131,12 @@ test "a heartbeat beyond the horizon is reported once, and doesn't break a row" 
 }
 
 test "a quorum counts at the horizon, and not a millisecond past it" with scenarios {
-  (at, counts, stderr) = each(
-    ("11:00:00.000", `"accepted":6,"duplicates":0,"late":1,"rejected":0,"closed_sessions":3`, ""),
-    (
-      "11:00:00.001",
-      `"accepted":7,"duplicates":0,"late":0,"rejected":0,"closed_sessions":0`,
-      horizon_warning("3 heartbeats"),
-    ),
+  (at, stdout, stderr) = each(
+    ("11:00:00.000", counts(accepted: 6, late: 1, closed: 3), ""),
+    ("11:00:00.001", counts(accepted: 7), horizon_warning("3 heartbeats")),
   )
   with_inbox([crowd("10:00:00"), others("2027-01-06T{at}"), beat("x", "10:00:10", 10)], () => {
-    result = run_command("run in out --horizon 1h")
-    expect result.exit_code == 0 and result.stdout.contains(counts) and result.stderr == stderr
+    expect run_command("run in out --horizon 1h") == CommandResult { stdout, stderr }
   })
 }
 
@@ -154,9 +144,9 @@ test "--until gets past a gap that's longer than the horizon" with scenarios {
   with_inbox([crowd("10:00:00"), crowd("10:00:00").replace("01-06", "01-09")], () => {
     result = run_command("run in out --until 2027-01-09T10:00:00Z")
     expect result.exit_code == 0 and result.stderr == horizon_warning("3 heartbeats")
-    expect result.stdout.contains(`"late":0,"rejected":0,"closed_sessions":3`)
+    expect result.stdout == counts(accepted: 6, closed: 3)
     write_file("in/2.jsonl", others("2027-01-09T12:00:00"))
-    expect succeed("run in out").contains(`"late":0,"rejected":0,"closed_sessions":3`)
+    expect succeed("run in out") == counts(accepted: 3, closed: 3)
   })
 }
 
@@ -191,7 +181,7 @@ test "a file that changed after it was read stops the run until it's renamed" wi
 
     remove_file("in/1.jsonl")
     write_file("in/1b.jsonl", longer)
-    expect succeed("run in out").contains(`"accepted":1,"duplicates":1`)
+    expect succeed("run in out") == counts(accepted: 1, duplicates: 1)
   })
 }
 
@@ -270,8 +260,7 @@ test "status shows what the checkpoint holds" with scenarios {
     expect succeed("status out")
       == `{"published_before":"2027-01-06T11:00:00.000Z","late_before":"2027-01-06T11:35:00.000Z",`
         + `"open_sessions":1,"waiting_heartbeats":3,"finished_files":1,"reading":null,`
-        + `"policy":{"silence_ms":1800000,"lateness_ms":300000,"quorum":3,"horizon_ms":86400000},`
-        + `"totals":{"lines":5,"accepted":5,"duplicates":0,"late":0,"rejected":0,"closed_sessions":1}}`
-        + "\n"
+        + policy_and_totals(counts(accepted: 5, closed: 1))
+        + "}\n"
   })
 }

@@ -2,8 +2,7 @@
 // and calls none of the program's code. Its times and positions are in milliseconds.
 import sim
 import server/scenarios { power_loss, run_command, write_file }
-import ./main
-import ./scene { files_under, kill_at, published }
+import ./scene { files_under, kill_at, published, with_machine }
 
 const silence = 600_000
 const lateness = 60_000
@@ -411,7 +410,7 @@ test "the files match the model's, however the work is divided or interrupted" (
   checkpoint_every: Small?,
 ) with scenarios {
   command = command_for(quorum, horizon, checkpoint_every)
-  scenarios.run(main.main, autostart: false, () => {
+  with_machine(() => {
     var players = Players {}, steps: List<Step> = [:add("")], lines = List<Line>()
     var give_up = ""
     for event in events + [:run] {
@@ -493,7 +492,7 @@ test "with sources, the files match the model's, however they interleave" (
 ) with scenarios {
   set_time_limit(300s)
   command = command_for(quorum, horizon, checkpoint_every) + " --sources west,east"
-  scenarios.run(main.main, autostart: false, files: [("in/.keep", "".bytes)], () => {
+  with_machine(() => {
     var players = Players {}, steps: List<Step> = [:add("west"), :add("east")]
     var unsent = Map.of(Region.all, region => (region, List<Line>()))
     var added = Set.of([Region.east, :west]), retired = Set<Region>(), give_up = ""

@@ -2,12 +2,7 @@
 import file_details
 import sim
 import server/scenarios { main_host, read_file, remove_file, run_command, write_file }
-import ./main
-import ./scene { beat, crowd, files_under, published, succeed }
-
-const ten = "hours/2027-01-06T10.jsonl"
-
-fn with_machine(scene: fn()) { scenarios.run(main.main, autostart: false, scene) }
+import ./scene { beat, crowd, files_under, published, succeed, ten, with_machine }
 
 fn rename(from: Path, to: Path) {
   main_host().edit_disk((edit disk) => {

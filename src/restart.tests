@@ -6,11 +6,10 @@ import server/scenarios {
   check_concurrent, main_host, power_loss, read_file_bytes, remove_file, run_command, write_file,
 }
 import ./checkpoint
-import ./main
-import ./scene { beat, files_under, kill_at, published }
+import ./scene { beat, files_under, kill_at, published, ten, with_files, with_machine }
 
 // Ann's session crosses a file, an hour and several checkpoints. Each file has a line to set aside.
-fn with_inbox(scene: fn()) {
+fn with_two_files(scene: fn()) {
   first = [
     beat("bob", "10:30:00", 0),
     beat("cy", "10:45:00", 0),
@@ -27,11 +26,7 @@ fn with_inbox(scene: fn()) {
     beat("cy", "10:45:10", 10),
     beat("ann", "11:08:00", 1370),
   ]
-  files: [(Str, [u8])] = [
-    ("in/1.jsonl", first.join("").bytes),
-    ("in/2.jsonl", second.join("").bytes),
-  ]
-  scenarios.run(main.main, autostart: false, files: files, scene)
+  with_files([("1.jsonl", first.join("")), ("2.jsonl", second.join(""))], scene)
 }
 
 fn options(quorum: Int) -> Text {
@@ -56,8 +51,7 @@ fn expect_only_whole_files(expected: Map<Text, Text>) {
 
   // Status never says that an hour is out before it is.
   if run_command("status out").stdout.contains(`"published_before":"2027-01-06T12`) {
-    expect published().has("hours/2027-01-06T10.jsonl")
-      and published().has("hours/2027-01-06T11.jsonl")
+    expect published().has(ten) and published().has("hours/2027-01-06T11.jsonl")
   }
 }
 
@@ -71,7 +65,7 @@ fn expect_a_rerun_to_finish(expected: Map<Text, Text>, quorum: Int = 1) {
 
 test "after a kill, a power cut or a failing disk, a rerun gives the same files" with scenarios {
   set_time_limit(300s)
-  with_inbox(() => {
+  with_two_files(() => {
     expected = undisturbed()
     result = simulate(() => run_command(command))
     expect_only_whole_files(expected)
@@ -82,7 +76,7 @@ test "after a kill, a power cut or a failing disk, a rerun gives the same files"
 
 test "a run that's killed at any file operation is finished by the next" with scenarios {
   set_time_limit(300s)
-  with_inbox(() => {
+  with_two_files(() => {
     quorum = each(1, 2)
     expected = undisturbed(quorum)
     operation = each(1..=most_operations)
@@ -97,7 +91,7 @@ test "a run that's killed at any file operation is finished by the next" with sc
 test "the runs that recover from a kill can be killed too, or lose their power" with scenarios {
   run_as_written()  // The tests above try the same inbox with damage.
   set_time_limit(300s)
-  with_inbox(() => {
+  with_two_files(() => {
     quorum = 2
     expected = undisturbed(quorum)
     _ = kill_at(command_for(quorum), each(1..=most_operations / 13) * 13)
@@ -116,7 +110,7 @@ test "the runs that recover from a kill can be killed too, or lose their power" 
 
 test "two runs at once act as if one ran after the other" with scenarios {
   set_time_limit(300s)
-  with_inbox(() => check_concurrent(command, command, busy: ["another run is using"]))
+  with_two_files(() => check_concurrent(command, command, busy: ["another run is using"]))
 }
 
 // Kills runs later and later, until the checkpoint is partway through the first file.
@@ -135,7 +129,7 @@ fn saved_place() -> Text? {
 
 test "a run that resumes partway through a file can meet any fault too" with scenarios {
   set_time_limit(300s)
-  with_inbox(() => {
+  with_two_files(() => {
     expected = undisturbed()
     stop_partway()
     result = simulate(() => run_command(command))
@@ -147,7 +141,7 @@ test "a run that resumes partway through a file can meet any fault too" with sce
 
 test "an interrupted file is finished before one that has since arrived ahead of it"
     with scenarios {
-  with_inbox(() => {
+  with_two_files(() => {
     expected = undisturbed()
     stop_partway()
     write_file("in/0.jsonl", beat("ann", "10:59:40", 0))
@@ -157,14 +151,14 @@ test "an interrupted file is finished before one that has since arrived ahead of
 }
 
 test "an interrupted file that's lost stops the runs until it's abandoned" with scenarios {
-  with_inbox(() => {
+  with_two_files(() => {
     stop_partway()
     remove_file("in/1.jsonl")
     refused = run_command(command + each("", " --abandon 2.jsonl"))
     expect refused.exit_code == 1 and refused.stderr.contains("1.jsonl, which is gone")
 
     expect run_command("{command} --abandon 1.jsonl").exit_code == 0
-    expect published()["hours/2027-01-06T10.jsonl"].contains(`"viewer":"bob"`)
+    expect published()[ten].contains(`"viewer":"bob"`)
     expect run_command(command).exit_code == 0
   })
 }
@@ -193,7 +187,7 @@ test "whenever an input is overwritten, all that's kept comes from one version" 
   set_time_limit(300s)
   (title, keeps_time) = each(("up", false), ("jaws", false), ("jaws", true), ("amelie", false))
   versions = [long_file("dune"), long_file(title)]
-  scenarios.run(main.main, autostart: false, () => {
+  with_machine(() => {
     expected = List.filled_by(2, i => {
       write_file("in{i}/1.jsonl", versions[i])
       expect run_command("run in{i} reference{i} {options(1)}").exit_code == 0

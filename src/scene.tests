@@ -1,11 +1,44 @@
 // Helpers for the tests that run the real main on a simulated machine.
 import sim
-import server/scenarios { kill, main_host, run_command }
+import server/scenarios { kill, main_host, run_command, write_file }
+import ./main
+
+pub const ten = "hours/2027-01-06T10.jsonl"
+
+// Starts with these files in the inbox.
+pub fn with_files(files: [(Str, Text)], scene: fn()) {
+  paths = files.map(((name, _)) => "in/{name}")
+  disk = List.filled_by(files.size, i => (paths[i][..], files[i].1.bytes))
+  scenarios.run(main.main, autostart: false, files: disk, scene)
+}
+
+pub fn with_inbox(lines: [Text], scene: fn()) { with_files([("1.jsonl", lines.join(""))], scene) }
+pub fn with_machine(scene: fn()) { with_files([(".keep", "")], scene) }
+pub fn deliver(name: Str, lines: [Text]) { write_file("in/{name}", lines.join("")) }
 
 // A line of input. `clock` is a time on 2027-01-06, and the position is in seconds.
 pub fn beat(viewer: Str, clock: Str, position: Int, state: Str = "playing") -> Text {
   "\{\"viewer\":\"{viewer}\",\"title\":\"dune\",\"at\":\"2027-01-06T{clock}Z\","
     + "\"position_ms\":{position * 1000},\"state\":\"{state}\"}\n"
+}
+
+// What a run prints. Its lines are the sum of the first four.
+pub fn counts(
+  accepted: Int = 0,
+  duplicates: Int = 0,
+  late: Int = 0,
+  rejected: Int = 0,
+  closed: Int = 0,
+) -> Text {
+  "\{\"lines\":{accepted + duplicates + late + rejected},\"accepted\":{accepted},"
+    + "\"duplicates\":{duplicates},\"late\":{late},\"rejected\":{rejected},"
+    + "\"closed_sessions\":{closed}}\n"
+}
+
+// The part of a status that gives the default policy, and then these totals.
+pub fn policy_and_totals(totals: Str) -> Text {
+  `"policy":{"silence_ms":1800000,"lateness_ms":300000,"quorum":3,"horizon_ms":86400000},`
+    + "\"totals\":{totals.trim()}"
 }
 
 pub fn succeed(arguments: Str) -> Text {

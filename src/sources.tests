@@ -1,15 +1,9 @@
 // Runs the real main on inboxes that have sources.
 import server/scenarios { remove_file, run_command, write_file }
-import ./main
-import ./scene { beat, complaint, crowd, files_under, published, succeed }
-
-fn with_machine(scene: fn()) {
-  scenarios.run(main.main, autostart: false, files: [("in/.keep", "".bytes)], scene)
+import ./scene {
+  beat, complaint, counts, crowd, deliver, files_under, policy_and_totals, published, succeed, ten,
+  with_machine,
 }
-
-fn deliver(name: Str, lines: [Text]) { write_file("in/{name}", lines.join("")) }
-
-const ten = "hours/2027-01-06T10.jsonl"
 
 test "no source makes another's heartbeats late, and the slowest holds the hours" with scenarios {
   with_machine(() => {
@@ -27,24 +21,9 @@ test "no source makes another's heartbeats late, and the slowest holds the hours
   })
 }
 
-fn counts(
-  lines: Int,
-  accepted: Int,
-  duplicates: Int,
-  late: Int,
-  rejected: Int,
-  closed: Int,
-) -> Text {
-  "\{\"lines\":{lines},\"accepted\":{accepted},\"duplicates\":{duplicates},\"late\":{late},"
-    + "\"rejected\":{rejected},\"closed_sessions\":{closed}}"
-}
-
 fn beats(viewers: [Str], clock: Str, position: Int) -> Text {
   viewers.map(viewer => beat(viewer, clock, position)).join("")
 }
-
-const policy =
-  `"policy":{"silence_ms":1800000,"lateness_ms":300000,"quorum":3,"horizon_ms":86400000}`
 
 test "sources mirror each other, and one is added and then retired" with scenarios {
   with_machine(() => {
@@ -60,12 +39,12 @@ test "sources mirror each other, and one is added and then retired" with scenari
       beat("ivy", "09:55:09.999", 0),
       "oops\n",
     ])
-    expect succeed("run in out --sources west,east") == counts(14, 11, 0, 2, 1, 0) + "\n"
+    expect succeed("run in out --sources west,east") == counts(accepted: 11, late: 2, rejected: 1)
     expect succeed("status out")
       == `{"published_before":"2027-01-06T09:00:00.000Z","late_before":"2027-01-06T09:55:10.000Z",`
         + `"open_sessions":0,"waiting_heartbeats":11,"finished_files":2,"reading":null,`
-        + "{policy},\"totals\":{counts(14, 11, 0, 2, 1, 0)},"
-        + `"sources":[{"name":"east","late_before":"2027-01-06T09:55:10.000Z","retired":false},`
+        + policy_and_totals(counts(accepted: 11, late: 2, rejected: 1))
+        + `,"sources":[{"name":"east","late_before":"2027-01-06T09:55:10.000Z","retired":false},`
         + `{"name":"west","late_before":"2027-01-06T10:15:00.000Z","retired":false}]}`
         + "\n"
 
@@ -74,23 +53,23 @@ test "sources mirror each other, and one is added and then retired" with scenari
       beats(["bob", "cy", "dee"], "10:20:00", 1200),
     ])
     deliver("north/1.jsonl", [beat("joe", "09:55:09.999", 0), beat("kim", "09:55:10", 0)])
-    expect succeed("run in out --sources north") == counts(6, 2, 3, 1, 0, 0) + "\n"
+    expect succeed("run in out --sources north") == counts(accepted: 2, duplicates: 3, late: 1)
 
     deliver("north/2.jsonl", [beat("kim", "09:55:20", 10)])
-    expect succeed("run in out --retire north") == counts(1, 1, 0, 0, 0, 0) + "\n"
+    expect succeed("run in out --retire north") == counts(accepted: 1)
     retired = `{"name":"north","late_before":"2027-01-06T09:55:10.000Z","retired":true}`
     expect succeed("status out")
       == `{"published_before":"2027-01-06T09:00:00.000Z","late_before":"2027-01-06T10:15:00.000Z",`
         + `"open_sessions":7,"waiting_heartbeats":3,"finished_files":5,"reading":null,`
-        + "{policy},\"totals\":{counts(21, 14, 3, 3, 1, 0)},"
-        + `"sources":[{"name":"east","late_before":"2027-01-06T10:15:00.000Z","retired":false},`
+        + policy_and_totals(counts(accepted: 14, duplicates: 3, late: 3, rejected: 1))
+        + `,"sources":[{"name":"east","late_before":"2027-01-06T10:15:00.000Z","retired":false},`
         + "{retired},"
         + `{"name":"west","late_before":"2027-01-06T10:15:00.000Z","retired":false}]}`
         + "\n"
 
     deliver("north/3.jsonl", [beat("kim", "12:30:00", 0)])
     expect succeed("run in out --sources east,north,west --until 2027-01-06T12:00:00Z")
-      == counts(1, 0, 0, 1, 0, 8) + "\n"
+      == counts(late: 1, closed: 8)
     expect succeed("status out").contains(retired)
     expect published()[ten].contains(`"heartbeats":4,"watched_ms":40000,`)
     expect published()["late/east/1.jsonl"] == beat("ivy", "09:55:09.999", 0)
@@ -150,8 +129,7 @@ test "each source has its own horizon" with scenarios {
     ])
     result = run_command("run in out --sources east,west --quorum 1 --horizon 1h")
     expect result.exit_code == 0 and result.stderr.contains("1 heartbeat beyond the horizon")
-    expect result.stdout
-      == `{"lines":7,"accepted":6,"duplicates":0,"late":1,"rejected":0,"closed_sessions":0}` + "\n"
+    expect result.stdout == counts(accepted: 6, late: 1)
   })
 }
 
@@ -207,7 +185,7 @@ test "what's hidden or isn't a heartbeat file is ignored, at the top or in a sou
 test "a file that changed is known by its source too" with scenarios {
   with_machine(() => {
     for name in ["east/1.jsonl", "west/1.jsonl"] { deliver(name, [crowd("10:00:00")]) }
-    expect succeed("run in out --sources east,west").contains(`"accepted":3,"duplicates":3,`)
+    expect succeed("run in out --sources east,west") == counts(accepted: 3, duplicates: 3)
     deliver("west/1.jsonl", [crowd("10:00:10")])
     expect complaint("run in out").contains(`west/1.jsonl" has changed`)
   })
@@ -216,17 +194,17 @@ test "a file that changed is known by its source too" with scenarios {
 test "a run that reports damage keeps the source that it added" with scenarios {
   with_machine(() => {
     deliver("east/1.jsonl", ["10:00:00", "10:40:00"].map(at => beats(["a", "b", "c"], at, 0)))
-    expect succeed("run in out --sources east") == counts(6, 6, 0, 0, 0, 3) + "\n"
+    expect succeed("run in out --sources east") == counts(accepted: 6, closed: 3)
     right = files_under("out/work")[ten]
     write_file("out/work/{ten}", "x")
     expect complaint("run in out --sources west").contains("damaged")
 
     write_file("out/work/{ten}", right)
     deliver("east/2.jsonl", [beats(["a", "b", "c"], "12:30:00", 0)])
-    expect succeed("run in out") == counts(3, 3, 0, 0, 0, 0) + "\n" and published().is_empty()
+    expect succeed("run in out") == counts(accepted: 3) and published().is_empty()
 
     deliver("west/1.jsonl", [beat("w", "10:41:00", 0), beat("w", "10:41:10", 10)])
-    expect succeed("run in out") == counts(2, 2, 0, 0, 0, 0) + "\n"
+    expect succeed("run in out") == counts(accepted: 2)
   })
 }
 

@@ -2,12 +2,11 @@
 // undisturbed run's files.
 import server/scenarios { check_concurrent, power_loss, read_file_bytes, remove_file, run_command }
 import ./checkpoint
-import ./main
-import ./scene { beat, complaint, files_under, kill_at, published, succeed }
+import ./scene { beat, complaint, files_under, kill_at, published, succeed, with_files }
 
 // The lines are so long that a file takes several turns. Ann's session has a mirrored heartbeat and
 // a tie, and each source has a line to set aside.
-fn with_inbox(scene: fn()) {
+fn with_two_sources(scene: fn()) {
   east = [
     beat("bob", "10:30:00", 0),
     beat("cy", "10:00:00", 0),
@@ -23,8 +22,7 @@ fn with_inbox(scene: fn()) {
     beat("ann", "11:00:10", 910),
   ]
   texts = [east, west].map(lines => lines.join("").replace("}", " ".repeat(1500) + "}"))
-  files: [(Str, [u8])] = [("in/east/1.jsonl", texts[0].bytes), ("in/west/1.jsonl", texts[1].bytes)]
-  scenarios.run(main.main, autostart: false, files: files, scene)
+  with_files([("east/1.jsonl", texts[0]), ("west/1.jsonl", texts[1])], scene)
 }
 
 const options: Text = "--sources east,west --silence 10m --lateness 1m --quorum 1 --retire west "
@@ -54,7 +52,7 @@ test "with sources, a run that's killed at any file operation is finished by the
     with scenarios {
   run_as_written()
   set_time_limit(300s)
-  with_inbox(() => {
+  with_two_sources(() => {
     expected = undisturbed()
     operation = each(1..=most_operations)
     was_killed = kill_at(command, operation)
@@ -67,7 +65,7 @@ test "with sources, a run that's killed at any file operation is finished by the
 test "with sources, a rerun gives the same files after a power cut or a failing disk"
     with scenarios {
   set_time_limit(300s)
-  with_inbox(() => {
+  with_two_sources(() => {
     expected = undisturbed()
     result = simulate(() => run_command(command))
     if result.exit_code == 0 { expect published() == expected }
@@ -77,7 +75,7 @@ test "with sources, a rerun gives the same files after a power cut or a failing 
 
 test "with sources, two runs at once act as if one ran after the other" with scenarios {
   set_time_limit(300s)
-  with_inbox(() => check_concurrent(command, command, busy: ["another run is using"]))
+  with_two_sources(() => check_concurrent(command, command, busy: ["another run is using"]))
 }
 
 fn files_partway() -> Int {
@@ -87,7 +85,7 @@ fn files_partway() -> Int {
 
 test "files that two sources were partway through can be given up in either order" with scenarios {
   run_as_written()
-  with_inbox(() => {
+  with_two_sources(() => {
     for operation in 1..most_operations by 10 {
       if files_partway() < 2 { _ = kill_at(command, operation) }
     }

@@ -1,10 +1,6 @@
 // Runs the real main on heartbeats that give their playback speeds.
 import server/scenarios { write_file }
-import ./main
-import ./scene { beat, published, succeed }
-
-fn with_machine(scene: fn()) { scenarios.run(main.main, autostart: false, scene) }
-fn deliver(name: Str, lines: [Text]) { write_file("in/{name}", lines.join("")) }
+import ./scene { beat, counts, deliver, published, succeed, ten, with_machine }
 
 // The position is in milliseconds, and the speed is JSON.
 fn beat_at(speed: Str?, viewer: Str, clock: Str, position: Int, state: Str = "playing") -> Text {
@@ -13,7 +9,6 @@ fn beat_at(speed: Str?, viewer: Str, clock: Str, position: Int, state: Str = "pl
 }
 
 const until_noon = "--until 2027-01-06T12:00:00Z"
-const ten = "hours/2027-01-06T10.jsonl"
 
 test "a speed may be null, missing, or from 25 to 400" with scenarios {
   with_machine(() => {
@@ -25,8 +20,7 @@ test "a speed may be null, missing, or from 25 to 400" with scenarios {
       beat_at("24", "ann", "10:00:40", 62_500),
       beat_at("401", "ann", "10:00:50", 72_500),
     ])
-    expect succeed("run in out")
-      == `{"lines":6,"accepted":4,"duplicates":0,"late":0,"rejected":2,"closed_sessions":0}` + "\n"
+    expect succeed("run in out") == counts(accepted: 4, rejected: 2)
 
     _ = succeed("run in out {until_noon}")
     expect published()[ten].contains(`"watched_ms":30000,"paused_ms":0,"seeking_ms":0,`)
@@ -37,8 +31,7 @@ test "any other speed is rejected, even while paused, and the reason names it" w
   with_machine(() => {
     speeds = ["0", "-100", "150.5", "1.5", `"150"`, "true", "150"]
     deliver("1.jsonl", List.filled_by(7, i => beat_at(speeds[i], "ann", "10:00:0{i}", 0, "paused")))
-    expect succeed("run in out")
-      == `{"lines":7,"accepted":1,"duplicates":0,"late":0,"rejected":6,"closed_sessions":0}` + "\n"
+    expect succeed("run in out") == counts(accepted: 1, rejected: 6)
     expect published()["rejected/1.jsonl"].count(`"reason":"\"speed_percent\": `) == 6
   })
 }
@@ -54,8 +47,7 @@ test "watching is time on the clock, and what's seen is positions in the title" 
       beat_at("200", "ann", "10:00:50", 55_001, "paused"),
       beat_at("200", "ann", "10:01:00", 56_501, "paused"),
     ])
-    expect succeed("run in out {until_noon}")
-      == `{"lines":7,"accepted":7,"duplicates":0,"late":0,"rejected":0,"closed_sessions":1}` + "\n"
+    expect succeed("run in out {until_noon}") == counts(accepted: 7, closed: 1)
     expect published()[ten]
       == `{"viewer":"ann","title":"dune","start":"2027-01-06T10:00:00.000Z",`
         + `"end":"2027-01-06T10:01:00.000Z","heartbeats":7,"watched_ms":35000,"paused_ms":5000,`
@@ -67,15 +59,13 @@ test "watching is time on the clock, and what's seen is positions in the title" 
 test "a heartbeat that's resent at another speed keeps its first, across runs too" with scenarios {
   with_machine(() => {
     deliver("1.jsonl", [beat_at("150", "bob", "10:00:00", 0), beat_at("75", "bob", "10:00:00", 0)])
-    expect succeed("run in out")
-      == `{"lines":2,"accepted":1,"duplicates":1,"late":0,"rejected":0,"closed_sessions":0}` + "\n"
+    expect succeed("run in out") == counts(accepted: 1, duplicates: 1)
 
     deliver("2.jsonl", [
       beat_at(none, "bob", "10:00:00", 0),
       beat_at("150", "bob", "10:00:10", 15_000, "paused"),
     ])
-    expect succeed("run in out {until_noon}")
-      == `{"lines":2,"accepted":1,"duplicates":1,"late":0,"rejected":0,"closed_sessions":1}` + "\n"
+    expect succeed("run in out {until_noon}") == counts(accepted: 1, duplicates: 1, closed: 1)
     expect published()[ten].contains(`"heartbeats":2,"watched_ms":10000,`)
   })
 }
@@ -99,15 +89,13 @@ test "a speed holds across sources, and a late copy is late at any speed" with s
       beat_at("200", "cy", "10:00:00", 0),
       beat_at("50", "cy", "10:00:20", 25_000, "paused"),
     ])
-    expect succeed("run in out --sources east,west {until_noon}")
-      == `{"lines":3,"accepted":3,"duplicates":0,"late":0,"rejected":0,"closed_sessions":1}` + "\n"
+    expect succeed("run in out --sources east,west {until_noon}") == counts(accepted: 3, closed: 1)
     expect published()[ten].contains(`"watched_ms":20000,`)
     expect published()[ten].contains(`"seen_ms":25000,`)
 
     resent = beat_at("100", "cy", "10:00:00", 0)
     deliver("west/2.jsonl", [resent, beat_at("500", "cy", "10:00:30", 25_000, "paused")])
-    expect succeed("run in out")
-      == `{"lines":2,"accepted":0,"duplicates":0,"late":1,"rejected":1,"closed_sessions":0}` + "\n"
+    expect succeed("run in out") == counts(late: 1, rejected: 1)
     expect published()["late/west/2.jsonl"] == resent
   })
 }
