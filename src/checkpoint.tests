@@ -1,16 +1,14 @@
 import codec
 import ./job { Unwritten }
+import ./scene { beat }
 
 // It has an open session, and two waiting heartbeats whose order matters.
 fn mid_session() -> Checkpoint {
   var checkpoint = Checkpoint.new(Policy { silence_ms: 60_000, lateness_ms: 0, quorum: 1 })
   var unwritten: Unwritten = Map()
-  for (second, position) in [(0, 0), (1, 1000), (2, 2000), (2, 500)] {
-    line =
-      `{"viewer":"a","title":"t","state":"playing","at":"2027-01-06T10:00:0SZ","position_ms":P}`
-        .replace("S", "{second}")
-        .replace("P", "{position}")
-    checkpoint.job.take_line(0, "in", 1, line, edit unwritten)
+  for (second, position) in [(0, 0s), (1, 1s), (2, 2s), (2, 500ms)] {
+    line = beat("a", "10:00:0{second}", position)
+    checkpoint.job.take_line(0, "in", 1, line.trim(), edit unwritten)
   }
 
   checkpoint.job.close_sessions(edit unwritten)

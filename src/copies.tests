@@ -23,7 +23,7 @@ fn request() -> Request {
 // Makes an inbox of its own, with a new viewer's heartbeat, this many minutes after 10:00.
 fn inbox_at(number: Int, minutes: Int) -> Path {
   clock = "{10 + minutes / 60}:{(minutes % 60).zero_pad(2)}:00"
-  Fs.write_file("in{number}/{number}.jsonl", beat("viewer {number}", clock, 0))
+  Fs.write_file("in{number}/{number}.jsonl", beat("viewer {number}", clock))
   "in{number}"
 }
 

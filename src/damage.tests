@@ -25,11 +25,11 @@ type Site { expected: Map<Text, Text>, taken: Map<Text, Text> = Map() }
 // Starts from a killed run whose checkpoint has all three drafts.
 fn with_drafts(scene: fn(edit Site)) {
   lines = [
-    beat("ann", "10:00:00", 0),
-    beat("bob", "10:30:00", 0),
-    beat("cy", "10:00:00", 0),
+    beat("ann", "10:00:00"),
+    beat("bob", "10:30:00"),
+    beat("cy", "10:00:00"),
     "oops\n",
-    beat("ann", "11:00:00", 0),
+    beat("ann", "11:00:00"),
   ]
   with_inbox(lines, () => {
     expect run_command(command.replace(" out ", " reference ")).exit_code == 0

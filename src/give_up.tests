@@ -11,7 +11,7 @@ test "the later hours come out once a damaged one is given up" with scenarios {
     _ = succeed("run in out --sources east,west --until 2027-01-06T10:35:00Z")
     remove_file("in/east/1.jsonl")
     write_file("in/east/2.jsonl", crowd("12:30:00"))
-    write_file("in/west/1.jsonl", beat("w", "10:41:00", 0) + beat("w", "10:41:10", 10))
+    write_file("in/west/1.jsonl", beat("w", "10:41:00") + beat("w", "10:41:10", 10s))
     _ = succeed("run in out")
     expect complaint("run in out --give-up {ten}").contains("2027-01-06T10.jsonl")
 
@@ -103,7 +103,7 @@ test "a source's late file is given up with the lines that it would still get" w
   run_as_written()
   with_machine(() => {
     late = "late/east/1.jsonl"
-    lines = List.filled_by(20, position => beat("ann", "09:00:00", position))
+    lines = List.filled_by(20, i => beat("ann", "09:00:00", 1s * i))
     write_file("in/east/1.jsonl", crowd("10:00:00") + lines.join("") + "oops\n")
     command = "run in out --sources east --checkpoint-every 4"
     var operation = 50
@@ -126,8 +126,8 @@ test "an hour is remade by the same files and --until, in the order that runs me
   with_machine(() => {
     history: List<(Text, Text, Text)> = [
       ("2.jsonl", crowd("10:10:00"), ""),
-      ("1.jsonl", beat("ann", "10:00:00", 0), "--until 2027-01-06T10:20:00Z"),
-      ("3.jsonl", beat("bob", "10:15:00", 0) + crowd("11:00:00"), ""),
+      ("1.jsonl", beat("ann", "10:00:00"), "--until 2027-01-06T10:20:00Z"),
+      ("3.jsonl", beat("bob", "10:15:00") + crowd("11:00:00"), ""),
     ]
     for out in ["out", "remade"] {
       for (name, lines, options) in history {

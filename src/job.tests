@@ -1,15 +1,12 @@
-const usual = Policy { silence_ms: 1_800_000, lateness_ms: 60_000, quorum: 1 }
+import ./scene { beat }
 
-fn beat(viewer: Str, clock: Str, position_ms: Int) -> Text {
-  `{"viewer":"`
-    + "{viewer}\",\"title\":\"dune\",\"at\":\"1970-01-01T{clock}Z\","
-    + "\"position_ms\":{position_ms},\"state\":\"playing\"}"
-}
+const usual = Policy { silence_ms: 1_800_000, lateness_ms: 60_000, quorum: 1 }
+const ten_o_clock = 1_799_229_600_000
 
 fn after(lines: [Text]) -> (Job, Map<Text, Text>) {
   var job = Job.new(usual), unwritten: Unwritten = Map()
   for index, line in lines {
-    job.take_line(0, "in.jsonl", index + 1, line, edit unwritten)
+    job.take_line(0, "in.jsonl", index + 1, line.trim_suffix("\n"), edit unwritten)
   }
 
   job.close_sessions(edit unwritten)
@@ -19,31 +16,31 @@ fn after(lines: [Text]) -> (Job, Map<Text, Text>) {
 
 test "a session that crosses an hour goes whole into the hour of its end" {
   (_, files) = after([
-    beat("ann", "00:59:50", 60_000),
-    beat("ann", "01:00:00", 70_000),
-    beat("ann", "01:00:01", 55_000),
-    beat("ann", "01:00:11", 65_000),
-    beat("bob", "02:00:00", 0),
+    beat("ann", "10:59:50", 60s),
+    beat("ann", "11:00:00", 70s),
+    beat("ann", "11:00:01", 55s),
+    beat("ann", "11:00:11", 65s),
+    beat("bob", "12:00:00"),
   ])
-  expect files.keys() == ["hours/1970-01-01T01.jsonl"]
-  expect files["hours/1970-01-01T01.jsonl"]
-    == `{"viewer":"ann","title":"dune","start":"1970-01-01T00:59:50.000Z",`
-      + `"end":"1970-01-01T01:00:11.000Z","heartbeats":4,"watched_ms":20000,"paused_ms":0,`
+  expect files.keys() == ["hours/2027-01-06T11.jsonl"]
+  expect files["hours/2027-01-06T11.jsonl"]
+    == `{"viewer":"ann","title":"dune","start":"2027-01-06T10:59:50.000Z",`
+      + `"end":"2027-01-06T11:00:11.000Z","heartbeats":4,"watched_ms":20000,"paused_ms":0,`
       + `"seeking_ms":1000,"seeks":1,"seen_ms":15000,"seen":[[55000,70000]]}`
       + "\n"
 }
 
 test "an hour is complete once the silence and the lateness have passed after its end" {
-  expect not after([beat("ann", "01:30:59.999", 0)]).0.is_hour_complete(0)
-  expect after([beat("ann", "01:31:00", 0)]).0.is_hour_complete(0)
+  expect not after([beat("ann", "11:30:59.999")]).0.is_hour_complete(ten_o_clock)
+  expect after([beat("ann", "11:31:00")]).0.is_hour_complete(ten_o_clock)
 }
 
 test "late and unreadable lines are set aside, and everything but a blank line is counted" {
-  on_time = beat("ann", "00:10:00", 0)
-  late = beat("bob", "00:08:59", 0)
+  on_time = beat("ann", "10:10:00")
+  late = beat("bob", "10:08:59")
   (job, files) = after([on_time, " \r", late, `{}`, on_time])
   expect job.totals == Totals { lines: 4, accepted: 1, duplicates: 1, late: 1, rejected: 1 }
-  expect files["late/in.jsonl"] == "{late}\n"
+  expect files["late/in.jsonl"] == late
   expect files["rejected/in.jsonl"]
     == `{"line":4,"reason":"\"viewer\": is needed","text":"{}"}` + "\n"
 }

@@ -10,10 +10,8 @@ import ./scene {
   with_inbox,
 }
 
-// Three more viewers, on any day.
-fn others(at: Str) -> Text {
-  ["xia", "yan", "zed"].map(viewer => beat(viewer, "", 0).replace("2027-01-06T", at)).join("")
-}
+const others: [Str; 3] = ["xia", "yan", "zed"]
+const next_year = "2028-01-06"
 
 fn mode_of(path: Str) -> Int? {
   main_host().edit_disk((edit disk) => {
@@ -24,10 +22,10 @@ fn mode_of(path: Str) -> Int? {
 }
 
 test "a session goes on across files and runs, and is published with its hour" with scenarios {
-  with_inbox([beat("ann", "10:00:00", 0), beat("ann", "10:00:10", 10), crowd("10:06:00")], () => {
+  with_inbox([beat("ann", "10:00:00"), beat("ann", "10:00:10", 10s), crowd("10:06:00")], () => {
     expect succeed("run in out") == counts(accepted: 5)
 
-    write_file("in/2.jsonl", beat("ann", "10:05:10", 310) + crowd("11:34:59"))
+    write_file("in/2.jsonl", beat("ann", "10:05:10", 310s) + crowd("11:34:59"))
     expect succeed("run in out").contains(`"closed_sessions":4`) and published().is_empty()
 
     write_file("in/3.jsonl", crowd("11:35:00"))
@@ -41,27 +39,27 @@ test "a session goes on across files and runs, and is published with its hour" w
 }
 
 test "a heartbeat for a published hour goes to the late file" with scenarios {
-  with_inbox([beat("ann", "10:00:00", 0)], () => {
+  with_inbox([beat("ann", "10:00:00")], () => {
     _ = succeed("run in out --until 2027-01-06T11:30:00Z")
     before = published()[ten]
 
-    write_file("in/2.jsonl", beat("ann", "10:00:10", 10) + "oops\n")
+    write_file("in/2.jsonl", beat("ann", "10:00:10", 10s) + "oops\n")
     expect succeed("run in out") == counts(late: 1, rejected: 1)
     expect published().size == 3 and published()[ten] == before
-    expect published()["late/2.jsonl"] == beat("ann", "10:00:10", 10)
+    expect published()["late/2.jsonl"] == beat("ann", "10:00:10", 10s)
     expect published()["rejected/2.jsonl"].starts_with(`{"line":2,`)
   })
 }
 
 // A heartbeat of this many bytes, not counting its line feed.
-fn padded(line: Str, size: Int) -> Text {
-  padding = "x".repeat(size - line.trim().size - `,"pad":""`.size)
-  line.replace("}", ",\"pad\":\"{padding}\"}")
+fn beat_of_size(size: Int, clock: Str, position: Duration) -> Text {
+  shortest = beat("ann", clock, position, padding: 0).trim()
+  beat("ann", clock, position, padding: size - shortest.size)
 }
 
 test "a heartbeat of 16,384 bytes is accepted, and a longer one is rejected" with scenarios {
-  too_long = padded(beat("ann", "10:00:10", 10), 16_385)
-  lines = [padded(beat("ann", "10:00:00", 0), 16_384), too_long, beat("ann", "10:00:20", 20)]
+  too_long = beat_of_size(16_385, "10:00:10", 10s)
+  lines = [beat_of_size(16_384, "10:00:00", 0s), too_long, beat("ann", "10:00:20", 20s)]
   with_inbox(lines, () => {
     expect succeed("run in out --until 2027-01-06T12:00:00Z")
       == counts(accepted: 2, rejected: 1, closed: 1)
@@ -72,7 +70,7 @@ test "a heartbeat of 16,384 bytes is accepted, and a longer one is rejected" wit
 }
 
 test "a file that's sent again under another name adds nothing" with scenarios {
-  lines = [beat("ann", "10:00:00", 0), beat("ann", "10:00:10", 10)]
+  lines = [beat("ann", "10:00:00"), beat("ann", "10:00:10", 10s)]
   with_inbox(lines, () => {
     _ = succeed("run in once --until 2027-01-07T00:00:00Z")
     write_file("in/2.jsonl", lines.join(""))
@@ -83,7 +81,7 @@ test "a file that's sent again under another name adds nothing" with scenarios {
 }
 
 test "neither a viewer's wrong clock nor this machine's closes anything" with scenarios {
-  wrong = beat("eve", "10:00:00", 0).replace("2027", "2099")
+  wrong = beat("eve", "10:00:00", day: "2099-01-06")
   with_inbox([crowd("10:00:00"), wrong, crowd("10:00:10")], () => {
     first = run_command("run in out")
     expect first.exit_code == 0 and first.stderr == horizon_warning("1 heartbeat")
@@ -95,7 +93,7 @@ test "neither a viewer's wrong clock nor this machine's closes anything" with sc
 }
 
 test "three clocks in a row that are a year ahead make nobody late" with scenarios {
-  with_inbox([crowd("10:00:00"), others("2028-01-06T10:00:00")], () => {
+  with_inbox([crowd("10:00:00"), crowd("10:00:00", others, day: next_year)], () => {
     write_file("in/2.jsonl", crowd("10:00:10"))
     expect run_command("run in out").stdout == counts(accepted: 9)
     expect published().is_empty()
@@ -108,13 +106,13 @@ fn horizon_warning(count: Str) -> Text {
 }
 
 test "a heartbeat beyond the horizon is reported once, and doesn't break a row" with scenarios {
-  with_inbox([crowd("10:00:00"), others("2028-01-06T10:00:00")], () => {
+  with_inbox([crowd("10:00:00"), crowd("10:00:00", others, day: next_year)], () => {
     second = [
-      beat("x", "10:00:10", 10),
-      beat("xia", "10:00:00", 0).replace("2027", "2028"),
-      beat("y", "10:00:10", 10),
-      beat("yan", "10:00:10", 10).replace("2027", "2028"),
-      beat("z", "10:00:10", 10),
+      beat("x", "10:00:10", 10s),
+      beat("xia", "10:00:00", day: next_year),
+      beat("y", "10:00:10", 10s),
+      beat("yan", "10:00:10", 10s, day: next_year),
+      beat("z", "10:00:10", 10s),
     ]
     write_file("in/2.jsonl", second.join(""))
     expect run_command("run in out") == CommandResult {
@@ -135,24 +133,24 @@ test "a quorum counts at the horizon, and not a millisecond past it" with scenar
     ("11:00:00.000", counts(accepted: 6, late: 1, closed: 3), ""),
     ("11:00:00.001", counts(accepted: 7), horizon_warning("3 heartbeats")),
   )
-  with_inbox([crowd("10:00:00"), others("2027-01-06T{at}"), beat("x", "10:00:10", 10)], () => {
+  with_inbox([crowd("10:00:00"), crowd(at, others), beat("x", "10:00:10", 10s)], () => {
     expect run_command("run in out --horizon 1h") == CommandResult { stdout, stderr }
   })
 }
 
 test "--until gets past a gap that's longer than the horizon" with scenarios {
-  with_inbox([crowd("10:00:00"), crowd("10:00:00").replace("01-06", "01-09")], () => {
+  with_inbox([crowd("10:00:00"), crowd("10:00:00", day: "2027-01-09")], () => {
     result = run_command("run in out --until 2027-01-09T10:00:00Z")
     expect result.exit_code == 0 and result.stderr == horizon_warning("3 heartbeats")
     expect result.stdout == counts(accepted: 6, closed: 3)
-    write_file("in/2.jsonl", others("2027-01-09T12:00:00"))
+    write_file("in/2.jsonl", crowd("12:00:00", others, day: "2027-01-09"))
     expect succeed("run in out") == counts(accepted: 3, closed: 3)
   })
 }
 
 test "a run that fails still says how many it accepted beyond the horizon" with scenarios {
   run_as_written()
-  wrong = List.filled_by(1000, i => beat("eve", "10:00:00", i).replace("2027", "2028"))
+  wrong = List.filled_by(1000, i => beat("eve", "10:00:00", 1s * i, day: next_year))
   with_inbox([crowd("10:00:00"), wrong.join("")], () => {
     write_file("in/2.jsonl/it's a folder", "")
     expect complaint("run in out --checkpoint-every 500")
@@ -173,9 +171,9 @@ test "an output folder keeps the settings that it was begun with" with scenarios
 }
 
 test "a file that changed after it was read stops the run until it's renamed" with scenarios {
-  with_inbox([beat("ann", "10:00:00", 0)], () => {
+  with_inbox([beat("ann", "10:00:00")], () => {
     _ = succeed("run in out")
-    longer = beat("ann", "10:00:00", 0) + beat("ann", "10:00:10", 10)
+    longer = beat("ann", "10:00:00") + beat("ann", "10:00:10", 10s)
     write_file("in/1.jsonl", longer)
     expect complaint("run in out").contains("has changed since it was read")
 
@@ -186,7 +184,7 @@ test "a file that changed after it was read stops the run until it's renamed" wi
 }
 
 test "a run doesn't start over on the drafts of a checkpoint that's lost" with scenarios {
-  with_inbox([beat("ann", "10:00:00", 0)], () => {
+  with_inbox([beat("ann", "10:00:00")], () => {
     expect succeed("run in out --until 2027-01-06T10:50:00Z").contains(`"closed_sessions":1`)
     remove_file("in/1.jsonl")
     remove_file("out/work/checkpoint")
@@ -196,7 +194,7 @@ test "a run doesn't start over on the drafts of a checkpoint that's lost" with s
 }
 
 test "an hour that was reported as damaged isn't out because it's removed" with scenarios {
-  with_inbox([beat("ann", "10:00:00", 0)], () => {
+  with_inbox([beat("ann", "10:00:00")], () => {
     _ = succeed("run in out --until 2027-01-06T10:50:00Z")
     right = files_under("out/work")[ten]
     write_file("out/work/{ten}", right.replace("ann", "bob"))
@@ -214,7 +212,7 @@ test "an hour that was reported as damaged isn't out because it's removed" with 
 }
 
 test "a first run never removes or changes a file that it finds" with scenarios {
-  lines = [beat("ann", "10:00:00", 0), crowd("10:10:00"), beat("bob", "10:00:00", 0), "oops\n"]
+  lines = [beat("ann", "10:00:00"), crowd("10:10:00"), beat("bob", "10:00:00"), "oops\n"]
   with_inbox(lines, () => {
     path = each("", "work/", "work/released/")
       + each(output.folders.map(folder => "{folder}/") + [""])
@@ -226,7 +224,7 @@ test "a first run never removes or changes a file that it finds" with scenarios 
 }
 
 test "each file is as readable as the umask says, and a published one is read-only" with scenarios {
-  lines = [beat("ann", "10:00:00", 0), crowd("11:10:00"), beat("bob", "10:00:00", 0), "oops\n"]
+  lines = [beat("ann", "10:00:00"), crowd("11:10:00"), beat("bob", "10:00:00"), "oops\n"]
   with_inbox(lines, () => {
     umask = each(0..=0o077)
     main_host().edit_disk((edit disk) => { disk.default_umask = umask })
@@ -254,7 +252,7 @@ test "a wrong command line changes nothing" with scenarios {
 }
 
 test "status shows what the checkpoint holds" with scenarios {
-  with_inbox([beat("ann", "10:00:00", 0), beat("bob", "11:20:00", 0), crowd("11:40:00")], () => {
+  with_inbox([beat("ann", "10:00:00"), beat("bob", "11:20:00"), crowd("11:40:00")], () => {
     expect complaint("status out").contains("has no checkpoint")
     _ = succeed("run in out")
     expect succeed("status out")

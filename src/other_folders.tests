@@ -21,7 +21,7 @@ fn link(target: Path, at: Path) {
 test "a run doesn't overwrite the folder that has replaced its own" with scenarios {
   run_as_written()
   with_machine(() => {
-    write_file("in2/1.jsonl", beat("ann", "10:00:00", 0) + beat("ann", "10:00:10", 10))
+    write_file("in2/1.jsonl", beat("ann", "10:00:00") + beat("ann", "10:00:10", 10s))
     _ = succeed("run in2 new")
     remove_file("in2/1.jsonl")
     write_file("in/1.jsonl", List.filled_by(50, i => crowd("10:{i.zero_pad(2)}:00")).join(""))
@@ -50,7 +50,7 @@ fn deliver_first() {
 }
 
 fn deliver_second() {
-  lines = crowd("10:50:00") + beat("ann", "10:00:00", 0) + crowd("11:40:00") + crowd("12:20:00")
+  lines = crowd("10:50:00") + beat("ann", "10:00:00") + crowd("11:40:00") + crowd("12:20:00")
   write_file("in/east/2.jsonl", lines)
 }
 

@@ -11,20 +11,20 @@ import ./scene { beat, files_under, kill_at, published, ten, with_files, with_ma
 // Ann's session crosses a file, an hour and several checkpoints. Each file has a line to set aside.
 fn with_two_files(scene: fn()) {
   first = [
-    beat("bob", "10:30:00", 0),
-    beat("cy", "10:45:00", 0),
-    beat("ann", "10:59:40", 0),
+    beat("bob", "10:30:00"),
+    beat("cy", "10:45:00"),
+    beat("ann", "10:59:40"),
     "oops\n",
-    beat("ann", "11:00:00", 20),
-    beat("ann", "10:59:50", 10),
+    beat("ann", "11:00:00", 20s),
+    beat("ann", "10:59:50", 10s),
   ]
   second = [
-    beat("ann", "11:00:00", 20),
-    beat("bob", "10:30:10", 10),
-    beat("ann", "11:00:10", 900),
-    beat("bob", "11:08:00", 0),
-    beat("cy", "10:45:10", 10),
-    beat("ann", "11:08:00", 1370),
+    beat("ann", "11:00:00", 20s),
+    beat("bob", "10:30:10", 10s),
+    beat("ann", "11:00:10", 900s),
+    beat("bob", "11:08:00"),
+    beat("cy", "10:45:10", 10s),
+    beat("ann", "11:08:00", 1370s),
   ]
   with_files([("1.jsonl", first.join("")), ("2.jsonl", second.join(""))], scene)
 }
@@ -144,7 +144,7 @@ test "an interrupted file is finished before one that has since arrived ahead of
   with_two_files(() => {
     expected = undisturbed()
     stop_partway()
-    write_file("in/0.jsonl", beat("ann", "10:59:40", 0))
+    write_file("in/0.jsonl", beat("ann", "10:59:40"))
     expect run_command(command).exit_code == 0
     expect published().filter((path, _) => path != "late/0.jsonl") == expected
   })
@@ -165,9 +165,8 @@ test "an interrupted file that's lost stops the runs until it's abandoned" with 
 
 // One version of a file. Its lines are so long that it takes several reads.
 fn long_file(title: Str) -> Text {
-  padding = "x".repeat(2000)
-  lines = List.filled_by(8, i => beat("ann", "{(8 + i / 2).zero_pad(2)}:0{i % 2}:00", i * 60))
-  lines.join("").replace("dune", title).replace("}", ",\"padding\":\"{padding}\"}")
+  clocks = List.filled_by(8, i => "{(8 + i / 2).zero_pad(2)}:0{i % 2}:00")
+  List.filled_by(8, i => beat("ann", clocks[i], 1m * i, title: title, padding: 2000)).join("")
 }
 
 // Overwrites the input in place, as `cp` does. With `-p`, each version may get the same time.

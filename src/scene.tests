@@ -16,10 +16,34 @@ pub fn with_inbox(lines: [Text], scene: fn()) { with_files([("1.jsonl", lines.jo
 pub fn with_machine(scene: fn()) { with_files([(".keep", "")], scene) }
 pub fn deliver(name: Str, lines: [Text]) { write_file("in/{name}", lines.join("")) }
 
-// A line of input. `clock` is a time on 2027-01-06, and the position is in seconds.
-pub fn beat(viewer: Str, clock: Str, position: Int, state: Str = "playing") -> Text {
-  "\{\"viewer\":\"{viewer}\",\"title\":\"dune\",\"at\":\"2027-01-06T{clock}Z\","
-    + "\"position_ms\":{position * 1000},\"state\":\"{state}\"}\n"
+const today = "2027-01-06"
+
+// A line of input. `speed` is JSON, and `padding` is the size of a field that's ignored.
+pub fn beat(
+  viewer: Str,
+  clock: Str,
+  position: Duration = 0s,
+  state: Str = "playing",
+  title: Str = "dune",
+  day: Str = today,
+  speed: Str? = none,
+  padding: Size? = none,
+) -> Text {
+  var line = "\{\"viewer\":\"{viewer}\",\"title\":\"{title}\",\"at\":\"{day}T{clock}Z\","
+    + "\"position_ms\":{position.ms()},\"state\":\"{state}\""
+  if speed is some(percent) { line.add(",\"speed_percent\":{percent}") }
+  if padding is some(size) { line.add(",\"pad\":\"{"x".repeat(size)}\"") }
+  line + "}\n"
+}
+
+// A heartbeat from each of several viewers, who by default make a quorum.
+pub fn crowd(
+  clock: Str,
+  viewers: [Str] = ["x", "y", "z"],
+  position: Duration = 0s,
+  day: Str = today,
+) -> Text {
+  viewers.map(viewer => beat(viewer, clock, position, day: day)).join("")
 }
 
 // What a run prints. Its lines are the sum of the first four.
@@ -51,10 +75,6 @@ pub fn complaint(arguments: Str, exit_code: Int = 1) -> Text {
   result = run_command(arguments)
   expect result.exit_code == exit_code
   result.stderr
-}
-
-pub fn crowd(clock: Str) -> Text {
-  ["x", "y", "z"].map(viewer => beat(viewer, clock, 0)).join("")
 }
 
 // The contents of the files under a folder, by their paths below it.

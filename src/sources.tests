@@ -7,36 +7,32 @@ import ./scene {
 
 test "no source makes another's heartbeats late, and the slowest holds the hours" with scenarios {
   with_machine(() => {
-    deliver("east/1.jsonl", [beat("ann", "10:00:00", 0), crowd("12:00:00")])
+    deliver("east/1.jsonl", [beat("ann", "10:00:00"), crowd("12:00:00")])
     expect succeed("run in out --sources west,east").contains(`"accepted":4,`)
     expect succeed("status out").starts_with(`{"published_before":null,"late_before":null,`)
 
-    deliver("west/1.jsonl", [beat("ann", "10:00:10", 10), crowd("11:34:59")])
+    deliver("west/1.jsonl", [beat("ann", "10:00:10", 10s), crowd("11:34:59")])
     expect succeed("run in out").contains(`"late":0,`) and published().is_empty()
 
-    deliver("west/2.jsonl", [crowd("11:35:00"), beat("ann", "10:00:20", 20), "oops\n"])
+    deliver("west/2.jsonl", [crowd("11:35:00"), beat("ann", "10:00:20", 20s), "oops\n"])
     _ = succeed("run in out")
     expect published().keys().sorted() == [ten, "late/west/2.jsonl", "rejected/west/2.jsonl"]
     expect published()[ten].contains(`"heartbeats":2,"watched_ms":10000,`)
   })
 }
 
-fn beats(viewers: [Str], clock: Str, position: Int) -> Text {
-  viewers.map(viewer => beat(viewer, clock, position)).join("")
-}
-
 test "sources mirror each other, and one is added and then retired" with scenarios {
   with_machine(() => {
     deliver("west/1.jsonl", [
-      beats(["ann", "bob", "cy"], "10:00:00", 0),
-      beat("ann", "10:00:10", 10),
-      beat("ann", "10:00:40", 40),
-      beats(["bob", "cy", "dee"], "10:20:00", 1200),
-      beat("eve", "10:14:59.999", 0),
+      crowd("10:00:00", ["ann", "bob", "cy"]),
+      beat("ann", "10:00:10", 10s),
+      beat("ann", "10:00:40", 40s),
+      crowd("10:20:00", ["bob", "cy", "dee"], 1200s),
+      beat("eve", "10:14:59.999"),
     ])
     deliver("east/1.jsonl", [
-      beats(["fay", "gus", "hal"], "10:00:10", 0),
-      beat("ivy", "09:55:09.999", 0),
+      crowd("10:00:10", ["fay", "gus", "hal"]),
+      beat("ivy", "09:55:09.999"),
       "oops\n",
     ])
     expect succeed("run in out --sources west,east") == counts(accepted: 11, late: 2, rejected: 1)
@@ -49,13 +45,13 @@ test "sources mirror each other, and one is added and then retired" with scenari
         + "\n"
 
     deliver("east/2.jsonl", [
-      beat("ann", "10:00:10", 10, "paused"),
-      beats(["bob", "cy", "dee"], "10:20:00", 1200),
+      beat("ann", "10:00:10", 10s, "paused"),
+      crowd("10:20:00", ["bob", "cy", "dee"], 1200s),
     ])
-    deliver("north/1.jsonl", [beat("joe", "09:55:09.999", 0), beat("kim", "09:55:10", 0)])
+    deliver("north/1.jsonl", [beat("joe", "09:55:09.999"), beat("kim", "09:55:10")])
     expect succeed("run in out --sources north") == counts(accepted: 2, duplicates: 3, late: 1)
 
-    deliver("north/2.jsonl", [beat("kim", "09:55:20", 10)])
+    deliver("north/2.jsonl", [beat("kim", "09:55:20", 10s)])
     expect succeed("run in out --retire north") == counts(accepted: 1)
     retired = `{"name":"north","late_before":"2027-01-06T09:55:10.000Z","retired":true}`
     expect succeed("status out")
@@ -67,15 +63,15 @@ test "sources mirror each other, and one is added and then retired" with scenari
         + `{"name":"west","late_before":"2027-01-06T10:15:00.000Z","retired":false}]}`
         + "\n"
 
-    deliver("north/3.jsonl", [beat("kim", "12:30:00", 0)])
+    deliver("north/3.jsonl", [beat("kim", "12:30:00")])
     expect succeed("run in out --sources east,north,west --until 2027-01-06T12:00:00Z")
       == counts(late: 1, closed: 8)
     expect succeed("status out").contains(retired)
     expect published()[ten].contains(`"heartbeats":4,"watched_ms":40000,`)
-    expect published()["late/east/1.jsonl"] == beat("ivy", "09:55:09.999", 0)
-    expect published()["late/west/1.jsonl"] == beat("eve", "10:14:59.999", 0)
+    expect published()["late/east/1.jsonl"] == beat("ivy", "09:55:09.999")
+    expect published()["late/west/1.jsonl"] == beat("eve", "10:14:59.999")
 
-    deliver("south/1.jsonl", [beat("lee", "12:30:00", 0)])
+    deliver("south/1.jsonl", [beat("lee", "12:30:00")])
     expect complaint("run in out").contains("south")
   })
 }
@@ -117,15 +113,15 @@ test "a source is retired before --until, which then leaves its cutoff alone" wi
 test "each source has its own horizon" with scenarios {
   with_machine(() => {
     deliver("east/1.jsonl", [
-      beat("ann", "10:00:00", 0),
-      beat("ann", "11:00:00", 0),
-      beat("ann", "12:00:00", 0),
-      beat("bob", "11:54:59.999", 0),
+      beat("ann", "10:00:00"),
+      beat("ann", "11:00:00"),
+      beat("ann", "12:00:00"),
+      beat("bob", "11:54:59.999"),
     ])
     deliver("west/1.jsonl", [
-      beat("cy", "10:00:00", 0),
-      beat("dee", "11:00:00.001", 0),
-      beat("cy", "10:00:10", 10),
+      beat("cy", "10:00:00"),
+      beat("dee", "11:00:00.001"),
+      beat("cy", "10:00:10", 10s),
     ])
     result = run_command("run in out --sources east,west --quorum 1 --horizon 1h")
     expect result.exit_code == 0 and result.stderr.contains("1 heartbeat beyond the horizon")
@@ -193,17 +189,17 @@ test "a file that changed is known by its source too" with scenarios {
 
 test "a run that reports damage keeps the source that it added" with scenarios {
   with_machine(() => {
-    deliver("east/1.jsonl", ["10:00:00", "10:40:00"].map(at => beats(["a", "b", "c"], at, 0)))
+    deliver("east/1.jsonl", ["10:00:00", "10:40:00"].map(at => crowd(at, ["a", "b", "c"])))
     expect succeed("run in out --sources east") == counts(accepted: 6, closed: 3)
     right = files_under("out/work")[ten]
     write_file("out/work/{ten}", "x")
     expect complaint("run in out --sources west").contains("damaged")
 
     write_file("out/work/{ten}", right)
-    deliver("east/2.jsonl", [beats(["a", "b", "c"], "12:30:00", 0)])
+    deliver("east/2.jsonl", [crowd("12:30:00", ["a", "b", "c"])])
     expect succeed("run in out") == counts(accepted: 3) and published().is_empty()
 
-    deliver("west/1.jsonl", [beat("w", "10:41:00", 0), beat("w", "10:41:10", 10)])
+    deliver("west/1.jsonl", [beat("w", "10:41:00"), beat("w", "10:41:10", 10s)])
     expect succeed("run in out") == counts(accepted: 2)
   })
 }

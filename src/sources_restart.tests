@@ -4,25 +4,28 @@ import server/scenarios { check_concurrent, power_loss, read_file_bytes, remove_
 import ./checkpoint
 import ./scene { beat, complaint, files_under, kill_at, published, succeed, with_files }
 
-// The lines are so long that a file takes several turns. Ann's session has a mirrored heartbeat and
-// a tie, and each source has a line to set aside.
+// It's so long that a file of a few takes several turns.
+fn long_beat(viewer: Str, clock: Str, position: Duration = 0s) -> Text {
+  beat(viewer, clock, position, padding: 1500)
+}
+
+// Ann's session has a mirrored heartbeat and a tie, and each source has a line to set aside.
 fn with_two_sources(scene: fn()) {
   east = [
-    beat("bob", "10:30:00", 0),
-    beat("cy", "10:00:00", 0),
-    beat("ann", "10:59:50", 10),
-    beat("ann", "11:00:00", 20),
-    beat("ann", "11:20:00", 0),
+    long_beat("bob", "10:30:00"),
+    long_beat("cy", "10:00:00"),
+    long_beat("ann", "10:59:50", 10s),
+    long_beat("ann", "11:00:00", 20s),
+    long_beat("ann", "11:20:00"),
   ]
   west = [
-    beat("ann", "10:59:40", 0),
+    long_beat("ann", "10:59:40"),
     "oops\n",
-    beat("ann", "11:00:00", 900),
-    beat("ann", "11:00:00", 20),
-    beat("ann", "11:00:10", 910),
+    long_beat("ann", "11:00:00", 900s),
+    long_beat("ann", "11:00:00", 20s),
+    long_beat("ann", "11:00:10", 910s),
   ]
-  texts = [east, west].map(lines => lines.join("").replace("}", " ".repeat(1500) + "}"))
-  with_files([("east/1.jsonl", texts[0]), ("west/1.jsonl", texts[1])], scene)
+  with_files([("east/1.jsonl", east.join("")), ("west/1.jsonl", west.join(""))], scene)
 }
 
 const options: Text = "--sources east,west --silence 10m --lateness 1m --quorum 1 --retire west "
