@@ -3,10 +3,16 @@ import io
 import sim
 import system
 import server/scenarios { main_host, power_loss, read_file, remove_file, run_command, write_file }
-import ./scene { beat, files_under, kill_at, published, with_inbox }
+import ./interrupt {
+  hours_said_to_be_out, interrupt_at, interrupt_at_each, kill_at, kill_at_each, kill_until,
+  undisturbed,
+}
+import ./scene { beat, files_under, published, with_inbox }
 
-const options = "--silence 10m --lateness 1m --quorum 1 --checkpoint-every 1"
-const command: Text = "run in out {options} --until 2027-01-06T13:00:00Z"
+const options: Text =
+  "--silence 10m --lateness 1m --quorum 1 --checkpoint-every 1 --until 2027-01-06T13:00:00Z"
+
+const command: Text = "run in out {options}"
 const most_operations = 400
 
 table Draft | path: Str {
@@ -32,14 +38,11 @@ fn with_drafts(scene: fn(edit Site)) {
     beat("ann", "11:00:00"),
   ]
   with_inbox(lines, () => {
-    expect run_command(command.replace(" out ", " reference ")).exit_code == 0
-    var operation = 50
-    while not run_command("status out").stdout.contains(`"lines":4,`) {
-      expect kill_at(command, operation)
-      operation += 10
-    }
+    var site = Site { expected: undisturbed(options) }
+    kill_until(command, first: 50, step: 10, () => {
+      run_command("status out").stdout.contains(`"lines":4,`)
+    })
 
-    var site = Site { expected: published("reference") }
     expect site.expected.size == 4 and published().is_empty()
     scene(edit site)
   })
@@ -78,11 +81,8 @@ fn Site.take_published(edit self) {
     unlink("out/{path}")
   }
 
-  (_, rest) = run_command("status out").stdout.cut_text(`"published_before":"`)
-  first_not_out = "hours/{(rest else panic("no hour is out"))[..13]}"
-  for path, _ in @expected {
-    if path < first_not_out { expect @taken.has(path) }
-  }
+  hours = hours_said_to_be_out(@expected) else panic("no hour is out")
+  for hour in hours { expect @taken.has(hour) }
 }
 
 // Putting back what the runs name is enough for the reader to get every file.
@@ -133,13 +133,7 @@ test "a draft that was called damaged is named until it's put back, and is never
           owed.swap_remove(draft)
         }
         :killed_run(loses_power) => {
-          operation = 1 + Sim.below(most_operations)
-          _ = sim.pause_at_file_operation(
-            operation,
-            1m,
-            () => run_command(command),
-            _ => scenarios.kill(),
-          )
+          interrupt_at(command, 1 + Sim.below(most_operations), () => scenarios.kill())
           if loses_power { power_loss() }
         }
         :run => {
@@ -173,9 +167,7 @@ test "after any kill, a mended draft that's removed is told from one that's publ
     expect run_command(command).stderr.contains("is damaged")
     for draft in Draft.all { site.put_back(draft) }
 
-    operation = each(1..=most_operations)
-    was_killed = kill_at(command, operation)
-    if operation == most_operations { expect not was_killed }
+    kill_at_each(command, most_operations)
     site.take_published()
     for draft in Draft.all { site.harm(draft, :removed) }
     site.expect_to_be_mended()
@@ -186,16 +178,10 @@ test "drafts that are removed at any moment of a run aren't taken as published" 
   run_as_written()
   set_time_limit(300s)
   with_drafts((edit site) => {
-    operation = each(1..=most_operations)
-    (_, removed) = sim.pause_at_file_operation(
-      operation,
-      1m,
-      () => run_command(command),
-      _ => {
-        for draft in Draft.all { site.harm(draft, :removed) }
-      },
-    )
-    if operation == most_operations { expect removed is none }
+    interrupt_at_each(command, most_operations, () => {
+      for draft in Draft.all { site.harm(draft, :removed) }
+    })
+
     site.take_published()
     site.expect_to_be_mended()
   })
@@ -232,7 +218,7 @@ test "giving up any damaged files gets the rest out, however often that run is k
   with_drafts((edit site) => {
     giving_up = site.lose(drafts, harm)
     for loses_power in power_losses.first_items(4) {
-      _ = kill_at(giving_up, 1 + Sim.below(most_operations))
+      kill_at(giving_up, 1 + Sim.below(most_operations))
       if loses_power { power_loss() }
       site.take_published()
     }
@@ -248,9 +234,7 @@ test "a run that gives up a file can be killed at any file operation" with scena
   with_drafts((edit site) => {
     (draft, harm) = each((Draft.ten, Harm.garbled), (Draft.late, Harm.removed))
     giving_up = site.lose([draft], harm)
-    operation = each(1..=most_operations)
-    was_killed = kill_at(giving_up, operation)
-    if operation == most_operations { expect not was_killed }
+    kill_at_each(giving_up, most_operations)
     site.take_published()
 
     // Once status lists it, no run needs to be told again.
@@ -268,9 +252,7 @@ test "a power cut doesn't bring back a mended draft that a killed run published"
     expect run_command(command).stderr.contains("is damaged")
     site.put_back(:ten)
 
-    operation = each(1..=most_operations)
-    was_killed = kill_at(command, operation)
-    if operation == most_operations { expect not was_killed }
+    kill_at_each(command, most_operations)
     expect run_command(command).exit_code == 0
     power_loss()
     site.expect_to_be_mended()
@@ -284,17 +266,12 @@ test "a file that's put where a released draft was isn't taken for it" with scen
     site.harm(:ten, :garbled)
     expect run_command(command).stderr.contains("is damaged")
     site.put_back(:ten)
-    var earlier = 10
-    while read_file("out/work/released/{Draft.ten.path}") is none {
-      expect kill_at(command, earlier)
-      earlier += 5
-    }
+    kill_until(command, first: 10, step: 5, () => {
+      read_file("out/work/released/{Draft.ten.path}") is not none
+    })
 
     site.harm(:ten, :garbled)
-    most = most_operations * 3 / 4
-    operation = each(1..=most)
-    was_killed = kill_at(command, operation)
-    if operation == most { expect not was_killed }
+    kill_at_each(command, most_operations * 3 / 4)
     site.take_published()
     expect run_command(command).exit_code == 0
     site.expect_to_be_mended()

@@ -1,7 +1,8 @@
 // Gives up damaged files, with the real main.
 import server/scenarios { remove_file, run_command, write_file }
+import ./interrupt { kill_until }
 import ./scene {
-  beat, complaint, counts, crowd, files_under, kill_at, policy_and_totals, published, succeed, ten,
+  beat, complaint, counts, crowd, files_under, policy_and_totals, published, succeed, ten,
   with_machine,
 }
 
@@ -106,11 +107,9 @@ test "a source's late file is given up with the lines that it would still get" w
     lines = List.filled_by(20, i => beat("ann", "09:00:00", 1s * i))
     write_file("in/east/1.jsonl", crowd("10:00:00") + lines.join("") + "oops\n")
     command = "run in out --sources east --checkpoint-every 4"
-    var operation = 50
-    while not run_command("status out").stdout.contains(`"reading":"east/1.jsonl"`) {
-      expect kill_at(command, operation)
-      operation += 10
-    }
+    kill_until(command, first: 50, step: 10, () => {
+      run_command("status out").stdout.contains(`"reading":"east/1.jsonl"`)
+    })
 
     remove_file("out/work/{late}")
     expect complaint(command).contains("--give-up {late}")

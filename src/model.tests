@@ -2,7 +2,8 @@
 // and calls none of the program's code. Its times and positions are in milliseconds.
 import sim
 import server/scenarios { power_loss, run_command, write_file }
-import ./scene { files_under, kill_at, published, with_machine }
+import ./interrupt { expect_only_whole_files, kill_at }
+import ./scene { files_under, published, with_machine }
 
 const silence = 600_000
 const lateness = 60_000
@@ -234,9 +235,9 @@ fn expect_a_run_to_give(command: Str, expected: Expected) {
 // come early, where the run is still recovering from the one before.
 fn kill_runs(command: Str, count: Int, expected: Expected) {
   for _ in 0..count {
-    _ = kill_at(command, 1 + Sim.below(sim.one_of([100, 200, 600])))
+    kill_at(command, 1 + Sim.below(sim.one_of([100, 200, 600])))
     if Sim.below(2) == 0 { power_loss() }
-    for path, contents in published() { expect expected.files.get(path) == contents }
+    expect_only_whole_files(expected.files)
   }
 }
 

@@ -1,7 +1,7 @@
 // Runs the real main beside other output folders, which it has to leave alone.
 import file_details
-import sim
-import server/scenarios { main_host, read_file, remove_file, run_command, write_file }
+import server/scenarios { main_host, read_file, remove_file, write_file }
+import ./interrupt { interrupt_at, interrupt_at_each }
 import ./scene { beat, crowd, files_under, published, succeed, ten, with_machine }
 
 fn rename(from: Path, to: Path) {
@@ -25,17 +25,11 @@ test "a run doesn't overwrite the folder that has replaced its own" with scenari
     _ = succeed("run in2 new")
     remove_file("in2/1.jsonl")
     write_file("in/1.jsonl", List.filled_by(50, i => crowd("10:{i.zero_pad(2)}:00")).join(""))
-    run = "run in out --checkpoint-every 1"
-    _ = sim.pause_at_file_operation(
-      300,
-      1m,
-      () => run_command(run),
-      _ => {
-        expect read_file("out/work/checkpoint") is not none
-        rename("out", "old")
-        rename("new", "out")
-      },
-    )
+    interrupt_at("run in out --checkpoint-every 1", 300, () => {
+      expect read_file("out/work/checkpoint") is not none
+      rename("out", "old")
+      rename("new", "out")
+    })
 
     _ = succeed("run in2 out --until 2027-01-06T12:00:00Z")
     expect published()[ten].lines().size == 1 and published()[ten].contains(`"viewer":"ann"`)
@@ -75,24 +69,21 @@ test "whenever its folder is replaced or relinked, a run keeps to it" with scena
       link("new", "next")
     }
 
-    operation = each(1..=most_operations)
-    (result, switched) = sim.pause_at_file_operation(
-      operation,
-      1m,
-      () => run_command("run in out --silence 30m --checkpoint-every 5"),
-      _ => if switch == :replaced {
+    command = "run in out --silence 30m --checkpoint-every 5"
+    attempt = interrupt_at_each(command, most_operations, () => {
+      if switch == :replaced {
         rename("out", "old")
         rename("new", "out")
       } else {
         rename("next", "out")
-      },
-    )
-    if operation == most_operations { expect switched is none }  // So no operation was left out.
-    if switched is none { return }
+      }
+    })
+
+    if not attempt.was_interrupted { return }
 
     expect files_under(if switch == :replaced { "out" } else { "new" }) == other
-    if result.exit_code != 0 {
-      expect result.exit_code == 1
+    if attempt.result.exit_code != 0 {
+      expect attempt.result.exit_code == 1
       _ = succeed("run in old")
     }
 

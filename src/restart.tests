@@ -1,12 +1,15 @@
 // Stops the real main in every way, and compares what it leaves with an undisturbed run's files.
 import file_details
-import sim
 import system
 import server/scenarios {
   check_concurrent, main_host, power_loss, read_file_bytes, remove_file, run_command, write_file,
 }
 import ./checkpoint
-import ./scene { beat, files_under, kill_at, published, ten, with_files, with_machine }
+import ./interrupt {
+  expect_a_rerun_to_finish, expect_only_whole_files, interrupt_at_each, kill_at, kill_at_each,
+  kill_until, undisturbed,
+}
+import ./scene { beat, published, ten, with_files, with_machine }
 
 // Ann's session crosses a file, an hour and several checkpoints. Each file has a line to set aside.
 fn with_two_files(scene: fn()) {
@@ -36,9 +39,8 @@ fn options(quorum: Int) -> Text {
 fn command_for(quorum: Int) -> Text { "run in out {options(quorum)} --checkpoint-every 2" }
 const command: Text = command_for(1)
 
-fn undisturbed(quorum: Int = 1) -> Map<Text, Text> {
-  expect run_command("run in reference {options(quorum)}").exit_code == 0
-  files = published("reference")
+fn expected_files(quorum: Int = 1) -> Map<Text, Text> {
+  files = undisturbed(options(quorum))
   expect files.size == 4
   expect files["hours/2027-01-06T11.jsonl"].contains(`"heartbeats":5,"watched_ms":490000,`)
   files
@@ -46,31 +48,13 @@ fn undisturbed(quorum: Int = 1) -> Map<Text, Text> {
 
 const most_operations = 800
 
-fn expect_only_whole_files(expected: Map<Text, Text>) {
-  for path, contents in published() { expect expected.get(path) == contents }
-
-  // Status never says that an hour is out before it is.
-  if run_command("status out").stdout.contains(`"published_before":"2027-01-06T12`) {
-    expect published().has(ten) and published().has("hours/2027-01-06T11.jsonl")
-  }
-}
-
-fn expect_a_rerun_to_finish(expected: Map<Text, Text>, quorum: Int = 1) {
-  expect run_command(command_for(quorum)).exit_code == 0
-  power_loss()
-  expect published() == expected
-  expect run_command("status out") == run_command("status reference")
-  expect not files_under("out/work").any((path, _) => path.ends_with(".jsonl"))
-}
-
 test "after a kill, a power cut or a failing disk, a rerun gives the same files" with scenarios {
   set_time_limit(300s)
   with_two_files(() => {
-    expected = undisturbed()
+    expected = expected_files()
     result = simulate(() => run_command(command))
-    expect_only_whole_files(expected)
     if result.exit_code == 0 { expect published() == expected }
-    expect_a_rerun_to_finish(expected)
+    expect_a_rerun_to_finish(command, expected)
   })
 }
 
@@ -78,12 +62,9 @@ test "a run that's killed at any file operation is finished by the next" with sc
   set_time_limit(300s)
   with_two_files(() => {
     quorum = each(1, 2)
-    expected = undisturbed(quorum)
-    operation = each(1..=most_operations)
-    was_killed = kill_at(command_for(quorum), operation)
-    if operation == most_operations { expect not was_killed }  // So no operation was left out.
-    expect_only_whole_files(expected)
-    expect_a_rerun_to_finish(expected, quorum)
+    expected = expected_files(quorum)
+    kill_at_each(command_for(quorum), most_operations)
+    expect_a_rerun_to_finish(command_for(quorum), expected)
   })
 }
 
@@ -93,18 +74,18 @@ test "the runs that recover from a kill can be killed too, or lose their power" 
   set_time_limit(300s)
   with_two_files(() => {
     quorum = 2
-    expected = undisturbed(quorum)
-    _ = kill_at(command_for(quorum), each(1..=most_operations / 13) * 13)
+    expected = expected_files(quorum)
+    kill_at(command_for(quorum), each(1..=most_operations / 13) * 13)
     loses_power = each(false, true)
     var operation = 1
     while kill_at(command_for(quorum), operation) {
       if loses_power { power_loss() }
-      for path, contents in published() { expect expected.get(path) == contents }
+      expect_only_whole_files(expected)
       operation += 1
       expect operation < most_operations
     }
 
-    expect_a_rerun_to_finish(expected, quorum)
+    expect_a_rerun_to_finish(command_for(quorum), expected)
   })
 }
 
@@ -113,12 +94,9 @@ test "two runs at once act as if one ran after the other" with scenarios {
   with_two_files(() => check_concurrent(command, command, busy: ["another run is using"]))
 }
 
-// Kills runs later and later, until the checkpoint is partway through the first file.
+// Leaves the checkpoint partway through the first file.
 fn stop_partway() {
-  for operation in 1..most_operations by 10 {
-    if saved_place() is none { _ = kill_at(command, operation) }
-  }
-
+  kill_until(command, first: 1, step: 10, () => saved_place() is not none)
   expect saved_place() == "1.jsonl"
 }
 
@@ -130,19 +108,18 @@ fn saved_place() -> Text? {
 test "a run that resumes partway through a file can meet any fault too" with scenarios {
   set_time_limit(300s)
   with_two_files(() => {
-    expected = undisturbed()
+    expected = expected_files()
     stop_partway()
     result = simulate(() => run_command(command))
-    expect_only_whole_files(expected)
     if result.exit_code == 0 { expect published() == expected }
-    expect_a_rerun_to_finish(expected)
+    expect_a_rerun_to_finish(command, expected)
   })
 }
 
 test "an interrupted file is finished before one that has since arrived ahead of it"
     with scenarios {
   with_two_files(() => {
-    expected = undisturbed()
+    expected = expected_files()
     stop_partway()
     write_file("in/0.jsonl", beat("ann", "10:59:40"))
     expect run_command(command).exit_code == 0
@@ -194,14 +171,7 @@ test "whenever an input is overwritten, all that's kept comes from one version" 
     })
 
     overwrite(versions[0], keeps_time)
-    operation = each(1..=most_operations)
-    (_, overwritten) = sim.pause_at_file_operation(
-      operation,
-      1m,
-      () => run_command(command),
-      _ => overwrite(versions[1], keeps_time),
-    )
-    if operation == most_operations { expect overwritten is none }
+    interrupt_at_each(command, most_operations, () => overwrite(versions[1], keeps_time))
 
     // With the version that the run had begun on, a rerun gives just that version's files.
     overwrite(versions[0], keeps_time)

@@ -1,6 +1,5 @@
 // Helpers for the tests that run the real main on a simulated machine.
-import sim
-import server/scenarios { kill, main_host, run_command, write_file }
+import server/scenarios { main_host, run_command, write_file }
 import ./main
 
 pub const ten = "hours/2027-01-06T10.jsonl"
@@ -88,12 +87,4 @@ pub fn files_under(folder: Str) -> Map<Text, Text> {
 
 pub fn published(out: Str = "out") -> Map<Text, Text> {
   files_under(out).filter((path, _) => not path.starts_with("work/"))
-}
-
-// Kills a run just before that file operation. Returns false if it ended sooner, and successfully.
-pub fn kill_at(command: Str, operation: Int) -> Bool {
-  (result, killed) =
-    sim.pause_at_file_operation(operation, 1m, () => run_command(command), _ => kill())
-  if killed is none { expect result.exit_code == 0 }
-  killed is not none
 }

@@ -2,7 +2,8 @@
 // undisturbed run's files.
 import server/scenarios { check_concurrent, power_loss, read_file_bytes, remove_file, run_command }
 import ./checkpoint
-import ./scene { beat, complaint, files_under, kill_at, published, succeed, with_files }
+import ./interrupt { expect_a_rerun_to_finish, kill_at_each, kill_until, undisturbed }
+import ./scene { beat, complaint, published, succeed, with_files }
 
 // It's so long that a file of a few takes several turns.
 fn long_beat(viewer: Str, clock: Str, position: Duration = 0s) -> Text {
@@ -34,21 +35,11 @@ const options: Text = "--sources east,west --silence 10m --lateness 1m --quorum 
 const command: Text = "run in out {options} --checkpoint-every 2"
 const most_operations = 900
 
-fn undisturbed() -> Map<Text, Text> {
-  _ = succeed("run in reference {options}")
-  files = published("reference")
+fn expected_files() -> Map<Text, Text> {
+  files = undisturbed(options)
   expect files.size == 4 and files.has("late/east/1.jsonl") and files.has("rejected/west/1.jsonl")
   expect files["hours/2027-01-06T11.jsonl"].contains(`"heartbeats":5,"watched_ms":30000,`)
   files
-}
-
-fn expect_a_rerun_to_finish(expected: Map<Text, Text>) {
-  for path, contents in published() { expect expected.get(path) == contents }
-  _ = succeed(command)
-  power_loss()
-  expect published() == expected
-  expect run_command("status out") == run_command("status reference")
-  expect not files_under("out/work").any((path, _) => path.ends_with(".jsonl"))
 }
 
 test "with sources, a run that's killed at any file operation is finished by the next"
@@ -56,12 +47,10 @@ test "with sources, a run that's killed at any file operation is finished by the
   run_as_written()
   set_time_limit(300s)
   with_two_sources(() => {
-    expected = undisturbed()
-    operation = each(1..=most_operations)
-    was_killed = kill_at(command, operation)
-    if operation == most_operations { expect not was_killed }  // So no operation was left out.
+    expected = expected_files()
+    kill_at_each(command, most_operations)
     if each(false, true) { power_loss() }
-    expect_a_rerun_to_finish(expected)
+    expect_a_rerun_to_finish(command, expected)
   })
 }
 
@@ -69,10 +58,10 @@ test "with sources, a rerun gives the same files after a power cut or a failing 
     with scenarios {
   set_time_limit(300s)
   with_two_sources(() => {
-    expected = undisturbed()
+    expected = expected_files()
     result = simulate(() => run_command(command))
     if result.exit_code == 0 { expect published() == expected }
-    expect_a_rerun_to_finish(expected)
+    expect_a_rerun_to_finish(command, expected)
   })
 }
 
@@ -89,11 +78,8 @@ fn files_partway() -> Int {
 test "files that two sources were partway through can be given up in either order" with scenarios {
   run_as_written()
   with_two_sources(() => {
-    for operation in 1..most_operations by 10 {
-      if files_partway() < 2 { _ = kill_at(command, operation) }
-    }
-
-    expect files_partway() == 2 and succeed("status out").contains(`"reading":"east/1.jsonl"`)
+    kill_until(command, first: 1, step: 10, () => files_partway() == 2)
+    expect succeed("status out").contains(`"reading":"east/1.jsonl"`)
     (first, second) = each(("east/1.jsonl", "west/1.jsonl"), ("west/1.jsonl", "east/1.jsonl"))
     for name in [first, second] { remove_file("in/{name}") }
     expect complaint("{command} --abandon 1.jsonl").contains("/1.jsonl, which is gone")

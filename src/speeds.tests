@@ -1,5 +1,5 @@
 // Runs the real main on heartbeats that give their playback speeds.
-import server/scenarios { write_file }
+import server/scenarios
 import ./scene { beat, counts, deliver, published, succeed, ten, with_machine }
 
 const until_noon = "--until 2027-01-06T12:00:00Z"
