@@ -183,11 +183,11 @@ The code that joins heartbeats into sessions is also proved never to index out o
 - That heartbeats with no speed make the same files as before, and that older builds' checkpoints open, with their heartbeats at 100.
 - Which runs are refused, for their sources or for a name to give up. It's proved that such a run reads no heartbeats and saves no checkpoint. That any other run that fails keeps its new sources is tested.
 - That a file that arrives in order isn't overtaken (rule 12). src/batch.tests draws what each listing misses, and test/arrivals.py renames files into an inbox of 35,000 as runs start.
-- That other output folders are left alone. src/other_folders.tests replaces or relinks the folder at each file operation, and src/copies.tests compares hard-linked copies with full ones.
+- That other output folders are left alone. src/other_folders.tests replaces or relinks the folder at each file operation, and src/hard_links.tests compares hard-linked copies with full ones.
 - That a longer backlog takes no more memory (rule 11, test/backlog.py).
 - That a run notices an input that's still being written, was overwritten as it was read, or has been replaced since.
 - That a first run leaves alone any files that it finds, and that the output follows the umask.
-- That a damaged file isn't lost. src/damage.tests garbles, empties, removes and restores files between runs and kills, while a reader takes away what's published. It also gives files up, and kills that run at each file operation, and the slow model gives up hours.
+- That a damaged file isn't lost. src/damage_restart.tests garbles, empties, removes and restores files between runs and kills, while a reader takes away what's published. It also gives files up, and kills that run at each file operation, and the slow model gives up hours.
 - The count of heartbeats beyond the horizon, and that long lines don't exhaust memory (test/long_lines.py).
 
 **Checked on every run:** the checksums of the checkpoint, of each file before it's published, and of an input that's resumed. A checkpoint is refused if it breaks what's claimed of its contents, such as that its totals add up. The rename that publishes a file refuses to replace one.

@@ -1,279 +1,220 @@
-// Harms the drafts of the real main, and puts them back, while a reader takes what's published.
-import io
-import sim
-import system
-import server/scenarios { main_host, power_loss, read_file, remove_file, run_command, write_file }
-import ./interrupt {
-  hours_said_to_be_out, interrupt_at, interrupt_at_each, kill_at, kill_at_each, kill_until,
-  undisturbed,
-}
-import ./scene { beat, files_under, published, with_inbox }
-
-const options: Text =
-  "--silence 10m --lateness 1m --quorum 1 --checkpoint-every 1 --until 2027-01-06T13:00:00Z"
-
-const command: Text = "run in out {options}"
-const most_operations = 400
-
-table Draft | path: Str {
-  ten       | "hours/2027-01-06T10.jsonl"
-  late      | "late/1.jsonl"
-  rejected  | "rejected/1.jsonl"
+// Has the real main report damaged files, which are then mended, given up or remade.
+// damage_restart.tests does that while runs are killed.
+import server/scenarios { remove_file, run_command, write_file }
+import ./interrupt { kill_until }
+import ./scene {
+  beat, complaint, counts, crowd, deliver, files_under, policy_and_totals, published, succeed, ten,
+  with_inbox, with_machine,
 }
 
-fn Draft.in_work(self) -> Text { "out/work/{@path}" }
+test "an hour that was reported as damaged isn't out because it's removed" with scenarios {
+  with_inbox([beat("ann", "10:00:00")], () => {
+    _ = succeed("run in out --until 2027-01-06T10:50:00Z")
+    right = files_under("out/work")[ten]
+    write_file("out/work/{ten}", right.replace("ann", "bob"))
+    expect complaint("run in out --until 2027-01-06T12:00:00Z").contains("work/{ten}\" is damaged")
 
-type Harm = garbled | emptied | removed
+    remove_file("out/work/{ten}")
+    expect complaint("run in out").contains("work/{ten}")
+    expect succeed("status out").contains(`"published_before":"2027-01-06T10:00:00.000Z"`)
 
-// `expected` has an undisturbed run's files, and `taken` those that the reader has moved away.
-type Site { expected: Map<Text, Text>, taken: Map<Text, Text> = Map() }
-
-// Starts from a killed run whose checkpoint has all three drafts.
-fn with_drafts(scene: fn(edit Site)) {
-  lines = [
-    beat("ann", "10:00:00"),
-    beat("bob", "10:30:00"),
-    beat("cy", "10:00:00"),
-    "oops\n",
-    beat("ann", "11:00:00"),
-  ]
-  with_inbox(lines, () => {
-    var site = Site { expected: undisturbed(options) }
-    kill_until(command, first: 50, step: 10, () => {
-      run_command("status out").stdout.contains(`"lines":4,`)
-    })
-
-    expect site.expected.size == 4 and published().is_empty()
-    scene(edit site)
+    write_file("out/work/{ten}", right)
+    _ = succeed("run in out")
+    expect published()[ten] == right
+    expect succeed("status out").contains(`"published_before":"2027-01-06T11:00:00.000Z"`)
   })
 }
 
-fn Site.harm(self, draft: Draft, harm: Harm) {
-  if read_file(draft.in_work()) is not none { remove_file(draft.in_work()) }
-  match harm {
-    :garbled => write_file(draft.in_work(), @expected[draft.path].replace("\{", "["))
-    :emptied => write_file(draft.in_work(), "")
-    :removed => {}
+test "a run that reports damage keeps the source that it added" with scenarios {
+  with_machine(() => {
+    deliver("east/1.jsonl", ["10:00:00", "10:40:00"].map(at => crowd(at, ["a", "b", "c"])))
+    expect succeed("run in out --sources east") == counts(accepted: 6, closed: 3)
+    right = files_under("out/work")[ten]
+    write_file("out/work/{ten}", "x")
+    expect complaint("run in out --sources west").contains("damaged")
+
+    write_file("out/work/{ten}", right)
+    deliver("east/2.jsonl", [crowd("12:30:00", ["a", "b", "c"])])
+    expect succeed("run in out") == counts(accepted: 3) and published().is_empty()
+
+    deliver("west/1.jsonl", [beat("w", "10:41:00"), beat("w", "10:41:10", 10s)])
+    expect succeed("run in out") == counts(accepted: 2)
+  })
+}
+
+type Mishap =
+  | draft_garbled
+  | draft_emptied
+  | draft_removed
+  | draft_is_folder
+  | hour_in_the_way
+  | input_changed
+  | input_is_folder
+
+fn suffer(mishap: Mishap) {
+  draft = "out/work/{ten}"
+  if mishap is :draft_removed | :draft_is_folder { remove_file(draft) }
+  match mishap {
+    :draft_garbled => write_file(draft, files_under("out/work")[ten].replace("dune", "jaws"))
+    :draft_emptied => write_file(draft, "")
+    :draft_removed => {}
+    :draft_is_folder => write_file("{draft}/x", "")
+    :hour_in_the_way => write_file("out/{ten}", "theirs")
+    :input_changed => deliver("east/1.jsonl", [])
+    :input_is_folder => deliver("east/2.jsonl/x", [])
   }
 }
 
-fn Site.put_back(self, draft: Draft) {
-  @harm(draft, :removed)
-  write_file(draft.in_work(), @expected[draft.path])
-}
+test "whatever makes a run fail, it keeps the sources that it added" with scenarios {
+  run_as_written()
+  with_machine(() => {
+    deliver("east/1.jsonl", [crowd("10:00:00"), crowd("10:40:00")])
+    _ = succeed("run in out --sources east")
+    suffer(each(Mishap.all))
 
-// `remove_file` also empties the file, which shows if a power cut brings back an earlier name.
-fn unlink(path: Str) {
-  main_host().edit_disk((edit disk) => {
-    with Fs, Disk, FileInfo, FileControl = edit disk {
-      (folder, some(name)) = path.cut_last('/') else panic("it's in a folder")
-      parent = io.Folder.open_to_edit(system.any_path(folder))
-      expect FileControl.remove_in(parent.handle, name) is :done
+    // The second run meets what the first left behind.
+    for name in ["west", "north"] {
+      _ = complaint("run in out --sources {name} --until 2027-01-06T15:00:00Z")
+      expect succeed("status out").contains("\"name\":\"{name}\"")
     }
   })
 }
 
-// The reader moves each published file away, and has had every hour that status says is out.
-fn Site.take_published(edit self) {
-  for path, contents in published() {
-    expect @expected.get(path) == contents
-    @taken[path] = contents
-    unlink("out/{path}")
-  }
+test "the later hours come out once a damaged one is given up" with scenarios {
+  with_machine(() => {
+    write_file("in/east/1.jsonl", crowd("10:00:00") + crowd("10:40:00"))
+    _ = succeed("run in out --sources east,west --until 2027-01-06T10:35:00Z")
+    remove_file("in/east/1.jsonl")
+    write_file("in/east/2.jsonl", crowd("12:30:00"))
+    write_file("in/west/1.jsonl", beat("w", "10:41:00") + beat("w", "10:41:10", 10s))
+    _ = succeed("run in out")
+    expect complaint("run in out --give-up {ten}").contains("2027-01-06T10.jsonl")
 
-  hours = hours_said_to_be_out(@expected) else panic("no hour is out")
-  for hour in hours { expect @taken.has(hour) }
-}
-
-// Putting back what the runs name is enough for the reader to get every file.
-fn Site.expect_to_be_mended(edit self) {
-  for _ in 0..=Draft.all.size {
-    result = run_command(command)
-    @take_published()
-    if result.exit_code == 0 {
-      expect @taken == @expected and files_under("out").keys() == ["work/checkpoint"]
-      expect run_command("status out") == run_command("status reference")
-      return
-    }
-
-    expect result.exit_code == 1
-    for draft in Draft.all {
-      if result.stderr.contains(draft.in_work()) {
-        expect not @taken.has(draft.path)
-        @put_back(draft)
-      }
-    }
-  }
-
-  panic("the runs still fail")
-}
-
-type Step = harm(Draft, Harm) | put_back(Draft) | run | killed_run(loses_power: Bool)
-type Steps = List<Step> where it.size <= 20
-
-test "a draft that was called damaged is named until it's put back, and is never lost" (
-  first: Draft,
-  damage: Harm,
-  wrong_cure: Harm,
-  steps: Steps,
-) with scenarios {
-  set_time_limit(300s)
-  with_drafts((edit site) => {
-    var reported = Set<Draft>(), owed = Set<Draft>()
-    start: List<Step> = [:harm(first, damage), :run, :harm(first, wrong_cure), :run]
-    for step in start + steps + [:run] {
-      match step {
-        :harm(draft, _) | :put_back(draft) if site.taken.has(draft.path) => {}
-        // If a run was killed as it was about to publish this, that would look just like its
-        // rename.
-        :harm(draft, :removed) if not reported.has(draft) and owed.is_empty() => {}
-        :harm(draft, harm) => site.harm(draft, harm)
-        :put_back(draft) => {
-          site.put_back(draft)
-          owed.swap_remove(draft)
-        }
-        :killed_run(loses_power) => {
-          interrupt_at(command, 1 + Sim.below(most_operations), () => scenarios.kill())
-          if loses_power { power_loss() }
-        }
-        :run => {
-          result = run_command(command)
-          for draft in owed {
-            expect result.exit_code == 1 and result.stderr.contains(draft.in_work())
-          }
-
-          owed.extend(
-            Draft.all.filter(draft => result.stderr.contains("{draft.in_work()}\" is damaged"))
-          )
-          reported.add_all(owed)
-        }
-      }
-
-      site.take_published()
-    }
-
-    site.expect_to_be_mended()
+    write_file("out/work/{ten}", "x")
+    message = complaint("run in out")
+    expect message.contains("damaged") and message.contains("--give-up {ten}")
+    expect succeed("run in out --give-up {ten} --until 2027-01-06T15:00:00Z") == counts(closed: 7)
+    expect succeed("status out")
+      == `{"published_before":"2027-01-06T14:00:00.000Z","late_before":"2027-01-06T15:00:00.000Z",`
+        + `"open_sessions":0,"waiting_heartbeats":0,"finished_files":3,"reading":null,`
+        + policy_and_totals(counts(accepted: 11, closed: 10))
+        + `,"sources":[{"name":"east","late_before":"2027-01-06T15:00:00.000Z","retired":false},`
+        + `{"name":"west","late_before":"2027-01-06T15:00:00.000Z","retired":false}],`
+        + `"given_up":["hours/2027-01-06T10.jsonl"]}`
+        + "\n"
+    expect published().keys() == ["hours/2027-01-06T12.jsonl"]
+    expect published().values()[0].lines().size == 3
+    expect files_under("out/work").keys() == ["checkpoint"]
   })
 }
 
-test "after any kill, a mended draft that's removed is told from one that's published"
+const eleven = "hours/2027-01-06T11.jsonl"
+
+// Hour 9 is published, 10 is complete and has been reported as damaged, and 11 is growing. The
+// scene gets the drafts' right contents.
+fn with_damage(scene: fn(Map<Text, Text>)) {
+  with_machine(() => {
+    write_file("in/east/1.jsonl", crowd("09:00:00") + crowd("10:00:00") + crowd("11:00:00"))
+    _ = succeed("run in out --sources east")
+    right = files_under("out/work")
+    write_file("out/work/{ten}", right[ten].replace("dune", "jaws"))
+    expect complaint("run in out --until 2027-01-06T11:45:00Z").contains("{ten}\" is damaged")
+    expect files_under("out/work").has(eleven)
+    scene(right)
+  })
+}
+
+test "with any other name, a run names it and keeps nothing" with scenarios {
+  run_as_written()
+  with_damage(_ => {
+    if each(false, true) { write_file("out/work/{eleven}", "x") }  // No run has said so.
+    before = files_under("out")
+    name = each(
+      eleven,
+      "hours/2027-01-06T09.jsonl",
+      "hours/2027-01-06T12.jsonl",
+      "late/east/1.jsonl",
+      "2027-01-06T10.jsonl",
+      "work/{ten}",
+    )
+    for options in ["--give-up {name} --give-up {ten}", "--give-up {ten} --give-up {name}"] {
+      expect complaint("run in out --sources west {options}")
+        .contains("can't give up {name}: no run")
+      expect files_under("out") == before
+    }
+  })
+}
+
+test "a file that has been mended can't be given up, even once it's published and taken"
     with scenarios {
-  run_as_written()
-  set_time_limit(300s)
-  with_drafts((edit site) => {
-    // An emptied draft is noticed while it's still growing, and a garbled one once it's complete.
-    harm = each(Harm.emptied, Harm.garbled)
-    for draft in Draft.all { site.harm(draft, harm) }
-    expect run_command(command).stderr.contains("is damaged")
-    for draft in Draft.all { site.put_back(draft) }
-
-    kill_at_each(command, most_operations)
-    site.take_published()
-    for draft in Draft.all { site.harm(draft, :removed) }
-    site.expect_to_be_mended()
+  with_damage(right => {
+    write_file("out/work/{ten}", right[ten])
+    expect complaint("run in out --give-up {ten}").contains("{ten}: it has its right contents")
+    _ = succeed("run in out")
+    expect published()[ten] == right[ten]
+    remove_file("out/{ten}")
+    expect complaint("run in out --give-up {ten}").contains("{ten}: no run has reported it")
   })
 }
 
-test "drafts that are removed at any moment of a run aren't taken as published" with scenarios {
+test "a file stays given up though its run finds another that's damaged" with scenarios {
+  with_damage(right => {
+    remove_file("out/work/{eleven}")
+    message = complaint("run in out --give-up {ten} --give-up {ten}")
+    expect message.contains("--give-up {eleven}") and not message.contains(ten)
+
+    write_file("out/work/{ten}", right[ten])  // It's too late for this.
+    _ = succeed("run in out --give-up {eleven} --until 2027-01-06T15:00:00Z")
+    before = files_under("out")
+    expect before.keys().sorted() == ["hours/2027-01-06T09.jsonl", "work/checkpoint"]
+    expect succeed("status out").ends_with("\"given_up\":[\"{ten}\",\"{eleven}\"]}\n")
+
+    _ = succeed("run in out --give-up {eleven} --give-up {ten}")
+    expect files_under("out") == before
+  })
+}
+
+test "a source's late file is given up with the lines that it would still get" with scenarios {
   run_as_written()
-  set_time_limit(300s)
-  with_drafts((edit site) => {
-    interrupt_at_each(command, most_operations, () => {
-      for draft in Draft.all { site.harm(draft, :removed) }
+  with_machine(() => {
+    late = "late/east/1.jsonl"
+    lines = List.filled_by(20, i => beat("ann", "09:00:00", 1s * i))
+    write_file("in/east/1.jsonl", crowd("10:00:00") + lines.join("") + "oops\n")
+    command = "run in out --sources east --checkpoint-every 4"
+    kill_until(command, first: 50, step: 10, () => {
+      run_command("status out").stdout.contains(`"reading":"east/1.jsonl"`)
     })
 
-    site.take_published()
-    site.expect_to_be_mended()
+    remove_file("out/work/{late}")
+    expect complaint(command).contains("--give-up {late}")
+    _ = succeed("{command} --give-up {late}")
+    expect published().keys() == ["rejected/east/1.jsonl"]
+    expect succeed("status out").contains(counts(accepted: 3, late: 20, rejected: 1).trim())
   })
 }
 
-// Harms these drafts, and runs until all of them have been named. Returns the command that gives
-// them up, and from then on expects every other file.
-fn Site.lose(edit self, lost: [Draft], harm: Harm) -> Text {
-  for draft in lost { @harm(draft, harm) }
-  expect run_command(command).exit_code == 1
-  message = run_command(command).stderr
-  expect lost.all(draft => message.contains(draft.in_work()))
-
-  @expected.retain((path, _) => not lost.any(draft => draft.path == path))
-  command + lost.map(draft => " --give-up {draft.path}").join("")
-}
-
-fn Site.expect_only_to_lose(edit self, lost: [Draft]) {
-  @take_published()
-  expect @taken == @expected and files_under("out").keys() == ["work/checkpoint"]
-  names = lost.map(draft => "\"{draft.path}\"").sorted().join(",")
-  expect run_command("status out").stdout
-    == run_command("status reference").stdout.replace("}\n", ",\"given_up\":[{names}]}\n")
-}
-
-type Drafts = List<Draft> where 1 <= it.size <= 3
-
-test "giving up any damaged files gets the rest out, however often that run is killed" (
-  drafts: Drafts,
-  harm: Harm,
-  power_losses: List<Bool>,
-) with scenarios {
-  set_time_limit(300s)
-  with_drafts((edit site) => {
-    giving_up = site.lose(drafts, harm)
-    for loses_power in power_losses.first_items(4) {
-      kill_at(giving_up, 1 + Sim.below(most_operations))
-      if loses_power { power_loss() }
-      site.take_published()
+// This follows "A damaged file" in README.md.
+test "an hour is remade by the same files and --until, in the order that runs met them"
+    with scenarios {
+  with_machine(() => {
+    history: List<(Text, Text, Text)> = [
+      ("2.jsonl", crowd("10:10:00"), ""),
+      ("1.jsonl", beat("ann", "10:00:00"), "--until 2027-01-06T10:20:00Z"),
+      ("3.jsonl", beat("bob", "10:15:00") + crowd("11:00:00"), ""),
+    ]
+    for out in ["out", "remade"] {
+      for (name, lines, options) in history {
+        write_file("{out}-in/{name}", lines)
+        _ = succeed("run {out}-in {out} {options}".trim())
+      }
     }
 
-    expect run_command(giving_up).exit_code == 0
-    site.expect_only_to_lose(Set.of(drafts).keys())
-  })
-}
-
-test "a run that gives up a file can be killed at any file operation" with scenarios {
-  run_as_written()
-  set_time_limit(300s)
-  with_drafts((edit site) => {
-    (draft, harm) = each((Draft.ten, Harm.garbled), (Draft.late, Harm.removed))
-    giving_up = site.lose([draft], harm)
-    kill_at_each(giving_up, most_operations)
-    site.take_published()
-
-    // Once status lists it, no run needs to be told again.
-    is_given_up = run_command("status out").stdout.contains("given_up")
-    expect run_command(if is_given_up { command } else { giving_up }).exit_code == 0
-    site.expect_only_to_lose([draft])
-  })
-}
-
-test "a power cut doesn't bring back a mended draft that a killed run published" with scenarios {
-  run_as_written()
-  set_time_limit(300s)
-  with_drafts((edit site) => {
-    site.harm(:ten, :garbled)
-    expect run_command(command).stderr.contains("is damaged")
-    site.put_back(:ten)
-
-    kill_at_each(command, most_operations)
-    expect run_command(command).exit_code == 0
-    power_loss()
-    site.expect_to_be_mended()
-  })
-}
-
-test "a file that's put where a released draft was isn't taken for it" with scenarios {
-  run_as_written()
-  set_time_limit(300s)
-  with_drafts((edit site) => {
-    site.harm(:ten, :garbled)
-    expect run_command(command).stderr.contains("is damaged")
-    site.put_back(:ten)
-    kill_until(command, first: 10, step: 5, () => {
-      read_file("out/work/released/{Draft.ten.path}") is not none
-    })
-
-    site.harm(:ten, :garbled)
-    kill_at_each(command, most_operations * 3 / 4)
-    site.take_published()
-    expect run_command(command).exit_code == 0
-    site.expect_to_be_mended()
+    expect succeed("status out").contains(`"late":2,`)
+    write_file("out/work/{ten}", "x")
+    expect complaint("run out-in out").contains("is damaged")
+    _ = succeed("run remade-in remade --until 2027-01-06T15:00:00Z")
+    write_file("out/work/{ten}", published("remade")[ten])
+    _ = succeed("run out-in out --until 2027-01-06T15:00:00Z")
+    expect published() == published("remade")
   })
 }

@@ -193,24 +193,6 @@ test "a run doesn't start over on the drafts of a checkpoint that's lost" with s
   })
 }
 
-test "an hour that was reported as damaged isn't out because it's removed" with scenarios {
-  with_inbox([beat("ann", "10:00:00")], () => {
-    _ = succeed("run in out --until 2027-01-06T10:50:00Z")
-    right = files_under("out/work")[ten]
-    write_file("out/work/{ten}", right.replace("ann", "bob"))
-    expect complaint("run in out --until 2027-01-06T12:00:00Z").contains("work/{ten}\" is damaged")
-
-    remove_file("out/work/{ten}")
-    expect complaint("run in out").contains("work/{ten}")
-    expect succeed("status out").contains(`"published_before":"2027-01-06T10:00:00.000Z"`)
-
-    write_file("out/work/{ten}", right)
-    _ = succeed("run in out")
-    expect published()[ten] == right
-    expect succeed("status out").contains(`"published_before":"2027-01-06T11:00:00.000Z"`)
-  })
-}
-
 test "a first run never removes or changes a file that it finds" with scenarios {
   lines = [beat("ann", "10:00:00"), crowd("10:10:00"), beat("bob", "10:00:00"), "oops\n"]
   with_inbox(lines, () => {

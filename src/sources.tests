@@ -1,5 +1,5 @@
 // Runs the real main on inboxes that have sources.
-import server/scenarios { remove_file, run_command, write_file }
+import server/scenarios { run_command }
 import ./scene {
   beat, complaint, counts, crowd, deliver, files_under, policy_and_totals, published, succeed, ten,
   with_machine,
@@ -184,60 +184,5 @@ test "a file that changed is known by its source too" with scenarios {
     expect succeed("run in out --sources east,west") == counts(accepted: 3, duplicates: 3)
     deliver("west/1.jsonl", [crowd("10:00:10")])
     expect complaint("run in out").contains(`west/1.jsonl" has changed`)
-  })
-}
-
-test "a run that reports damage keeps the source that it added" with scenarios {
-  with_machine(() => {
-    deliver("east/1.jsonl", ["10:00:00", "10:40:00"].map(at => crowd(at, ["a", "b", "c"])))
-    expect succeed("run in out --sources east") == counts(accepted: 6, closed: 3)
-    right = files_under("out/work")[ten]
-    write_file("out/work/{ten}", "x")
-    expect complaint("run in out --sources west").contains("damaged")
-
-    write_file("out/work/{ten}", right)
-    deliver("east/2.jsonl", [crowd("12:30:00", ["a", "b", "c"])])
-    expect succeed("run in out") == counts(accepted: 3) and published().is_empty()
-
-    deliver("west/1.jsonl", [beat("w", "10:41:00"), beat("w", "10:41:10", 10s)])
-    expect succeed("run in out") == counts(accepted: 2)
-  })
-}
-
-type Mishap =
-  | draft_garbled
-  | draft_emptied
-  | draft_removed
-  | draft_is_folder
-  | hour_in_the_way
-  | input_changed
-  | input_is_folder
-
-fn suffer(mishap: Mishap) {
-  draft = "out/work/{ten}"
-  if mishap is :draft_removed | :draft_is_folder { remove_file(draft) }
-  match mishap {
-    :draft_garbled => write_file(draft, files_under("out/work")[ten].replace("dune", "jaws"))
-    :draft_emptied => write_file(draft, "")
-    :draft_removed => {}
-    :draft_is_folder => write_file("{draft}/x", "")
-    :hour_in_the_way => write_file("out/{ten}", "theirs")
-    :input_changed => deliver("east/1.jsonl", [])
-    :input_is_folder => deliver("east/2.jsonl/x", [])
-  }
-}
-
-test "whatever makes a run fail, it keeps the sources that it added" with scenarios {
-  run_as_written()
-  with_machine(() => {
-    deliver("east/1.jsonl", [crowd("10:00:00"), crowd("10:40:00")])
-    _ = succeed("run in out --sources east")
-    suffer(each(Mishap.all))
-
-    // The second run meets what the first left behind.
-    for name in ["west", "north"] {
-      _ = complaint("run in out --sources {name} --until 2027-01-06T15:00:00Z")
-      expect succeed("status out").contains("\"name\":\"{name}\"")
-    }
   })
 }
