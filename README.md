@@ -178,7 +178,7 @@ The code that joins heartbeats into sessions is also proved never to index out o
 
 **Only tested**
 - That a restart gives the same files and the same status, and so never changes a published hour. A simulated run is killed at each of its file operations, with a quorum of 1 and of 2. After every thirteenth of those kills, the runs that recover are killed too, each one operation later, with and without a power cut. New and resumed runs also meet a failing disk, and two runs meet each other. test/kills.py kills the real program on 600,000 heartbeats, with wrong clocks and long lines among them.
-- That the parts fit together, from the command line and the inbox to the published files and the totals. src/model.tests compares the whole program with a slow model, to the millisecond, on generated inboxes and with runs killed at random.
+- That the parts fit together, from the command line and the inbox to the published files and the totals. src/model_runs.tests compares the whole program with a slow model, to the millisecond, on generated inboxes and with runs killed at random.
 - All of that with sources too. src/sources_restart.tests kills a run at each file operation while it's partway through two sources' files, and the model's sources mirror each other, tie, stall, disagree on speeds, and are added and retired.
 - That heartbeats with no speed make the same files as before, and that older builds' checkpoints open, with their heartbeats at 100.
 - Which runs are refused, for their sources or for a name to give up. It's proved that such a run reads no heartbeats and saves no checkpoint. That any other run that fails keeps its new sources is tested.

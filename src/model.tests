@@ -1,15 +1,12 @@
-// Compares the whole program with a slow model, which holds everything at once, never restarts,
-// and calls none of the program's code. Its times and positions are in milliseconds.
-import sim
-import server/scenarios { power_loss, run_command, write_file }
-import ./interrupt { expect_only_whole_files, kill_at }
-import ./scene { files_under, published, with_machine }
+// A slow model of the whole program, which holds everything at once, never restarts, and calls none
+// of the program's code. Its times and positions are in milliseconds. model_runs.tests compares the
+// program with it.
 
-const silence = 600_000
-const lateness = 60_000
-const hour = 3_600_000
+pub const silence = 600_000
+pub const lateness = 60_000
+pub const hour = 3_600_000
 
-data Beat {
+pub data Beat {
   viewer: Text,
   title: Text,
   at: Int,
@@ -20,7 +17,7 @@ data Beat {
 
 fn Beat.is_copy_of(self, other: Beat) -> Bool { Beat { ..self, speed: other.speed } == other }
 
-fn clock(at: Int) -> Text {
+pub fn clock(at: Int) -> Text {
   "2027-01-{(1 + at / hour / 24).zero_pad(2)}T{(at / hour % 24).zero_pad(2)}:"
     + "{(at / 60_000 % 60).zero_pad(2)}:{(at / 1000 % 60).zero_pad(2)}.{(at % 1000).zero_pad(3)}Z"
 }
@@ -32,9 +29,9 @@ fn Beat.line(self) -> Text {
     + "\"position_ms\":{@position},\"state\":\"{state}\"{speed}}\n"
 }
 
-type Line = beat(Beat) | blank | unreadable | too_long
+pub type Line = beat(Beat) | blank | unreadable | too_long
 
-fn Line.text(self) -> Text {
+pub fn Line.text(self) -> Text {
   match self {
     :beat(beat) => beat.line()
     :blank => " \n"
@@ -100,10 +97,10 @@ fn session_line(beats: [Beat]) -> Text {
     + "\"seen_ms\":{seen.sum(((from, to)) => to - from)},\"seen\":[{runs}]}\n"
 }
 
-data Expected { files: Map<Text, Text>, totals: Text }
+pub data Expected { files: Map<Text, Text>, totals: Text }
 
 // What an output folder is told, in order. An inbox without sources has one, whose name is "".
-type Step =
+pub type Step =
   | add(Text)
   | file(source: Text, name: Text, List<Line>)
   | retire(Text)
@@ -137,7 +134,7 @@ fn describe(sources: Map<Text, Collector>, quorum: Int) -> Text {
 }
 
 // What should have been published and counted after these steps.
-fn expected_after(steps: [Step], quorum: Int, horizon: Int) -> Expected {
+pub fn expected_after(steps: [Step], quorum: Int, horizon: Int) -> Expected {
   var expected = Map<Text, Text>(), sources = Map<Text, Collector>()
   var counted = 0, late = 0, rejected = 0, given_up = List<Text>()
   for step in steps {
@@ -223,316 +220,4 @@ fn expected_after(steps: [Step], quorum: Int, horizon: Int) -> Expected {
     + "\"duplicates\":{duplicates},\"late\":{late},\"rejected\":{rejected},"
     + "\"closed_sessions\":{closed}}{describe(sources, quorum)}{losses}}"
   Expected { files: expected, totals }
-}
-
-fn expect_a_run_to_give(command: Str, expected: Expected) {
-  expect run_command(command).exit_code == 0
-  expect published() == expected.files
-  expect run_command("status out").stdout.contains(expected.totals)
-}
-
-// Each run is killed at a random file operation, and the power may then be cut. Most of the kills
-// come early, where the run is still recovering from the one before.
-fn kill_runs(command: Str, count: Int, expected: Expected) {
-  for _ in 0..count {
-    kill_at(command, 1 + Sim.below(sim.one_of([100, 200, 600])))
-    if Sim.below(2) == 0 { power_loss() }
-    expect_only_whole_files(expected.files)
-  }
-}
-
-// Damages an hour that's growing, if there is one, and has a run report it. Returns the option that
-// gives it up.
-fn lose_an_hour(command: Str, edit steps: List<Step>) -> Text {
-  name =
-    files_under("out/work").keys().filter(path => path.starts_with("hours/")).min() else return ""
-  write_file("out/work/{name}", "x")
-  expect run_command(command).stderr.contains("is damaged")
-  steps.push(:give_up(name))
-  " --give-up {name}"
-}
-
-table Who | viewer: Str | title: Str {
-  ann     | "ann"       | "dune"
-  ann_too | "ann"       | "up"
-  bob     | "bob"       | "dune"
-  cy      | "cy"        | "dune"
-}
-
-// These are on each side of the ten seconds that set the drift, the lateness and the silence.
-table Wait      | ms: Int {
-  no_time       | 0
-  instant       | 9
-  brief         | 3009
-  almost_usual  | 9999
-  usual         | 10_000
-  just_in_time  | -60_000
-  just_late     | -60_001
-  almost_silent | 599_999
-  silent        | 600_000
-  long          | 2_400_000
-}
-
-table Horizon | ms: Int {
-  short       | 600_000
-  usual       | 86_400_000
-}
-
-// How far past the horizon a wrong clock is.
-table Excess | ms: Int {
-  nothing    | 0
-  barely     | 1
-  days       | 864_000_000
-}
-
-table Speed | percent: Int? {
-  unsaid    | none
-  normal    | 100
-  slowest   | 25
-  odd       | 133
-  fastest   | 400
-}
-
-type Move =
-  | steady
-  | ahead
-  | skip
-  | lag
-  | stall
-  | behind
-  | longest_stall
-  | away
-  | still
-  | creep
-  | nudge
-  | drag
-  | back
-
-type Event =
-  | beat(Who, Wait, Move, Bool)
-  | beats(Who, Pace, Move, Move)
-  | wrong_clocks(Small, Excess)
-  | resend(u8)
-  | resend_at(u8, Speed)
-  | change_speed(Speed)
-  | junk(is_blank: Bool)
-  | long_line
-  | new_file
-  | run
-  | killed_runs(Small)
-  | lost_hour
-
-type Pace = Wait where it.ms > 0 and it.ms <= 10_000
-type Small = Int where 1 <= it <= 3
-type Events = List<Event> where it.size <= 60
-
-// Makes up heartbeats, each from its viewer's last one.
-type Players { now: Int = 7_000_000, sent: List<Beat> = [], speed: Speed = :unsaid }
-
-fn Players.next(edit self, who: Who, wait: Wait, move: Move, is_playing: Bool) -> Beat {
-  @now += wait.ms
-  last = @sent.last_where(beat => beat.viewer == who.viewer and beat.title == who.title)
-  elapsed = (@now - (last?.at else @now)).clamp(0, silence)
-  drift = min(elapsed / 10, 1000)
-  change = match move {
-    :steady => elapsed
-    :ahead => elapsed + drift
-    :skip => elapsed + drift + 1
-    :lag => elapsed - drift
-    :stall => elapsed - drift - 1
-    :behind => elapsed / 2
-    :longest_stall => elapsed - 60_000
-    :away => elapsed - 60_001
-    :still => 0
-    :creep => 1
-    :nudge => drift
-    :drag => -drift - 1
-    :back => -15_000
-  }
-
-  // Playback is at the last heartbeat's speed. The other moves are the same at any.
-  is_playback = move is not (:creep | :nudge | :drag | :back)
-  distance = if is_playback { (change * (last?.speed else 100)).ceil_div(100) } else { change }
-  position = (last?.position else 20_000_000) + distance
-  speed = @speed.percent
-  beat = Beat { viewer: who.viewer, title: who.title, at: @now, position, is_playing, speed }
-  @sent.push(beat)
-  beat
-}
-
-fn Players.recent(self, back: u8) -> Beat? { @sent.get(@sent.size - 1 - Int(back) % 4) }
-
-fn Players.lines_for(edit self, event: Event, horizon: Horizon) -> List<Line> {
-  match event {
-    :beat(who, wait, move, is_playing) => [:beat(@next(who, wait, move, is_playing))]
-    :beats(who, pace, first, second) =>
-      [first, second].map(move => Line.beat(@next(who, pace, move, true)))
-    :wrong_clocks(count, excess) => ["xia", "yan", "zed"][..count].map(viewer => {
-      at = @now + horizon.ms + excess.ms
-      Line.beat(Beat { viewer, title: "dune", at, position: 0, is_playing: true })
-    })
-    :resend(back) => [:beat(@recent(back) else return [])]
-    :resend_at(back, speed) => [
-      :beat(Beat { ..(@recent(back) else return []), speed: speed.percent }),
-    ]
-    :change_speed(speed) => {
-      @speed = speed
-      []
-    }
-    :junk(is_blank) => [if is_blank { :blank } else { :unreadable }]
-    :long_line => [:too_long]
-    // These close some sessions, so that there's usually an hour to lose.
-    :lost_hour => [Wait.usual, :silent, :silent].flat_map(wait => [
-      Line.beat(@next(:ann, wait, :steady, true)),
-      Line.beat(@next(:bob, :no_time, :steady, true)),
-      Line.beat(@next(:cy, :no_time, :steady, true)),
-    ])
-    :new_file | :run | :killed_runs(_) => []
-  }
-}
-
-fn command_for(quorum: Int, horizon: Horizon, checkpoint_every: Int?) -> Text {
-  var command = "run in out --silence {silence}ms --lateness {lateness}ms --quorum {quorum}"
-  if horizon != :usual { command.add(" --horizon {horizon.ms}ms") }
-  if checkpoint_every is some(lines) { command.add(" --checkpoint-every {lines}") }
-  command
-}
-
-fn deliver(edit steps: List<Step>, source: Str, lines: [Line]) {
-  name = "{source}/{steps.size.zero_pad(3)}.jsonl".trim_prefix("/")
-  write_file("in/{name}", lines.map(line => line.text()).join(""))
-  steps.push(:file(source, name, lines))
-}
-
-test "the files match the model's, however the work is divided or interrupted" (
-  events: Events,
-  quorum: Small,
-  horizon: Horizon,
-  checkpoint_every: Small?,
-) with scenarios {
-  command = command_for(quorum, horizon, checkpoint_every)
-  with_machine(() => {
-    var players = Players {}, steps: List<Step> = [:add("")], lines = List<Line>()
-    var give_up = ""
-    for event in events + [:run] {
-      lines.append(players.lines_for(event, horizon))
-      if event is :new_file | :run | :killed_runs(_) | :lost_hour {
-        deliver(edit steps, "", replace(edit lines, []))
-      }
-
-      if event is :run | :lost_hour {
-        expect_a_run_to_give(command + give_up, expected_after(steps, quorum, horizon.ms))
-      }
-
-      if event is :lost_hour { give_up = lose_an_hour(command, edit steps) }
-
-      if event is :killed_runs(count) {
-        kill_runs(command + give_up, count, expected_after(steps, quorum, horizon.ms))
-      }
-    }
-
-    until = 72 * hour
-    last_command = "{command} --until {clock(until)}"
-    expected = expected_after(steps + [:until(until)], quorum, horizon.ms)
-    kill_runs(last_command, Sim.below(3), expected)
-    expect_a_run_to_give(last_command, expected)
-  })
-}
-
-// North is added later, if at all, and comes between the others by name.
-type Region = east | north | west
-
-type News =
-  | sent(Event, Region)
-  | mirrored(Event)
-  | tie(Who, Move, Move, Region)  // one heartbeat from this region, and another from west
-  | dispute(Who, Speed, Region)   // west's heartbeat, this region's copy of it, and west's next
-  | run(Run)
-
-type Stream = List<News> where it.size <= 40
-
-data Run {
-  adds_north: Bool,
-  stalled: Region? = none,  // Its files come only in a later run.
-  lines_per_file: FileSize = 12,
-  retires: Region? = none,
-  until_now: Bool = false,
-  kills: Small?,
-  loses_hour: Bool = false,
-}
-
-type FileSize = Int where 3 <= it <= 12
-
-fn Players.send(edit self, news: News, horizon: Horizon, edit unsent: Map<Region, List<Line>>) {
-  match news {
-    :sent(event, region) => unsent[region].append(@lines_for(event, horizon))
-    :mirrored(event) => {
-      lines = @lines_for(event, horizon)
-      for _, edit file in unsent { file.extend(lines) }
-    }
-    :tie(who, first, second, region) => {
-      unsent[region].push(:beat(@next(who, :usual, first, true)))
-      unsent[:west].push(:beat(@next(who, :no_time, second, true)))
-    }
-    :dispute(who, speed, region) => {
-      beat = @next(who, :usual, :steady, true)
-      unsent[:west].push(:beat(beat))
-      unsent[region].push(:beat(Beat { ..beat, speed: speed.percent }))
-      unsent[:west].push(:beat(@next(who, :usual, :steady, true)))
-    }
-    :run(_) => {}
-  }
-}
-
-// The model takes the files in the order of their delivery, and the program by their cutoffs.
-test "with sources, the files match the model's, however they interleave" (
-  stream: Stream,
-  quorum: Small,
-  horizon: Horizon,
-  checkpoint_every: Small?,
-) with scenarios {
-  set_time_limit(300s)
-  command = command_for(quorum, horizon, checkpoint_every) + " --sources west,east"
-  with_machine(() => {
-    var players = Players {}, steps: List<Step> = [:add("west"), :add("east")]
-    var unsent = Map.of(Region.all, region => (region, List<Line>()))
-    var added = Set.of([Region.east, :west]), retired = Set<Region>(), give_up = ""
-    for index, news in stream + [:run(Run { adds_north: true, until_now: true, kills: 2 })] {
-      players.send(news, horizon, edit unsent)
-      :run(run) = news else continue
-
-      if run.loses_hour { players.send(:mirrored(:lost_hour), horizon, edit unsent) }
-      var options = copy give_up
-      if run.adds_north {
-        options.add(" --sources north")
-        steps.push(:add("north"))
-        added.add(:north)
-      }
-
-      for region in added {
-        if region == run.stalled { continue }
-        lines = replace(edit unsent[region], [])
-        for part in lines.chunks(run.lines_per_file) { deliver(edit steps, region.name, part) }
-      }
-
-      if run.retires is some(region)
-          and added.has(region)
-          and added.any(other => other != region and not retired.has(other)) {
-        options.add(" --retire {region.name}")
-        steps.push(:retire(region.name))
-        retired.add(region)
-      }
-
-      if run.until_now {
-        at = if index < stream.size { players.now } else { 72 * hour }
-        options.add(" --until {clock(at)}")
-        steps.push(:until(at))
-      }
-
-      expected = expected_after(steps, quorum, horizon.ms)
-      kill_runs(command + options, run.kills else 0, expected)
-      expect_a_run_to_give(command + options, expected)
-      if run.loses_hour { give_up = lose_an_hour(command, edit steps) }
-    }
-  })
 }
