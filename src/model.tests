@@ -97,7 +97,7 @@ fn session_line(beats: [Beat]) -> Text {
     + "\"seen_ms\":{seen.sum(((from, to)) => to - from)},\"seen\":[{runs}]}\n"
 }
 
-pub data Expected { files: Map<Text, Text>, totals: Text }
+pub data Expected { files: Map<Text, Text>, end_of_status: Text }
 
 // What an output folder is told, in order. An inbox without sources has one, whose name is "".
 pub type Step =
@@ -118,79 +118,86 @@ fn Collector.cutoff(self, quorum: Int) -> Int? {
   [@floor, cutoff(@believed, quorum)].filter_map(at => at).max()
 }
 
-fn folder_cutoff(sources: Map<Text, Collector>, quorum: Int) -> Int? {
-  cutoffs = sources.values().filter(one => not one.is_retired).map(one => one.cutoff(quorum))
+fn Collector.is_late(self, beat: Beat, quorum: Int) -> Bool {
+  @is_retired or beat.at < (@cutoff(quorum) else 0)
+}
+
+fn Collector.admit(edit self, beat: Beat, quorum: Int, horizon: Int) {
+  if @in_time.any(other => other.is_copy_of(beat)) { return }
+  @in_time.push(beat)
+  is_beyond = @cutoff(quorum) is some(at) and beat.at > at + lateness + horizon
+  if not is_beyond { @believed.push(beat) }
+}
+
+// All that an output folder has been told so far.
+type Folder {
+  quorum: Int,
+  horizon: Int,
+  sources: Map<Text, Collector> = Map(),
+  set_aside: Map<Text, Text> = Map(),  // the late and rejected files
+  given_up: List<Text> = [],
+  lines: Int = 0,
+  late: Int = 0,
+  rejected: Int = 0,
+}
+
+fn Folder.cutoff(self) -> Int? {
+  cutoffs = @sources.values().filter(one => not one.is_retired).map(one => one.cutoff(@quorum))
   if cutoffs.has(none) { none } else { cutoffs.filter_map(at => at).min() }
 }
 
-fn describe(sources: Map<Text, Collector>, quorum: Int) -> Text {
-  if sources.has("") { return "" }
-  rows = sources.keys().sorted().map(name => {
-    late_before = sources[name].cutoff(quorum).map(at => "\"{clock(at)}\"") else "null"
-    "\{\"name\":\"{name}\",\"late_before\":{late_before},\"retired\":{sources[name].is_retired}}"
-  })
-
-  ",\"sources\":[{rows.join(",")}]"
+fn Folder.apply(edit self, step: Step) {
+  match step {
+    :add(name) => if not @sources.has(name) {
+      floor = @cutoff()
+      @sources[name] = Collector { floor }
+    }
+    :file(source, name, lines) => for index, line in lines { @read(source, name, index + 1, line) }
+    :retire(name) => @sources[name].is_retired = true
+    :until(at) => for _, edit source in @sources {
+      if not source.is_retired { source.floor = max(source.floor else at, at) }
+    }
+    :give_up(name) => @given_up.push(name)
+  }
 }
 
-// What should have been published and counted after these steps.
-pub fn expected_after(steps: [Step], quorum: Int, horizon: Int) -> Expected {
-  var expected = Map<Text, Text>(), sources = Map<Text, Collector>()
-  var counted = 0, late = 0, rejected = 0, given_up = List<Text>()
-  for step in steps {
-    match step {
-      :add(name) => if not sources.has(name) {
-        floor = folder_cutoff(sources, quorum)
-        sources[name] = Collector { floor }
-      }
-      :retire(name) => sources[name].is_retired = true
-      :until(at) => for _, edit source in sources {
-        if not source.is_retired { source.floor = max(source.floor else at, at) }
-      }
-      :give_up(name) => given_up.push(name)
-      :file(_, _, _) => {}
+fn Folder.read(edit self, source: Str, name: Str, number: Int, line: Line) {
+  match line {
+    :blank => return
+    :unreadable => @reject(name, number, `\"viewer\": is needed`, "\{}")
+    :too_long => @reject(name, number, "longer than 16384 bytes", " ".repeat(1024))
+    :beat(beat) if @sources[source].is_late(beat, @quorum) => {
+      @late += 1
+      @set_aside.get_or_insert("late/{name}", "").add(beat.line())
     }
-
-    :file(from, name, lines) = step else continue
-    edit source = sources[from]
-    counted += lines.count(line => line is not :blank)
-    for index, line in lines {
-      match line {
-        :blank => {}
-        :unreadable => {
-          rejected += 1
-          expected.get_or_insert("rejected/{name}", "")
-            .add("\{\"line\":{index + 1}," + `"reason":"\"viewer\": is needed","text":"{}"}` + "\n")
-        }
-        :too_long => {
-          rejected += 1
-          expected.get_or_insert("rejected/{name}", "").add(
-            "\{\"line\":{index + 1},"
-              + `"reason":"longer than 16384 bytes",`
-              + "\"text\":\"{" ".repeat(1024)}\"}\n"
-          )
-        }
-        :beat(beat) if source.is_retired or beat.at < (source.cutoff(quorum) else 0) => {
-          late += 1
-          expected.get_or_insert("late/{name}", "").add(beat.line())
-        }
-        :beat(beat) if source.in_time.any(other => other.is_copy_of(beat)) => {}
-        :beat(beat) => {
-          source.in_time.push(beat)
-          is_beyond = source.cutoff(quorum) is some(at) and beat.at > at + lateness + horizon
-          if not is_beyond { source.believed.push(beat) }
-        }
-      }
-    }
+    :beat(beat) => @sources[source].admit(beat, @quorum, @horizon)
   }
 
+  @lines += 1
+}
+
+fn Folder.reject(edit self, name: Str, number: Int, reason: Str, text: Str) {
+  @rejected += 1
+  @set_aside.get_or_insert("rejected/{name}", "")
+    .add("\{\"line\":{number},\"reason\":\"{reason}\",\"text\":\"{text}\"}\n")
+}
+
+// The first copy of each heartbeat, by its source's name and then by arrival.
+fn Folder.accepted(self) -> List<Beat> {
   var accepted = List<Beat>()
-  for name in sources.keys().sorted() {
-    for beat in sources[name].in_time {
+  for name in @sources.keys().sorted() {
+    for beat in @sources[name].in_time {
       if not accepted.any(other => other.is_copy_of(beat)) { accepted.push(beat) }
     }
   }
 
+  accepted
+}
+
+fn end_of(session: [Beat]) -> Int { session[session.size - 1].at }
+
+// Returns each session's heartbeats, in the order in which an hour lists the sessions.
+fn join(accepted: [Beat]) -> List<List<Beat>> {
   var sessions = List<List<Beat>>()
   for beat in accepted.sorted_by(beat => beat.at) {
     found = sessions.find_where(beats => {
@@ -201,23 +208,55 @@ pub fn expected_after(steps: [Step], quorum: Int, horizon: Int) -> Expected {
     if found is some(index) { sessions[index].push(beat) } else { sessions.push([beat]) }
   }
 
-  now = folder_cutoff(sources, quorum) else 0
-  sessions.sort_by(beats => (beats[beats.size - 1].at, beats[0].viewer[..], beats[0].title[..]))
+  sessions.sorted_by(beats => (end_of(beats), beats[0].viewer[..], beats[0].title[..]))
+}
+
+fn Folder.files(self, sessions: [List<Beat>]) -> Map<Text, Text> {
+  now = @cutoff() else 0
+  var files = copy @set_aside
   for beats in sessions {
-    end = beats[beats.size - 1].at
+    end = end_of(beats)
     if (end / hour + 1) * hour + silence <= now {
-      expected.get_or_insert("hours/{clock(end)[..13]}.jsonl", "").add(session_line(beats))
+      files.get_or_insert("hours/{clock(end)[..13]}.jsonl", "").add(session_line(beats))
     }
   }
 
-  expected.retain((name, _) => not given_up.has(name))
-  names = given_up.sorted().map(name => "\"{name}\"").join(",")
-  losses = if given_up.is_empty() { "" } else { ",\"given_up\":[{names}]" }
+  files.filter((name, _) => not @given_up.has(name))
+}
 
-  duplicates = counted - accepted.size - late - rejected
-  closed = sessions.count(beats => beats[beats.size - 1].at + silence <= now)
-  totals = "\"totals\":\{\"lines\":{counted},\"accepted\":{accepted.size},"
-    + "\"duplicates\":{duplicates},\"late\":{late},\"rejected\":{rejected},"
-    + "\"closed_sessions\":{closed}}{describe(sources, quorum)}{losses}}"
-  Expected { files: expected, totals }
+fn Folder.describe_totals(self, sessions: [List<Beat>]) -> Text {
+  now = @cutoff() else 0
+  accepted = sessions.sum(beats => beats.size)
+  duplicates = @lines - accepted - @late - @rejected
+  closed = sessions.count(beats => end_of(beats) + silence <= now)
+  "\"totals\":\{\"lines\":{@lines},\"accepted\":{accepted},\"duplicates\":{duplicates},"
+    + "\"late\":{@late},\"rejected\":{@rejected},\"closed_sessions\":{closed}}"
+}
+
+fn Folder.describe_sources(self) -> Text {
+  if @sources.has("") { return "" }
+  rows = @sources.keys().sorted().map(name => {
+    late_before = @sources[name].cutoff(@quorum).map(at => "\"{clock(at)}\"") else "null"
+    "\{\"name\":\"{name}\",\"late_before\":{late_before},\"retired\":{@sources[name].is_retired}}"
+  })
+
+  ",\"sources\":[{rows.join(",")}]"
+}
+
+fn Folder.describe_losses(self) -> Text {
+  if @given_up.is_empty() { return "" }
+  names = @given_up.sorted().map(name => "\"{name}\"")
+  ",\"given_up\":[{names.join(",")}]"
+}
+
+// What should have been published and counted after these steps.
+pub fn expected_after(steps: [Step], quorum: Int, horizon: Int) -> Expected {
+  var folder = Folder { quorum, horizon }
+  for step in steps { folder.apply(step) }
+  sessions = join(folder.accepted())
+  Expected {
+    files: folder.files(sessions),
+    end_of_status: folder.describe_totals(sessions)
+      + "{folder.describe_sources()}{folder.describe_losses()}}",
+  }
 }

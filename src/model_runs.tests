@@ -22,7 +22,7 @@ fn deliver(edit steps: List<Step>, source: Str, lines: [Line]) {
 fn expect_a_run_to_give(command: Str, expected: Expected) {
   expect run_command(command).exit_code == 0
   expect published() == expected.files
-  expect run_command("status out").stdout.contains(expected.totals)
+  expect run_command("status out").stdout.contains(expected.end_of_status)
 }
 
 // Each run is killed at a random file operation, and the power may then be cut. Most of the kills
