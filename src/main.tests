@@ -6,7 +6,7 @@ import server/scenarios {
 }
 import ./output
 import ./scene {
-  beat, complaint, counts, crowd, files_under, policy_and_totals, published, succeed, ten,
+  beat, complaint, counts, crowd, deliver, files_under, policy_and_totals, published, succeed, ten,
   with_inbox,
 }
 
@@ -35,6 +35,39 @@ test "a session goes on across files and runs, and is published with its hour" w
       == `{"viewer":"ann","title":"dune","start":"2027-01-06T10:00:00.000Z",`
         + `"end":"2027-01-06T10:05:10.000Z","heartbeats":3,"watched_ms":310000,"paused_ms":0,`
         + `"seeking_ms":0,"seeks":0,"seen_ms":310000,"seen":[[0,310000]]}`
+  })
+}
+
+test "a session ends at exactly the silence, and status gives the settings" with scenarios {
+  lines = [
+    beat("ann", "10:00:00"),
+    beat("ann", "10:09:59.999", 599_999ms),
+    beat("ann", "10:19:59.999", 1_199_999ms),
+  ]
+  with_inbox(lines, () => {
+    totals = counts(accepted: 3, closed: 2)
+    expect succeed("run in out --silence 10m --lateness 0s --until 2027-01-06T12:00:00Z") == totals
+    expect succeed("status out")
+      == `{"published_before":"2027-01-06T11:00:00.000Z","late_before":"2027-01-06T12:00:00.000Z",`
+        + `"open_sessions":0,"waiting_heartbeats":0,"finished_files":1,"reading":null,`
+        + `"policy":{"silence_ms":600000,"lateness_ms":0,"quorum":3,"horizon_ms":86400000},`
+        + "\"totals\":{totals.trim()}}\n"
+  })
+}
+
+test "a heartbeat is a duplicate however it's spelled, but not with a capital in its viewer"
+    with scenarios {
+  lines = [
+    beat("ann", "10:00:00"),
+    " \n",
+    `{"viewer":"ann","title":"dune","at":"2027-01-06T12:00:00+02:00",`,
+    `"position_ms":0,"state":"playing"}` + "\r\n",
+    beat("ann", "10:00:00.000999", padding: 2),
+    beat("Ann", "10:00:00").trim(),
+  ]
+  with_inbox(lines, () => {
+    for ignored in [".2.jsonl", "3.jsonl.part"] { deliver(ignored, [crowd("10:00:00")]) }
+    expect succeed("run in out") == counts(accepted: 2, duplicates: 2)
   })
 }
 
@@ -148,6 +181,37 @@ test "--until gets past a gap that's longer than the horizon" with scenarios {
   })
 }
 
+test "after a gap, --until has to be near the end of the data that's waiting" with scenarios {
+  lines = [
+    crowd("10:00:00"),
+    crowd("10:00:00", day: "2027-01-08"),
+    crowd("22:00:00", day: "2027-01-08"),
+    crowd("10:00:00", day: "2027-01-09"),
+    crowd("11:00:00", day: "2027-01-09"),
+  ]
+  with_inbox(lines, () => {
+    expect run_command("run in out --until 2027-01-09T10:55:00Z") == CommandResult {
+      stdout: counts(accepted: 15, closed: 12),
+      stderr: horizon_warning("12 heartbeats"),
+    }
+
+    expect run_command("run in stuck --until 2027-01-08T10:00:00Z").exit_code == 0
+    deliver("2.jsonl", [crowd("12:00:00", day: "2027-01-09")])
+    expect succeed("run in out") == counts(accepted: 3, closed: 3)
+    expect run_command("run in stuck")
+      == CommandResult { stdout: counts(accepted: 3), stderr: horizon_warning("3 heartbeats") }
+  })
+}
+
+test "three clocks nine hours ahead make others late, unless the horizon is shorter"
+    with scenarios {
+  with_inbox([crowd("10:00:00"), crowd("19:00:00", others), crowd("10:00:10")], () => {
+    expect succeed("run in out") == counts(accepted: 6, late: 3, closed: 3)
+    expect run_command("run in wary --horizon 1h")
+      == CommandResult { stdout: counts(accepted: 9), stderr: horizon_warning("3 heartbeats") }
+  })
+}
+
 test "a run that fails still says how many it accepted beyond the horizon" with scenarios {
   run_as_written()
   wrong = List.filled_by(1000, i => beat("eve", "10:00:00", 1s * i, day: next_year))
@@ -180,6 +244,33 @@ test "a file that changed after it was read stops the run until it's renamed" wi
     remove_file("in/1.jsonl")
     write_file("in/1b.jsonl", longer)
     expect succeed("run in out") == counts(accepted: 1, duplicates: 1)
+  })
+}
+
+test "a file that was rewritten at the same size stops the run too" with scenarios {
+  with_inbox([beat("ann", "10:00:00")], () => {
+    _ = succeed("run in out --until 2027-01-06T12:00:00Z")
+    deliver("1.jsonl", [beat("bob", "10:00:00")])
+    result = run_command("run in out")
+    expect result.exit_code == 1 and result.stdout == "" and result.stderr.contains("has changed")
+  })
+}
+
+test "renaming a file that has grown can make heartbeats late that were counted" with scenarios {
+  with_inbox([crowd("10:00:00"), crowd("10:10:00")], () => {
+    expect succeed("run in out") == counts(accepted: 6)
+    remove_file("in/1.jsonl")
+    deliver("1b.jsonl", [crowd("10:00:00"), crowd("10:10:00"), crowd("10:10:10")])
+    expect succeed("run in out") == counts(accepted: 3, duplicates: 3, late: 3)
+    expect published()["late/1b.jsonl"] == crowd("10:00:00")
+  })
+}
+
+test "a run doesn't start beside an hour that has no checkpoint" with scenarios {
+  with_inbox([crowd("10:00:00")], () => {
+    write_file("out/hours/2027-01-06T09.jsonl", "theirs\n")
+    result = run_command("run in out")
+    expect result.exit_code == 1 and result.stdout == "" and result.stderr.contains("no checkpoint")
   })
 }
 

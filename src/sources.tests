@@ -178,6 +178,16 @@ test "what's hidden or isn't a heartbeat file is ignored, at the top or in a sou
   })
 }
 
+test "a source's files are read in byte order, and a folder among them is ignored" with scenarios {
+  with_machine(() => {
+    deliver("east/2.jsonl", [crowd("10:00:00")])
+    deliver("east/10.jsonl", [crowd("10:20:00")])
+    deliver("east/old/1.jsonl", [crowd("10:30:00")])
+    expect succeed("run in out --sources east") == counts(accepted: 3, late: 3)
+    expect published().keys() == ["late/east/2.jsonl"]
+  })
+}
+
 test "a file that changed is known by its source too" with scenarios {
   with_machine(() => {
     for name in ["east/1.jsonl", "west/1.jsonl"] { deliver(name, [crowd("10:00:00")]) }

@@ -44,6 +44,21 @@ expect_exit 0 "$PROGRAM" run in out --until 2027-01-07T00:00:00Z
 expect_text $hour '"heartbeats":3,"watched_ms":20000,'
 test "$(stat -c %a $hour)" = 444
 
+# A sender that hangs with a file open holds up --until only until that file is renamed.
+mkdir hung
+beat 10:00:00 0 > hung/1.jsonl
+exec 3> hung/2.jsonl
+expect_exit 3 "$PROGRAM" run hung hung-out --until 2027-01-07T00:00:00Z 3>&-
+mv hung/2.jsonl hung/2.stuck
+expect_exit 0 "$PROGRAM" run hung hung-out --until 2027-01-07T00:00:00Z 3>&-
+exec 3>&-
+test -e hung-$hour
+
+# A run that can't print its counts has still saved its work.
+expect_exit 101 sh -c '"$PROGRAM" run hung full-out > /dev/full'
+expect_exit 0 "$PROGRAM" status full-out
+expect_text stdout '"accepted":1,'
+
 # A file that's being written holds up the run by whatever link it's reached.
 mkdir -p linked/parts
 exec 3> linked/parts/1
