@@ -1,6 +1,7 @@
 // All that a run needs in order to go on from where another stopped.
 import bytes { Bytes }
 import crc
+import ./fingerprint { Fingerprint, Stamp }
 import ./heartbeat { Viewing }
 import ./input_name
 import ./job { Job }
@@ -9,18 +10,6 @@ import ./policy { Policy }
 import ./session { Session }
 import ./source { Source, unnamed }
 import ./tracker { Tracker }
-
-// Identifies the first `size` bytes of a file.
-pub data Fingerprint { size: Size = 0, checksum: u32 = 0 }
-
-pub fn Fingerprint.add(edit self, more: [u8]) {
-  @size += more.size
-  @checksum = crc.crc32c(@checksum, more)
-}
-
-// Tells one version of a file from another without reading it. `changed_ns` is the time that the
-// system keeps of any change, which a sender can't set, as it can the modification time.
-pub data Stamp { inode: Int, changed_ns: Int }
 
 // The part of an input file that has been read.
 pub data Input {

@@ -3,7 +3,8 @@ import error
 import file_details
 import io
 import unix
-import ./checkpoint { Fingerprint, Input, Stamp }
+import ./checkpoint { Input }
+import ./fingerprint { Fingerprint, Stamp }
 import ./heartbeat { max_line_bytes }
 import ./input_name { folder_in, path_in }
 import ./source { unnamed }
@@ -72,7 +73,7 @@ pub fn check_unchanged(inbox: Path, edit input: Input) {
   if is_same_size and stamp is not none and stamp == input.stamp { return }
 
   file = file_details.open_regular_file(path_in(inbox, input.name))
-  if not is_same_size or not starts_with(file, input.consumed) {
+  if not is_same_size or not input.consumed.matches(file, may_have_more: true) {
     fail error.other("{file.name} has changed since it was read. To have it read again, rename it")
   }
 
@@ -100,7 +101,9 @@ pub fn open(inbox: Path, from: Input) -> OpenInput {
   if from.lines > 0 and not io.exists(path) { fail cannot_resume(from, "is gone") }
   file = file_details.open_regular_file(path)
   known = file_details.metadata_of(file)
-  if not starts_with(file, from.consumed) { fail cannot_resume(from, "has changed") }
+  if not from.consumed.matches(file, may_have_more: true) {
+    fail cannot_resume(from, "has changed")
+  }
 
   place = Input { ..from, stamp: stamp_of(known) }
   reader = file.reader(at: from.consumed.size)
@@ -166,17 +169,11 @@ fn check_same(
   has_name = file_details.metadata(path, true) is some(named) and named.is_same_file(now)
   var so_far = scanned
   so_far.add(piece)
-  if has_name or not starts_with(file, so_far) { fail file.error(:changed) }
+  if has_name or not so_far.matches(file, may_have_more: true) { fail file.error(:changed) }
   known = now
 }
 
 fn cannot_resume(input: Input, problem: LogLine) -> error.Error {
   advice: LogLine = "Put it back, or move it away and pass --abandon with its name"
   error.other("a run stopped after line {input.lines} of {input.name}, which {problem}. {advice}")
-}
-
-fn starts_with(file: io.File, expected: Fingerprint) -> Bool {
-  var found = Fingerprint {}
-  file.read_with(max_bytes: expected.size, piece => found.add(piece))
-  found == expected
 }

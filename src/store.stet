@@ -10,8 +10,8 @@ import error
 import file_changes
 import file_details
 import io
-import system
-import ./checkpoint { Checkpoint, Fingerprint }
+import ./checkpoint { Checkpoint }
+import ./fingerprint { Fingerprint }
 import ./input_name
 import ./job { Unwritten }
 import ./output { OutputFile }
@@ -390,7 +390,7 @@ fn Store.publish(self, file: OutputFile, written: Fingerprint) {
     @top.rename_new(draft, published)
   }) catch io.Error { reason: :exists, .. } {
     // A power cut during the rename can leave the file with both names.
-    if not @holds(published, written) {
+    if not written.matches(@top.open(published)) {
       fail error.other("{@top.name_of(published)} is in the way, and won't be replaced")
     }
 
@@ -422,7 +422,7 @@ fn Store.check_draft(
   written: Fingerprint,
   may_have_more: Bool = false,
 ) {
-  is_right = @holds(path, written, may_have_more) catch e {
+  is_right = written.matches(@top.open(path), may_have_more) catch e {
     fail if e.reason is :missing {
       @gone(file, path)
     } else {
@@ -439,13 +439,6 @@ fn Store.damaged(self, file: OutputFile, path: Str) -> Damaged {
 
 fn Store.gone(self, file: OutputFile, path: Str) -> Damaged {
   Damaged { files: [file], problem: "{@top.name_of(path)} is damaged: it's gone" }
-}
-
-fn Store.holds(self, path: Str, expected: Fingerprint, may_have_more: Bool = false) -> Bool {
-  var found = Fingerprint {}
-  max_bytes = if may_have_more { expected.size } else { system.no_limit }
-  @top.open(path).read_with(max_bytes: max_bytes, piece => found.add(piece))
-  found == expected
 }
 
 fn Store.find_draft(self, file: OutputFile) -> Text {
