@@ -7,6 +7,7 @@ import ./checkpoint { Input }
 import ./fingerprint { Fingerprint, Stamp }
 import ./heartbeat { max_line_bytes }
 import ./input_name { folder_in, path_in }
+import ./message
 import ./source { unnamed }
 
 // Returns a source's heartbeat files in the order of their names.
@@ -34,17 +35,16 @@ fn is_ready(name: Str) -> Bool { name.ends_with(".jsonl") and not name.starts_wi
 
 // Fails if the top of an inbox with sources has something whose heartbeats would never be read.
 pub fn check_only_sources(inbox: Path, is_source: fn(Str) -> Bool) {
-  var strays: LogLine? = none
+  var strays = List<Text>()
   for name in io.list_names(inbox) {
     if name.starts_with(".") or is_source(name) { continue }
     path: Path = "{inbox}/{name}"
-    if not is_ready(name) and not is_folder(path) { continue }
-    strays = if strays is some(others) { "{others}, {path.display()}" } else { "{path.display()}" }
+    if is_ready(name) or is_folder(path) { strays.push(path.display()) }
   }
 
-  if strays is some(paths) {
+  if not strays.is_empty() {
     advice: LogLine = "Move heartbeats into a source's folder, or add a folder by --sources"
-    fail error.other("no source has {paths}. {advice}")
+    fail error.other("no source has {message.list(strays, ",")}. {advice}")
   }
 }
 

@@ -14,6 +14,7 @@ import ./checkpoint { Checkpoint }
 import ./fingerprint { Fingerprint }
 import ./input_name
 import ./job { Unwritten }
+import ./message
 import ./output { OutputFile }
 import ./source { unnamed }
 
@@ -92,7 +93,7 @@ pub fn Store.find_lost(self, state: Checkpoint, names: [Text]) -> List<OutputFil
 
   given_up = Set.of(state.given_up.map(file => file.path()))
   reported = Map.of(state.reported.keys(), file => (file.path(), file))
-  var lost = List<OutputFile>(), refusals: LogLine? = none
+  var lost = List<OutputFile>(), refusals = List<LogLine>()
   for name in names {
     if given_up.has(name) { continue }
     var reason: LogLine = "no run has reported it as damaged"
@@ -105,15 +106,11 @@ pub fn Store.find_lost(self, state: Checkpoint, names: [Text]) -> List<OutputFil
       reason = "it has its right contents"
     }
 
-    refusals = join(refusals, "can't give up {name}: {reason}")
+    refusals.push("can't give up {name}: {reason}")
   }
 
-  if refusals is some(message) { fail error.other(message) }
+  if not refusals.is_empty() { fail error.other(message.list(refusals, ";")) }
   lost
-}
-
-fn join(earlier: LogLine?, next: LogLine) -> LogLine {
-  if earlier is some(others) { "{others}; {next}" } else { next }
 }
 
 // Saves the last checkpoint again, with what this run's options have changed in it. This comes
@@ -178,15 +175,15 @@ fn Store.forget_published(self, edit state: Checkpoint) {
 
 // Fails with the names of all the held drafts that don't have their right contents.
 fn Store.check_held(self, state: Checkpoint) {
-  var files = List<OutputFile>(), problems: LogLine? = none
+  var files = List<OutputFile>(), problems = List<LogLine>()
   for file, _ in state.drafts {
     if state.held.has(file) and @find_damage(state, file) is some(problem) {
       files.push(file)
-      problems = join(problems, problem)
+      problems.push(problem)
     }
   }
 
-  if problems is some(problem) { fail Damaged { files, problem } }
+  if not files.is_empty() { fail Damaged { files, problem: message.list(problems, ";") } }
 }
 
 fn Store.find_damage(self, state: Checkpoint, file: OutputFile) -> LogLine? {
