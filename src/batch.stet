@@ -5,7 +5,6 @@ import system
 import ./checkpoint { Checkpoint, Input }
 import ./heartbeat { Instant }
 import ./inbox
-import ./input_name
 import ./job { Job, Totals, Unwritten }
 import ./policy { Positive, Wanted }
 import ./source { unnamed }
@@ -113,8 +112,7 @@ fn Batch.catch_up(edit self, from: Path, out: Store, request: Request) -> Outcom
 }
 
 fn Batch.abandon(edit self, name: Str, out: Store) {
-  input = @state.reading.get(input_name.split(name).0) else return
-  if input.name != name { return }
+  input = @state.reading.values().first_where(partway => partway.name == name) else return
   @state.finish(input)
 
   // If another source's file is lost too, this run will fail, and the next has to give that one up.
@@ -200,18 +198,13 @@ fn Batch.cutoff_of(self, source: Size) -> Instant {
 
 fn Batch.find_backlog(edit self, from: Path, source: Size) -> Backlog {
   source_name = @state.job.tracker.sources[source].name
-  interrupted = @state.reading.get(source_name)
   var unread = Deque<Input>()
-  if interrupted is some(input) { unread.push_back(input) }
-  names = inbox.list_without_gaps(from, source_name, name => {
-    not @state.finished.has(name) and interrupted?.name != name
-  })
-
-  for name in names {
-    if edit @state.finished.get(name) is some(input) {
-      inbox.check_unchanged(from, edit input)
-    } else if interrupted?.name != name {
+  if @state.reading.get(source_name) is some(interrupted) { unread.push_back(interrupted) }
+  for name in inbox.list_without_gaps(from, source_name, name => @state.is_new(source_name, name)) {
+    if @state.is_new(source_name, name) {
       unread.push_back(Input { name })
+    } else if edit @state.finished.get(name) is some(input) {
+      inbox.check_unchanged(from, edit input)
     }
   }
 
@@ -228,7 +221,7 @@ fn Batch.others_being_written(self, from: Path, backlog: Backlog) -> List<Text> 
 fn Batch.read_some(edit self, source: Size, edit file: inbox.OpenInput, out: Store) -> Bool {
   // A checkpoint that comes in another source's turn says to resume after these lines.
   claim if succeeds and result and file.place.lines > 0 {
-    @state.reading.get(input_name.split(file.place.name).0) == file.place
+    @state.reading.get(file.place.source()) == file.place
   }
 
   has_more = file.read_some((place, line) => {
@@ -240,8 +233,7 @@ fn Batch.read_some(edit self, source: Size, edit file: inbox.OpenInput, out: Sto
 
     claim before Store.commit(_, state, _) {
       not Job.take_line called
-        and state.reading.get(input_name.split(place.name).0)
-          == if place.lines > 0 { place } else { none }
+        and state.reading.get(place.source()) == if place.lines > 0 { place } else { none }
     }
 
     if @is_commit_due() {

@@ -1,4 +1,5 @@
 import system { FakeDisk }
+import ./input_name
 
 with Fs, Disk, FileInfo, FileControl = FakeDisk.new()
 

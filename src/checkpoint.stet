@@ -21,6 +21,8 @@ pub data Input {
 
 pub Input is Bytes { removed = ["modified_ns"] }
 
+pub fn Input.source(self) -> Str { input_name.source_of(@name) }
+
 pub data Checkpoint {
   job: Job,
   finished: Map<Text, Input> = Map(),
@@ -92,15 +94,20 @@ pub fn Checkpoint.new(policy: Policy, first_source: Str = unnamed) -> Checkpoint
   Checkpoint { job: Job.new(policy, first_source) }
 }
 
+// Whether no run has finished this input of the source's, or stopped partway through it.
+pub fn Checkpoint.is_new(self, source: Str, name: Str) -> Bool {
+  not @finished.has(name) and @reading.get(source)?.name != name
+}
+
 // A restart will go on from this place in its file.
 pub fn Checkpoint.resume_at(edit self, place: Input) {
-  source = input_name.split(place.name).0
+  source = place.source()
   if place.lines > 0 { @reading[source] = place } else { @reading.swap_remove(source) }
 }
 
 // No more of this file will be read.
 pub fn Checkpoint.finish(edit self, take input: Input) {
-  @reading.swap_remove(input_name.split(input.name).0)
+  @reading.swap_remove(input.source())
   @finished[copy input.name] = input
 }
 

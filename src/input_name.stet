@@ -11,6 +11,8 @@ pub fn split(name: Str) -> (Str, Str) {
   (source, file)
 }
 
+pub fn source_of(name: Str) -> Str { split(name).0 }
+
 // The folder in `top` that has a source's files.
 pub fn folder_in(top: Path, source: Str) -> Path {
   if source == unnamed { top } else { "{top}/{source}" }

@@ -468,6 +468,5 @@ fn Store.parent(self, stage: Stage, file: OutputFile) -> Text {
 
 // It's made when it's needed, since a reader may move the whole folder away.
 fn Store.make_source_folder(self, stage: Stage, file: OutputFile) {
-  name = file.name()
-  if input_name.split(name).0 != unnamed { @top.make_folders(@parent(stage, file)) }
+  if input_name.source_of(file.name()) != unnamed { @top.make_folders(@parent(stage, file)) }
 }
