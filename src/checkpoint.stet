@@ -11,6 +11,8 @@ import ./session { Session }
 import ./source { Source, unnamed }
 import ./tracker { Tracker }
 
+part formats/checkpoint
+
 // The part of an input file that has been read.
 pub data Input {
   name: Text,
@@ -36,59 +38,6 @@ pub data Checkpoint {
   reported: Set<OutputFile> = Set(),  // called damaged by a run, and not found right since
   given_up: Set<OutputFile> = Set(),  // These have no drafts, and their lines are dropped.
 }
-
-pub Checkpoint is Bytes {
-  is_saved = true
-  version = 3
-
-  // An older build didn't record which of the held drafts it had named.
-  fn upgrade(take old: CheckpointV2) -> Checkpoint {
-    Checkpoint {
-      job: old.job,
-      finished: old.finished,
-      reading: old.reading,
-      drafts: old.drafts,
-      reported: copy old.held,
-      held: old.held,
-    }
-  }
-}
-
-// What was saved before files could be given up.
-data CheckpointV2 {
-  job: Job,
-  finished: Map<Text, Input> = Map(),
-  reading: Map<Text, Input> = Map(),
-  drafts: Map<OutputFile, Fingerprint> = Map(),
-  held: Set<OutputFile> = Set(),
-}
-
-pub CheckpointV2 is Bytes {
-  version = 2
-
-  fn upgrade(take old: CheckpointV1) -> CheckpointV2 {
-    var reading = Map<Text, Input>()
-    if old.reading is some(input) { reading[unnamed] = input }
-    CheckpointV2 {
-      job: old.job,
-      finished: old.finished,
-      reading,
-      drafts: old.drafts,
-      held: old.held,
-    }
-  }
-}
-
-// What was saved before there were sources.
-data CheckpointV1 {
-  job: Job,
-  finished: Map<Text, Input> = Map(),
-  reading: Input? = none,
-  drafts: Map<OutputFile, Fingerprint> = Map(),
-  held: Set<OutputFile> = Set(),
-}
-
-pub CheckpointV1 is Bytes
 
 pub fn Checkpoint.new(policy: Policy, first_source: Str = unnamed) -> Checkpoint {
   Checkpoint { job: Job.new(policy, first_source) }

@@ -8,6 +8,8 @@ import ./policy { Policy }
 import ./time_order
 import ./watermark { Watermark }
 
+part formats/source
+
 // An inbox that's read without `--sources` is one source, which has this for a name.
 pub const unnamed = ""
 
@@ -22,35 +24,10 @@ pub type Source {
   pub readonly is_retired: Bool = false,
 }
 
-pub Source is Bytes {
-  is_saved = true
-  version = 2
-
-  fn upgrade(take old: SourceV1) -> Source {
-    Source { ..Source.new(old.name, old.watermark, old.waiting), is_retired: old.is_retired }
-  }
-}
-
-// What was saved before there were speeds.
-type SourceV1 {
-  name: Text,
-  watermark: Watermark,
-  waiting: Set<Heartbeat>,
-  is_retired: Bool = false,
-}
-
-pub SourceV1 is Bytes
-
 pub type Admission = accepted | duplicate | late
 
-pub fn Source.new(name: Str, take watermark: Watermark, take beats: Set<Heartbeat>) -> Source {
-  var waiting = Map<HeartbeatId, Speed>()
-  for beat in take beats.into_list() {
-    speed = beat.sample.speed
-    waiting.put(beat.id(), speed)
-  }
-
-  Source { name, watermark, waiting }
+pub fn Source.new(name: Str, take watermark: Watermark) -> Source {
+  Source { name, watermark, waiting: Map() }
 }
 
 // The waiting heartbeats, in the order of arrival.

@@ -16,6 +16,8 @@ import ./source_order { all_sent, first_places, merged }
 import ./time_order { in_time_order, is_earlier }
 import ./watermark { Watermark }
 
+part formats/tracker
+
 pub type Tracker {
   pub readonly policy: Policy,
   pub readonly sources: List<Source>,
@@ -32,39 +34,10 @@ pub type Tracker {
   // No session stays open after enough silence.
   claim every _, session in @open { 0 < @settled - session.last.at < @policy.silence_ms }
 
-pub Tracker is Bytes {
-  is_saved = true
-  version = 2
-
-  fn upgrade(take old: TrackerV1) -> Tracker {
-    Tracker {
-      policy: old.policy,
-      sources: [Source.new(unnamed, old.watermark, old.waiting)],
-      settled: old.settled,
-      open: old.open,
-    }
-  }
-}
-
-// What was saved before there were sources.
-type TrackerV1 {
-  policy: Policy,
-  watermark: Watermark,
-  settled: Instant = time.min_millis,
-  waiting: Set<Heartbeat> = Set(),
-  open: Map<Viewing, Session> = Map(),
-}
-  claim @settled <= @watermark.at
-  claim @watermark.recent.size <= @policy.quorum
-  claim every beat in @waiting { beat.sample.at >= @settled }
-  claim every _, session in @open { 0 < @settled - session.last.at < @policy.silence_ms }
-
-pub TrackerV1 is Bytes
-
 pub data Closed { viewing: Viewing, session: Session }
 
 pub fn Tracker.new(policy: Policy, first_source: Str = unnamed) -> Tracker {
-  Tracker { policy, sources: [Source.new(first_source, Watermark.new(), Set())] }
+  Tracker { policy, sources: [Source.new(first_source, Watermark.new())] }
 }
 
 // The output folder's cutoff, which is that of the slowest source that isn't retired.
@@ -107,7 +80,7 @@ pub fn Tracker.add_source(edit self, name: Str) {
   var watermark = Watermark.new()
   watermark.raise_to(@cutoff())
   at = @sources.find_where(source => name < source.name) else @sources.size
-  @sources.insert(at, Source.new(name, watermark, Set()))
+  @sources.insert(at, Source.new(name, watermark))
 }
 
 // Whether a source would be left that isn't retired.
