@@ -1,9 +1,9 @@
 // Proves that the sessions don't depend on when checkpoints fall, which rule 1 in NOTES.md rests
 // on. The program never runs this.
 import bytes
-import ./checkpoint
 import ./heartbeat { Heartbeat, Instant, Viewing }
 import ./policy { Policy }
+import ./round_trip
 import ./session { Session }
 import ./settling { after_beat, has_closed, is_listed_before, open_after, settles_to }
 import ./source { Source }
@@ -69,7 +69,7 @@ fn read_back(tracker: Tracker) -> Tracker? {
   claim result is some(restored) and identical(restored, tracker)
 
   restored = try bytes.try_decode<Tracker>(bytes.encode(tracker))
-  proof checkpoint.tracker_is_identical(restored, tracker)
+  proof round_trip.tracker_is_identical(restored, tracker)
   restored
 }
 
