@@ -17,17 +17,15 @@ import ./job { Unwritten }
 import ./message
 import ./output { OutputFile }
 import ./source { unnamed }
+import ./store/hard_links
+import ./store/layout { Layout, Stage }
 
 const read_bits = 0o444
 const owner_write_bit = 0o200
 
 // The folder stays open, and every path is below it. So a run keeps to the folder that it locked,
 // even if that's moved, or its name is given to another.
-pub type Store {
-  top: io.Folder,
-  lock: io.Lock,
-  places: Map<Text, Text>,  // where the folders such as work/hours are, since they may be links
-}
+pub type Store { top: io.Folder, lock: io.Lock, layout: Layout }
 
 // These drafts don't have what was written to them. Only `hold_drafts` gives out the message.
 pub type Damaged { files: List<OutputFile>, problem: LogLine }
@@ -41,13 +39,12 @@ pub fn Store.open(path: Path) -> Store {
   }
 
   // An open folder follows no links, so they're followed here, while the path still names it.
-  folders: List<Text> = output.folders.flat_map(folder => ["{folder}", "work/{folder}"]) + ["work"]
-  places = Map.of(folders, name => (name, file_details.resolve_inside_text(path, name, :follow)))
+  layout = Layout.find(path)
   named = file_details.metadata(path, true)
   if named?.is_same_file(file_details.metadata_of(top)) != true { fail io.error(path, :changed) }
 
-  for _, place in places { top.make_folders(place) }
-  Store { top, lock, places }
+  for folder in layout.folders() { top.make_folders(folder) }
+  Store { top, lock, layout }
 }
 
 // Returns none if no run has used this folder. It needs no lock, since a save is atomic.
@@ -58,7 +55,7 @@ pub fn load(top: Path) -> Checkpoint? {
 }
 
 pub fn Store.last_saved(self) -> Checkpoint? {
-  path = @checkpoint_path()
+  path = @layout.checkpoint()
   saved = @top.read(path) catch io.Error { reason: :missing, .. } { return none }
   checkpoint.decode(saved) else fail error.other("{@top.name_of(path)} is damaged")
 }
@@ -67,16 +64,16 @@ pub fn Store.last_saved(self) -> Checkpoint? {
 // `recover` would remove any drafts. They can't be a killed first run's, which saves a checkpoint
 // before it writes one.
 pub fn Store.check_unused(self) {
-  if @top.exists("{@places["work"]}/released") {
+  if @top.exists(@layout.released()) {
     fail error.other("{@top.name} has work/released/, but no checkpoint")
   }
 
   for folder in output.folders {
-    if not @top.list_names(@folder(:published, folder)).is_empty() {
+    if not @top.list_names(@layout.folder(:published, folder)).is_empty() {
       fail error.other("{@top.name} has files in {folder}/, but no checkpoint")
     }
 
-    if not @top.list_names(@folder(:draft, folder)).is_empty() {
+    if not @top.list_names(@layout.folder(:draft, folder)).is_empty() {
       fail error.other("{@top.name} has files in work/{folder}/, but no checkpoint")
     }
   }
@@ -130,13 +127,13 @@ pub fn Store.recover(self, edit state: Checkpoint) {
   @commit(edit state, Map())
 
   for file in state.given_up {
-    for path in [@path(:draft, file), @path(:released, file)] {
+    for path in [@layout.path(:draft, file), @layout.path(:released, file)] {
       if @top.exists(path) { @top.remove_tree(path) }
     }
   }
 
   for folder in output.folders {
-    drafts = @folder(:draft, folder)
+    drafts = @layout.folder(:draft, folder)
     for name in @list_drafts(drafts, state) {
       is_listed = state.drafts.any((file, _) => file.folder() == folder and file.name() == name)
       if not is_listed { @top.remove("{drafts}/{name}") }
@@ -165,10 +162,10 @@ fn Store.forget_published(self, edit state: Checkpoint) {
     // That run may have been killed before it synced the two folders.
     for stage in [Stage.published, :draft] {
       @make_source_folder(stage, file)
-      @top.sync(@parent(stage, file))
+      @top.sync(@layout.parent(stage, file))
     }
 
-    @top.sync(@parent(:released, file))  // It left from there if it had been held.
+    @top.sync(@layout.parent(:released, file))  // It left from there if it had been held.
     _ = state.drafts.swap_remove(file)
   }
 }
@@ -320,7 +317,7 @@ spec fn bytes_owed(state: Checkpoint, unwritten: Unwritten, file: OutputFile) ->
 fn Store.save(self, state: Checkpoint) {
   claim if succeeds { io.Folder.save(durable: true) returned _ }
 
-  @top.save(@checkpoint_path(), state.encode())
+  @top.save(@layout.checkpoint(), state.encode())
 }
 
 // Cuts a draft to `size`, adds the lines, and syncs it.
@@ -330,7 +327,7 @@ fn Store.append(self, file: OutputFile, size: Size, lines: [u8]) {
   claim if succeeds { file_changes.Writer.sync returned _ }
 
   if size == 0 { @make_source_folder(:draft, file) }
-  path = @path(:draft, file)
+  path = @layout.path(:draft, file)
 
   // It's read-only if it was put back from a published file, or shared with one.
   if @unshare(file, path) is some(mode) and (mode & owner_write_bit) == 0 {
@@ -349,38 +346,26 @@ fn Store.append(self, file: OutputFile, size: Size, lines: [u8]) {
   })
 }
 
-// Gives a draft a copy of its own if it has other names, as after `cp -al`, since those may be
-// another folder's files. Returns its mode, or none if no file is there.
+// Returns the draft's mode, or none if no file is there.
 fn Store.unshare(self, file: OutputFile, draft: Str) -> Int? {
-  found = try file_details.metadata_in(@top, draft)
-  if found.kind != :file { return none }
-  if found.links > 1 {
-    // No input has a hidden name, so `recover` takes one that's left here for a stray draft.
-    spare = "{@folder(:draft, file.folder())}/.copy"
-    @top.remove(spare)
-    own = @top.create_new(spare, replacing: draft)
-    @top.open(draft).read_with(piece => own.add(piece))
-    @top.rename(spare, draft)
-  }
-
-  found.mode
+  hard_links.unshare(@top, draft, @layout.folder(:draft, file.folder()))
 }
 
 // Moves a held draft aside before it stops being held. If the run is then killed, removing the file
 // that was called damaged still can't pass for publishing it.
 fn Store.release(self, file: OutputFile, written: Fingerprint) {
-  @top.make_folders(@parent(:released, file))
+  @top.make_folders(@layout.parent(:released, file))
   draft = @find_draft(file)
-  @move_checked(file, draft, written, () => @top.rename(draft, @path(:released, file)))
+  @move_checked(file, draft, written, () => @top.rename(draft, @layout.path(:released, file)))
 }
 
 fn Store.publish(self, file: OutputFile, written: Fingerprint) {
   draft = @find_draft(file)
-  published = @path(:published, file)
+  published = @layout.path(:published, file)
   @make_source_folder(:published, file)
   @move_checked(file, draft, written, () => {
     // After a kill, a file that has been put at its usual name would be taken for the draft.
-    if draft != @path(:draft, file) { @top.remove(@path(:draft, file)) }
+    if draft != @layout.path(:draft, file) { @top.remove(@layout.path(:draft, file)) }
 
     mode = @unshare(file, draft) else fail @top.error(draft, :missing)
     file_details.set_metadata(@top, draft, mode: mode & read_bits)
@@ -392,7 +377,7 @@ fn Store.publish(self, file: OutputFile, written: Fingerprint) {
     }
 
     @top.sync(published)
-    @top.sync(@parent(:published, file))
+    @top.sync(@layout.parent(:published, file))
     @top.remove(draft)
   }
 }
@@ -439,34 +424,11 @@ fn Store.gone(self, file: OutputFile, path: Str) -> Damaged {
 }
 
 fn Store.find_draft(self, file: OutputFile) -> Text {
-  released = @path(:released, file)
-  if @top.exists(released) { released } else { @path(:draft, file) }
-}
-
-// Where an output file is, on its way out. Only one that was held is ever in `released`.
-type Stage = draft | released | published
-
-fn Store.checkpoint_path(self) -> Text { "{@places["work"]}/checkpoint" }
-
-// `name` is one of `output.folders`.
-fn Store.folder(self, stage: Stage, name: Str) -> Text {
-  match stage {
-    :draft => @places["work/{name}"]
-    :released => "{@places["work"]}/released/{name}"
-    :published => @places[name]
-  }
-}
-
-fn Store.path(self, stage: Stage, file: OutputFile) -> Text {
-  "{@folder(stage, file.folder())}/{file.name()}"
-}
-
-fn Store.parent(self, stage: Stage, file: OutputFile) -> Text {
-  path = @path(stage, file)
-  path.cut_last('/').0
+  released = @layout.path(:released, file)
+  if @top.exists(released) { released } else { @layout.path(:draft, file) }
 }
 
 // It's made when it's needed, since a reader may move the whole folder away.
 fn Store.make_source_folder(self, stage: Stage, file: OutputFile) {
-  if input_name.source_of(file.name()) != unnamed { @top.make_folders(@parent(stage, file)) }
+  if input_name.source_of(file.name()) != unnamed { @top.make_folders(@layout.parent(stage, file)) }
 }
