@@ -66,11 +66,12 @@ pub fn run(from: Path, to: Path, request: Request) -> Outcome fails io.Error | e
 
   out = Store.open(to)
   var state = resume_or_start(out, to, request)
-  old_sources = state.job.tracker.sources.size
-  take_up_sources(edit state.job, from, to, request)
+  has_new_sources = take_up_sources(edit state.job, from, to, request)
   lost = out.find_lost(state, request.give_up)
   for file in lost { state.give_up(file) }
-  if state.job.tracker.sources.size > old_sources or not lost.is_empty() { out.keep_options(state) }
+
+  // A run keeps these even if it fails, as it may while it recovers, before its first commit.
+  if has_new_sources or not lost.is_empty() { out.save(state) }
 
   var batch = Batch { state, checkpoint_every: request.checkpoint_every }
 
@@ -143,13 +144,15 @@ fn resume_or_start(out: Store, to: Path, request: Request) -> Checkpoint {
 }
 
 // Adds the new sources, or refuses the run. Nothing has been saved yet, so a refusal keeps nothing.
-fn take_up_sources(edit job: Job, from: Path, to: Path, request: Request) {
+// Returns whether it added any.
+fn take_up_sources(edit job: Job, from: Path, to: Path, request: Request) -> Bool {
   if not job.tracker.has_named_sources() {
-    if request.sources.is_empty() and request.retire.is_empty() { return }
+    if request.sources.is_empty() and request.retire.is_empty() { return false }
     fail error.other("{to.display()} has no sources, and only its first run can give it any")
   }
 
-  for name in request.sources { job.add_source(name) }
+  new_names = request.sources.filter(name => not job.tracker.has_source(name))
+  for name in new_names { job.add_source(name) }
   for name in request.retire {
     if not job.tracker.has_source(name) { fail error.other("can't retire {name}: no such source") }
   }
@@ -159,6 +162,7 @@ fn take_up_sources(edit job: Job, from: Path, to: Path, request: Request) {
   }
 
   inbox.check_only_sources(from, name => job.tracker.has_source(name))
+  not new_names.is_empty()
 }
 
 // A source's files that this run has yet to read, in order.

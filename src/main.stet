@@ -21,7 +21,7 @@ claim never uses Clock.now
 claim never uses files except [
   files.read,
   Store.open,
-  Store.keep_options,
+  Store.save,
   Store.recover,
   Store.commit,
   Store.hold_drafts,

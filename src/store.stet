@@ -43,17 +43,30 @@ pub fn Store.open(path: Path) -> Store {
   Store { top, lock, layout }
 }
 
-// Returns none if no run has used this folder. It needs no lock, since a save is atomic.
+// Returns none if no run has used this folder. It changes nothing and needs no lock, since a save
+// is atomic.
 pub fn load(top: Path) -> Checkpoint? {
   path: Path = "{top}/work/checkpoint"
-  saved = io.read(path) catch io.Error { reason: :missing, .. } { return none }
-  checkpoint.decode(saved) else fail error.other("{path.display()} is damaged")
+  read_checkpoint(path.display(), () => io.read(path))
 }
 
+// Like `load`, but from the folder that this run opened.
 pub fn Store.last_saved(self) -> Checkpoint? {
   path = @layout.checkpoint()
-  saved = @top.read(path) catch io.Error { reason: :missing, .. } { return none }
-  checkpoint.decode(saved) else fail error.other("{@top.name_of(path)} is damaged")
+  read_checkpoint(@top.name_of(path), () => @top.read(path))
+}
+
+fn read_checkpoint(name: Str, read_file: fn() -> List<u8> fails io.Error) -> Checkpoint? {
+  saved = read_file() catch io.Error { reason: :missing, .. } { return none }
+  checkpoint.decode(saved) else fail error.other("{name} is damaged")
+}
+
+// The drafts must already have all that this checkpoint counts. `commit` sees to that for new
+// lines.
+pub fn Store.save(self, state: Checkpoint) {
+  claim if succeeds { io.Folder.save(durable: true) returned _ }
+
+  @top.save(@layout.checkpoint(), state.encode())
 }
 
 // Starting over beside an earlier run's files could split its sessions or count them again. And
@@ -73,16 +86,6 @@ pub fn Store.check_unused(self) {
       fail error.other("{@top.name} has files in work/{folder}/, but no checkpoint")
     }
   }
-}
-
-// Saves the last checkpoint again, with what this run's options have changed in it. This comes
-// before `recover`, which may fail.
-pub fn Store.keep_options(self, state: Checkpoint) { @save(state) }
-
-fn Store.save(self, state: Checkpoint) {
-  claim if succeeds { io.Folder.save(durable: true) returned _ }
-
-  @top.save(@layout.checkpoint(), state.encode())
 }
 
 // Returns the draft's mode, or none if no file is there.
