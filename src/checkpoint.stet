@@ -8,7 +8,7 @@ import ./output { OutputFile }
 import ./policy { Policy }
 import ./source { unnamed }
 
-part formats/checkpoint
+part formats/checkpoint, standing
 
 // The part of an input file that has been read.
 pub data Input {
@@ -22,18 +22,18 @@ pub Input is Bytes { removed = ["modified_ns"] }
 
 pub fn Input.source(self) -> Str { input_name.source_of(@name) }
 
-pub data Checkpoint {
-  job: Job,
-  finished: Map<Text, Input> = Map(),
-  reading: Map<Text, Input> = Map(),  // the file that each source is partway through, by source
+// standing.stet says how a draft moves among the last four fields, and has all the code that does
+// so.
+pub type Checkpoint {
+  pub job: Job,
+  pub finished: Map<Text, Input> = Map(),
+  pub reading: Map<Text, Input> = Map(),  // the file that each source is partway through, by source
   // The output files that may not have been published yet. Anything that's in a draft beyond its
   // fingerprint was written after this checkpoint, and doesn't count.
-  drafts: Map<OutputFile, Fingerprint> = Map(),
-  // The drafts that were unpublished when a run found damage. If one of these is gone, it was
-  // removed, whereas any other complete draft may have been published by a run that was killed.
-  held: Set<OutputFile> = Set(),
-  reported: Set<OutputFile> = Set(),  // called damaged by a run, and not found right since
-  given_up: Set<OutputFile> = Set(),  // These have no drafts, and their lines are dropped.
+  pub readonly drafts: Map<OutputFile, Fingerprint> = Map(),
+  pub readonly held: Set<OutputFile> = Set(),
+  pub readonly reported: Set<OutputFile> = Set(),
+  pub readonly given_up: Set<OutputFile> = Set(),
 }
 
 pub fn Checkpoint.new(policy: Policy, first_source: Str = unnamed) -> Checkpoint {
@@ -55,34 +55,6 @@ pub fn Checkpoint.resume_at(edit self, place: Input) {
 pub fn Checkpoint.finish(edit self, take input: Input) {
   @reading.swap_remove(input.source())
   @finished[copy input.name] = input
-}
-
-pub fn Checkpoint.give_up(edit self, file: OutputFile) {
-  claim @given_up.has(file) and not @drafts.has(file)
-
-  // It changes no count, and nothing about any other file.
-  claim identical(@job, old @job) and @finished == old @finished and @reading == old @reading
-  claim every other: OutputFile {
-    other == file
-      or (@drafts.get(other) == (old @drafts).get(other)
-        and @held.has(other) == (old @held).has(other)
-        and @given_up.has(other) == (old @given_up).has(other))
-  }
-
-  _ = @drafts.swap_remove(file)
-  @held.swap_remove(file)
-  @reported.swap_remove(file)
-  @given_up.add(file)
-}
-
-pub spec fn Checkpoint.draft_size(self, file: OutputFile) -> Int { @drafts.get(file)?.size else 0 }
-
-// Whether nothing more can be added to this file.
-pub fn Checkpoint.is_complete(self, file: OutputFile) -> Bool {
-  match file {
-    :hour(start) => @job.is_hour_complete(start)
-    :late(input) | :rejected(input) => @finished.has(input)
-  }
 }
 
 // The encoding is followed by its checksum, since a damaged number would otherwise be believed.

@@ -13,7 +13,7 @@ fn mid_session() -> Checkpoint {
 
   checkpoint.job.close_sessions(edit unwritten)
   checkpoint.resume_at(Input { name: "in", lines: 4 })
-  checkpoint.drafts[:late("in")] = Fingerprint { size: 3, checksum: 9 }
+  checkpoint.add_lines(:late("in"), "ab\n")
   checkpoint
 }
 

@@ -5,7 +5,9 @@
 // cuts off whatever they got after it. Files are published after it, and a restart finishes that.
 //
 // So a restart takes a complete draft that's gone as published. But people remove files that are
-// called damaged, so before a run says that, it lists its drafts in the checkpoint as held.
+// called damaged, so before a run says that, it lists its drafts in the checkpoint as held. A held
+// draft is given up, or else goes out by way of work/released/. standing.stet has each of these
+// moves.
 import error
 import file_changes
 import file_details
@@ -61,8 +63,7 @@ fn read_checkpoint(name: Str, read_file: fn() -> List<u8> fails io.Error) -> Che
   checkpoint.decode(saved) else fail error.other("{name} is damaged")
 }
 
-// The drafts must already have all that this checkpoint counts. `commit` sees to that for new
-// lines.
+// The drafts must already have every line that this checkpoint counts, so new ones go by `commit`.
 pub fn Store.save(self, state: Checkpoint) {
   claim if succeeds { io.Folder.save(durable: true) returned _ }
 

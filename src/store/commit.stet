@@ -58,9 +58,8 @@ pub fn Store.commit(self, edit state: Checkpoint, unwritten: Unwritten) {
     }
 
     if state.given_up.has(file) { continue }
-    edit written = state.drafts.get_or_insert(file, Fingerprint {})
-    @append(file, written.size, lines)
-    written.add(lines)
+    @append(file, state.drafts.get(file)?.size else 0, lines)
+    state.add_lines(file, lines)
   }
 
   @save(state)
@@ -69,7 +68,7 @@ pub fn Store.commit(self, edit state: Checkpoint, unwritten: Unwritten) {
   released = Set.of(complete).intersection(state.held)
   if not released.is_empty() {
     for file in released { @release(file, state.drafts[file]) }
-    state.held = state.held.difference(released)
+    state.release(released)
     @save(state)
   }
 
@@ -82,7 +81,7 @@ pub fn Store.commit(self, edit state: Checkpoint, unwritten: Unwritten) {
     }
 
     @publish(file, state.drafts[file])
-    _ = state.drafts.swap_remove(file)
+    state.forget(file)
   }
 
   // This tells `status` that those files will outlast a power cut, which their names alone don't.

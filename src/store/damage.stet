@@ -10,12 +10,7 @@ pub fn Store.hold_drafts(self, state: Checkpoint, damage: Damaged) -> error.Erro
   claim if succeeds { Store.save returned _ }
   claim before Store.save(_, saved) {
     last Store.last_saved returned some(loaded)
-      and identical(saved, Checkpoint {
-        ..loaded,
-        drafts: saved.drafts,
-        held: saved.held,
-        reported: saved.reported,
-      })
+      and saved.differs_only_in_standing(loaded)
       and every file, written in loaded.drafts {
         if state.drafts.has(file) { saved.held.has(file) and saved.drafts.get(file) == written }
       }
@@ -24,9 +19,7 @@ pub fn Store.hold_drafts(self, state: Checkpoint, damage: Damaged) -> error.Erro
   claim never uses files except [files.read, Store.save]
 
   var last_saved = @last_saved() else fail error.other("{@top.name} has no checkpoint")
-  last_saved.drafts.retain((file, _) => state.drafts.has(file))
-  last_saved.held = Set.of(last_saved.drafts.keys())
-  last_saved.reported = Set.of(damage.files)
+  last_saved.hold(state, damage.files)
   @save(last_saved)
 
   advice: LogLine = "Runs will fail until the right contents are put back"

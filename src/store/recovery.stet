@@ -5,7 +5,7 @@ part of store
 pub fn Store.recover(self, edit state: Checkpoint) {
   @forget_published(edit state)
   @check_held(state)
-  state.reported.clear()
+  state.clear_reports()
   @cut_back_growing(state)
 
   // The last run may have been killed before its save was durable, so this saves it again.
@@ -16,7 +16,7 @@ pub fn Store.recover(self, edit state: Checkpoint) {
 
 // Drops the drafts that an earlier run renamed, even if a reader has since taken them away.
 fn Store.forget_published(self, edit state: Checkpoint) {
-  claim identical(state, Checkpoint { ..old state, drafts: state.drafts })
+  claim state.differs_only_in_drafts(old state)
   claim every file in state.held { state.drafts.get(file) == (old state).drafts.get(file) }
 
   for file in state.drafts.keys() {
@@ -25,7 +25,7 @@ fn Store.forget_published(self, edit state: Checkpoint) {
     }
 
     @sync_rename(file)
-    _ = state.drafts.swap_remove(file)
+    state.forget(file)
   }
 }
 
