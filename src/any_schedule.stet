@@ -142,7 +142,7 @@ proof fn both_take(
   policy: Policy,
   now: Int,
 ) {
-  require rest.is_rest_of(whole, now), rest.is_retired or now <= rest.watermark.at
+  require rest.is_rest_of(whole, now), rest.is_retired or now <= rest.cutoff.at
   require next_whole.has_taken(whole, beat, policy), next_rest.has_taken(rest, beat, policy)
   claim next_rest.is_rest_of(next_whole, now)
   claim time_order.before(next_whole.beats(), now) == time_order.before(whole.beats(), now)

@@ -196,9 +196,7 @@ fn Batch.read_inbox(edit self, from: Path, out: Store) -> List<Text> {
   still_being_written.sorted()
 }
 
-fn Batch.cutoff_of(self, source: Size) -> Instant {
-  @state.job.tracker.sources[source].watermark.at
-}
+fn Batch.cutoff_of(self, source: Size) -> Instant { @state.job.tracker.sources[source].cutoff.at }
 
 fn Batch.find_backlog(edit self, from: Path, source: Size) -> Backlog {
   source_name = @state.job.tracker.sources[source].name

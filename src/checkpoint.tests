@@ -56,8 +56,8 @@ test "a checkpoint from a build that had no sources goes on where it stopped" {
   tracker = restored.job.tracker
   [only] = tracker.sources else panic("it should be one source")
   expect only.name == "" and only.waiting.map((id, _) => id.position) == [360_000, 0]
-  expect only.watermark.at == 1_799_229_660_000 and only.watermark.recent.size == 1
-  expect tracker.settled == only.watermark.at and tracker.open.size == 1
+  expect only.cutoff.at == 1_799_229_660_000 and only.cutoff.recent.size == 1
+  expect tracker.settled == only.cutoff.at and tracker.open.size == 1
   expect restored.reading[""].lines == 3
 }
 

@@ -72,10 +72,10 @@ pub fn Job.take_line(
   // Once there's a cutoff, no line moves it by more than the horizon. A heartbeat that's beyond the
   // horizon leaves both it and the row of viewers alone, so no number of them adds up to anything.
   spec source = (old @tracker).sources[from]
-  spec cutoff = source.watermark.at
+  spec cutoff = source.cutoff.at
   claim @tracker.sources.size == (old @tracker).sources.size
   claim if cutoff > time.min_millis {
-    cutoff <= @tracker.sources[from].watermark.at <= cutoff + @tracker.policy.horizon_ms
+    cutoff <= @tracker.sources[from].cutoff.at <= cutoff + @tracker.policy.horizon_ms
   }
 
   spec folder_cutoff = (old @tracker).cutoff()
@@ -85,7 +85,7 @@ pub fn Job.take_line(
 
   claim if cutoff > time.min_millis and heartbeat.parse(line) returns beat {
     if beat.sample.at > cutoff + @tracker.policy.lateness_ms + @tracker.policy.horizon_ms {
-      @tracker.sources[from].watermark == source.watermark
+      @tracker.sources[from].cutoff == source.cutoff
     }
   }
 
@@ -129,7 +129,7 @@ pub fn Job.take_line(
   claim result
     == (@totals.accepted > was.accepted
       and heartbeat.parse(line) returns beat
-      and source.watermark.is_beyond_horizon(beat.sample.at, @tracker.policy))
+      and source.cutoff.is_beyond_horizon(beat.sample.at, @tracker.policy))
 
   if line.trim().is_empty() and not heartbeat.is_too_long(line) { return false }
   @totals.lines += 1
@@ -140,7 +140,7 @@ pub fn Job.take_line(
   }
 
   is_beyond_horizon =
-    @tracker.sources[from].watermark.is_beyond_horizon(beat.sample.at, @tracker.policy)
+    @tracker.sources[from].cutoff.is_beyond_horizon(beat.sample.at, @tracker.policy)
   admission = @tracker.admit(from, beat)
   match admission {
     :accepted => @totals.accepted += 1

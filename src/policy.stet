@@ -9,7 +9,7 @@ pub data Policy {
   silence_ms: Positive,      // A session ends after this long without a heartbeat.
   lateness_ms: NotNegative,  // how far behind the others a heartbeat may arrive
   quorum: Positive,          // how many viewers have to reach a time before it's believed
-  // How far one heartbeat may move the watermark. A checkpoint that has none gets the default.
+  // How far one heartbeat may move the cutoff. A checkpoint that has none gets the default.
   horizon_ms: Positive = 24 * 3_600_000,
 }
 

@@ -3,10 +3,10 @@
 must only panic explicitly
 
 import bytes { Bytes }
+import ./cutoff { Cutoff }
 import ./heartbeat { Heartbeat, HeartbeatId, Instant, Speed }
 import ./policy { Policy }
 import ./time_order
-import ./watermark { Watermark }
 
 part formats/source
 
@@ -19,15 +19,15 @@ pub fn is_name(text: Str) -> Bool {
 
 pub type Source {
   pub readonly name: Text,
-  pub readonly watermark: Watermark,
+  pub readonly cutoff: Cutoff,
   pub readonly waiting: Map<HeartbeatId, Speed>,  // in the order of arrival
   pub readonly is_retired: Bool = false,
 }
 
 pub type Admission = accepted | duplicate | late
 
-pub fn Source.new(name: Str, take watermark: Watermark) -> Source {
-  Source { name, watermark, waiting: Map() }
+pub fn Source.new(name: Str, take cutoff: Cutoff) -> Source {
+  Source { name, cutoff, waiting: Map() }
 }
 
 // The waiting heartbeats, in the order of arrival.
@@ -38,33 +38,33 @@ pub spec fn beats_in(speeds: Map<HeartbeatId, Speed>) -> [Heartbeat] {
 }
 
 pub spec fn Source.is_late(self, beat: Heartbeat) -> Bool {
-  @is_retired or beat.sample.at < @watermark.at
+  @is_retired or beat.sample.at < @cutoff.at
 }
 
 // Whether this is `was`, after it has sent one more heartbeat.
 pub spec fn Source.has_taken(self, was: Source, beat: Heartbeat, policy: Policy) -> Bool {
   if was.is_late(beat) or was.waiting.has(beat.id()) { return identical(self, was) }
-  identical(self, Source { ..was, watermark: @watermark, waiting: @waiting })
+  identical(self, Source { ..was, cutoff: @cutoff, waiting: @waiting })
     and @beats() == was.beats() + [beat]
-    and if was.watermark.is_beyond_horizon(beat.sample.at, policy) {
-      @watermark == was.watermark
+    and if was.cutoff.is_beyond_horizon(beat.sample.at, policy) {
+      @cutoff == was.cutoff
     } else {
-      was.watermark.recent.size <= policy.quorum
-        and @watermark == was.watermark.observed(beat.viewing.viewer, beat.sample.at, policy)
+      was.cutoff.recent.size <= policy.quorum
+        and @cutoff == was.cutoff.observed(beat.viewing.viewer, beat.sample.at, policy)
     }
 }
 
 pub fn Source.admit(edit self, take id: HeartbeatId, speed: Speed, policy: Policy) -> Admission {
-  proved require @watermark.recent.size <= policy.quorum
+  proved require @cutoff.recent.size <= policy.quorum
   spec beat = (old id).with_speed(speed)
   claim (result == :late) == (old self).is_late(beat)
   claim (result == :duplicate) == (result != :late and (old @waiting).has(old id))
   claim @has_taken(old self, beat, policy)
 
-  if @is_retired or id.at < @watermark.at { return :late }
+  if @is_retired or id.at < @cutoff.at { return :late }
   if @waiting.has(id) { return :duplicate }
-  if not @watermark.is_beyond_horizon(id.at, policy) {
-    @watermark.observe(id.viewing.viewer, id.at, policy)
+  if not @cutoff.is_beyond_horizon(id.at, policy) {
+    @cutoff.observe(id.viewing.viewer, id.at, policy)
   }
 
   @waiting.put(id, speed)
@@ -74,15 +74,15 @@ pub fn Source.admit(edit self, take id: HeartbeatId, speed: Speed, policy: Polic
 // Whether this is `was`, with its cutoff raised to `at` unless it's retired.
 pub spec fn Source.is_raised(self, was: Source, at: Int) -> Bool {
   if was.is_retired { return identical(self, was) }
-  identical(self, Source { ..was, watermark: @watermark })
-    and @watermark.at == max(was.watermark.at, at)
-    and @watermark.recent == was.watermark.recent
+  identical(self, Source { ..was, cutoff: @cutoff })
+    and @cutoff.at == max(was.cutoff.at, at)
+    and @cutoff.recent == was.cutoff.recent
 }
 
 pub fn Source.expect_nothing_before(edit self, at: Instant) {
   claim @is_raised(old self, at)
 
-  if not @is_retired { @watermark.raise_to(at) }
+  if not @is_retired { @cutoff.raise_to(at) }
 }
 
 pub spec fn Source.is_retired_from(self, was: Source) -> Bool {

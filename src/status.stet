@@ -35,7 +35,7 @@ pub fn of(out: Path) -> Status {
   tracker = state.job.tracker
   Status {
     published_before: published_before(state).map(format_instant),
-    late_before: format_cutoff(tracker.settled),
+    late_before: format_cutoff(tracker.cutoff()),
     open_sessions: tracker.open.size,
     waiting_heartbeats: tracker.count_waiting(),
     finished_files: state.finished.size,
@@ -44,7 +44,7 @@ pub fn of(out: Path) -> Status {
     totals: state.job.totals,
     sources: tracker.sources.filter(source => source.name != unnamed).map(source => SourceStatus {
       name: source.name,
-      late_before: format_cutoff(source.watermark.at),
+      late_before: format_cutoff(source.cutoff.at),
       retired: source.is_retired,
     }),
     given_up: state.given_up.map(file => file.path()).sorted(),

@@ -7,6 +7,7 @@ must only panic explicitly
 
 import bytes { Bytes }
 import time
+import ./cutoff { Cutoff }
 import ./heartbeat { Heartbeat, HeartbeatId, Instant, Speed, Viewing }
 import ./policy { Policy }
 import ./session { Session }
@@ -14,7 +15,6 @@ import ./settling { after_beat, has_closed, is_listed_before, open_after }
 import ./source { Admission, Source, unnamed }
 import ./source_order { all_sent, first_places, merged }
 import ./time_order { in_time_order, is_earlier }
-import ./watermark { Watermark }
 
 part formats/tracker
 
@@ -26,8 +26,8 @@ pub type Tracker {
 }
   claim any source in @sources { not source.is_retired }
   claim every i in 1..@sources.size { @sources[i - 1].name < @sources[i].name }
-  claim every source in @sources { source.is_retired or @settled <= source.watermark.at }
-  claim every source in @sources { source.watermark.recent.size <= @policy.quorum }
+  claim every source in @sources { source.is_retired or @settled <= source.cutoff.at }
+  claim every source in @sources { source.cutoff.recent.size <= @policy.quorum }
   claim every source in @sources {
     every id, _ in source.waiting { id.at >= @settled }
   }
@@ -37,20 +37,20 @@ pub type Tracker {
 pub data Closed { viewing: Viewing, session: Session }
 
 pub fn Tracker.new(policy: Policy, first_source: Str = unnamed) -> Tracker {
-  Tracker { policy, sources: [Source.new(first_source, Watermark.new())] }
+  Tracker { policy, sources: [Source.new(first_source, Cutoff.new())] }
 }
 
 // The output folder's cutoff, which is that of the slowest source that isn't retired.
 pub fn Tracker.cutoff(self) -> Instant {
-  claim every source in @sources { source.is_retired or result <= source.watermark.at }
-  claim any source in @sources { not source.is_retired and result == source.watermark.at }
+  claim every source in @sources { source.is_retired or result <= source.cutoff.at }
+  claim any source in @sources { not source.is_retired and result == source.cutoff.at }
 
   var earliest: Instant = time.max_millis
   for source in @sources {
     invariant earliest == time.max_millis
-      or any other in @sources { not other.is_retired and earliest == other.watermark.at }
+      or any other in @sources { not other.is_retired and earliest == other.cutoff.at }
 
-    if not source.is_retired { earliest = min(earliest, source.watermark.at) }
+    if not source.is_retired { earliest = min(earliest, source.cutoff.at) }
   }
 
   earliest
@@ -68,8 +68,8 @@ pub fn Tracker.add_source(edit self, name: Str) {
   } else {
     any at, added in @sources {
       added.name == name
-        and added.watermark.at == (old self).cutoff()
-        and added.watermark.recent.is_empty()
+        and added.cutoff.at == (old self).cutoff()
+        and added.cutoff.recent.is_empty()
         and added.waiting.is_empty()
         and not added.is_retired
         and identical(@sources, (old @sources)[..at] + [added] + (old @sources)[at..])
@@ -77,10 +77,10 @@ pub fn Tracker.add_source(edit self, name: Str) {
   }
 
   if @has_source(name) { return }
-  var watermark = Watermark.new()
-  watermark.raise_to(@cutoff())
+  var start = Cutoff.new()
+  start.raise_to(@cutoff())
   at = @sources.find_where(source => name < source.name) else @sources.size
-  @sources.insert(at, Source.new(name, watermark))
+  @sources.insert(at, Source.new(name, start))
 }
 
 // Whether a source would be left that isn't retired.

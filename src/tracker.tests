@@ -100,7 +100,7 @@ test "a mirror's heartbeat is a duplicate, and takes part in its quorum once" {
   expect tracker.cutoff() == 80 and tracker.count_waiting() == 2
   _ = tracker.admit(east, beat("c", 200, 0))
   expect tracker.admit(east, beat("a", 100, 0)) == :duplicate
-  expect tracker.sources[east].watermark.recent.map(report => report.viewer) == ["b", "c"]
+  expect tracker.sources[east].cutoff.recent.map(report => report.viewer) == ["b", "c"]
 }
 
 test "a tie goes by source and then by arrival, and a mirrored heartbeat by its earliest place" {
@@ -147,6 +147,6 @@ test "a source that's added starts at the cutoff, and adding it again changes no
   _ = tracker.admit(east, beat("a", 100, 0))
   _ = tracker.admit(west, beat("a", 500, 0))
   for name in ["north", "west", "north"] { tracker.add_source(name) }
-  expect tracker.sources.map(source => "{source.name} {source.watermark.at}")
+  expect tracker.sources.map(source => "{source.name} {source.cutoff.at}")
     == ["east 80", "north 80", "west 480"]
 }

@@ -18,7 +18,7 @@ pub Tracker is Bytes {
 // What was saved before there were sources.
 type TrackerV1 {
   policy: Policy,
-  watermark: Watermark,
+  watermark: Cutoff,
   settled: Instant = time.min_millis,
   waiting: Set<Heartbeat> = Set(),
   open: Map<Viewing, Session> = Map(),

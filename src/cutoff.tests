@@ -1,9 +1,9 @@
 const usual = Policy { silence_ms: 100, lateness_ms: 10, quorum: 3 }
 
 fn after(reports: [(Str, Instant)], policy: Policy = usual) -> Instant {
-  var watermark = Watermark.new()
-  for (viewer, at) in reports { watermark.observe(viewer, at, policy) }
-  watermark.at
+  var cutoff = Cutoff.new()
+  for (viewer, at) in reports { cutoff.observe(viewer, at, policy) }
+  cutoff.at
 }
 
 test "it trails the earliest of the last three viewers" {
@@ -33,15 +33,15 @@ test "the longest lateness doesn't overflow" {
 
 test "the longest lateness and horizon don't overflow together" {
   patient = Policy { ..usual, lateness_ms: Int.max_value(), horizon_ms: each(1, Int.max_value()) }
-  var watermark = Watermark.new()
-  watermark.raise_to(0)
-  expect not watermark.is_beyond_horizon(each(time.min_millis, time.max_millis), patient)
+  var cutoff = Cutoff.new()
+  cutoff.raise_to(0)
+  expect not cutoff.is_beyond_horizon(each(time.min_millis, time.max_millis), patient)
 }
 
 test "there's a horizon only once there's a cutoff" {
-  var watermark = Watermark.new()
-  expect not watermark.is_beyond_horizon(time.max_millis, usual)
-  watermark.raise_to(0)
-  expect not watermark.is_beyond_horizon(86_400_010, usual)
-  expect watermark.is_beyond_horizon(86_400_011, usual)
+  var cutoff = Cutoff.new()
+  expect not cutoff.is_beyond_horizon(time.max_millis, usual)
+  cutoff.raise_to(0)
+  expect not cutoff.is_beyond_horizon(86_400_010, usual)
+  expect cutoff.is_beyond_horizon(86_400_011, usual)
 }

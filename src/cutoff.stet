@@ -1,5 +1,5 @@
-// The time before which no more heartbeats are expected, which users know as the cutoff. It comes
-// from the heartbeats' own times, and never from this machine's clock.
+// A source's cutoff is the time before which its heartbeats are late. It comes from the heartbeats'
+// own times, and never from this machine's clock.
 must only panic explicitly
 
 import bytes { Bytes }
@@ -9,7 +9,7 @@ import ./policy { Policy }
 
 pub data Report { viewer: Text, at: Instant }
 
-pub type Watermark {
+pub type Cutoff {
   pub readonly at: Instant = time.min_millis,
   pub readonly recent: List<Report> = [],  // from the last few different viewers, oldest first
 }
@@ -19,19 +19,19 @@ pub type Watermark {
     every j in 0..i { @recent[i].viewer != @recent[j].viewer }
   }
 
-pub Watermark is Bytes
+pub Cutoff is Bytes
 
-pub fn Watermark.new() -> Watermark { Watermark {} }
+pub fn Cutoff.new() -> Cutoff { Cutoff {} }
 
 // Whether a heartbeat is dated too far ahead to be observed. None is, until there's a cutoff.
-pub fn Watermark.is_beyond_horizon(self, at: Instant, policy: Policy) -> Bool {
+pub fn Cutoff.is_beyond_horizon(self, at: Instant, policy: Policy) -> Bool {
   claim result == (@at > time.min_millis and at > @at + policy.lateness_ms + policy.horizon_ms)
 
   lead = at - @at
   @at > time.min_millis and lead > 0 and lead - policy.lateness_ms > policy.horizon_ms
 }
 
-pub fn Watermark.observe(edit self, viewer: Str, at: Instant, policy: Policy) {
+pub fn Cutoff.observe(edit self, viewer: Str, at: Instant, policy: Policy) {
   proved require @recent.size <= policy.quorum
   claim @at >= old @at
 
@@ -76,7 +76,7 @@ pub fn Watermark.observe(edit self, viewer: Str, at: Instant, policy: Policy) {
 }
 
 // What `observe` would leave. It's for claims, which can't call a function that edits.
-pub fn Watermark.observed(self, viewer: Str, at: Instant, policy: Policy) -> Watermark {
+pub fn Cutoff.observed(self, viewer: Str, at: Instant, policy: Policy) -> Cutoff {
   proved require @recent.size <= policy.quorum
 
   var next = copy self
@@ -86,29 +86,29 @@ pub fn Watermark.observed(self, viewer: Str, at: Instant, policy: Policy) -> Wat
 
 // Whatever came before, the present catches up with any `quorum` different viewers that it observes
 // in a row.
-pub fn catches_up(start: Watermark, reports: [Report], policy: Policy) -> Instant {
+pub fn catches_up(start: Cutoff, reports: [Report], policy: Policy) -> Instant {
   proved require start.recent.size <= policy.quorum
   proved require reports.size == policy.quorum and reports.all_distinct(report => report.viewer)
   claim any report in reports { report.at - policy.lateness_ms <= result }
 
-  var watermark = copy start
+  var cutoff = copy start
   for done, report in reports {
-    invariant watermark.recent[watermark.recent.size - done..] == reports[..done]
+    invariant cutoff.recent[cutoff.recent.size - done..] == reports[..done]
     invariant if done == policy.quorum {
-      any slowest in reports { slowest.at - policy.lateness_ms <= watermark.at }
+      any slowest in reports { slowest.at - policy.lateness_ms <= cutoff.at }
     }
 
-    spec earlier = watermark.recent[..watermark.recent.size - done]
-    prove watermark.recent == earlier + reports[..done]
+    spec earlier = cutoff.recent[..cutoff.recent.size - done]
+    prove cutoff.recent == earlier + reports[..done]
     proof filter_join(earlier, reports[..done], other => other.viewer != report.viewer)
-    watermark.observe(report.viewer, report.at, policy)
+    cutoff.observe(report.viewer, report.at, policy)
   }
 
-  watermark.at
+  cutoff.at
 }
 
 // Takes the operator's word that everything before `at` has arrived.
-pub fn Watermark.raise_to(edit self, at: Instant) {
+pub fn Cutoff.raise_to(edit self, at: Instant) {
   claim @at == max(old @at, at) and @recent == old @recent
 
   @at = max(@at, at)
