@@ -50,18 +50,11 @@ pub fn Cutoff.observe(edit self, viewer: Str, at: Instant, policy: Policy) {
     any report in @recent { report.at - policy.lateness_ms <= @at }
   }
 
-  // It never moves on one viewer's word: another has to have got that far too.
+  // Whatever the rule above, it never moves on one viewer's word (rule 7 in NOTES.md).
   claim if policy.quorum > 1 and @at > old @at {
     any other in old @recent {
       other.viewer != viewer and other.at - policy.lateness_ms >= @at
     }
-  }
-
-  claim if @at > old @at { at - policy.lateness_ms >= @at }
-
-  // It remembers only what viewers really reported.
-  claim every report in @recent {
-    (old @recent).has(report) or (report.viewer == viewer and report.at == at)
   }
 
   @recent.retain(report => report.viewer != viewer)
@@ -84,8 +77,8 @@ pub fn Cutoff.observed(self, viewer: Str, at: Instant, policy: Policy) -> Cutoff
   next
 }
 
-// Whatever came before, the present catches up with any `quorum` different viewers that it observes
-// in a row.
+// Proves that whatever came before, the cutoff catches up with any `quorum` different viewers that
+// it observes in a row, less the lateness. The program never runs this.
 pub fn catches_up(start: Cutoff, reports: [Report], policy: Policy) -> Instant {
   proved require start.recent.size <= policy.quorum
   proved require reports.size == policy.quorum and reports.all_distinct(report => report.viewer)

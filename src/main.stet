@@ -17,7 +17,7 @@ import ./store { Store }
 // The date on this machine can't affect the sessions.
 claim never uses Clock.now
 
-// Only the store changes files, and only its commit publishes one.
+// Only the store changes files.
 claim never uses files except [
   files.read,
   Store.open,
@@ -50,6 +50,8 @@ claim never uses files except [
 ]
 
 claim never uses io.Folder.open_or_create except [Store.open]
+
+// Only a commit publishes a file, which is done by this rename.
 claim never uses io.Folder.rename_new except [Store.commit]
 
 // A run's work reaches the store only by the function that has claims about it.
