@@ -193,7 +193,7 @@ test "a source's late file is given up with the lines that it would still get" w
   })
 }
 
-// This follows "A damaged file" in README.md.
+// This follows the advice on remaking a damaged file in README.md.
 test "an hour is remade by the same files and --until, in the order that runs met them"
     with scenarios {
   with_machine(() => {
